@@ -1,0 +1,100 @@
+// The street network, as a walker thinks of it: what joins what, and how far apart things are.
+import ./units { Meters, out_of_reach }
+
+// Every junction is this far across, from the barrier where a walker enters to the one opposite.
+pub const crossing_meters = 24
+
+pub type Junction = Int where 0 <= it < 65_536
+
+// A street's length is measured between the barriers at its ends.
+pub data Street { from: Junction, to: Junction, meters: Meters }
+
+// A way along a street to the barrier of a junction.
+pub data Link { to: Junction, meters: Meters }
+
+// A door opens on a street, so it has a way to each of that street's ends.
+pub data Door { left: Link, right: Link }
+
+// `distances[goal][start]` is the shortest walk from a barrier of `start` to one of `goal`.
+pub type Streets { pub readonly links: List<List<Link>>, distances: List<List<Meters>> }
+  claim @distances.size == @links.size and are_joined_up(@links)
+  claim every goal in 0..@links.size { never_overestimates(@links, goal, @distances[goal]) }
+
+spec fn are_joined_up(links: [List<Link>]) -> Bool {
+  every start in 0..links.size {
+    every link in links[start] { link.to < links.size }
+  }
+}
+
+spec fn never_overestimates(links: [List<Link>], goal: Int, distances: [Meters]) -> Bool {
+  distances.size == links.size
+    and distances[goal] == 0
+    and every start in 0..links.size { has_no_shortcut(links[start], distances[start], distances) }
+}
+
+spec fn has_no_shortcut(links: [Link], distance: Int, distances: [Meters]) -> Bool {
+  every link in links {
+    distance <= crossing_meters + link.meters + distances[link.to]
+  }
+}
+
+pub fn Streets.new(junction_count: Size, streets: [Street]) -> Streets {
+  require streets.all(street => street.from < junction_count and street.to < junction_count)
+  claim result.links.size == junction_count
+
+  var links = List.filled(junction_count, List<Link>())
+  for street in streets {
+    links[street.from].push(Link { to: street.to, meters: street.meters })
+    links[street.to].push(Link { to: street.from, meters: street.meters })
+  }
+
+  distances = List.filled_by(junction_count, goal => distances_to(links, goal))
+  Streets { links, distances }
+}
+
+// This is Bellman and Ford's method: take every shortcut, until there are none left.
+fn distances_to(links: [List<Link>], goal: Size) -> List<Meters> {
+  proved require are_joined_up(links) and goal < links.size
+  claim never_overestimates(links, goal, result)
+
+  var distances: List<Meters> = List.filled(links.size, out_of_reach)
+  distances[goal] = 0
+  while take_shortcuts(links, edit distances) {}
+  distances
+}
+
+// Returns whether there were any.
+fn take_shortcuts(links: [List<Link>], edit distances: List<Meters>) -> Bool {
+  var found_one = false
+  for start in 0..links.size {
+    for link in links[start] {
+      by_link = crossing_meters + link.meters + distances[link.to]
+      if by_link < distances[start] {
+        distances[start] = by_link
+        found_one = true
+      }
+    }
+  }
+
+  found_one
+}
+
+pub fn Streets.distance(self, start: Junction, goal: Junction) -> Meters { @distances[goal][start] }
+
+// The shortest walk from a barrier of `start` to a door, when nothing is closed.
+pub fn Streets.distance_to_door(self, start: Junction, door: Door) -> Int {
+  by_left = @distance(start, door.left.to) + door.left.meters
+  by_right = @distance(start, door.right.to) + door.right.meters
+  crossing_meters + min(by_left, by_right)
+}
+
+// The shortest walk between doors on different streets, when nothing is closed.
+pub fn Streets.distance_between(self, from: Door, to: Door) -> Int {
+  by_left = from.left.meters + @distance_to_door(from.left.to, to)
+  by_right = from.right.meters + @distance_to_door(from.right.to, to)
+  min(by_left, by_right)
+}
+
+pub fn Streets.link(self, from: Junction, to: Junction) -> Link? {
+  @links[from].first_where(link => link.to == to)
+}
