@@ -1,0 +1,31 @@
+// The announced closures: when the barriers of each junction come down, and when they lift.
+import ./streets { Junction }
+import ./units { Time }
+
+// The barriers are down at `from`, and up again at `until`.
+pub data Closure { from: Time, until: Time }
+
+// Each junction has a list of closures, which may overlap and come in any order.
+pub data Barriers { closures: List<List<Closure>> }
+
+pub fn are_lifted(closures: [Closure], time: Int) -> Bool {
+  closures.all(closure => time < closure.from or closure.until <= time)
+}
+
+pub fn Barriers.is_open(self, junction: Junction, time: Int) -> Bool {
+  are_lifted(@closures[junction], time)
+}
+
+// The first moment at which a walker who reaches the junction at `time` may enter it.
+pub fn Barriers.next_open(self, junction: Junction, time: Time) -> Time {
+  claim result >= time and @is_open(junction, result)
+  claim every sooner in time..result { not @is_open(junction, sooner) }
+
+  var open = time
+  while @closure_at(junction, open) is some(closure) { open = closure.until }
+  open
+}
+
+fn Barriers.closure_at(self, junction: Junction, time: Time) -> Closure? {
+  @closures[junction].first_where(closure => closure.from <= time < closure.until)
+}

@@ -1,0 +1,143 @@
+// The parade: a line of bands that marches along a route at a steady pace.
+import ./barriers { Barriers, Closure, are_lifted }
+import ./streets { Junction, Streets, crossing_meters }
+import ./units { Meters, Time, minute, slowest_pace }
+
+pub const steps_off = 15 * minute
+
+// The milliseconds that it takes over a meter. Anyone on foot can overtake it.
+pub const march_pace = 1400
+
+pub const band_meters = 60
+pub const gap_meters = 80
+pub const most_bands = 18
+
+// The barriers come down this long before a band arrives, so that the slowest walker can get clear.
+const clearing_time = crossing_meters * slowest_pace
+
+pub type BandCount = Int where 1 <= it <= most_bands
+
+// `gaps[k]` says whether there's a gap between band k and the one behind it.
+pub data Lineup { gaps: List<Bool> } where gaps.size < most_bands
+
+pub fn Lineup.new(band_count: BandCount) -> Lineup {
+  Lineup { gaps: List.filled(band_count - 1, false) }
+}
+
+pub fn Lineup.band_count(self) -> BandCount { @gaps.size + 1 }
+
+// Bands join and leave at the back, so the gaps further forward stay where they are.
+pub fn Lineup.with_band_count(self, band_count: BandCount) -> Lineup {
+  Lineup { gaps: List.filled_by(band_count - 1, band => @gaps.get(band) == true) }
+}
+
+pub fn Lineup.with_gap_toggled(self, behind_band: Size) -> Lineup {
+  var gaps = @gaps
+  gaps[behind_band] = not gaps[behind_band]
+  Lineup { gaps }
+}
+
+// How far the front of a band is behind the front of the parade.
+pub fn Lineup.offset(self, band: Size) -> Int {
+  band * band_meters + @gaps[..band].count(is_gap => is_gap) * gap_meters
+}
+
+pub fn Lineup.meters(self) -> Int { @offset(@gaps.size) + band_meters }
+
+// A junction of the route. It covers the `crossing_meters` of the route that begin at `begins`.
+pub data Stop { junction: Junction, begins: Meters }
+
+pub data Parade { stops: List<Stop>, lineup: Lineup }
+
+// Each junction of the route has to have a street to the next.
+pub fn Parade.new(network: Streets, route: [Junction], lineup: Lineup) -> Parade {
+  var stops = List<Stop>(), begins = 0
+  for junction in route {
+    if stops.last() is some(previous) {
+      link = network.link(previous.junction, junction) else panic("the route leaves the streets")
+      begins += crossing_meters + link.meters
+    }
+
+    stops.push(Stop { junction, begins })
+  }
+
+  Parade { stops, lineup }
+}
+
+// When the front of the parade has marched this far.
+pub fn time_at(meters: Int) -> Int { steps_off + meters * march_pace }
+
+pub fn Parade.route_meters(self) -> Int {
+  @stops.last().map(stop => stop.begins + crossing_meters) else 0
+}
+
+// When the last band leaves the last junction.
+pub fn Parade.ends(self) -> Time { time_at(@route_meters() + @lineup.meters()) }
+
+// Whether any part of a band is inside a junction. Places along the route are multiplied by the
+// marching pace, so that they're whole numbers at every millisecond.
+pub spec fn Parade.occupies(self, band: Size, stop: Stop, time: Int) -> Bool {
+  front = time - steps_off - @lineup.offset(band) * march_pace
+  back = front - band_meters * march_pace
+  front >= stop.begins * march_pace and back < (stop.begins + crossing_meters) * march_pace
+}
+
+// Whether the slowest walker could enter a junction at this time, and never be in it with a band.
+pub spec fn Parade.lets_across(self, junction: Int, entered: Int) -> Bool {
+  every stop in @stops { stop.junction != junction or @is_safe(stop, entered) }
+}
+
+spec fn Parade.is_safe(self, stop: Stop, entered: Int) -> Bool {
+  every band in 0..@lineup.band_count() { @misses(band, stop, entered) }
+}
+
+spec fn Parade.misses(self, band: Size, stop: Stop, entered: Int) -> Bool {
+  every time in entered..=entered + crossing_meters * slowest_pace {
+    not @occupies(band, stop, time)
+  }
+}
+
+pub fn Parade.announce(self, junction_count: Size) -> Barriers {
+  claim result.closures.size == junction_count
+
+  // A junction is open whenever it's safe to cross, and at no other time.
+  claim every junction in 0..junction_count {
+    every time: Int {
+      are_lifted(result.closures[junction], time) == @lets_across(junction, time)
+    }
+  }
+
+  Barriers { closures: List.filled_by(junction_count, junction => @closures_of(junction)) }
+}
+
+fn Parade.closures_of(self, junction: Int) -> List<Closure> {
+  claim every time: Int { are_lifted(result, time) == @lets_across(junction, time) }
+
+  var closures = List<Closure>()
+  for at, stop in @stops {
+    invariant every time: Int {
+      are_lifted(closures, time)
+        == every passed in @stops[..at] { passed.junction != junction or @is_safe(passed, time) }
+    }
+
+    if stop.junction == junction { closures.append(@closures_at(stop)) }
+  }
+
+  closures
+}
+
+fn Parade.closures_at(self, stop: Stop) -> List<Closure> {
+  claim every time: Int { are_lifted(result, time) == @is_safe(stop, time) }
+
+  List.filled_by(@lineup.band_count(), band => @closure_for(band, stop))
+}
+
+fn Parade.closure_for(self, band: Size, stop: Stop) -> Closure {
+  claim every time: Int {
+    (result.from <= time < result.until) != @misses(band, stop, time)
+  }
+
+  arrives = time_at(stop.begins + @lineup.offset(band))
+  passing_time = (crossing_meters + band_meters) * march_pace
+  Closure { from: arrives - clearing_time, until: arrives + passing_time }
+}

@@ -1,0 +1,44 @@
+import ./samples { grid }
+import ./units { second }
+
+fn down_the_middle(lineup: Lineup) -> Barriers { Parade(grid(), [1, 4, 7], lineup).announce(9) }
+
+test "a junction closes in time to clear, and opens as the last band leaves" {
+  barriers = down_the_middle(Lineup(2))
+
+  // Junction 4 is 100 m along, and 120 m of bands have to pass through its 24 m.
+  arrives = 15 * minute + 140 * second
+  expect barriers.is_open(4, arrives - 21_601)
+  expect barriers.next_open(4, arrives - 21_600) == arrives + 201_600
+}
+
+test "junctions off the route never close" {
+  barriers = down_the_middle(Lineup(18))
+  expect [0, 2, 3, 5, 6, 8].all(junction => barriers.closures[junction].is_empty())
+}
+
+test "a gap opens the junction for nearly a minute" {
+  barriers = down_the_middle(Lineup(3).with_gap_toggled(0))
+  opens = barriers.next_open(1, 15 * minute)
+  expect opens == 15 * minute + 117_600
+  expect barriers.is_open(1, opens + 56_799) and not barriers.is_open(1, opens + 56_800)
+}
+
+test "a lineup's length counts its bands and its gaps" {
+  lineup = Lineup(4).with_gap_toggled(1)
+  expect [0, 1, 2, 3].map(band => lineup.offset(band)) == [0, 60, 200, 260]
+  expect lineup.meters() == 320
+  expect lineup.with_gap_toggled(1) == Lineup(4)
+}
+
+test "changing the length keeps the gaps that still have a band behind them" {
+  lineup = Lineup { gaps: [true, false, true] }
+  expect lineup.with_band_count(5).gaps == [true, false, true, false]
+  expect lineup.with_band_count(3).gaps == [true, false]
+  expect lineup.with_band_count(1).meters() == 60
+}
+
+test "the parade ends when its last junction opens for good" {
+  parade = Parade(grid(), [1, 4, 7], Lineup(3).with_gap_toggled(1))
+  expect parade.announce(9).closures[7].map(closure => closure.until).max() == parade.ends()
+}
