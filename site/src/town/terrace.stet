@@ -1,0 +1,66 @@
+// Lays out a row of buildings along one side of a block.
+import shading { Vec2, round }
+import ../rules/streets { Door, Junction, Link, crossing_meters }
+import ../rules/units { Meters }
+
+// These are in meters from the middle of the street.
+pub const curb = 10.0
+pub const house_front = 14.0
+pub const house_back = 29.0
+
+const usual_width = 11.5
+
+// How far a junction's barriers are from its middle.
+pub const junction_radius = F32(crossing_meters) / 2
+
+// `doorstep` is just outside the middle of its front wall, and `inward` points from there to its
+// back.
+pub data Building { door: Door, doorstep: Vec2, inward: Vec2, width: F32 }
+
+// A street, with the block on its right. `before` and `after` point along the block's neighboring
+// sides, away from this one, and are none where there's no street on that side.
+pub data Frontage {
+  left: Junction,
+  right: Junction,
+  from: Vec2,
+  to: Vec2,
+  before: Vec2?,
+  after: Vec2?,
+}
+
+// The length of a street between its barriers.
+pub fn street_meters(from: Vec2, to: Vec2) -> Meters {
+  round((to - from).length()).to_int_clamped() - crossing_meters
+}
+
+// Each terrace takes the corner where it starts and leaves the other, like the sails of a pinwheel.
+pub fn Frontage.buildings(self) -> List<Building> {
+  along = (@to - @from).normalize_or_zero()
+  start = @before.map(side => clearance(along, side, house_front)) else 0.5
+  end = (@to - @from).length() - (@after.map(side => clearance(-along, side, house_back)) else 0.5)
+  count = round((end - start) / usual_width).to_int_clamped(0, 20)
+  width = (end - start) / F32(max(count, 1))
+  List.filled_by(count, k => {
+    distance = start + (F32(k) + 0.5) * width
+    inward = along.perpendicular()
+    doorstep = @from + along * distance + inward * ((curb + house_front) / 2)
+    Building { door: @door_at(distance), doorstep, inward, width }
+  })
+}
+
+// How far from a corner a terrace has to begin, to keep `margin` from the middle of the side
+// street.
+fn clearance(along: Vec2, side: Vec2, margin: F32) -> F32 {
+  lean = along.dot(side)
+  (margin + max(lean * house_front, lean * house_back)) / along.cross(side).abs()
+}
+
+// A door that faces a junction counts as being at its barrier.
+fn Frontage.door_at(self, distance: F32) -> Door {
+  meters = street_meters(@from, @to)
+  to_left = round(distance - junction_radius).to_int_clamped(0, meters)
+  Door {
+    left: Link { to: @left, meters: to_left },
+    right: Link { to: @right, meters: meters - to_left },
+  }
+}

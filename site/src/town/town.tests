@@ -1,0 +1,48 @@
+import shading { saturate }
+import ../rules/units { out_of_reach }
+import ./terrace { curb, house_back, house_front }
+
+test "every junction can be reached from every other" {
+  town = Town()
+  for start in 0..town.junctions.size {
+    for goal in 0..town.junctions.size { expect town.streets.distance(start, goal) < out_of_reach }
+  }
+}
+
+test "four bridges cross the canal" { expect Town().roads.count(road => road.is_bridge) == 4 }
+
+test "a door's two ways add up to its street" {
+  town = Town()
+  expect town.homes.size > 2000 and town.shops.size > 50 and town.stalls.size > 20
+  for building in town.homes + town.shops + town.stalls {
+    door = building.door
+    expect town.streets.link(door.left.to, door.right.to)?.meters
+      == door.left.meters + door.right.meters
+  }
+}
+
+fn distance_to_road(town: Town, road: Road, place: Vec2) -> F32 {
+  (from, to) = (town.junctions[road.from], town.junctions[road.to])
+  along = saturate((place - from).dot(to - from) / (to - from).length_squared())
+  (place - from.mix(to, along)).length()
+}
+
+test "no building stands in a street" {
+  town = Town()
+  for building in town.homes + town.shops {
+    front = building.doorstep + building.inward * ((house_front - curb) / 2)
+    back = front + building.inward * (house_back - house_front)
+    side = building.inward.perpendicular() * (building.width / 2)
+    for corner in [front - side, front + side, back - side, back + side] {
+      expect town.roads.all(road => distance_to_road(town, road, corner) > curb)
+    }
+  }
+}
+
+test "buildings stand inside their own block" {
+  cell = Cell { column: 7, row: 5 }
+  middle = cell.place().mix(cell.step(1, 1).place(), 0.5)
+  for stall in Town().buildings_around(cell) {
+    expect stall.inward.dot(middle - stall.doorstep) > 15
+  }
+}
