@@ -5,7 +5,11 @@
 //     3 - 4 - 5
 //     |   |   |
 //     6 - 7 - 8
+import ./day { Errand }
+import ./parade { Lineup, Parade }
 import ./streets { Door, Junction, Link, Street, Streets }
+import ./trip { Journey }
+import ./units { Time, minute }
 
 // With its crossing, each street is a walk of 100 meters.
 pub fn grid(side: Size = 3) -> Streets {
@@ -23,4 +27,13 @@ pub fn door_between(left: Junction, right: Junction, from_left: Int = 38) -> Doo
     left: Link { to: left, meters: from_left },
     right: Link { to: right, meters: 76 - from_left },
   }
+}
+
+// A parade down the middle street, through junctions 1, 4 and 7.
+pub fn march_south(lineup: Lineup) -> Parade { Parade(grid(), [1, 4, 7], lineup) }
+
+// An errand across junction 4. Each way usually takes a minute, and reaches it after 22.8 seconds.
+pub fn errand_across(departs: Time, stay: Time = 60 * minute, home: Size = 0) -> Errand {
+  outward = Journey { from: door_between(3, 4), to: door_between(4, 5), departs, pace: 600 }
+  Errand { home, destination: 0, outward, stay }
 }

@@ -95,6 +95,9 @@ fn Town.street_direction(self, from: Junction, to: Junction) -> Vec2? {
   @streets.link(from, to).map(_ => (@junctions[to] - @junctions[from]).normalize_or_zero())
 }
 
+// An errand names its buildings by their places in this list.
+pub fn Town.buildings(self) -> List<Building> { @homes + @shops + @stalls }
+
 pub fn Town.junction_at(self, corner: Cell) -> Junction {
   @junction_ids.get(corner) else panic("that corner is in the water")
 }

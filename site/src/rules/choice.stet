@@ -1,0 +1,50 @@
+// Names what a walker did about the parade. This describes a trip, and plays no part in finding it.
+import ./barriers { Barriers }
+import ./parade { Parade }
+import ./streets { Junction, Streets }
+import ./trip { Crossing, Trip }
+import ./units { Meters, Time }
+
+pub type Choice = unhindered | wait | race_ahead | go_behind | use_gap
+
+// A trip that has both a wait and a detour is named for whichever cost more.
+pub fn name_for(
+  taken: Trip,
+  lost: Time,
+  network: Streets,
+  march: Parade,
+  closed: Barriers,
+) -> Choice {
+  if lost == 0 { return :unhindered }
+  if 2 * taken.waited() >= lost { return :wait }
+
+  passings = taken.crossings.filter_map(crossing => passing(crossing, closed))
+  passings.min_by(it => it.margin)?.choice else around_an_end(taken, network, march)
+}
+
+// A crossing of the route, and by how long it missed the parade.
+data Passing { choice: Choice, margin: Int }
+
+fn passing(crossing: Crossing, closed: Barriers) -> Passing? {
+  closures = closed.closures[crossing.junction]
+  (closes, reopens) = ((try closures.first()).from, (try closures.last()).until)
+  if crossing.entered < closes {
+    Passing { choice: :race_ahead, margin: closes - crossing.entered }
+  } else if crossing.entered >= reopens {
+    Passing { choice: :go_behind, margin: crossing.entered - reopens }
+  } else {
+    Passing { choice: :use_gap, margin: 0 }
+  }
+}
+
+// A detour that never touches the route has gone around whichever end of it is nearer.
+fn around_an_end(taken: Trip, network: Streets, march: Parade) -> Choice {
+  (start, finish) = (march.stops[0].junction, march.stops[march.stops.size - 1].junction)
+  is_ahead = closest_approach(taken, network, finish) < closest_approach(taken, network, start)
+  if is_ahead { :race_ahead } else { :go_behind }
+}
+
+fn closest_approach(taken: Trip, network: Streets, junction: Junction) -> Meters {
+  distances = taken.crossings.map(crossing => network.distance(crossing.junction, junction))
+  distances.min() else panic("every trip crosses a junction")
+}

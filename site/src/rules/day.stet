@@ -1,0 +1,53 @@
+// Everyone's errand, planned around one parade. The closures are all announced beforehand, so the
+// whole day is known before it starts.
+import ./barriers { Barriers }
+import ./choice { Choice }
+import ./parade { Parade }
+import ./search
+import ./streets { Streets }
+import ./trip { Journey, Trip }
+import ./units { Time }
+
+// A walker goes from one building to another, stays for a while and comes home.
+pub data Errand { home: Size, destination: Size, outward: Journey, stay: Time }
+
+fn Errand.homeward(self, arrived: Time) -> Journey {
+  Journey { from: @outward.to, to: @outward.from, departs: arrived + @stay, pace: @outward.pace }
+}
+
+// `lost` is how much longer the trip took than it would have with no parade.
+pub data Leg { journey: Journey, trip: Trip, lost: Time, choice: Choice }
+
+pub data Outing { errand: Errand, there: Leg, back: Leg }
+
+pub fn Outing.lost(self) -> Int { @there.lost + @back.lost }
+
+// The day `ends` when the parade is over and the last walker is home.
+pub type Day { pub readonly outings: List<Outing>, pub readonly ends: Time }
+
+pub fn Day.new(network: Streets, march: Parade, errands: [Errand]) -> Day {
+  closed = march.announce(network.links.size)
+  var outings = List<Outing>(), ends = march.ends()
+  for errand in errands {
+    outing = plan_outing(network, march, closed, errand)
+    ends = max(ends, outing.back.trip.arrives)
+    outings.push(outing)
+  }
+
+  Day { outings, ends }
+}
+
+fn plan_outing(network: Streets, march: Parade, closed: Barriers, errand: Errand) -> Outing {
+  there = plan_leg(network, march, closed, errand.outward)
+  back = plan_leg(network, march, closed, errand.homeward(there.trip.arrives))
+  Outing { errand, there, back }
+}
+
+fn plan_leg(network: Streets, march: Parade, closed: Barriers, journey: Journey) -> Leg {
+  found = search.quickest(network, closed, journey) else panic("no streets join these doors")
+  usual = network.distance_between(journey.from, journey.to) * journey.pace
+  lost = found.arrives - journey.departs - usual
+  Leg { journey, trip: found, lost, choice: choice.name_for(found, lost, network, march, closed) }
+}
+
+pub fn Day.lost(self) -> Int { @outings.sum(outing => outing.lost()) }
