@@ -3,6 +3,7 @@
 import ./barriers { Barriers }
 import ./choice { Choice }
 import ./parade { Parade }
+import ./puzzle { Puzzle }
 import ./search
 import ./streets { Streets }
 import ./trip { Journey, Trip }
@@ -44,7 +45,8 @@ fn plan_outing(network: Streets, march: Parade, closed: Barriers, errand: Errand
 }
 
 fn plan_leg(network: Streets, march: Parade, closed: Barriers, journey: Journey) -> Leg {
-  found = search.quickest(network, closed, journey) else panic("no streets join these doors")
+  found =
+    search.quickest(Puzzle { network, closed, journey }) else panic("no streets join these doors")
   usual = network.distance_between(journey.from, journey.to) * journey.pace
   lost = found.arrives - journey.departs - usual
   Leg { journey, trip: found, lost, choice: choice.name_for(found, lost, network, march, closed) }

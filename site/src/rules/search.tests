@@ -1,6 +1,7 @@
-import ./barriers { Closure }
+import ./barriers { Barriers, Closure }
 import ./samples { door_between, grid }
-import ./streets { Street }
+import ./streets { Street, Streets }
+import ./trip { Journey }
 import ./units { second }
 
 // From the street left of the middle junction to the street right of it. A block takes 60 seconds,
@@ -20,7 +21,8 @@ fn closing(spans: [(Int, Int, Int)], junction_count: Size = 9) -> Barriers {
 }
 
 fn trip_across(spans: [(Int, Int, Int)]) -> Trip {
-  quickest(grid(), closing(spans), across()) else panic("the grid is joined up")
+  quickest(Puzzle { network: grid(), closed: closing(spans), journey: across() })
+    else panic("the grid is joined up")
 }
 
 fn way_of(found: Trip) -> List<Junction> { found.crossings.map(crossing => crossing.junction) }
@@ -54,7 +56,7 @@ test "a walker whose own street is closed at both ends waits for the better end"
 test "there's no trip between streets that don't meet" {
   apart = Streets(4, [Street { from: 0, to: 1, meters: 76 }, Street { from: 2, to: 3, meters: 76 }])
   journey = Journey { ..across(), from: door_between(0, 1), to: door_between(2, 3) }
-  expect quickest(apart, closing([], 4), journey) is none
+  expect quickest(Puzzle { network: apart, closed: closing([], 4), journey }) is none
 }
 
 // Floods the town a second at a time, with a walker at every barrier that one could have reached.
@@ -95,5 +97,7 @@ test "the search arrives when a flood of walkers first does" (
     pace: 750,
   }
 
-  expect quickest(grid(4), closing(spans, 16), journey)?.arrives == flood(grid(4), spans, journey)
+  (network, barriers) = (grid(4), closing(spans, 16))
+  found = quickest(Puzzle { network, closed: barriers, journey })
+  expect found?.arrives == flood(network, spans, journey)
 }

@@ -79,6 +79,10 @@ fn take_shortcuts(links: [List<Link>], edit distances: List<Meters>) -> Bool {
   found_one
 }
 
+pub fn Streets.has_door(self, door: Door) -> Bool {
+  door.left.to < @links.size and door.right.to < @links.size
+}
+
 pub fn Streets.distance(self, start: Junction, goal: Junction) -> Meters { @distances[goal][start] }
 
 // The shortest walk from a barrier of `start` to a door, when nothing is closed.
