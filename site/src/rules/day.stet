@@ -24,9 +24,38 @@ pub data Outing { errand: Errand, there: Leg, back: Leg }
 pub fn Outing.lost(self) -> Int { @there.lost + @back.lost }
 
 // The day `ends` when the parade is over and the last walker is home.
-pub type Day { pub readonly outings: List<Outing>, pub readonly ends: Time }
+pub type Day { pub readonly outings: List<Outing>, pub readonly ends: Time, closed: Barriers }
+  claim every outing in @outings {
+    outing.there.journey.departs <= outing.back.trip.arrives <= @ends
+  }
+
+// Whether a leg is the quickest that the closures allow, and never meets a band in a junction.
+spec fn Leg.keeps_the_rules(self, network: Streets, march: Parade, closed: Barriers) -> Bool {
+  puzzle.fits(network, closed, @journey)
+    and Puzzle { network, closed, journey: @journey }.is_solved_by(@trip)
+    and every crossing in @trip.crossings { march.lets_across(crossing.junction, crossing.entered) }
+}
+
+spec fn Outing.runs(
+  self,
+  errand: Errand,
+  network: Streets,
+  march: Parade,
+  closed: Barriers,
+) -> Bool {
+  @errand == errand
+    and @there.journey == errand.outward
+    and @back.journey == errand.homeward(@there.trip.arrives)
+    and @there.keeps_the_rules(network, march, closed)
+    and @back.keeps_the_rules(network, march, closed)
+}
 
 pub fn Day.new(network: Streets, march: Parade, errands: [Errand]) -> Day {
+  claim result.outings.size == errands.size and march.is_guarded_by(result.closed)
+  claim every k in 0..errands.size {
+    result.outings[k].runs(errands[k], network, march, result.closed)
+  }
+
   closed = march.announce(network.links.size)
   var outings = List<Outing>(), ends = march.ends()
   for errand in errands {
@@ -35,16 +64,24 @@ pub fn Day.new(network: Streets, march: Parade, errands: [Errand]) -> Day {
     outings.push(outing)
   }
 
-  Day { outings, ends }
+  Day { outings, ends, closed }
 }
 
 fn plan_outing(network: Streets, march: Parade, closed: Barriers, errand: Errand) -> Outing {
+  proved require march.is_guarded_by(closed)
+  claim result.runs(errand, network, march, closed)
+  claim result.there.journey.departs <= result.back.trip.arrives
+
   there = plan_leg(network, march, closed, errand.outward)
   back = plan_leg(network, march, closed, errand.homeward(there.trip.arrives))
   Outing { errand, there, back }
 }
 
 fn plan_leg(network: Streets, march: Parade, closed: Barriers, journey: Journey) -> Leg {
+  proved require march.is_guarded_by(closed)
+  claim result.journey == journey and result.keeps_the_rules(network, march, closed)
+  claim journey.departs <= result.trip.arrives
+
   found =
     search.quickest(Puzzle { network, closed, journey }) else panic("no streets join these doors")
   usual = network.distance_between(journey.from, journey.to) * journey.pace

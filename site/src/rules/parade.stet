@@ -97,15 +97,17 @@ spec fn Parade.misses(self, band: Size, stop: Stop, entered: Int) -> Bool {
   }
 }
 
-pub fn Parade.announce(self, junction_count: Size) -> Barriers {
-  claim result.closures.size == junction_count
-
-  // A junction is open whenever it's safe to cross, and at no other time.
-  claim every junction in 0..junction_count {
+// Whether each junction is open whenever it's safe to cross, and at no other time.
+pub spec fn Parade.is_guarded_by(self, closed: Barriers) -> Bool {
+  every junction in 0..closed.closures.size {
     every time: Int {
-      are_lifted(result.closures[junction], time) == @lets_across(junction, time)
+      are_lifted(closed.closures[junction], time) == @lets_across(junction, time)
     }
   }
+}
+
+pub fn Parade.announce(self, junction_count: Size) -> Barriers {
+  claim result.closures.size == junction_count and @is_guarded_by(result)
 
   Barriers { closures: List.filled_by(junction_count, junction => @closures_of(junction)) }
 }

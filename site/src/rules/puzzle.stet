@@ -6,9 +6,14 @@ import ./units { Time }
 
 // All that a walker knows when they plan a trip.
 pub data Puzzle { network: read Streets, closed: read Barriers, journey: Journey }
-  where network.has_door(journey.from)
+  where fits(network, closed, journey)
+
+// Whether the closures and the doors belong to these streets.
+pub fn fits(network: Streets, closed: Barriers, journey: Journey) -> Bool {
+  network.has_door(journey.from)
     and network.has_door(journey.to)
     and closed.closures.size == network.links.size
+}
 
 // When a walker who is at a barrier at this time would arrive, if nothing were closed.
 pub fn Puzzle.estimate(self, junction: Junction, time: Time) -> Int {
