@@ -1,0 +1,53 @@
+// Opens the page with a GPU, and reads its picture at places on the island.
+import shading { Vec2 }
+import test_tabs { BrowserTab, TestColor, css, open_blank_tab, wait }
+import ./town/chart { Cell }
+
+// Drawing is slow without a real GPU, so it's off until a test calls `develop`.
+pub fn open_map() -> BrowserTab {
+  tab = open_blank_tab()
+  tab.add_gpu()
+  tab.resize(1200, 800)
+  tab.visit("/")
+  tab.set_gpu_drawing(false)
+  tab
+}
+
+pub fn develop(tab: BrowserTab) {
+  tab.set_gpu_drawing(true)
+  wait(34ms)
+}
+
+pub fn corner(column: Int, row: Int) -> Vec2 { Cell { column, row }.place() }
+
+// Where a place is on the map, while that shows the whole island.
+pub fn point_of(tab: BrowserTab, place: Vec2) -> (F64, F64) {
+  box = tab.bounding_box(css("canvas"))
+  scale = min(box.width / 1740, box.height / 1200)
+  (box.width / 2 + F64(place.x) * scale, box.height / 2 + F64(place.y) * scale)
+}
+
+pub fn color_of(tab: BrowserTab, place: Vec2) -> TestColor {
+  (x, y) = point_of(tab, place)
+  tab.color_at(css("canvas"), x, y)
+}
+
+// The pixels in a square around a place, out to `reach` pixels each way.
+pub fn colors_around(tab: BrowserTab, place: Vec2, reach: Int) -> List<TestColor> {
+  (x, y) = point_of(tab, place)
+  var colors = List<TestColor>()
+  for down in -reach..=reach {
+    for across in -reach..=reach {
+      colors.push(tab.color_at(css("canvas"), x + F64(across), y + F64(down)))
+    }
+  }
+
+  colors
+}
+
+pub fn is_near(color: TestColor, hex: Int, slack: Int = 20) -> Bool {
+  differences = [color.r - (hex >> 16), color.g - ((hex >> 8) & 255), color.b - (hex & 255)]
+  differences.all(difference => difference.abs() <= slack)
+}
+
+pub fn brightness(color: TestColor) -> Int { (color.r + color.g + color.b) / 3 }

@@ -1,0 +1,51 @@
+// The map: a canvas that the scene is drawn on at each frame.
+import browser
+import gpu
+import graphics
+import ../scene/lens { Lens }
+import ../scene/scene { Scene }
+import ../town/town { Town }
+import ./viewport { Viewport }
+
+var screen: HTMLCanvasElement? = none
+var has_gpu: Bool? = none
+var shown = Viewport { width: 1, height: 1 }
+
+// A browser may take its GPU away, as after a long sleep, and then have none for a while.
+task find_gpu {
+  loop {
+    @has_gpu = await gpu.start()
+    if @has_gpu == true {
+      await gpu.lost()
+      @has_gpu = none
+    }
+
+    await sleep(2s)
+  }
+}
+
+task draw {
+  run while @has_gpu == true and @screen is some(canvas)
+
+  picture = Scene(Town())
+  loop {
+    frame_time = await Window.next_frame()
+    picture.draw(canvas, focus_on(canvas, frame_time))
+  }
+}
+
+fn focus_on(canvas: HTMLCanvasElement, frame_time: F64) -> Lens {
+  graphics.resize_to_display(canvas)
+  (@shown.width, @shown.height) = (F64(canvas.client_width), F64(canvas.client_height))
+  camera = @shown.camera()
+  Lens { camera, pixel: camera.size.x / F32(max(canvas.width, 1)), seconds: F32(frame_time / 1000) }
+}
+
+pub view TownMap() {
+  <div class="map">
+    <canvas role="img" aria-label="A map of the island" on.mount={@screen = element}></canvas>
+    if @has_gpu == false {
+      <p class="notice" role="alert">"The map needs a browser with WebGPU."</p>
+    }
+  </div>
+}

@@ -1,0 +1,27 @@
+// Which part of the island the map shows. Points are in CSS pixels from the map's top left corner.
+import shading { Camera2d, Vec2, vec2 }
+import extra/zoomable/zoom { Extent, Zoom, point_at }
+
+// The island and a margin of water, in meters.
+const chart_width = 1740.0
+const chart_height = 1200.0
+
+pub data Viewport { width: F64, height: F64, zoom: Zoom = Zoom.new() }
+
+fn Viewport.extents(self) -> (Extent, Extent) {
+  fit = min(@width / chart_width, @height / chart_height)
+  (Extent(@width, chart_width * fit), Extent(@height, chart_height * fit))
+}
+
+pub fn Viewport.place_at(self, x: F64, y: F64) -> Vec2 {
+  (across, down) = @extents()
+  vec2(
+    F32((point_at(x, @zoom.x, @zoom.scale, across) - 0.5) * chart_width),
+    F32((point_at(y, @zoom.y, @zoom.scale, down) - 0.5) * chart_height),
+  )
+}
+
+pub fn Viewport.camera(self) -> Camera2d {
+  top_left = @place_at(0, 0)
+  Camera2d { top_left, size: @place_at(max(@width, 1), max(@height, 1)) - top_left }
+}
