@@ -1,4 +1,5 @@
-import test_tabs { open_tab, role }
+import shading { Vec2 }
+import test_tabs { BrowserTab, TestColor, open_tab, role }
 import ./looking { brightness, color_of, colors_around, corner, develop, is_near, open_map }
 import ./town/town { Town }
 
@@ -29,4 +30,39 @@ test "the island has water, streets, bridges, houses, shops and trees" {
 
 test "a browser with no GPU is told why there's no map" {
   expect open_tab("/").texts(role(:alert)) == ["The map needs a browser with WebGPU."]
+}
+
+fn is_uniform(color: TestColor) -> Bool { color.r > 190 and color.r > color.g + 30 }
+
+// At 10:38 the front of the parade is 986 m along, its gap is around 700 m, and its tail is at 246.
+test "the bands are where the clock says, with a gap among them and dashes ahead" {
+  set_time_limit(2m)
+  tab = open_map()
+  develop(tab)
+
+  band = corner(10, 7).mix(corner(10, 6), 0.5)
+  expect colors_around(tab, band, 2).all(it => it.r > 150)
+  expect colors_around(tab, band, 2).count(is_uniform) > 8
+
+  gap = corner(8, 7).mix(corner(9, 7), 0.7)
+  expect colors_around(tab, gap, 2).count(it => it.r > 190) < 13
+
+  ahead = colors_around(tab, corner(14, 4).mix(corner(15, 4), 0.5), 3)
+  expect 2 < ahead.count(it => is_near(it, 0xff6b81, slack: 45)) < 15
+}
+
+// This looks across the street that leads from a junction toward a neighboring corner.
+fn has_barrier(tab: BrowserTab, junction: Vec2, toward: Vec2) -> Bool {
+  outward = (toward - junction).normalize_or_zero()
+  spots =
+    [-7, -3, 0, 3, 7].map(side => junction + outward * 10.7 + outward.perpendicular() * F32(side))
+  spots.all(spot => colors_around(tab, spot, 1).any(it => it.r > 190))
+}
+
+test "barriers are down beside the parade, and up ahead of it" {
+  set_time_limit(2m)
+  tab = open_map()
+  develop(tab)
+  expect has_barrier(tab, corner(7, 7), toward: corner(7, 8))
+  expect not has_barrier(tab, corner(15, 4), toward: corner(15, 5))
 }

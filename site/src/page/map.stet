@@ -3,8 +3,9 @@ import browser
 import gpu
 import graphics
 import ../scene/lens { Lens }
-import ../scene/scene { Scene }
-import ../town/town { Town }
+import ../scene/scene { Scene, Sight }
+import ./clock
+import ./plan
 import ./viewport { Viewport }
 
 var screen: HTMLCanvasElement? = none
@@ -27,10 +28,11 @@ task find_gpu {
 task draw {
   run while @has_gpu == true and @screen is some(canvas)
 
-  picture = Scene(Town())
+  picture = Scene(plan.island)
   loop {
     frame_time = await Window.next_frame()
-    picture.draw(canvas, focus_on(canvas, frame_time))
+    sight = Sight { town: plan.island, march: plan.march, closed: plan.closed, now: clock.now }
+    picture.draw(canvas, focus_on(canvas, frame_time), sight)
   }
 }
 

@@ -71,6 +71,13 @@ pub fn Parade.route_meters(self) -> Int {
   @stops.last().map(stop => stop.begins + crossing_meters) else 0
 }
 
+pub fn Parade.uses_street(self, a: Junction, b: Junction) -> Bool {
+  any k in 1..@stops.size {
+    ends = (@stops[k - 1].junction, @stops[k].junction)
+    ends == (a, b) or ends == (b, a)
+  }
+}
+
 // When the last band leaves the last junction.
 pub fn Parade.ends(self) -> Time { time_at(@route_meters() + @lineup.meters()) }
 

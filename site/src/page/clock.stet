@@ -1,0 +1,30 @@
+// The day's clock.
+import ../rules/units { Time, minute }
+
+const first_hour = 10
+
+// How many times faster than life the day goes by.
+pub table Speed | factor: Int {
+  stroll        | 5
+  march         | 20
+  dash          | 90
+}
+
+// The page opens with the parade well under way.
+pub var now: Time = 38 * minute
+pub var speed = Speed.march
+pub var is_running = true
+
+// A hidden tab gets no frames, so a long gap between two counts as a short one.
+pub fn advance(real_milliseconds: F64, day_ends: Time) {
+  factor = if @is_running { @speed.factor } else { 0 }
+  passed = (min(real_milliseconds, 250.0) * F64(factor)).to_int_clamped()
+  @now = min(@now + passed, day_ends)
+}
+
+pub fn time_of_day(time: Time) -> Text {
+  minutes = time / minute
+  "{first_hour + minutes / 60}:{(minutes % 60).zero_pad(2)}"
+}
+
+expect time_of_day(0) == "10:00" and time_of_day(125 * minute + 59_999) == "12:05"
