@@ -66,3 +66,29 @@ test "barriers are down beside the parade, and up ahead of it" {
   expect has_barrier(tab, corner(7, 7), toward: corner(7, 8))
   expect not has_barrier(tab, corner(15, 4), toward: corner(15, 5))
 }
+
+// The pixels of the street between two corners, leaving out its ends.
+fn street_colors(tab: BrowserTab, from: Vec2, to: Vec2) -> List<TestColor> {
+  [0.25, 0.5, 0.75].flat_map(along => colors_around(tab, from.mix(to, F32(along)), 4))
+}
+
+fn is_green(color: TestColor) -> Bool { color.g > color.r + 70 and color.g > color.b + 40 }
+fn is_blue(color: TestColor) -> Bool { color.b > color.r + 100 and color.b > color.g + 20 }
+fn is_yellow(color: TestColor) -> Bool { color.g > color.b + 70 and color.r > color.g }
+fn is_lilac(color: TestColor) -> Bool { color.b > color.g + 55 and color.r > color.g + 40 }
+
+test "walkers stream ahead of the front, behind the tail and through the gap, or wait" {
+  set_time_limit(2m)
+  tab = open_map()
+  develop(tab)
+
+  ahead = street_colors(tab, corner(11, 6), corner(11, 7))
+  expect ahead.count(is_green) > 3 + 2 * ahead.count(is_blue)
+  behind = street_colors(tab, corner(3, 6), corner(3, 7))
+  expect behind.count(is_blue) > 3 + 2 * behind.count(is_green)
+  expect street_colors(tab, corner(8, 7), corner(8, 8)).count(is_lilac) > 3
+  expect street_colors(tab, corner(4, 6), corner(4, 7)).count(is_yellow) > 3
+
+  far_away = street_colors(tab, corner(15, 5), corner(15, 6))
+  expect far_away.count(it => is_near(it, 0x8f96bd, slack: 45)) > 5
+}

@@ -10,6 +10,7 @@ pub fn open_map() -> BrowserTab {
   tab.resize(1200, 800)
   tab.visit("/")
   tab.set_gpu_drawing(false)
+  wait(50ms)
   tab
 }
 

@@ -6,6 +6,7 @@ import ../scene/lens { Lens }
 import ../scene/scene { Scene, Sight }
 import ./clock
 import ./plan
+import ./today
 import ./viewport { Viewport }
 
 var screen: HTMLCanvasElement? = none
@@ -28,11 +29,15 @@ task find_gpu {
 task draw {
   run while @has_gpu == true and @screen is some(canvas)
 
-  picture = Scene(plan.island)
+  var picture = Scene(plan.island), edition = 0
   loop {
     frame_time = await Window.next_frame()
-    sight = Sight { town: plan.island, march: plan.march, closed: plan.closed, now: clock.now }
-    picture.draw(canvas, focus_on(canvas, frame_time), sight)
+    if edition != today.edition and today.forecast is some(forecast) {
+      picture.stage(plan.island, forecast.march, forecast.tracks)
+      edition = today.edition
+    }
+
+    picture.draw(canvas, focus_on(canvas, frame_time), Sight { town: plan.island, now: clock.now })
   }
 }
 

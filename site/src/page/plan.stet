@@ -8,4 +8,3 @@ pub var route = Outline.high_street.route(@island)
 pub var lineup = Outline.high_street.lineup()
 
 pub live march = Parade(@island.streets, @route, @lineup)
-pub live closed = @march.announce(@island.junctions.size)

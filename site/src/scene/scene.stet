@@ -1,6 +1,6 @@
 // The whole picture, drawn from the ground up.
 import browser
-import graphics { Frame }
+import graphics { Frame, RenderPass }
 import shading { black }
 import ../rules/barriers { Barriers }
 import ../rules/parade { Parade }
@@ -9,34 +9,51 @@ import ../town/town { Town }
 import ./bands { Bands }
 import ./buildings { Roofs }
 import ./course { Course, marched_by }
+import ./crowd { Crowd }
 import ./ground { Island }
 import ./lens { Lens }
 import ./marks
 import ./signs
+import ./tracks { Tracks }
 import ./trees { Trees }
 
-// What there is to see in one frame.
-pub data Sight { town: read Town, march: read Parade, closed: read Barriers, now: Time }
+// What there is to see in one frame, beyond what the scene keeps.
+pub data Sight { town: read Town, now: Time }
 
-pub type Scene { island: Island, roofs: Roofs, trees: Trees }
+// The parts of the picture that change with the plan.
+type Festival { march: Parade, route: Course, closed: Barriers, crowd: Crowd }
+
+pub type Scene { island: Island, roofs: Roofs, trees: Trees, festival: Festival? = none }
 
 pub fn Scene.new(town: Town) -> Scene {
   Scene { island: Island(town), roofs: Roofs(town), trees: Trees(town) }
 }
 
-pub fn Scene.draw(self, canvas: HTMLCanvasElement, lens: Lens, sight: Sight) {
-  (route, marched) = (Course(sight.town, sight.march), marched_by(sight.now))
+pub fn Scene.stage(edit self, town: Town, march: Parade, planned: Tracks) {
+  @festival = Festival {
+    march,
+    route: Course(town, march),
+    closed: march.announce(town.junctions.size),
+    crowd: Crowd(town, planned),
+  }
+}
+
+pub fn Scene.draw(edit self, canvas: HTMLCanvasElement, lens: Lens, sight: Sight) {
+  if edit @festival is some(festival) { festival.crowd.move_to(sight.now) }
+
   Frame(canvas).render_to_screen(black, (edit pass) => {
     pass.camera = lens.camera
     @island.draw(edit pass, lens)
     @roofs.draw(edit pass, lens)
     @trees.draw(edit pass, lens)
-    marks.draw(edit pass, signs.route_ahead(route, marched), lens)
-    marks.draw(
-      edit pass,
-      signs.barriers_down(sight.town, sight.march, sight.closed, sight.now),
-      lens,
-    )
-    Bands(route, sight.march.lineup, marched).draw(edit pass, lens)
+    if @festival is some(festival) { festival.draw(edit pass, lens, sight) }
   })
+}
+
+fn Festival.draw(self, edit pass: RenderPass, lens: Lens, sight: Sight) {
+  marched = marched_by(sight.now)
+  marks.draw(edit pass, signs.route_ahead(@route, marched), lens)
+  @crowd.draw(edit pass, lens)
+  marks.draw(edit pass, signs.barriers_down(sight.town, @march, @closed, sight.now), lens)
+  Bands(@route, @march.lineup, marched).draw(edit pass, lens)
 }

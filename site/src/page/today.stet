@@ -1,0 +1,30 @@
+// The day that's on show, which a worker works out from the plan.
+import worker
+import ./plan
+import ./planner { Forecast, Planner }
+
+// This lags a moment behind the plan. The map draws the forecast's own parade, so that the bands
+// and the walkers always belong to the same day.
+pub var forecast: Forecast? = none
+
+// This counts the forecasts, so that the map can tell when there's a new one.
+pub var edition = 0
+
+pub var has_failed = false
+
+task consult_planner {
+  var kept = await worker.keep(() => Planner()) else {
+    @has_failed = true
+    return
+  }
+
+  loop {
+    march = plan.march
+    if @forecast?.march != march {
+      @forecast = await kept.run((edit it) => it.plan(march))
+      @edition += 1
+    }
+
+    await sleep(100ms)
+  }
+}
