@@ -12,20 +12,20 @@ test "the island has water, streets, bridges, houses, shops and trees" {
   built = Town()
 
   sea = color_of(tab, corner(0, 0))
-  expect sea.b > sea.r + 40 and sea.g > sea.r + 40
-  expect colors_around(tab, corner(3, 0), 2).count(it => is_near(it, 0x33385a)) > 15
+  expect sea.b > sea.r + 40 and sea.g > sea.r + 20
+  expect colors_around(tab, corner(3, 0), 2).count(it => is_near(it, 0x1b1d38)) > 15
   bridge = corner(12, 1).mix(corner(13, 1), 0.5)
-  expect colors_around(tab, bridge, 2).any(it => is_near(it, 0x33385a))
+  expect colors_around(tab, bridge, 2).any(it => is_near(it, 0x1b1d38))
 
   (house, shop) = (built.homes[0], built.shops[0])
   roof = color_of(tab, house.doorstep + house.inward * 6)
-  expect brightness(roof) > 190 and roof.r > roof.g - 8
+  expect brightness(roof) > 125 and roof.r > roof.g
   awning = colors_around(tab, shop.doorstep + shop.inward * 4, 2)
   expect awning.any(it => it.g > it.r + 30)
 
   market = corner(7, 5).mix(corner(8, 6), 0.5)
   tree = color_of(tab, market)
-  expect tree.g > tree.r + 20 and tree.g > tree.b + 20
+  expect tree.g > tree.r + 20 and tree.g > tree.b
 }
 
 test "a browser with no GPU is told why there's no map" {
@@ -34,7 +34,7 @@ test "a browser with no GPU is told why there's no map" {
 
 fn is_uniform(color: TestColor) -> Bool { color.r > 190 and color.r > color.g + 30 }
 
-// At 10:38 the front of the parade is 986 m along, its gap is around 700 m, and its tail is at 246.
+// At 7:38 the front of the parade is 986 m along, its gap is around 700 m, and its tail is at 246.
 test "the bands are where the clock says, with a gap among them and dashes ahead" {
   set_time_limit(2m)
   tab = open_map()
@@ -90,5 +90,5 @@ test "walkers stream ahead of the front, behind the tail and through the gap, or
   expect street_colors(tab, corner(4, 6), corner(4, 7)).count(is_yellow) > 3
 
   far_away = street_colors(tab, corner(15, 5), corner(15, 6))
-  expect far_away.count(it => is_near(it, 0x8f96bd, slack: 45)) > 5
+  expect far_away.count(it => is_near(it, 0x7f87b5, slack: 45)) > 5
 }

@@ -1,7 +1,7 @@
 // The day's clock.
 import ../rules/units { Time, minute }
 
-const first_hour = 10
+const first_hour = 7
 
 // How many times faster than life the day goes by.
 pub table Speed | factor: Int {
@@ -27,4 +27,4 @@ pub fn time_of_day(time: Time) -> Text {
   "{first_hour + minutes / 60}:{(minutes % 60).zero_pad(2)}"
 }
 
-expect time_of_day(0) == "10:00" and time_of_day(125 * minute + 59_999) == "12:05"
+expect time_of_day(0) == "7:00" and time_of_day(125 * minute + 59_999) == "9:05"

@@ -12,7 +12,8 @@ const uniforms = [srgb(0xf2352f), srgb(0xff7a1f), srgb(0xf5308c)]
 const brass = srgb(0xffd75e)
 
 const rank_spacing = 3.0
-const float_radius = 8.5
+const float_radius = 9.5
+const glow_reach = 75.0
 
 data Canopy { at: Vec2, radius: F32, color: Rgb, turn: F32 }
 
@@ -60,6 +61,20 @@ fn Bands.add_rank(edit self, route: Course, meters: F32, rank: Int, size: F32) {
     @players.push(dot(at + pose.heading * 0.9, 0.45 * size, instrument.opaque()))
     @players.push(dot(at, 0.62 * size, white.opaque()))
   }
+}
+
+// The floats light up the streets and the houses around them.
+pub fn Bands.draw_glow(self, edit pass: RenderPass) {
+  pass.draw_quads(
+    gpu.Buffer.of(@canopies),
+    :add,
+    canopy => Quad.square(canopy.at, glow_reach),
+    (pixel, canopy) => {
+      nearness = smoothstep(glow_reach, 0, (pixel.position_2d() - canopy.at).length())
+      canopy.color.mix(brass, 0.25)
+        .with_alpha(nearness.powi(3) * 0.2 * canopy.radius / float_radius)
+    },
+  )
 }
 
 pub fn Bands.draw(self, edit pass: RenderPass, lens: Lens) {

@@ -10,11 +10,13 @@ import ./lens { Lens, distance_to_box, paint, shadow_color, shadow_fall }
 
 const step_depth = house_front - curb
 
+const lamplight = srgb(0xd9b79c)
+
 const house_colors = [
-  srgb(0xfbf4e4), srgb(0xf6ead6), srgb(0xf1eee8), srgb(0xfaefe6), srgb(0xe9edea),
+  srgb(0xa795bd), srgb(0xb89aac), srgb(0x9b93c0), srgb(0xbba0b2), srgb(0xa899b8),
 ]
 
-const awning_colors = [srgb(0x2f9e9b), srgb(0x4f86d0), srgb(0x58a863), srgb(0x3fb0cf)]
+const awning_colors = [srgb(0x237a80), srgb(0x3c62a8), srgb(0x3c8068), srgb(0x2f7fa3)]
 
 table Kind | depth: F32               | height: F32 {
   house    | house_back - house_front | 10
@@ -91,12 +93,12 @@ fn Roof.local(self, place: Vec2) -> Vec2 {
 }
 
 fn Roof.house_at(self, at: Vec2, lens: Lens) -> Rgba {
-  doorstep = distance_to_box(at + vec2(0, @half_size.y + 1), vec2(1.8, 1.6)) - 0.8
+  doorstep = distance_to_box(at + vec2(0, @half_size.y + 1), vec2(@half_size.x - 1.8, 1.3)) - 1
   chimney_at = vec2(random(Int(@index)) - 0.5, 0.45) * @half_size
   chimney = distance_to_box(at - chimney_at, vec2(0.7, 0.5))
   tiles = 1 - 0.1 * lens.detail(1.1) * fract(abs(at.y) / 1.1)
 
-  var color = paint(transparent, white, lens.cover(doorstep))
+  var color = paint(transparent, lamplight, lens.cover(doorstep))
   color =
     paint(color, @color * @sunlight(at, lens) * tiles, lens.cover(distance_to_box(at, @half_size)))
   paint(color, @color * 0.45, lens.cover(chimney) * lens.detail(2.5))
@@ -116,10 +118,10 @@ fn Roof.sunlight(self, at: Vec2, lens: Lens) -> F32 {
 // A shop has a flat roof behind a striped awning. A stall is so shallow that it's all awning.
 fn Roof.shop_at(self, at: Vec2, lens: Lens) -> Rgba {
   wall = distance_to_box(at, @half_size)
-  top = @color.mix(white, mix(0.55, 0.25, lens.cover(wall + 0.9)))
+  top = @color.mix(white, mix(0.16, 0.03, lens.cover(wall + 0.9)))
   stripe = lens.cover((abs(fract(at.x / 3) - 0.5) - 0.25) * 3)
   awning = distance_to_box(at + vec2(0, @half_size.y - 2), vec2(@half_size.x, 5))
 
   roof = paint(transparent, top, lens.cover(wall))
-  paint(roof, @color.mix(white, stripe * 0.9), lens.cover(awning))
+  paint(roof, @color.mix(white, stripe * 0.45), lens.cover(awning))
 }

@@ -11,7 +11,7 @@ import ./tracks { Tracks }
 
 // The page's legend shows these too.
 pub table hex_of(made: Choice) -> u32 {
-  :unhindered => 0x8f96bd
+  :unhindered => 0x7f87b5
   :wait       => 0xffd93d
   :race_ahead => 0x5cf58a
   :go_behind  => 0x3fcaff

@@ -7,19 +7,19 @@ import ../town/terrace { curb, house_front }
 import ../town/town { Block, Town }
 import ./lens { Lens, distance_to_line, shadow_fall }
 
-const deep_water = srgb(0x7db9c6)
-const shallows = srgb(0xb4e0da)
-const foam = srgb(0xe9f7f2)
-const quay_shadow = srgb(0x6aa3b2)
-const pavement = srgb(0xd8d0c4)
-const asphalt = srgb(0x33385a)
+const deep_water = srgb(0x14304f)
+const shallows = srgb(0x245c78)
+const foam = srgb(0x4f8ba1)
+const quay_shadow = srgb(0x112640)
+const pavement = srgb(0x4d4a6e)
+const asphalt = srgb(0x1b1d38)
 
 table color_of(ground: Ground) -> Rgb {
   :water  => deep_water
-  :houses => srgb(0xbfd0a4)
-  :shops  => srgb(0xd3ccbd)
-  :market => srgb(0xe6dcc3)
-  :park   => srgb(0x9cc887)
+  :houses => srgb(0x3d5560)
+  :shops  => srgb(0x4d4a6e)
+  :market => srgb(0x37324f)
+  :park   => srgb(0x35615c)
 }
 
 data Strip { from: Vec2, to: Vec2 }
@@ -47,7 +47,7 @@ fn plot_of(block: Block) -> Plot {
 
 pub fn Island.draw(self, edit pass: RenderPass, lens: Lens) {
   pass.fill(pixel => water_at(pixel.position_2d(), lens))
-  @draw_strips(edit pass, shallows, radius: 28, blur: 70, opacity: 0.4)
+  @draw_strips(edit pass, shallows, radius: 28, blur: 70, opacity: 0.25)
   @draw_strips(edit pass, foam, radius: 18 + sin(lens.seconds * 0.8), blur: 3, opacity: 0.8)
   @draw_strips(edit pass, quay_shadow, radius: house_front, blur: 2, shift: shadow_fall * 8)
   pass.draw_quads(

@@ -3,7 +3,7 @@ import shading { Camera2d, Rgb, Rgba, Vec2, saturate, srgb, vec2 }
 
 // Shadows fall this way, and this far for each meter of height.
 pub const shadow_fall = vec2(0.34, 0.42)
-pub const shadow_color = srgb(0x232046)
+pub const shadow_color = srgb(0x120f2a)
 
 // `pixel` is the width of a pixel in meters. `seconds` is real time, for things that sway and
 // ripple whether or not the day's clock is running.

@@ -52,8 +52,10 @@ pub fn Scene.draw(edit self, canvas: HTMLCanvasElement, lens: Lens, sight: Sight
 
 fn Festival.draw(self, edit pass: RenderPass, lens: Lens, sight: Sight) {
   marched = marched_by(sight.now)
+  marching = Bands(@route, @march.lineup, marched)
+  marching.draw_glow(edit pass)
   marks.draw(edit pass, signs.route_ahead(@route, marched), lens)
   @crowd.draw(edit pass, lens)
   marks.draw(edit pass, signs.barriers_down(sight.town, @march, @closed, sight.now), lens)
-  Bands(@route, @march.lineup, marched).draw(edit pass, lens)
+  marching.draw(edit pass, lens)
 }

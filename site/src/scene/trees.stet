@@ -8,8 +8,8 @@ import ../town/chart { Ground }
 import ../town/town { Town }
 import ./lens { Lens, paint, shadow_color, shadow_fall }
 
-const dark_leaves = srgb(0x559a6c)
-const light_leaves = srgb(0x9ac46f)
+const dark_leaves = srgb(0x2f665f)
+const light_leaves = srgb(0x518a6a)
 
 data Tree { at: Vec2, radius: F32, color: Rgb }
 
