@@ -37,7 +37,8 @@ task draw {
       edition = today.edition
     }
 
-    picture.draw(canvas, focus_on(canvas, frame_time), Sight { town: plan.island, now: clock.now })
+    sight = Sight { town: plan.island, now: clock.now, losses: today.report.losses }
+    picture.draw(canvas, focus_on(canvas, frame_time), sight)
   }
 }
 

@@ -1,4 +1,6 @@
 // The heavy work. A Planner stays in a worker, and the page asks it questions.
+import ../rules/census { Census, losses_by_home, trips_by_choice }
+import ../rules/choice { Choice }
 import ../rules/day { Day, Errand }
 import ../rules/parade { Parade }
 import ../rules/units { Time }
@@ -8,6 +10,18 @@ import ../town/town { Town }
 
 // How the whole day will go with this parade.
 pub data Forecast { march: Parade, tracks: Tracks, ends: Time, lost: Int }
+
+// How things stand at one moment. `losses` is by home, and `trips` is by choice.
+pub data Report { time: Time, census: Census, losses: List<Int>, trips: List<Int> }
+
+pub fn Report.before_the_day(island: Town) -> Report {
+  Report {
+    time: 0,
+    census: Census { yet_to_leave: residents.population },
+    losses: List.filled(island.homes.size, 0),
+    trips: List.filled(Choice.all.size, 0),
+  }
+}
 
 pub type Planner { town: Town, errands: List<Errand>, today: Day? = none }
 
@@ -27,4 +41,14 @@ pub fn Planner.plan(edit self, march: Parade) -> Forecast {
 
   @today = today
   forecast
+}
+
+pub fn Planner.report(self, time: Time) -> Report {
+  today = @today else return Report.before_the_day(@town)
+  Report {
+    time,
+    census: Census(today, time),
+    losses: losses_by_home(today, time, @town.homes.size),
+    trips: trips_by_choice(today, time),
+  }
 }

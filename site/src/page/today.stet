@@ -1,7 +1,8 @@
 // The day that's on show, which a worker works out from the plan.
 import worker
+import ./clock
 import ./plan
-import ./planner { Forecast, Planner }
+import ./planner { Forecast, Planner, Report }
 
 // This lags a moment behind the plan. The map draws the forecast's own parade, so that the bands
 // and the walkers always belong to the same day.
@@ -10,6 +11,7 @@ pub var forecast: Forecast? = none
 // This counts the forecasts, so that the map can tell when there's a new one.
 pub var edition = 0
 
+pub var report = Report.before_the_day(plan.island)
 pub var has_failed = false
 
 task consult_planner {
@@ -20,11 +22,14 @@ task consult_planner {
 
   loop {
     march = plan.march
-    if @forecast?.march != march {
+    is_stale = @forecast?.march != march
+    if is_stale {
       @forecast = await kept.run((edit it) => it.plan(march))
       @edition += 1
     }
 
+    now = clock.now
+    if is_stale or @report.time != now { @report = await kept.run(it => it.report(now)) }
     await sleep(100ms)
   }
 }

@@ -6,11 +6,10 @@ import shading {
 }
 import ../town/terrace { Building, curb, house_back, house_front }
 import ../town/town { Town }
+import ./doorsteps { darken, doorstep_color, gloom_of }
 import ./lens { Lens, distance_to_box, paint, shadow_color, shadow_fall }
 
 const step_depth = house_front - curb
-
-const lamplight = srgb(0xd9b79c)
 
 const house_colors = [
   srgb(0xa795bd), srgb(0xb89aac), srgb(0x9b93c0), srgb(0xbba0b2), srgb(0xa899b8),
@@ -52,14 +51,20 @@ fn roofs_of(buildings: [Building], kind: Kind, colors: [Rgb]) -> List<Roof> {
   })
 }
 
-pub fn Roofs.draw(self, edit pass: RenderPass, lens: Lens) {
+// `losses` has the milliseconds that each home has lost.
+pub fn Roofs.draw(self, edit pass: RenderPass, lens: Lens, losses: [Int]) {
+  glooms = gpu.Buffer.of(losses.map(gloom_of))
   draw_shadows(edit pass, @houses)
   draw_shadows(edit pass, @shops)
   pass.draw_quads(
     @houses,
     :premultiplied,
     roof => roof.quad(step_depth + lens.pixel),
-    (pixel, roof) => roof.house_at(roof.local(pixel.position_2d()), lens),
+    (pixel, roof) => roof.house_at(
+      roof.local(pixel.position_2d()),
+      glooms.items()[roof.index],
+      lens,
+    ),
   )
   pass.draw_quads(
     @shops,
@@ -92,16 +97,17 @@ fn Roof.local(self, place: Vec2) -> Vec2 {
   vec2((place - @center).dot(@inward.perpendicular()), (place - @center).dot(@inward))
 }
 
-fn Roof.house_at(self, at: Vec2, lens: Lens) -> Rgba {
+fn Roof.house_at(self, at: Vec2, gloom: F32, lens: Lens) -> Rgba {
   doorstep = distance_to_box(at + vec2(0, @half_size.y + 1), vec2(@half_size.x - 1.8, 1.3)) - 1
   chimney_at = vec2(random(Int(@index)) - 0.5, 0.45) * @half_size
   chimney = distance_to_box(at - chimney_at, vec2(0.7, 0.5))
+  slate = darken(@color, gloom)
   tiles = 1 - 0.1 * lens.detail(1.1) * fract(abs(at.y) / 1.1)
 
-  var color = paint(transparent, lamplight, lens.cover(doorstep))
+  var color = paint(transparent, doorstep_color(gloom), lens.cover(doorstep))
   color =
-    paint(color, @color * @sunlight(at, lens) * tiles, lens.cover(distance_to_box(at, @half_size)))
-  paint(color, @color * 0.45, lens.cover(chimney) * lens.detail(2.5))
+    paint(color, slate * @sunlight(at, lens) * tiles, lens.cover(distance_to_box(at, @half_size)))
+  paint(color, slate * 0.45, lens.cover(chimney) * lens.detail(2.5))
 }
 
 // The ridge runs along the street on most houses, and across it on every third.

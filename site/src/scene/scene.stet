@@ -18,7 +18,7 @@ import ./tracks { Tracks }
 import ./trees { Trees }
 
 // What there is to see in one frame, beyond what the scene keeps.
-pub data Sight { town: read Town, now: Time }
+pub data Sight { town: read Town, now: Time, losses: [Int] }
 
 // The parts of the picture that change with the plan.
 type Festival { march: Parade, route: Course, closed: Barriers, crowd: Crowd }
@@ -44,7 +44,7 @@ pub fn Scene.draw(edit self, canvas: HTMLCanvasElement, lens: Lens, sight: Sight
   Frame(canvas).render_to_screen(black, (edit pass) => {
     pass.camera = lens.camera
     @island.draw(edit pass, lens)
-    @roofs.draw(edit pass, lens)
+    @roofs.draw(edit pass, lens, sight.losses)
     @trees.draw(edit pass, lens)
     if @festival is some(festival) { festival.draw(edit pass, lens, sight) }
   })
