@@ -1,8 +1,55 @@
 @import "stet/look";
+@palette { color: #ff5d7a }
 
-body { margin: 0; }
-main { height: 100dvh; display: grid; }
+:root { color-scheme: dark; --panel: #14152b; --line: #2e3054; --quiet: #a3a7cc; --gold: #ffd75e; }
+body { margin: 0; background: var(--panel); }
 
-.map { position: relative; min-height: 0; background: #14304f; }
+main {
+  height: 100dvh;
+  display: grid;
+  grid-template: "header map" auto "aside map" minmax(0, 1fr) "aside footer" auto / 18.5rem minmax(0, 1fr);
+  background: var(--panel);
+  color: #f1eefb;
+  font-variant-numeric: tabular-nums;
+}
+
+main > header { grid-area: header; padding: 1.25rem 1.25rem 0.75rem; }
+main > header p { margin: 0.5rem 0 0; color: var(--quiet); }
+main > aside { grid-area: aside; padding: 0 1.25rem; overflow-y: auto; }
+main > footer { grid-area: footer; display: grid; gap: 0.6rem; padding: 0.75rem 1rem 0.75rem 0; }
+
+h1 { margin: 0; font: italic 700 1.55rem/1.15 Georgia, serif; color: var(--gold); }
+h2 { margin: 0 0 0.4rem; font-size: 0.72rem; letter-spacing: 0.09em; text-transform: uppercase; color: var(--quiet); }
+
+/* The map */
+.map { grid-area: map; position: relative; overflow: hidden; border-bottom-left-radius: 1rem; background: #14304f; }
 .map canvas { position: absolute; inset: 0; width: 100%; height: 100%; touch-action: none; }
-.notice { position: absolute; top: 0.75rem; left: 50%; translate: -50%; margin: 0; }
+.notice {
+  position: absolute; bottom: 0.75rem; left: 0.75rem; max-width: calc(100% - 5rem); margin: 0; padding: 0.3rem 0.8rem;
+  border-radius: 1rem; background: #14152bd9; pointer-events: none;
+}
+
+/* The figures */
+aside section { padding: 0.85rem 0; border-top: 1px solid var(--line); }
+aside p, aside dl, aside dd { margin: 0; }
+aside dl { display: grid; gap: 0.2rem; grid-template-columns: 1fr; }
+aside dl > div, .scale-ends { display: flex; justify-content: space-between; }
+aside dt { color: inherit; }
+aside dd { font-weight: 600; }
+.swatch { display: inline-block; width: 0.65rem; height: 0.65rem; margin-right: 0.5rem; border-radius: 50%; }
+.headline { color: var(--quiet); }
+.headline strong { display: block; font-size: 1.9rem; line-height: 1.15; color: #fff; }
+.scale { display: flex; margin: 0.6rem 0 0.2rem; overflow: hidden; border: 1px solid var(--line); border-radius: 0.4rem; }
+.scale .swatch { flex: 1; margin: 0; border-radius: 0; }
+.scale-ends { font-size: 0.75rem; color: var(--quiet); }
+
+/* The clock */
+.transport { display: flex; align-items: center; gap: 0.75rem; }
+.transport [role=timer] { font-size: 1.1rem; font-weight: 600; white-space: nowrap; }
+.transport input { flex: 1; min-width: 0; width: 0; }
+
+@media (max-width: 800px), (max-height: 520px) {
+  main { height: auto; grid-template: "header" auto "map" min(85dvh, 95vw) "footer" auto "aside" auto / minmax(0, 1fr); }
+  main > footer { padding: 0.75rem 1rem; }
+  .map { border-radius: 0; }
+}

@@ -1,6 +1,8 @@
 import ./page/clock
 import ./page/map { TownMap }
+import ./page/tallies { Choices, TimeLost, Whereabouts }
 import ./page/today
+import ./page/transport { Transport }
 
 task keep_time {
   var last_frame = await Window.next_frame()
@@ -12,5 +14,15 @@ task keep_time {
 }
 
 view Page() {
-  <main><TownMap/></main>
+  <main class="dark">
+    <header>
+      <h1>"Across the Parade"</h1>
+      <p>
+        "Everyone knows when each crossing will close, and takes the quickest way. Whom will your parade cut off?"
+      </p>
+    </header>
+    <TownMap/>
+    <footer><Transport/></footer>
+    <aside><TimeLost/><Choices/><Whereabouts/></aside>
+  </main>
 }

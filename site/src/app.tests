@@ -1,6 +1,13 @@
 import shading { Vec2 }
-import test_tabs { BrowserTab, TestColor, open_tab, role }
-import ./looking { brightness, color_of, colors_around, corner, develop, is_near, open_map }
+import test_tabs { BrowserTab, TestColor, css, open_tab, role, wait }
+import ./looking {
+  brightness, color_of, colors_around, corner, develop, is_near, open_map, stop_at,
+}
+import ./rules/census { Census, trips_by_choice }
+import ./rules/day { Day }
+import ./rules/parade { Parade }
+import ./town/residents
+import ./town/tour { Outline }
 import ./town/town { Town }
 
 with test_tabs
@@ -91,4 +98,63 @@ test "walkers stream ahead of the front, behind the tail and through the gap, or
 
   far_away = street_colors(tab, corner(15, 5), corner(15, 6))
   expect far_away.count(it => is_near(it, 0x7f87b5, slack: 45)) > 5
+}
+
+test "homes on the route go dark by the end of the day, and those far from it stay light" {
+  set_time_limit(2m)
+  tab = open_map()
+  stop_at(tab, 110)
+  develop(tab)
+  expect roof_brightness(tab, near: corner(10, 5).mix(corner(10, 6), 0.5)) < 50
+  expect roof_brightness(tab, near: corner(15, 13)) > 120
+}
+
+// The mean of the four homes that are nearest to a place.
+fn roof_brightness(tab: BrowserTab, near: Vec2) -> Int {
+  homes = Town().homes.sorted_by(home => (home.doorstep - near).length())
+  homes[..4].sum(home => brightness(color_of(tab, home.doorstep + home.inward * 6))) / 4
+}
+
+// ## The controls and the figures
+
+fn numbers_in(tab: BrowserTab, selector: Str) -> List<Int> {
+  tab.texts(css(selector)).map(text => text.replace(",", "").to_int() else panic("not a number"))
+}
+
+test "the page accounts for all forty thousand, and has them home by the end" {
+  set_time_limit(2m)
+  tab = open_tab("/")
+  stop_at(tab, 40)
+  expect tab.texts(css(".census dt"))
+    == ["Yet to set out", "Walking", "At a barrier", "At their errand", "Home again"]
+  expect numbers_in(tab, ".census dd").sum() == 40_000
+
+  built = Town()
+  march = Parade(built.streets, Outline.high_street.route(built), Outline.high_street.lineup())
+  planned = Day(built.streets, march, residents.errands(built))
+  Census { yet_to_leave, walking, waiting, visiting, home_again } = Census(planned, 2_400_000)
+  expect numbers_in(tab, ".census dd") == [yet_to_leave, walking, waiting, visiting, home_again]
+  expect numbers_in(tab, ".choices dd") == trips_by_choice(planned, 2_400_000)
+
+  stop_at(tab, planned.ends.ceil_div(60_000))
+  expect numbers_in(tab, ".census dd") == [0, 0, 0, 0, 40_000]
+  expect numbers_in(tab, ".choices dd").sum() == 80_000
+  hours = (planned.lost() + 1_800_000) / 3_600_000
+  expect tab.texts(css(".headline")) == ["{hours} hours so far, of {hours} in all"]
+
+  tab.click("Watch again")
+  expect tab.texts(role(:timer)) == ["7:15 pm"]
+}
+
+test "the clock runs at the chosen speed, and stops when it's paused" {
+  set_time_limit(2m)
+  tab = open_tab("/")
+  wait(3200ms)
+  expect tab.texts(role(:timer)) == ["7:39 pm"]
+  tab.click("90×")
+  wait(2s)
+  expect tab.texts(role(:timer)) == ["7:42 pm"]
+  tab.click("Pause")
+  wait(2s)
+  expect tab.texts(role(:timer)) == ["7:42 pm"]
 }

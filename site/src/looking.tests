@@ -7,7 +7,7 @@ import ./town/chart { Cell }
 pub fn open_map() -> BrowserTab {
   tab = open_blank_tab()
   tab.add_gpu()
-  tab.resize(1200, 800)
+  tab.resize(1440, 940)
   tab.visit("/")
   tab.set_gpu_drawing(false)
   wait(50ms)
@@ -17,6 +17,14 @@ pub fn open_map() -> BrowserTab {
 pub fn develop(tab: BrowserTab) {
   tab.set_gpu_drawing(true)
   wait(34ms)
+}
+
+// Stops the clock at this many minutes after seven, and waits for the figures to catch up.
+pub fn stop_at(tab: BrowserTab, minutes: Int) {
+  wait(150ms)
+  if tab.is_visible("Pause") { tab.click("Pause") }
+  tab.type("Time of day", "{minutes}")
+  wait(150ms)
 }
 
 pub fn corner(column: Int, row: Int) -> Vec2 { Cell { column, row }.place() }

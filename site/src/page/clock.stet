@@ -1,4 +1,5 @@
 // The day's clock.
+import ../rules/parade { steps_off }
 import ../rules/units { Time, minute }
 
 const first_hour = 7
@@ -21,6 +22,17 @@ pub fn advance(real_milliseconds: F64, day_ends: Time) {
   passed = (min(real_milliseconds, 250.0) * F64(factor)).to_int_clamped()
   @now = min(@now + passed, day_ends)
 }
+
+pub fn go_to(time: Time) { @now = time }
+
+pub fn start_again() {
+  @now = steps_off
+  @is_running = true
+}
+
+pub fn toggle() { @is_running = not @is_running }
+
+pub fn set_speed(chosen: Speed) { @speed = chosen }
 
 pub fn time_of_day(time: Time) -> Text {
   minutes = time / minute

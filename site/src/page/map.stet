@@ -52,7 +52,9 @@ fn focus_on(canvas: HTMLCanvasElement, frame_time: F64) -> Lens {
 pub view TownMap() {
   <div class="map">
     <canvas role="img" aria-label="A map of the island" on.mount={@screen = element}></canvas>
-    if @has_gpu == false {
+    if today.has_failed {
+      <p class="notice" role="alert">"The walkers couldn't be loaded. Try reloading the page."</p>
+    } else if @has_gpu == false {
       <p class="notice" role="alert">"The map needs a browser with WebGPU."</p>
     }
   </div>

@@ -1,0 +1,73 @@
+// The figures beside the map, which are its legend too.
+import shading { srgb }
+import ../rules/choice { Choice }
+import ../rules/units { minute }
+import ../scene/crowd { hex_of }
+import ../scene/doorsteps { darkest_minutes, doorstep_color }
+import ../town/residents { population }
+import ./swatch { Swatch }
+import ./today
+
+const hour = 60 * minute
+
+pub fn hours_in(time: Int) -> Int { (time + hour / 2).floor_div(hour) }
+
+expect [29, 30, 89, -31].map(minutes => hours_in(minutes * minute)) == [0, 1, 1, -1]
+
+table label_of(made: Choice) -> Str {
+  :unhindered => "Lost no time"
+  :wait       => "Waited at a barrier"
+  :race_ahead => "Raced ahead"
+  :go_behind  => "Went around behind"
+  :use_gap    => "Made for a gap"
+}
+
+pub view TimeLost() {
+  <section class="lost" aria-label="Time lost">
+    <h2>"Time lost"</h2>
+    <p class="headline">
+      <strong>{hours_in(today.report.losses.sum()).with_noun("hour", "hours")}</strong>
+      if today.forecast is some(forecast) {
+        " so far, of {hours_in(forecast.lost).with_commas()} in all"
+      }
+    </p>
+    <div class="scale">
+      for step in 0..=20 { <Swatch color={doorstep_color(F32(step) / 20)}/> }
+    </div>
+    <p class="scale-ends">
+      <span>"Minutes per doorstep: 0"</span><span>"{darkest_minutes}+"</span>
+    </p>
+  </section>
+}
+
+pub view Choices() {
+  <section class="choices" aria-label="Trips so far">
+    <h2>"Trips so far"</h2>
+    <dl>
+      for made in Choice.all {
+        <Tally count={today.report.trips[Int(made)]}>
+          <Swatch color={srgb(hex_of(made))}/>{label_of(made)}
+        </Tally>
+      }
+    </dl>
+  </section>
+}
+
+pub view Whereabouts() {
+  census = today.report.census
+
+  <section class="census" aria-label="Where everyone is">
+    <h2>"All {population.with_commas()} walkers"</h2>
+    <dl>
+      <Tally count={census.yet_to_leave}>"Yet to set out"</Tally>
+      <Tally count={census.walking}>"Walking"</Tally>
+      <Tally count={census.waiting}>"At a barrier"</Tally>
+      <Tally count={census.visiting}>"At their errand"</Tally>
+      <Tally count={census.home_again}>"Home again"</Tally>
+    </dl>
+  </section>
+}
+
+view Tally(count: Int, children: view()) {
+  <div><dt>children()</dt><dd>{count.with_commas()}</dd></div>
+}
