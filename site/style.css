@@ -1,5 +1,5 @@
 @import "stet/look";
-@palette { color: #ff5d7a }
+@palette { color: #ff5d7a; gray: cool }
 
 :root { color-scheme: dark; --panel: #14152b; --line: #2e3054; --quiet: #a3a7cc; --gold: #ffd75e; }
 body { margin: 0; background: var(--panel); }
@@ -34,7 +34,7 @@ aside section { padding: 0.85rem 0; border-top: 1px solid var(--line); }
 aside p, aside dl, aside dd { margin: 0; }
 aside dl { display: grid; gap: 0.2rem; grid-template-columns: 1fr; }
 aside dl > div, .scale-ends { display: flex; justify-content: space-between; }
-aside dt { color: inherit; }
+aside dt { color: inherit; font-size: inherit; }
 aside dd { font-weight: 600; }
 .swatch { display: inline-block; width: 0.65rem; height: 0.65rem; margin-right: 0.5rem; border-radius: 50%; }
 .headline { color: var(--quiet); }
@@ -42,6 +42,26 @@ aside dd { font-weight: 600; }
 .scale { display: flex; margin: 0.6rem 0 0.2rem; overflow: hidden; border: 1px solid var(--line); border-radius: 0.4rem; }
 .scale .swatch { flex: 1; margin: 0; border-radius: 0; }
 .scale-ends { font-size: 0.75rem; color: var(--quiet); }
+
+/* The lineup */
+.lineup { min-width: 0; }
+.length { display: flex; flex-wrap: wrap; align-items: center; gap: 0.25rem 0.75rem; }
+.length label { display: flex; align-items: center; gap: 0.75rem; }
+.length input { width: 9rem; }
+.length .size { min-width: 8.5rem; }
+.length .hint { margin-left: auto; color: var(--quiet); }
+.bands { display: flex; align-items: center; gap: 2px; padding: 0.4rem 2px 2px; overflow-x: auto; }
+.bands .front { margin-right: 0.4rem; font-size: 0.75rem; color: var(--quiet); white-space: nowrap; }
+.bands .swatch {
+  flex: 1 0 0.7rem; max-width: 5rem; height: 1.1rem; margin: 0; border-radius: 0.55rem;
+  background-image: radial-gradient(#fffc 0 1px, transparent 1.6px); background-size: 6px 6px; background-position: center;
+}
+.gap {
+  flex: none; width: 2.5rem; height: 1.9rem; border: 1px solid var(--line); border-radius: 0.4rem;
+  font-size: 0.75rem; text-align: center; color: var(--quiet); transition: width 0.15s;
+}
+.gap:hover { background: var(--line); }
+.gap[aria-pressed=true] { width: 4.5rem; border: 1px dashed #f0a6ff; background: none; color: #f0a6ff; }
 
 /* The clock */
 .transport { display: flex; align-items: center; gap: 0.75rem; }

@@ -1,4 +1,5 @@
 import ./page/clock
+import ./page/lineup { LineupEditor }
 import ./page/map { TownMap }
 import ./page/tallies { Choices, TimeLost, Whereabouts }
 import ./page/today
@@ -22,7 +23,7 @@ view Page() {
       </p>
     </header>
     <TownMap/>
-    <footer><Transport/></footer>
+    <footer><LineupEditor/><Transport/></footer>
     <aside><TimeLost/><Choices/><Whereabouts/></aside>
   </main>
 }

@@ -158,3 +158,29 @@ test "the clock runs at the chosen speed, and stops when it's paused" {
   wait(2s)
   expect tab.texts(role(:timer)) == ["7:42 pm"]
 }
+
+fn hours_in_all(tab: BrowserTab) -> Int {
+  wait(150ms)
+  words = tab.texts(css(".headline"))[0].replace(",", "").words().list().map(word => word.to_int())
+  words[words.size - 3] else panic("there's no forecast")
+}
+
+test "a longer parade costs more time, and a gap wins some back" {
+  set_time_limit(2m)
+  tab = open_tab("/")
+  at_first = hours_in_all(tab)
+  expect tab.texts(css(".size")) == ["11 bands, 740 m"]
+
+  tab.type("Length", "18")
+  longer = hours_in_all(tab)
+  expect tab.texts(css(".size")) == ["18 bands, 1,160 m"] and longer > at_first
+
+  tab.click("Gap behind band 11")
+  expect tab.texts(css(".size")) == ["18 bands, 1,240 m"] and hours_in_all(tab) < longer
+  tab.click("Gap behind band 11")
+  expect hours_in_all(tab) == longer
+
+  tab.type("Length", "1")
+  expect tab.texts(css(".size")) == ["1 band, 60 m"] and tab.count(css(".gap")) == 0
+  expect hours_in_all(tab) < at_first / 10
+}

@@ -10,6 +10,10 @@ pub fn open_map() -> BrowserTab {
   tab.resize(1440, 940)
   tab.visit("/")
   tab.set_gpu_drawing(false)
+
+  // Whatever is around the map, it gets two pixels for every three meters.
+  box = tab.bounding_box(css("canvas"))
+  tab.resize(1440 + 1160 - box.width.to_int_clamped(), 940 + 800 - box.height.to_int_clamped())
   wait(50ms)
   tab
 }

@@ -1,5 +1,5 @@
 // The parade that's being planned, and the island that it's on.
-import ../rules/parade { Parade }
+import ../rules/parade { BandCount, Parade }
 import ../town/tour { Outline }
 import ../town/town { Town }
 
@@ -8,3 +8,8 @@ pub var route = Outline.high_street.route(@island)
 pub var lineup = Outline.high_street.lineup()
 
 pub live march = Parade(@island.streets, @route, @lineup)
+
+// The clock keeps its place through these, so that two lineups can be compared at the same moment.
+pub fn set_band_count(count: BandCount) { @lineup = @lineup.with_band_count(count) }
+
+pub fn toggle_gap(behind_band: Size) { @lineup = @lineup.with_gap_toggled(behind_band) }

@@ -15,6 +15,8 @@ const rank_spacing = 3.0
 const float_radius = 9.5
 const glow_reach = 75.0
 
+pub fn uniform_of(band: Size) -> Rgb { uniforms[band % uniforms.size] }
+
 data Canopy { at: Vec2, radius: F32, color: Rgb, turn: F32 }
 
 pub type Bands { ribbons: List<Mark> = [], players: List<Mark> = [], canopies: List<Canopy> = [] }
@@ -22,7 +24,7 @@ pub type Bands { ribbons: List<Mark> = [], players: List<Mark> = [], canopies: L
 pub fn Bands.new(route: Course, lineup: Lineup, marched: F32) -> Bands {
   var bands = Bands {}
   for band in 0..lineup.band_count() {
-    bands.add_band(route, marched - F32(lineup.offset(band)), uniforms[band % uniforms.size])
+    bands.add_band(route, marched - F32(lineup.offset(band)), uniform_of(band))
   }
 
   bands

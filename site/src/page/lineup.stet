@@ -1,0 +1,45 @@
+// The controls for the parade's length and its gaps.
+import ../rules/parade { most_bands }
+import ../scene/bands { uniform_of }
+import ./plan
+import ./swatch { Swatch }
+
+pub view LineupEditor() {
+  <section class="lineup" aria-label="Bands and gaps">
+    <div class="length">
+      <label>
+        "Length"
+        <input
+          type="range"
+          min="1"
+          max={most_bands}
+          value={plan.lineup.band_count()}
+          on.input={plan.set_band_count(value)}
+        />
+      </label>
+      <span class="size">
+        "{plan.lineup.band_count().with_noun("band", "bands")}, {plan.lineup.meters().with_commas()} m"
+      </span>
+      <span class="hint">"Press between two bands to open a gap."</span>
+    </div>
+    <div class="bands">
+      <span class="front">"◀ Front"</span>
+      <Swatch color={uniform_of(0)}/>
+      for band, is_open in plan.lineup.gaps key band {
+        <Gap band={band} is_open={is_open}/>
+        <Swatch color={uniform_of(band + 1)}/>
+      }
+    </div>
+  </section>
+}
+
+view Gap(band: Size, is_open: Bool) {
+  <button
+    class="plain gap"
+    aria-label="Gap behind band {band + 1}"
+    aria-pressed={is_open}
+    on.click={plan.toggle_gap(band)}
+  >
+    if is_open { "gap" } else { "+" }
+  </button>
+}
