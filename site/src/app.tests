@@ -184,3 +184,20 @@ test "a longer parade costs more time, and a gap wins some back" {
   expect tab.texts(css(".size")) == ["1 band, 60 m"] and tab.count(css(".gap")) == 0
   expect hours_in_all(tab) < at_first / 10
 }
+
+test "the best place for one more gap is marked, and saves what it says" {
+  set_time_limit(2m)
+  tab = open_tab("/")
+  tab.click("Pause")
+  tab.type("Length", "4")
+  before = hours_in_all(tab)
+  wait(2s)
+  expect tab.name_of(css(".gap.best")) == "Gap behind band 2"
+  promised = tab.texts(css(".gap.best"))[0].replace("−", "-").to_int() else panic("not a number")
+
+  tab.click(css(".gap.best"))
+  expect tab.texts(css(".gap")) == ["+", "gap", "+"]
+
+  // Each figure is rounded by itself, so they can be an hour apart.
+  expect promised < -10 and (hours_in_all(tab) - before - promised).abs() <= 1
+}

@@ -1,8 +1,10 @@
 // The controls for the parade's length and its gaps.
 import ../rules/parade { most_bands }
 import ../scene/bands { uniform_of }
+import ./advice
 import ./plan
 import ./swatch { Swatch }
+import ./tallies { hours_in }
 
 pub view LineupEditor() {
   <section class="lineup" aria-label="Bands and gaps">
@@ -20,7 +22,7 @@ pub view LineupEditor() {
       <span class="size">
         "{plan.lineup.band_count().with_noun("band", "bands")}, {plan.lineup.meters().with_commas()} m"
       </span>
-      <span class="hint">"Press between two bands to open a gap."</span>
+      <span class="hint">"Press between two bands to open a gap. Each shows the change in hours lost."</span>
     </div>
     <div class="bands">
       <span class="front">"◀ Front"</span>
@@ -36,10 +38,13 @@ pub view LineupEditor() {
 view Gap(band: Size, is_open: Bool) {
   <button
     class="plain gap"
+    class.best={advice.best_gap == band}
     aria-label="Gap behind band {band + 1}"
     aria-pressed={is_open}
     on.click={plan.toggle_gap(band)}
   >
-    if is_open { "gap" } else { "+" }
+    if is_open { "gap" } else if advice.changes.get(band) is some(change) { {signed(hours_in(change))} } else { "+" }
   </button>
 }
+
+fn signed(number: Int) -> Text { if number < 0 { "−{-number}" } else { "+{number}" } }

@@ -43,6 +43,8 @@ pub fn Planner.plan(edit self, march: Parade) -> Forecast {
   forecast
 }
 
+pub fn Planner.lost_to(self, march: Parade) -> Int { Day(@town.streets, march, @errands).lost() }
+
 pub fn Planner.report(self, time: Time) -> Report {
   today = @today else return Report.before_the_day(@town)
   Report {

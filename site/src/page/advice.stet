@@ -1,0 +1,49 @@
+// What each gap would be worth. A second worker plans the whole day again for every one.
+import worker
+import ../rules/parade { Parade }
+import ./plan
+import ./planner { Planner }
+
+// `changes[k]` is how much more time would be lost if the gap behind band k were opened or closed.
+// The list fills up from the front.
+data Advice { march: Parade, changes: List<Int> }
+
+var latest: Advice? = none
+
+// Advice on an earlier plan is never shown.
+pub live changes: List<Int> = if @latest is some(advice) and advice.march == plan.march {
+  advice.changes
+} else {
+  []
+}
+
+// The band behind which one more gap would save most, once they've all been tried.
+pub live best_gap = best_of(@changes, plan.lineup.gaps)
+
+fn best_of(tried: [Int], gaps: [Bool]) -> Int? {
+  if tried.size < gaps.size { return none }
+  List
+    .filled_by(gaps.size, band => Int(band))
+    .filter(band => not gaps[band] and tried[band] < 0)
+    .min_by(band => tried[band])
+}
+
+expect best_of([-5, -9, -7], [false, true, false]) == 2
+expect best_of([-5], [false, false]) is none
+expect best_of([4, 0], [false, false]) is none
+
+task weigh_gaps {
+  restart on plan.march
+
+  // This lets the day itself be planned first, and lets a slider come to rest.
+  await sleep(1s)
+  var kept = await worker.keep(() => Planner()) else return
+  march = plan.march
+  lost = await kept.run(it => it.lost_to(march))
+  var found = List<Int>()
+  for band in 0..march.lineup.gaps.size {
+    other = Parade { ..march, lineup: march.lineup.with_gap_toggled(band) }
+    found.push(await kept.run(it => it.lost_to(other)) - lost)
+    @latest = Advice { march, changes: found }
+  }
+}
