@@ -13,7 +13,7 @@ import ./town/town { Town }
 with test_tabs
 
 test "the island has water, streets, bridges, houses, shops and trees" {
-  set_time_limit(2m)
+  set_time_limit(8m)
   tab = open_map()
   develop(tab)
   built = Town()
@@ -43,7 +43,7 @@ fn is_uniform(color: TestColor) -> Bool { color.r > 190 and color.r > color.g + 
 
 // At 7:38 the front of the parade is 986 m along, its gap is around 700 m, and its tail is at 246.
 test "the bands are where the clock says, with a gap among them and dashes ahead" {
-  set_time_limit(2m)
+  set_time_limit(8m)
   tab = open_map()
   develop(tab)
 
@@ -67,7 +67,7 @@ fn has_barrier(tab: BrowserTab, junction: Vec2, toward: Vec2) -> Bool {
 }
 
 test "barriers are down beside the parade, and up ahead of it" {
-  set_time_limit(2m)
+  set_time_limit(8m)
   tab = open_map()
   develop(tab)
   expect has_barrier(tab, corner(7, 7), toward: corner(7, 8))
@@ -85,7 +85,7 @@ fn is_yellow(color: TestColor) -> Bool { color.g > color.b + 70 and color.r > co
 fn is_lilac(color: TestColor) -> Bool { color.b > color.g + 55 and color.r > color.g + 40 }
 
 test "walkers stream ahead of the front, behind the tail and through the gap, or wait" {
-  set_time_limit(2m)
+  set_time_limit(8m)
   tab = open_map()
   develop(tab)
 
@@ -101,7 +101,7 @@ test "walkers stream ahead of the front, behind the tail and through the gap, or
 }
 
 test "homes on the route go dark by the end of the day, and those far from it stay light" {
-  set_time_limit(2m)
+  set_time_limit(8m)
   tab = open_map()
   stop_at(tab, 110)
   develop(tab)
@@ -122,7 +122,7 @@ fn numbers_in(tab: BrowserTab, selector: Str) -> List<Int> {
 }
 
 test "the page accounts for all forty thousand, and has them home by the end" {
-  set_time_limit(2m)
+  set_time_limit(8m)
   tab = open_tab("/")
   stop_at(tab, 40)
   expect tab.texts(css(".census dt"))
@@ -147,7 +147,7 @@ test "the page accounts for all forty thousand, and has them home by the end" {
 }
 
 test "the clock runs at the chosen speed, and stops when it's paused" {
-  set_time_limit(2m)
+  set_time_limit(8m)
   tab = open_tab("/")
   wait(3200ms)
   expect tab.texts(role(:timer)) == ["7:39 pm"]
@@ -166,7 +166,7 @@ fn hours_in_all(tab: BrowserTab) -> Int {
 }
 
 test "a longer parade costs more time, and a gap wins some back" {
-  set_time_limit(2m)
+  set_time_limit(8m)
   tab = open_tab("/")
   at_first = hours_in_all(tab)
   expect tab.texts(css(".size")) == ["11 bands, 740 m"]
@@ -186,7 +186,7 @@ test "a longer parade costs more time, and a gap wins some back" {
 }
 
 test "the best place for one more gap is marked, and saves what it says" {
-  set_time_limit(2m)
+  set_time_limit(8m)
   tab = open_tab("/")
   tab.click("Pause")
   tab.type("Length", "4")

@@ -45,18 +45,28 @@ pub fn Crowd.move_to(edit self, now: Time) {
 
 // Those whom the parade has put out are drawn second, so that the others never hide them.
 pub fn Crowd.draw(self, edit pass: RenderPass, lens: Lens) {
-  for is_put_out in [false, true] {
-    pass.draw_quads(
-      @figures,
-      :premultiplied,
-      figure => if (figure.choice > 0) == is_put_out {
-        quad_of(figure, lens)
-      } else {
-        Quad.square(figure.at, 0)
-      },
-      (pixel, figure) => color_at(figure, pixel.position_2d(), lens),
-    )
-  }
+  @draw_layer(edit pass, lens, is_put_out: false)
+  @draw_layer(edit pass, lens, is_put_out: true)
+}
+
+const quad_corners = [vec2(-1, -1), vec2(1, -1), vec2(-1, 1), vec2(-1, 1), vec2(1, -1), vec2(1, 1)]
+
+// One long list of triangles is much quicker than 40,000 instances where the GPU is in software.
+fn Crowd.draw_layer(self, edit pass: RenderPass, lens: Lens, is_put_out: Bool) {
+  pass.draw(
+    :triangles,
+    @figures.size * quad_corners.size,
+    1,
+    :premultiplied,
+    (vertex, _) => {
+      figure = @figures.items()[vertex / quad_corners.size]
+      if figure.presence == 0 or (figure.choice > 0) != is_put_out { return none }
+      (quad, corner) = (quad_of(figure, lens), quad_corners[vertex % quad_corners.size])
+      place = quad.center + quad.across * corner.x + quad.down * corner.y
+      (lens.camera.project(place), (figure, place))
+    },
+    (_, (figure, place), _) => color_at(figure, place, lens),
+  )
 }
 
 // From far away, people are drawn larger than life.
@@ -76,11 +86,7 @@ fn tail_of(figure: Figure, lens: Lens) -> Vec2 {
 }
 
 fn quad_of(figure: Figure, lens: Lens) -> Quad {
-  Quad.stroke(
-    tail_of(figure, lens),
-    figure.at,
-    radius_of(figure, lens) + lens.pixel * figure.presence,
-  )
+  Quad.stroke(tail_of(figure, lens), figure.at, radius_of(figure, lens) + lens.pixel)
 }
 
 // From close by, a dot turns out to be a head and a pair of shoulders.
