@@ -61,6 +61,7 @@ aside dd { font-weight: 600; }
   font-size: 0.75rem; text-align: center; color: var(--quiet); transition: width 0.15s;
 }
 .gap:hover { background: var(--line); }
+.gap.best { border-color: var(--gold); background: var(--gold); color: var(--panel); font-weight: 700; }
 .gap[aria-pressed=true] { width: 4.5rem; border: 1px dashed #f0a6ff; background: none; color: #f0a6ff; }
 
 /* The clock */

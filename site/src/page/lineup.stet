@@ -22,7 +22,9 @@ pub view LineupEditor() {
       <span class="size">
         "{plan.lineup.band_count().with_noun("band", "bands")}, {plan.lineup.meters().with_commas()} m"
       </span>
-      <span class="hint">"Press between two bands to open a gap. Each shows the change in hours lost."</span>
+      <span class="hint">
+        "Press between two bands to open a gap. Each shows the change in hours lost."
+      </span>
     </div>
     <div class="bands">
       <span class="front">"◀ Front"</span>
@@ -43,8 +45,16 @@ view Gap(band: Size, is_open: Bool) {
     aria-pressed={is_open}
     on.click={plan.toggle_gap(band)}
   >
-    if is_open { "gap" } else if advice.changes.get(band) is some(change) { {signed(hours_in(change))} } else { "+" }
+    if is_open {
+      "gap"
+    } else if advice.changes.get(band) is some(change) {
+      {signed(hours_in(change))}
+    } else {
+      "+"
+    }
   </button>
 }
 
-fn signed(number: Int) -> Text { if number < 0 { "−{-number}" } else { "+{number}" } }
+fn signed(number: Int) -> Text {
+  if number < 0 { "−{-number}" } else { "+{number}" }
+}
