@@ -1,18 +1,7 @@
-import ./page/clock
 import ./page/lineup { LineupEditor }
 import ./page/map { TownMap }
 import ./page/tallies { Choices, TimeLost, Whereabouts }
-import ./page/today
 import ./page/transport { Transport }
-
-task keep_time {
-  var last_frame = await Window.next_frame()
-  loop {
-    frame = await Window.next_frame()
-    if today.forecast is some(forecast) { clock.advance(frame - last_frame, forecast.ends) }
-    last_frame = frame
-  }
-}
 
 view Page() {
   <main class="dark">

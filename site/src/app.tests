@@ -115,6 +115,22 @@ fn roof_brightness(tab: BrowserTab, near: Vec2) -> Int {
   homes[..4].sum(home => brightness(color_of(tab, home.doorstep + home.inward * 6))) / 4
 }
 
+fn is_confetti(color: TestColor) -> Bool { color.r > 150 and color.r > color.g + 20 }
+
+test "confetti lies where the parade has been, and not where it has yet to go" {
+  set_time_limit(8m)
+  tab = open_map()
+  develop(tab)
+  (passed, to_come) = (corner(1, 6).mix(corner(2, 6), 0.6), corner(16, 4).mix(corner(17, 4), 0.5))
+  expect colors_around(tab, passed, 4).count(is_confetti) > 24
+  expect colors_around(tab, to_come, 4).count(is_confetti) < 20
+
+  stop_at(tab, 125)
+  develop(tab)
+  expect colors_around(tab, passed, 4).count(is_confetti) > 24
+  expect colors_around(tab, to_come, 4).count(is_confetti) > 24
+}
+
 // ## The controls and the figures
 
 fn numbers_in(tab: BrowserTab, selector: Str) -> List<Int> {

@@ -25,6 +25,7 @@ pub fn develop(tab: BrowserTab) {
 
 // Stops the clock at this many minutes after seven, and waits for the figures to catch up.
 pub fn stop_at(tab: BrowserTab, minutes: Int) {
+  tab.set_gpu_drawing(false)
   wait(150ms)
   if tab.is_visible("Pause") { tab.click("Pause") }
   tab.type("Time of day", "{minutes}")

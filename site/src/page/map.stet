@@ -37,7 +37,7 @@ task draw {
       edition = today.edition
     }
 
-    sight = Sight { town: plan.island, now: clock.now, losses: today.report.losses }
+    sight = Sight { town: plan.island, now: clock.now, losses: today.report.losses, litter: today.litter }
     picture.draw(canvas, focus_on(canvas, frame_time), sight)
   }
 }

@@ -1,5 +1,6 @@
 // The day that's on show, which a worker works out from the plan.
 import worker
+import ../rules/litter { Litter }
 import ./clock
 import ./plan
 import ./planner { Forecast, Planner, Report }
@@ -13,6 +14,24 @@ pub var edition = 0
 
 pub var report = Report.before_the_day(plan.island)
 pub var has_failed = false
+
+// This outlasts the day.
+pub var litter = Litter()
+
+task keep_time {
+  var last_frame = await Window.next_frame()
+  loop {
+    frame = await Window.next_frame()
+    pass_time(frame - last_frame)
+    last_frame = frame
+  }
+}
+
+fn pass_time(real_milliseconds: F64) {
+  shown = @forecast else return
+  clock.advance(real_milliseconds, shown.ends)
+  @litter.strew(shown.march, clock.now)
+}
 
 task consult_planner {
   var kept = await worker.keep(() => Planner()) else {

@@ -3,11 +3,13 @@ import browser
 import graphics { Frame, RenderPass }
 import shading { black }
 import ../rules/barriers { Barriers }
+import ../rules/litter { Litter }
 import ../rules/parade { Parade }
 import ../rules/units { Time }
 import ../town/town { Town }
 import ./bands { Bands }
 import ./buildings { Roofs }
+import ./confetti
 import ./course { Course, marched_by }
 import ./crowd { Crowd }
 import ./ground { Island }
@@ -18,7 +20,7 @@ import ./tracks { Tracks }
 import ./trees { Trees }
 
 // What there is to see in one frame, beyond what the scene keeps.
-pub data Sight { town: read Town, now: Time, losses: [Int] }
+pub data Sight { town: read Town, now: Time, losses: [Int], litter: read Litter }
 
 // The parts of the picture that change with the plan.
 type Festival { march: Parade, route: Course, closed: Barriers, crowd: Crowd }
@@ -53,9 +55,19 @@ pub fn Scene.draw(edit self, canvas: HTMLCanvasElement, lens: Lens, sight: Sight
 fn Festival.draw(self, edit pass: RenderPass, lens: Lens, sight: Sight) {
   marched = marched_by(sight.now)
   marching = Bands(@route, @march.lineup, marched)
+  @draw_litter(edit pass, lens, sight)
   marching.draw_glow(edit pass)
   marks.draw(edit pass, signs.route_ahead(@route, marched), lens)
   @crowd.draw(edit pass, lens)
   marks.draw(edit pass, signs.barriers_down(sight.town, @march, @closed, sight.now), lens)
   marching.draw(edit pass, lens)
+  marks.draw(edit pass, confetti.airborne(@route, marched, lens), lens)
+}
+
+// What earlier parades left is faded, so that this one's progress stands out.
+fn Festival.draw_litter(self, edit pass: RenderPass, lens: Lens, sight: Sight) {
+  var fresh = Litter()
+  fresh.strew(@march, sight.now)
+  confetti.draw_fallen(edit pass, sight.town, sight.litter, lens, opacity: 0.16)
+  confetti.draw_fallen(edit pass, sight.town, fresh, lens, opacity: 1)
 }
