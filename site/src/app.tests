@@ -131,6 +131,15 @@ test "confetti lies where the parade has been, and not where it has yet to go" {
   expect colors_around(tab, to_come, 4).count(is_confetti) > 24
 }
 
+test "zooming in draws everything twice as far from the middle" {
+  set_time_limit(8m)
+  tab = open_map()
+  tab.click("Zoom in")
+  develop(tab)
+  band = corner(10, 7).mix(corner(10, 6), 0.5)
+  expect colors_around(tab, band * 2, 4).all(it => it.r > 150)
+}
+
 // ## The controls and the figures
 
 fn numbers_in(tab: BrowserTab, selector: Str) -> List<Int> {

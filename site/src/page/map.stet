@@ -2,16 +2,17 @@
 import browser
 import gpu
 import graphics
+import extra/zoomable/buttons { Buttons }
 import ../scene/lens { Lens }
 import ../scene/scene { Scene, Sight }
 import ./clock
 import ./plan
+import ./pointer
 import ./today
-import ./viewport { Viewport }
+import ./viewport { closest_zoom }
 
 var screen: HTMLCanvasElement? = none
 var has_gpu: Bool? = none
-var shown = Viewport { width: 1, height: 1 }
 
 // A browser may take its GPU away, as after a long sleep, and then have none for a while.
 task find_gpu {
@@ -37,21 +38,43 @@ task draw {
       edition = today.edition
     }
 
-    sight = Sight { town: plan.island, now: clock.now, losses: today.report.losses, litter: today.litter }
+    sight = Sight {
+      town: plan.island,
+      now: clock.now,
+      losses: today.report.losses,
+      litter: today.litter,
+    }
+
     picture.draw(canvas, focus_on(canvas, frame_time), sight)
   }
 }
 
 fn focus_on(canvas: HTMLCanvasElement, frame_time: F64) -> Lens {
   graphics.resize_to_display(canvas)
-  (@shown.width, @shown.height) = (F64(canvas.client_width), F64(canvas.client_height))
-  camera = @shown.camera()
+  pointer.resize(F64(canvas.client_width), F64(canvas.client_height))
+  camera = pointer.shown.camera()
   Lens { camera, pixel: camera.size.x / F32(max(canvas.width, 1)), seconds: F32(frame_time / 1000) }
 }
 
 pub view TownMap() {
   <div class="map">
-    <canvas role="img" aria-label="A map of the island" on.mount={@screen = element}></canvas>
+    <canvas
+      role="img"
+      aria-label="A map of the island"
+      tabindex="0"
+      on.mount={@screen = element}
+      on.pointerdown={pointer.press(event)}
+      on.pointermove={pointer.move(event)}
+      on.pointerup={pointer.lift(event)}
+      on.pointercancel={pointer.cancel(event)}
+      on.wheel={pointer.turn_wheel(event)}
+      on.keydown={pointer.press_key(event)}
+    ></canvas>
+    <Buttons
+      can_zoom_in={pointer.shown.zoom.scale < closest_zoom}
+      can_zoom_out={pointer.shown.zoom.scale > 1}
+      on.zoom={pointer.zoom_by(value)}
+    />
     if today.has_failed {
       <p class="notice" role="alert">"The walkers couldn't be loaded. Try reloading the page."</p>
     } else if @has_gpu == false {

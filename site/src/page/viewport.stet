@@ -1,16 +1,24 @@
 // Which part of the island the map shows. Points are in CSS pixels from the map's top left corner.
 import shading { Camera2d, Vec2, vec2 }
+import extra/gestures { Motion }
 import extra/zoomable/zoom { Extent, Zoom, point_at }
 
 // The island and a margin of water, in meters.
 const chart_width = 1740.0
 const chart_height = 1200.0
 
+pub const closest_zoom = 12.0
+
 pub data Viewport { width: F64, height: F64, zoom: Zoom = Zoom.new() }
 
 fn Viewport.extents(self) -> (Extent, Extent) {
   fit = min(@width / chart_width, @height / chart_height)
   (Extent(@width, chart_width * fit), Extent(@height, chart_height * fit))
+}
+
+pub fn Viewport.follow(edit self, motion: Motion) {
+  (across, down) = @extents()
+  @zoom.follow(motion, across, down, closest_zoom)
 }
 
 pub fn Viewport.place_at(self, x: F64, y: F64) -> Vec2 {

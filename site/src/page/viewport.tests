@@ -1,0 +1,16 @@
+test "the whole island fits in a wide window and in a tall one, and isn't stretched" {
+  wide = Viewport { width: 2000, height: 600 }.camera()
+  expect (wide.size - vec2(4000, 1200)).length() < 0.01
+    and (wide.top_left + wide.size / 2).length() < 0.01
+  expect (Viewport { width: 435, height: 800 }.camera().size - vec2(1740, 3200)).length() < 0.01
+}
+
+test "zooming keeps a place under the pointer, and dragging takes it along" {
+  var shown = Viewport { width: 870, height: 600 }
+  place = shown.place_at(300, 200)
+  shown.follow(Motion { x: 300, y: 200, scale: 4 })
+  expect (shown.place_at(300, 200) - place).length() < 0.01
+    and (shown.camera().size.y - 300).abs() < 0.01
+  shown.follow(Motion { x: 350, y: 180, dx: 50, dy: -20 })
+  expect (shown.place_at(350, 180) - place).length() < 0.01
+}
