@@ -24,6 +24,9 @@ h2 { margin: 0 0 0.4rem; font-size: 0.72rem; letter-spacing: 0.09em; text-transf
 /* The map */
 .map { grid-area: map; position: relative; overflow: hidden; border-bottom-left-radius: 1rem; background: #14304f; }
 .map canvas { position: absolute; inset: 0; width: 100%; height: 100%; touch-action: none; }
+.tool-draw { cursor: crosshair; }
+.tool-move { cursor: grab; }
+.tools { position: absolute; top: 0.75rem; left: 0.75rem; }
 .notice {
   position: absolute; bottom: 0.75rem; left: 0.75rem; max-width: calc(100% - 5rem); margin: 0; padding: 0.3rem 0.8rem;
   border-radius: 1rem; background: #14152bd9; pointer-events: none;
@@ -37,6 +40,9 @@ aside dl > div, .scale-ends { display: flex; justify-content: space-between; }
 aside dt { color: inherit; font-size: inherit; }
 aside dd { font-weight: 600; }
 .swatch { display: inline-block; width: 0.65rem; height: 0.65rem; margin-right: 0.5rem; border-radius: 50%; }
+.outlines { display: flex; flex-wrap: wrap; gap: 0.25rem; }
+.outlines button { padding-inline: 0.45rem; }
+.outlines [aria-pressed=true] { color: var(--gold); }
 .headline { color: var(--quiet); }
 .headline strong { display: block; font-size: 1.9rem; line-height: 1.15; color: #fff; }
 .scale { display: flex; margin: 0.6rem 0 0.2rem; overflow: hidden; border: 1px solid var(--line); border-radius: 0.4rem; }

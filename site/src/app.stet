@@ -1,7 +1,9 @@
 import ./page/lineup { LineupEditor }
 import ./page/map { TownMap }
+import ./page/plan
 import ./page/tallies { Choices, TimeLost, Whereabouts }
 import ./page/transport { Transport }
+import ./town/tour { Outline }
 
 view Page() {
   <main class="dark">
@@ -13,6 +15,23 @@ view Page() {
     </header>
     <TownMap/>
     <footer><LineupEditor/><Transport/></footer>
-    <aside><TimeLost/><Choices/><Whereabouts/></aside>
+    <aside><Outlines/><TimeLost/><Choices/><Whereabouts/></aside>
   </main>
+}
+
+view Outlines() {
+  <section aria-label="Ready-made parades">
+    <h2>"Ready-made parades"</h2>
+    <div class="outlines">
+      for outline in Outline.all {
+        <button
+          class="small"
+          aria-pressed={plan.route == outline.route(plan.island)}
+          on.click={plan.adopt(outline)}
+        >
+          {outline.title}
+        </button>
+      }
+    </div>
+  </section>
 }

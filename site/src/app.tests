@@ -1,7 +1,7 @@
 import shading { Vec2 }
 import test_tabs { BrowserTab, TestColor, css, open_tab, role, wait }
 import ./looking {
-  brightness, color_of, colors_around, corner, develop, is_near, open_map, stop_at,
+  brightness, color_of, colors_around, corner, develop, drag_through, is_near, open_map, stop_at,
 }
 import ./rules/census { Census, trips_by_choice }
 import ./rules/day { Day }
@@ -129,6 +129,39 @@ test "confetti lies where the parade has been, and not where it has yet to go" {
   develop(tab)
   expect colors_around(tab, passed, 4).count(is_confetti) > 24
   expect colors_around(tab, to_come, 4).count(is_confetti) > 24
+}
+
+test "a drawn route is inked in and then marched, and the old confetti stays, faded" {
+  set_time_limit(8m)
+  tab = open_map()
+  drag_through(tab, [corner(9, 0), corner(9, 3), corner(9, 5)])
+  develop(tab)
+  first_street = corner(9, 0).mix(corner(9, 1), 0.5)
+  expect is_near(color_of(tab, first_street), 0xff6b81)
+  expect tab.texts(css(".notice")) == ["Let go to send the parade off. Go back to rub out."]
+
+  tab.pointer_up()
+  expect tab.texts(role(:timer)) == ["7:15 pm"]
+  stop_at(tab, 18)
+  develop(tab)
+  expect colors_around(tab, first_street, 2).count(it => it.r > 200) > 20
+  expect not is_near(color_of(tab, first_street), 0xff6b81, slack: 5)
+
+  old_street = colors_around(tab, corner(1, 6).mix(corner(2, 6), 0.6), 4)
+  expect old_street.count(is_confetti) == 0 and old_street.count(it => it.r > it.b + 10) > 15
+}
+
+test "a drag with the other tool moves the map, and leaves the parade alone" {
+  set_time_limit(8m)
+  tab = open_map()
+  tab.click("Zoom in")
+  tab.click("Move the map")
+  band = corner(10, 7).mix(corner(10, 6), 0.5)
+  drag_through(tab, [band * 2, corner(6, 4)])
+  tab.pointer_up()
+  develop(tab)
+  expect colors_around(tab, corner(6, 4), 4).all(it => it.r > 150)
+  expect tab.texts(role(:timer)) == ["7:38 pm"]
 }
 
 test "zooming in draws everything twice as far from the middle" {

@@ -41,6 +41,15 @@ pub fn point_of(tab: BrowserTab, place: Vec2) -> (F64, F64) {
   (box.width / 2 + F64(place.x) * scale, box.height / 2 + F64(place.y) * scale)
 }
 
+// Presses on the first place and drags through the rest, without letting go.
+pub fn drag_through(tab: BrowserTab, places: [Vec2]) {
+  for k, place in places {
+    (x, y) = point_of(tab, place)
+    tab.point_at(css("canvas"), x, y)
+    if k == 0 { tab.pointer_down() }
+  }
+}
+
 pub fn color_of(tab: BrowserTab, place: Vec2) -> TestColor {
   (x, y) = point_of(tab, place)
   tab.color_at(css("canvas"), x, y)

@@ -3,16 +3,26 @@ import browser
 import gpu
 import graphics
 import extra/zoomable/buttons { Buttons }
+import ../rules/streets { Junction }
 import ../scene/lens { Lens }
 import ../scene/scene { Scene, Sight }
 import ./clock
 import ./plan
-import ./pointer
+import ./pointer { Tool }
 import ./today
 import ./viewport { closest_zoom }
 
 var screen: HTMLCanvasElement? = none
 var has_gpu: Bool? = none
+
+// A new route stays inked in until its day has been worked out.
+live sketched: List<Junction> = if pointer.drawing is some(route) {
+  route.junctions
+} else if today.forecast?.march.stops != plan.march.stops {
+  plan.route
+} else {
+  []
+}
 
 // A browser may take its GPU away, as after a long sleep, and then have none for a while.
 task find_gpu {
@@ -43,6 +53,7 @@ task draw {
       now: clock.now,
       losses: today.report.losses,
       litter: today.litter,
+      sketch: @sketched,
     }
 
     picture.draw(canvas, focus_on(canvas, frame_time), sight)
@@ -56,11 +67,19 @@ fn focus_on(canvas: HTMLCanvasElement, frame_time: F64) -> Lens {
   Lens { camera, pixel: camera.size.x / F32(max(canvas.width, 1)), seconds: F32(frame_time / 1000) }
 }
 
+live hint: Str = match pointer.drawing {
+  some(route) if route.is_full() => "That's as far as the bands can march."
+  some(_) => "Let go to send the parade off. Go back to rub out."
+  none if pointer.tool == :move => "Drag to move the map. Scroll or pinch to zoom."
+  none => "Drag along the streets to draw a route."
+}
+
 pub view TownMap() {
   <div class="map">
     <canvas
       role="img"
       aria-label="A map of the island"
+      class="tool-{pointer.tool.name}"
       tabindex="0"
       on.mount={@screen = element}
       on.pointerdown={pointer.press(event)}
@@ -70,6 +89,11 @@ pub view TownMap() {
       on.wheel={pointer.turn_wheel(event)}
       on.keydown={pointer.press_key(event)}
     ></canvas>
+    <div class="tools segmented" role="group" aria-label="What a drag does">
+      for tool in Tool.all {
+        <button aria-pressed={pointer.tool == tool} on.click={pointer.choose_tool(tool)}>{tool.title}</button>
+      }
+    </div>
     <Buttons
       can_zoom_in={pointer.shown.zoom.scale < closest_zoom}
       can_zoom_out={pointer.shown.zoom.scale > 1}
@@ -79,6 +103,8 @@ pub view TownMap() {
       <p class="notice" role="alert">"The walkers couldn't be loaded. Try reloading the page."</p>
     } else if @has_gpu == false {
       <p class="notice" role="alert">"The map needs a browser with WebGPU."</p>
+    } else {
+      <p class="notice" role="status">{@hint}</p>
     }
   </div>
 }

@@ -5,6 +5,7 @@ import shading { black }
 import ../rules/barriers { Barriers }
 import ../rules/litter { Litter }
 import ../rules/parade { Parade }
+import ../rules/streets { Junction }
 import ../rules/units { Time }
 import ../town/town { Town }
 import ./bands { Bands }
@@ -20,7 +21,7 @@ import ./tracks { Tracks }
 import ./trees { Trees }
 
 // What there is to see in one frame, beyond what the scene keeps.
-pub data Sight { town: read Town, now: Time, losses: [Int], litter: read Litter }
+pub data Sight { town: read Town, now: Time, losses: [Int], litter: read Litter, sketch: [Junction] }
 
 // The parts of the picture that change with the plan.
 type Festival { march: Parade, route: Course, closed: Barriers, crowd: Crowd }
@@ -49,6 +50,7 @@ pub fn Scene.draw(edit self, canvas: HTMLCanvasElement, lens: Lens, sight: Sight
     @roofs.draw(edit pass, lens, sight.losses)
     @trees.draw(edit pass, lens)
     if @festival is some(festival) { festival.draw(edit pass, lens, sight) }
+    marks.draw(edit pass, signs.sketched(sight.town, sight.sketch), lens)
   })
 }
 

@@ -2,11 +2,12 @@
 import shading { Vec2, srgb, white }
 import ../rules/barriers { Barriers }
 import ../rules/parade { Parade }
+import ../rules/streets { Junction }
 import ../rules/units { Time }
 import ../town/terrace { curb, junction_radius }
 import ../town/town { Town }
 import ./course { Course }
-import ./marks { Mark, dot }
+import ./marks { Mark, dot, line_through }
 
 const route_color = srgb(0xff6b81)
 const barrier_red = srgb(0xf2352f)
@@ -30,7 +31,14 @@ pub fn route_ahead(route: Course, marched: F32) -> List<Mark> {
   marks
 }
 
-fn roundel(at: Vec2) -> [Mark; 3] {
+// A route that someone is drawing is a bold line with a white edge.
+pub fn sketched(town: Town, junctions: [Junction]) -> List<Mark> {
+  places = junctions.map(junction => town.junctions[junction])
+  ends = [places.first(), places.last()].filter_map(end => end)
+  line_through(places, 7, white.opaque()) + line_through(places, 4.5, route_color.opaque()) + ends.flat_map(roundel)
+}
+
+fn roundel(at: Vec2) -> List<Mark> {
   [dot(at, 8, white.opaque()), dot(at, 6, route_color.opaque()), dot(at, 2.5, white.opaque())]
 }
 

@@ -1,0 +1,40 @@
+// A route that's being drawn.
+import ./streets { Junction, Streets }
+
+// A longer parade would still be marching after the streets had emptied.
+pub const most_junctions = 44
+
+// Going back over this many junctions rubs them out. Touching an earlier one does nothing, so that
+// a slip of the hand can't undo a long route.
+const eraser_reach = 3
+
+// A route never comes back to a junction, since the parade would run into itself.
+pub type Sketch { pub readonly junctions: List<Junction> = [] }
+  claim @junctions.size <= most_junctions
+  claim every later in 0..@junctions.size {
+    every earlier in 0..later { @junctions[earlier] != @junctions[later] }
+  }
+
+pub fn Sketch.new() -> Sketch { Sketch {} }
+
+pub fn Sketch.is_full(self) -> Bool { @junctions.size == most_junctions }
+
+// Follows the streets toward a junction, for as long as there's a fresh one that's nearer to it.
+pub fn Sketch.reach_for(edit self, network: Streets, target: Junction) {
+  if @junctions.find(target) is some(at) {
+    if @junctions.size - 1 - at <= eraser_reach { @junctions.truncate(at + 1) }
+    return
+  }
+
+  while not @is_full() and @step_toward(network, target) is some(next) { @junctions.push(next) }
+}
+
+fn Sketch.step_toward(self, network: Streets, target: Junction) -> Junction? {
+  claim if result is some(next) { not @junctions.has(next) }
+
+  here = @junctions.last() else return target
+  remaining = network.distance(here, target)
+  network.links[here]
+    .filter(link => not @junctions.has(link.to) and network.distance(link.to, target) < remaining)
+    .min_by(link => link.meters + network.distance(link.to, target))?.to
+}

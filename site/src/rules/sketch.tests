@@ -1,0 +1,26 @@
+import ./samples { grid }
+
+fn drawn(targets: [Junction], side: Size = 3) -> List<Junction> {
+  network = grid(side)
+  var sketch = Sketch()
+  for target in targets { sketch.reach_for(network, target) }
+  sketch.junctions
+}
+
+test "a quick stroke fills in the junctions that it skipped" {
+  expect drawn([0, 2, 8]) == [0, 1, 2, 5, 8]
+}
+
+test "going back rubs out the last few junctions, but not a whole loop" {
+  expect drawn([0, 2, 8, 1]) == [0, 1]
+  expect drawn([0, 2, 8, 0]) == [0, 1, 2, 5, 8]
+}
+
+test "a route stops at its limit" { expect drawn([0, 19, 399, 380], side: 20).size == 44 }
+
+type Corner = Int where 0 <= it < 16
+
+test "any scribble gives a route along the streets" (targets: List<Corner>) {
+  route = drawn(targets.map(target => Junction(target)), side: 4)
+  for k in 1..route.size { expect grid(4).link(route[k - 1], route[k]) is not none }
+}
