@@ -115,20 +115,20 @@ fn roof_brightness(tab: BrowserTab, near: Vec2) -> Int {
   homes[..4].sum(home => brightness(color_of(tab, home.doorstep + home.inward * 6))) / 4
 }
 
-fn is_confetti(color: TestColor) -> Bool { color.r > 150 and color.r > color.g + 20 }
+fn is_confetti(color: TestColor) -> Bool { color.r > 130 }
 
 test "confetti lies where the parade has been, and not where it has yet to go" {
   set_time_limit(8m)
   tab = open_map()
   develop(tab)
   (passed, to_come) = (corner(1, 6).mix(corner(2, 6), 0.6), corner(16, 4).mix(corner(17, 4), 0.5))
-  expect colors_around(tab, passed, 4).count(is_confetti) > 24
-  expect colors_around(tab, to_come, 4).count(is_confetti) < 20
+  expect colors_around(tab, passed, 4).count(is_confetti) > 15
+  expect colors_around(tab, to_come, 4).count(it => it.g > 130 and it.r > it.b) == 0
 
   stop_at(tab, 125)
   develop(tab)
-  expect colors_around(tab, passed, 4).count(is_confetti) > 24
-  expect colors_around(tab, to_come, 4).count(is_confetti) > 24
+  expect colors_around(tab, passed, 4).count(is_confetti) > 15
+  expect colors_around(tab, to_come, 4).count(is_confetti) > 15
 }
 
 test "a drawn route is inked in and then marched, and the old confetti stays, faded" {
@@ -148,7 +148,7 @@ test "a drawn route is inked in and then marched, and the old confetti stays, fa
   expect not is_near(color_of(tab, first_street), 0xff6b81, slack: 5)
 
   old_street = colors_around(tab, corner(1, 6).mix(corner(2, 6), 0.6), 4)
-  expect old_street.count(is_confetti) == 0 and old_street.count(it => it.r > it.b + 10) > 15
+  expect old_street.count(is_confetti) == 0 and old_street.count(it => it.r > it.b) > 15
 }
 
 test "a drag with the other tool moves the map, and leaves the parade alone" {

@@ -3,23 +3,23 @@ import gpu
 import graphics { RenderPass }
 import math { tau }
 import shading {
-  Quad, Rgb, Rgba, Vec2, direction, floor, fract, mix, random, sin, smoothstep, srgb, vec2,
+  Quad, Rgb, Rgba, Vec2, direction, floor, fract, mix, random, sin, smoothstep, srgb, transparent, vec2,
 }
 import ../rules/litter { Litter }
 import ../town/town { Town }
 import ./course { Course, lane }
-import ./lens { Lens, distance_to_box, distance_to_line }
+import ./lens { Lens, distance_to_box, distance_to_line, paint }
 import ./marks { Mark }
 
 const papers = [
-  srgb(0xff5d7a), srgb(0xffc24d), srgb(0xfff1e0), srgb(0xff5fc0), srgb(0xff8a3d), srgb(0x6fe3d8),
+  srgb(0xff5d7a), srgb(0xffc24d), srgb(0xfff1e0), srgb(0xff5fc0), srgb(0xa08cff), srgb(0x6fe3d8),
 ]
 
 // No fleck lands further than this from the middle of the street.
-const spread = 13.0
+const spread = 15.0
 
 // The ground is divided into squares of this size, and each may have one fleck in it.
-const square = 1.3
+const square = 3.2
 
 const airborne_count = 260
 const seconds_aloft = 2.6
@@ -48,19 +48,30 @@ pub fn draw_fallen(edit pass: RenderPass, town: Town, ground: Litter, lens: Lens
   )
 }
 
-// A fleck depends only on its square, so it's in the same place whichever parade dropped it.
+// Three grids of squares, each turned its own way, hide one another's rows.
 fn Drift.color_at(self, place: Vec2, lens: Lens) -> Rgba {
-  cell = (place / square).map(floor)
-  seed = 5 * (cell.x + cell.y * 2048).to_int_clamped(-9_000_000, 9_000_000)
-  middle = (cell + vec2(random(seed), random(seed + 1)) * 0.3 + 0.35) * square
-  off_center = distance_to_line(middle, @from, @to)
-  density =
-    0.8 * smoothstep(lane + 1.5, 2, off_center) + 0.15 * smoothstep(spread, lane, off_center)
+  var color = transparent
+  for layer in 0..3 {
+    fleck = @fleck_at(place, layer, lens)
+    color = paint(color, fleck.rgb(), fleck.a)
+  }
 
-  fleck =
-    distance_to_box((place - middle).rotate(direction(random(seed + 2) * tau)), vec2(0.4, 0.22))
-  cover = mix(0.5, lens.cover(fleck), lens.detail(2 * square))
-  paper(seed + 3).opaque() * if random(seed + 4) < density { cover } else { 0 }
+  color
+}
+
+// A fleck depends only on its square, so it's in the same place whichever parade dropped it.
+fn Drift.fleck_at(self, place: Vec2, layer: Int, lens: Lens) -> Rgba {
+  angle = F32(layer) * 0.55 + 0.3
+  cell = (place.rotate(direction(angle)) / square).map(floor)
+  seed = 5 * (layer + 3 * (cell.x + cell.y * 2048).to_int_clamped(-9_000_000, 9_000_000))
+  middle = ((cell + vec2(random(seed), random(seed + 1)) * 0.5 + 0.25) * square).rotate(direction(-angle))
+
+  off_center = distance_to_line(middle, @from, @to)
+  density = 0.75 * smoothstep(lane + 2, 3, off_center) + 0.25 * smoothstep(spread - 1, lane, off_center)
+  if random(seed + 2) >= density { return transparent }
+
+  edge = distance_to_box((place - middle).rotate(direction(random(seed + 3) * tau)), vec2(0.5, 0.28))
+  paper(seed + 4).with_alpha(lens.cover(edge) * 0.85)
 }
 
 // The leading float throws up a plume for as long as it's on the route.

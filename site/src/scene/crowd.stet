@@ -1,7 +1,7 @@
 // All the walkers, each in the color of what they chose to do about the parade.
 import gpu
 import graphics { RenderPass }
-import shading { Quad, Rgb, Rgba, Vec2, saturate, srgb, transparent, vec2 }
+import shading { Quad, Rgb, Rgba, Vec2, saturate, srgb, transparent, vec2, white }
 import ../rules/choice { Choice }
 import ../rules/units { Time }
 import ../town/town { Town }
@@ -99,10 +99,10 @@ fn color_at(figure: Figure, place: Vec2, lens: Lens) -> Rgba {
   shoulders = vec2(at.dot(figure.heading) * (1 + 0.7 * closeness), at.cross(figure.heading))
 
   var painted = paint(transparent, color, streak * fading * 0.6)
-  painted = paint(painted, color, lens.cover(shoulders.length() - radius))
+  painted = paint(painted, color * (1 - 0.3 * closeness), lens.cover(shoulders.length() - radius))
   paint(
     painted,
-    color * 0.25,
-    closeness * lens.cover((at - figure.heading * 0.1).length() - radius * 0.42),
+    color.mix(white, 0.3),
+    closeness * lens.cover((at - figure.heading * 0.1).length() - radius * 0.5),
   )
 }

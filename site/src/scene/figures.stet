@@ -1,5 +1,5 @@
 // Works out where a walker stands, from their track and the time. This runs on the GPU.
-import shading { Vec2, mix, random, saturate, sin, smoothstep }
+import shading { Vec2, direction, mix, random, saturate, sin, smoothstep }
 import ../town/terrace { Building, curb, junction_radius }
 import ../town/town { Town }
 import ./course { lane }
@@ -142,7 +142,7 @@ fn visiting(walker: Int, now: u32, visit: Waypoint, place: Place) -> Figure {
     place.inward * mix(11, 22, random(3 * walker + 2)) + place.inward.perpendicular() * (wander * 7)
   Figure {
     at: place.doorstep + stroll * from_stall,
-    heading: place.inward,
+    heading: direction(F32(walker % 7) + wander),
     presence: if place.is_stall { 1 } else { 0 },
   }
 }

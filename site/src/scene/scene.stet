@@ -70,6 +70,6 @@ fn Festival.draw(self, edit pass: RenderPass, lens: Lens, sight: Sight) {
 fn Festival.draw_litter(self, edit pass: RenderPass, lens: Lens, sight: Sight) {
   var fresh = Litter()
   fresh.strew(@march, sight.now)
-  confetti.draw_fallen(edit pass, sight.town, sight.litter, lens, opacity: 0.16)
+  confetti.draw_fallen(edit pass, sight.town, sight.litter, lens, opacity: 0.22)
   confetti.draw_fallen(edit pass, sight.town, fresh, lens, opacity: 1)
 }
