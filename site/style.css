@@ -28,9 +28,16 @@ h2 { margin: 0 0 0.4rem; font-size: 0.72rem; letter-spacing: 0.09em; text-transf
 .tool-move { cursor: grab; }
 .tools { position: absolute; top: 0.75rem; left: 0.75rem; }
 .notice {
-  position: absolute; bottom: 0.75rem; left: 0.75rem; max-width: calc(100% - 5rem); margin: 0; padding: 0.3rem 0.8rem;
+  position: absolute; bottom: 0.75rem; left: 0.75rem; max-width: calc(100% - 8.5rem); margin: 0; padding: 0.3rem 0.8rem;
   border-radius: 1rem; background: #14152bd9; pointer-events: none;
 }
+
+.story {
+  grid-area: map; place-self: start end; z-index: 1; width: 15rem; margin: 0.75rem; padding: 0.75rem;
+  border: 1px solid var(--line); border-radius: 0.75rem; background: #14152bee; font-size: 0.8rem;
+}
+.story p { margin: 0 0 0.4rem; }
+.story .icon { float: right; margin: -0.5rem -0.5rem 0 0; }
 
 /* The figures */
 aside section { padding: 0.85rem 0; border-top: 1px solid var(--line); }
@@ -76,7 +83,10 @@ aside dd { font-weight: 600; }
 .transport input { flex: 1; min-width: 0; width: 0; }
 
 @media (max-width: 800px), (max-height: 520px) {
-  main { height: auto; grid-template: "header" auto "map" min(85dvh, 95vw) "footer" auto "aside" auto / minmax(0, 1fr); }
+  main { height: auto; grid-template: "header" auto "map" min(85dvh, 108vw) "story" auto "footer" auto "aside" auto / minmax(0, 1fr); }
   main > footer { padding: 0.75rem 1rem; }
   .map { border-radius: 0; }
+  .notice { font-size: 0.7rem; }
+  .story { grid-area: story; justify-self: stretch; width: auto; margin-bottom: 0; }
+  .bands { flex-wrap: wrap; }
 }

@@ -1,7 +1,9 @@
 import ./page/lineup { LineupEditor }
 import ./page/map { TownMap }
 import ./page/plan
+import ./page/story { HouseholdCard }
 import ./page/tallies { Choices, TimeLost, Whereabouts }
+import ./page/today
 import ./page/transport { Transport }
 import ./town/tour { Outline }
 
@@ -14,6 +16,7 @@ view Page() {
       </p>
     </header>
     <TownMap/>
+    if today.chosen is some(household) { <HouseholdCard chosen={household}/> }
     <footer><LineupEditor/><Transport/></footer>
     <aside><Outlines/><TimeLost/><Choices/><Whereabouts/></aside>
   </main>

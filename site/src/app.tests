@@ -1,11 +1,13 @@
-import shading { Vec2 }
+import shading { Vec2, vec2 }
 import test_tabs { BrowserTab, TestColor, css, open_tab, role, wait }
 import ./looking {
   brightness, color_of, colors_around, corner, develop, drag_through, is_near, open_map, stop_at,
 }
 import ./rules/census { Census, trips_by_choice }
 import ./rules/day { Day }
+import ./rules/household { Household }
 import ./rules/parade { Parade }
+import ./scene/crowd { hex_of }
 import ./town/residents
 import ./town/tour { Outline }
 import ./town/town { Town }
@@ -164,6 +166,48 @@ test "a drag with the other tool moves the map, and leaves the parade alone" {
   expect tab.texts(role(:timer)) == ["7:38 pm"]
 }
 
+test "tapping a house tells its story, and shows its worst trip and who is making it" {
+  set_time_limit(8m)
+  built = Town()
+  home = built.home_near(corner(11, 8) + vec2(-20, 20)) else panic("there's a house there")
+  known = Household(high_street_day(built), built.streets, home)
+  leg = known.worst.leg
+  expect (known.lost, leg.lost, leg.choice) == (29_330, 18_525, :use_gap)
+
+  tab = open_map()
+  drag_through(tab, [built.homes[home].doorstep + built.homes[home].inward * 7])
+  tab.pointer_up()
+  wait(200ms)
+  expect tab.texts(css(".story h2, .story p")) == [
+    "17 people live here",
+    "Over the evening, they lose 30 seconds between them.",
+    "The unluckiest starts home at 7:39, makes for a gap and loses 19 seconds. Dots show the usual way.",
+  ]
+
+  // The walker is followed to a minute at which they're between two junctions.
+  (from, to) = (leg.trip.crossings[1], leg.trip.crossings[2])
+  stop_at(tab, from.entered.ceil_div(60_000))
+  develop(tab)
+  (start, end) = (built.junctions[from.junction], built.junctions[to.junction])
+  expect colors_around(tab, start.mix(end, 0.5), 3).any(it => is_near(it, Int(hex_of(leg.choice))))
+  walked = F32(from.entered.ceil_div(60_000) * 60_000 - from.entered) / F32(leg.journey.pace) - 12
+  heading = (end - start).normalize_or_zero()
+  ring_edge = start + heading * walked + heading.perpendicular() * 19
+  expect colors_around(tab, ring_edge, 4).count(it => is_near(it, 0xffffff)) > 4
+
+  tab.set_gpu_drawing(false)
+  tab.click("Watch that trip")
+  expect tab.texts(role(:timer)) == ["7:39 pm"]
+  tab.click("Close")
+  wait(200ms)
+  expect tab.count(css(".story")) == 0
+}
+
+fn high_street_day(built: Town) -> Day {
+  march = Parade(built.streets, Outline.high_street.route(built), Outline.high_street.lineup())
+  Day(built.streets, march, residents.errands(built))
+}
+
 test "zooming in draws everything twice as far from the middle" {
   set_time_limit(8m)
   tab = open_map()
@@ -187,9 +231,7 @@ test "the page accounts for all forty thousand, and has them home by the end" {
     == ["Yet to set out", "Walking", "At a barrier", "At their errand", "Home again"]
   expect numbers_in(tab, ".census dd").sum() == 40_000
 
-  built = Town()
-  march = Parade(built.streets, Outline.high_street.route(built), Outline.high_street.lineup())
-  planned = Day(built.streets, march, residents.errands(built))
+  planned = high_street_day(Town())
   Census { yet_to_leave, walking, waiting, visiting, home_again } = Census(planned, 2_400_000)
   expect numbers_in(tab, ".census dd") == [yet_to_leave, walking, waiting, visiting, home_again]
   expect numbers_in(tab, ".choices dd") == trips_by_choice(planned, 2_400_000)

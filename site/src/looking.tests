@@ -14,7 +14,7 @@ pub fn open_map() -> BrowserTab {
   // Whatever is around the map, it gets two pixels for every three meters.
   box = tab.bounding_box(css("canvas"))
   tab.resize(1440 + 1160 - box.width.to_int_clamped(), 940 + 800 - box.height.to_int_clamped())
-  wait(50ms)
+  wait(70ms)
   tab
 }
 

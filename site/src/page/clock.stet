@@ -25,8 +25,10 @@ pub fn advance(real_milliseconds: F64, day_ends: Time) {
 
 pub fn go_to(time: Time) { @now = time }
 
-pub fn start_again() {
-  @now = steps_off
+pub fn start_again() { play_from(steps_off) }
+
+pub fn play_from(time: Time) {
+  @now = time
   @is_running = true
 }
 

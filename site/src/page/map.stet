@@ -6,6 +6,7 @@ import extra/zoomable/buttons { Buttons }
 import ../rules/streets { Junction }
 import ../scene/lens { Lens }
 import ../scene/scene { Scene, Sight }
+import ../scene/trail { trail_of }
 import ./clock
 import ./plan
 import ./pointer { Tool }
@@ -23,6 +24,8 @@ live sketched: List<Junction> = if pointer.drawing is some(route) {
 } else {
   []
 }
+
+live chosen_trail = today.chosen.map(household => trail_of(plan.island, household)) else []
 
 // A browser may take its GPU away, as after a long sleep, and then have none for a while.
 task find_gpu {
@@ -54,6 +57,8 @@ task draw {
       losses: today.report.losses,
       litter: today.litter,
       sketch: @sketched,
+      trail: @chosen_trail,
+      followed: today.chosen?.worst.walker,
     }
 
     picture.draw(canvas, focus_on(canvas, frame_time), sight)
@@ -71,7 +76,7 @@ live hint: Str = match pointer.drawing {
   some(route) if route.is_full() => "That's as far as the bands can march."
   some(_) => "Let go to send the parade off. Go back to rub out."
   none if pointer.tool == :move => "Drag to move the map. Scroll or pinch to zoom."
-  none => "Drag along the streets to draw a route."
+  none => "Drag along the streets to draw a route. Tap a house to hear its story."
 }
 
 pub view TownMap() {
@@ -91,7 +96,9 @@ pub view TownMap() {
     ></canvas>
     <div class="tools segmented" role="group" aria-label="What a drag does">
       for tool in Tool.all {
-        <button aria-pressed={pointer.tool == tool} on.click={pointer.choose_tool(tool)}>{tool.title}</button>
+        <button aria-pressed={pointer.tool == tool} on.click={pointer.choose_tool(tool)}>
+          {tool.title}
+        </button>
       }
     </div>
     <Buttons

@@ -2,6 +2,7 @@
 import ../rules/census { Census, losses_by_home, trips_by_choice }
 import ../rules/choice { Choice }
 import ../rules/day { Day, Errand }
+import ../rules/household { Household }
 import ../rules/parade { Parade }
 import ../rules/units { Time }
 import ../scene/tracks { Tracks }
@@ -44,6 +45,10 @@ pub fn Planner.plan(edit self, march: Parade) -> Forecast {
 }
 
 pub fn Planner.lost_to(self, march: Parade) -> Int { Day(@town.streets, march, @errands).lost() }
+
+pub fn Planner.visit(self, home: Size?) -> Household? {
+  Household(try @today, @town.streets, try home)
+}
 
 pub fn Planner.report(self, time: Time) -> Report {
   today = @today else return Report.before_the_day(@town)

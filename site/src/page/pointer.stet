@@ -2,13 +2,17 @@
 import extra/gestures { Motion, Pointers }
 import ../rules/sketch { Sketch }
 import ./plan
+import ./today
 import ./viewport { Viewport }
 
 // A stroke has to come within this many meters of a junction to take the route there.
 const snap_distance = 38.0
 
 // What a drag does.
-pub table Tool | title: Str { draw | "Draw a route"; move | "Move the map" }
+pub table Tool | title: Str {
+  draw         | "Draw a route"
+  move         | "Move the map"
+}
 
 pub var tool = Tool.draw
 pub var shown = Viewport { width: 1, height: 1 }
@@ -41,8 +45,13 @@ fn draw_to(event: PointerEvent) {
 }
 
 pub fn lift(event: PointerEvent) {
-  @pointers.lift(event)
-  if @drawing.take() is some(route) and route.junctions.size >= 2 { plan.set_route(route.junctions) }
+  if @pointers.lift(event) {
+    today.choose_home(plan.island.home_near(@shown.place_at(event.x, event.y)))
+  }
+
+  if @drawing.take() is some(route) and route.junctions.size >= 2 {
+    plan.set_route(route.junctions)
+  }
 }
 
 pub fn cancel(event: PointerEvent) {

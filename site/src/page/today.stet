@@ -1,5 +1,6 @@
 // The day that's on show, which a worker works out from the plan.
 import worker
+import ../rules/household { Household }
 import ../rules/litter { Litter }
 import ./clock
 import ./plan
@@ -17,6 +18,11 @@ pub var has_failed = false
 
 // This outlasts the day.
 pub var litter = Litter()
+
+var chosen_home: Size? = none
+pub var chosen: Household? = none
+
+pub fn choose_home(home: Size?) { @chosen_home = home }
 
 task keep_time {
   var last_frame = await Window.next_frame()
@@ -46,6 +52,9 @@ task consult_planner {
       @forecast = await kept.run((edit it) => it.plan(march))
       @edition += 1
     }
+
+    home = @chosen_home
+    if is_stale or @chosen?.home != home { @chosen = await kept.run(it => it.visit(home)) }
 
     now = clock.now
     if is_stale or @report.time != now { @report = await kept.run(it => it.report(now)) }

@@ -3,7 +3,8 @@ import gpu
 import graphics { RenderPass }
 import math { tau }
 import shading {
-  Quad, Rgb, Rgba, Vec2, direction, floor, fract, mix, random, sin, smoothstep, srgb, transparent, vec2,
+  Quad, Rgb, Rgba, Vec2, direction, floor, fract, mix, random, sin, smoothstep, srgb, transparent,
+  vec2,
 }
 import ../rules/litter { Litter }
 import ../town/town { Town }
@@ -64,13 +65,16 @@ fn Drift.fleck_at(self, place: Vec2, layer: Int, lens: Lens) -> Rgba {
   angle = F32(layer) * 0.55 + 0.3
   cell = (place.rotate(direction(angle)) / square).map(floor)
   seed = 5 * (layer + 3 * (cell.x + cell.y * 2048).to_int_clamped(-9_000_000, 9_000_000))
-  middle = ((cell + vec2(random(seed), random(seed + 1)) * 0.5 + 0.25) * square).rotate(direction(-angle))
+  middle =
+    ((cell + vec2(random(seed), random(seed + 1)) * 0.5 + 0.25) * square).rotate(direction(-angle))
 
   off_center = distance_to_line(middle, @from, @to)
-  density = 0.75 * smoothstep(lane + 2, 3, off_center) + 0.25 * smoothstep(spread - 1, lane, off_center)
+  density =
+    0.75 * smoothstep(lane + 2, 3, off_center) + 0.25 * smoothstep(spread - 1, lane, off_center)
   if random(seed + 2) >= density { return transparent }
 
-  edge = distance_to_box((place - middle).rotate(direction(random(seed + 3) * tau)), vec2(0.5, 0.28))
+  edge =
+    distance_to_box((place - middle).rotate(direction(random(seed + 3) * tau)), vec2(0.5, 0.28))
   paper(seed + 4).with_alpha(lens.cover(edge) * 0.85)
 }
 

@@ -49,6 +49,23 @@ pub fn Crowd.draw(self, edit pass: RenderPass, lens: Lens) {
   @draw_layer(edit pass, lens, is_put_out: true)
 }
 
+// Only the GPU knows where the walker is, so the ring looks that up as it's drawn.
+pub fn Crowd.draw_ring(self, edit pass: RenderPass, lens: Lens, walker: Size) {
+  radius = 3 + 7 * lens.pixel
+  pass.draw_quads(
+    gpu.Buffer.of([u32(walker)]),
+    :alpha,
+    index => Quad.square(
+      @figures.items()[index].at,
+      1.5 * radius * @figures.items()[index].presence,
+    ),
+    (pixel, _) => {
+      distance = (pixel.uv - 0.5).length() * 3 * radius
+      white.with_alpha(lens.cover((distance - radius).abs() - radius * 0.16))
+    },
+  )
+}
+
 const quad_corners = [vec2(-1, -1), vec2(1, -1), vec2(-1, 1), vec2(-1, 1), vec2(1, -1), vec2(1, 1)]
 
 // One long list of triangles is much quicker than 40,000 instances where the GPU is in software.

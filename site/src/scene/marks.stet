@@ -9,7 +9,12 @@ pub data Mark { from: Vec2, to: Vec2, radius: F32, color: Rgba }
 pub fn dot(at: Vec2, radius: F32, color: Rgba) -> Mark { Mark { from: at, to: at, radius, color } }
 
 pub fn line_through(places: [Vec2], radius: F32, color: Rgba) -> List<Mark> {
-  List.filled_by(max(places.size - 1, 0), k => Mark { from: places[k], to: places[k + 1], radius, color })
+  List.filled_by(max(places.size - 1, 0), k => Mark {
+    from: places[k],
+    to: places[k + 1],
+    radius,
+    color,
+  })
 }
 
 pub fn draw(edit pass: RenderPass, marks: [Mark], lens: Lens) {

@@ -15,13 +15,21 @@ import ./course { Course, marched_by }
 import ./crowd { Crowd }
 import ./ground { Island }
 import ./lens { Lens }
-import ./marks
+import ./marks { Mark }
 import ./signs
 import ./tracks { Tracks }
 import ./trees { Trees }
 
 // What there is to see in one frame, beyond what the scene keeps.
-pub data Sight { town: read Town, now: Time, losses: [Int], litter: read Litter, sketch: [Junction] }
+pub data Sight {
+  town: read Town,
+  now: Time,
+  losses: [Int],
+  litter: read Litter,
+  sketch: [Junction],
+  trail: [Mark],
+  followed: Size?,
+}
 
 // The parts of the picture that change with the plan.
 type Festival { march: Parade, route: Course, closed: Barriers, crowd: Crowd }
@@ -64,6 +72,8 @@ fn Festival.draw(self, edit pass: RenderPass, lens: Lens, sight: Sight) {
   marks.draw(edit pass, signs.barriers_down(sight.town, @march, @closed, sight.now), lens)
   marching.draw(edit pass, lens)
   marks.draw(edit pass, confetti.airborne(@route, marched, lens), lens)
+  marks.draw(edit pass, sight.trail, lens)
+  if sight.followed is some(walker) { @crowd.draw_ring(edit pass, lens, walker) }
 }
 
 // What earlier parades left is faded, so that this one's progress stands out.

@@ -35,7 +35,9 @@ pub fn route_ahead(route: Course, marched: F32) -> List<Mark> {
 pub fn sketched(town: Town, junctions: [Junction]) -> List<Mark> {
   places = junctions.map(junction => town.junctions[junction])
   ends = [places.first(), places.last()].filter_map(end => end)
-  line_through(places, 7, white.opaque()) + line_through(places, 4.5, route_color.opaque()) + ends.flat_map(roundel)
+  line_through(places, 7, white.opaque())
+    + line_through(places, 4.5, route_color.opaque())
+    + ends.flat_map(roundel)
 }
 
 fn roundel(at: Vec2) -> List<Mark> {

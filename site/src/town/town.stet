@@ -111,6 +111,13 @@ pub fn Town.junction_nearest(self, place: Vec2) -> Junction {
   nearest
 }
 
+// The home that's at this place or close by, if any.
+pub fn Town.home_near(self, place: Vec2) -> Size? {
+  distances = @homes.map(home => (home.doorstep + home.inward * 7 - place).length())
+  nearest = try distances.min()
+  if nearest < 25 { distances.find(nearest) } else { none }
+}
+
 // The place that's these fractions of the way across and down the block.
 pub fn Block.place(self, across: F32, down: F32) -> Vec2 {
   @corners[0].mix(@corners[1], across).mix(@corners[3].mix(@corners[2], across), down)

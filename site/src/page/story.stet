@@ -1,0 +1,46 @@
+// A card about the household whose doorstep was tapped.
+import icons { Icon }
+import ../rules/choice { Choice }
+import ../rules/household { Household }
+import ../rules/units { minute, second }
+import ./clock { time_of_day }
+import ./today
+
+table deed(made: Choice) -> Str {
+  :unhindered => "walks straight there"
+  :wait       => "waits at a barrier"
+  :race_ahead => "races ahead of the parade"
+  :go_behind  => "goes around behind the parade"
+  :use_gap    => "makes for a gap"
+}
+
+fn in_words(time: Int) -> Text {
+  if time < 2 * minute { return time.ceil_div(second).with_noun("second", "seconds") }
+  "{(time + minute / 2) / minute} minutes"
+}
+
+expect [1, 119_000, 149_000, 150_000].map(in_words)
+  == ["1 second", "119 seconds", "2 minutes", "3 minutes"]
+
+pub view HouseholdCard(chosen: Household) {
+  leg = chosen.worst.leg
+
+  <section class="story" aria-label="The chosen doorstep">
+    <button class="icon ghost small" aria-label="Close" on.click={today.choose_home(none)}>
+      <Icon name={icons.x}/>
+    </button>
+    <h2>"{chosen.residents} people live here"</h2>
+    if chosen.lost == 0 {
+      <p>"The parade costs none of them any time."</p>
+    } else {
+      going = if chosen.worst.to == chosen.home { "starts home" } else { "sets out" }
+      <p>"Over the evening, they lose {in_words(chosen.lost)} between them."</p>
+      <p>
+        "The unluckiest {going} at {time_of_day(leg.journey.departs)}, {deed(leg.choice)} and loses {in_words(leg.lost)}. Dots show the usual way."
+      </p>
+      <button class="small" on.click={clock.play_from(leg.journey.departs)}>
+        "Watch that trip"
+      </button>
+    }
+  </section>
+}
