@@ -29,7 +29,7 @@ view Outlines() {
       for outline in Outline.all {
         <button
           class="small"
-          aria-pressed={plan.route == outline.route(plan.island)}
+          aria-pressed={plan.ready_made == outline}
           on.click={plan.adopt(outline)}
         >
           {outline.title}

@@ -1,5 +1,5 @@
 import shading { Vec2, vec2 }
-import test_tabs { BrowserTab, TestColor, css, open_tab, role, wait }
+import test_tabs { BrowserTab, TestColor, becomes_true, css, open_tab, role, wait }
 import ./looking {
   brightness, color_of, colors_around, corner, develop, drag_through, is_near, open_map, stop_at,
 }
@@ -300,4 +300,28 @@ test "the best place for one more gap is marked, and saves what it says" {
 
   // Each figure is rounded by itself, so they can be an hour apart.
   expect promised < -10 and (hours_in_all(tab) - before - promised).abs() <= 1
+}
+
+test "the clock hurries after the parade, and then the next ready-made one begins" {
+  set_time_limit(8m)
+  tab = open_tab("/")
+  tab.set_frame_rate(5)
+  wait(400ms)
+  tab.type("Time of day", "120")
+  expect becomes_true(10s, () => tab.is_visible("Watch again"))
+  wait(6200ms)
+  expect tab.texts(css(".outlines [aria-pressed=true]")) == ["Grand circle"]
+  expect tab.texts(css(".size")) == ["16 bands, 960 m"] and tab.texts(role(:timer)) == ["7:15 pm"]
+}
+
+test "someone's own parade is left as it ended" {
+  set_time_limit(8m)
+  tab = open_tab("/")
+  tab.set_frame_rate(5)
+  tab.click("Canalside")
+  tab.type("Length", "2")
+  wait(400ms)
+  tab.type("Time of day", "120")
+  wait(20s)
+  expect tab.is_visible("Watch again") and tab.texts(css(".size")) == ["2 bands, 120 m"]
 }

@@ -3,6 +3,7 @@ import ../rules/parade { steps_off }
 import ../rules/units { Time, minute }
 
 const first_hour = 7
+const hurried_factor = 200
 
 // How many times faster than life the day goes by.
 pub table Speed | factor: Int {
@@ -17,8 +18,8 @@ pub var speed = Speed.march
 pub var is_running = true
 
 // A hidden tab gets no frames, so a long gap between two counts as a short one.
-pub fn advance(real_milliseconds: F64, day_ends: Time) {
-  factor = if @is_running { @speed.factor } else { 0 }
+pub fn advance(real_milliseconds: F64, day_ends: Time, is_hurried: Bool) {
+  factor = if not @is_running { 0 } else if is_hurried { hurried_factor } else { @speed.factor }
   passed = (min(real_milliseconds, 250.0) * F64(factor)).to_int_clamped()
   @now = min(@now + passed, day_ends)
 }

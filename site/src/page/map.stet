@@ -75,6 +75,8 @@ fn focus_on(canvas: HTMLCanvasElement, frame_time: F64) -> Lens {
 live hint: Str = match pointer.drawing {
   some(route) if route.is_full() => "That's as far as the bands can march."
   some(_) => "Let go to send the parade off. Go back to rub out."
+  none if today.is_over => "Everyone is home. The darkest doorsteps lost the most time."
+  none if today.is_winding_down => "The parade is over, so the clock hurries everyone home."
   none if pointer.tool == :move => "Drag to move the map. Scroll or pinch to zoom."
   none => "Drag along the streets to draw a route. Tap a house to hear its story."
 }

@@ -2,6 +2,7 @@
 import worker
 import ../rules/household { Household }
 import ../rules/litter { Litter }
+import ../rules/units { minute }
 import ./clock
 import ./plan
 import ./planner { Forecast, Planner, Report }
@@ -24,6 +25,19 @@ pub var chosen: Household? = none
 
 pub fn choose_home(home: Size?) { @chosen_home = home }
 
+pub live is_over = @forecast is some(shown) and clock.now >= shown.ends
+
+// There's little to see once the parade has been gone a while, unless a walker is being followed.
+pub live is_winding_down = @forecast is some(shown) and clock.now > shown.march.ends() + 5 * minute and @chosen is none
+
+// A ready-made parade gives way to the next, but someone's own is left for them to study.
+task tour {
+  run while @is_over and clock.is_running and @chosen is none and plan.ready_made is some(outline)
+
+  await sleep(6s)
+  plan.adopt(outline.next())
+}
+
 task keep_time {
   var last_frame = await Window.next_frame()
   loop {
@@ -35,7 +49,7 @@ task keep_time {
 
 fn pass_time(real_milliseconds: F64) {
   shown = @forecast else return
-  clock.advance(real_milliseconds, shown.ends)
+  clock.advance(real_milliseconds, shown.ends, @is_winding_down)
   @litter.strew(shown.march, clock.now)
 }
 

@@ -6,11 +6,10 @@ import ./today
 
 pub view Transport() {
   live day_ends = today.forecast?.ends else clock.now + 1
-  live is_over = clock.now >= @day_ends
-  live minutes = if @is_over { @day_ends.ceil_div(minute) } else { clock.now / minute }
+  live minutes = if today.is_over { @day_ends.ceil_div(minute) } else { clock.now / minute }
 
   <div class="transport">
-    if @is_over {
+    if today.is_over {
       <button class="icon primary" aria-label="Watch again" on.click={clock.start_again()}>
         <Icon name={icons.rotate_ccw}/>
       </button>
