@@ -1,0 +1,39 @@
+// These run the whole island at its real size.
+import ../rules/household { usual_trip }
+import ../rules/parade { Lineup }
+import ../rules/sketch { Sketch }
+import ../rules/units { minute }
+import ../town/chart { Cell }
+
+// The longest route that can be drawn, wound up so that it shuts people in.
+fn spiral(island: Town, lineup: Lineup) -> Parade {
+  var route = Sketch()
+  for (column, row) in [(2, 3), (12, 3), (12, 11), (4, 11), (4, 5), (9, 5), (9, 9), (5, 9)] {
+    route.reach_for(island.streets, island.junction_at(Cell { column, row }))
+  }
+
+  expect route.is_full()
+  Parade(island.streets, route.junctions, lineup)
+}
+
+test "everyone gets home from the longest parades, with no gaps or with every gap" {
+  set_time_limit(4m)
+  var planner = Planner()
+  forecast = planner.plan(spiral(planner.town, Lineup { gaps: List.filled(17, each(false, true)) }))
+  at_the_end = planner.report(forecast.ends)
+  expect at_the_end.census == Census { home_again: 40_000 }
+  expect at_the_end.losses.sum() == forecast.lost > 0
+  expect forecast.tracks.starts.size == 40_001 and forecast.ends < 240 * minute
+}
+
+test "the time that a trip loses is what a search with nothing closed would save" {
+  set_time_limit(4m)
+  planner = Planner()
+  network = planner.town.streets
+  for outing in Day(network, spiral(planner.town, Lineup(18)), planner.errands).outings {
+    for leg in [outing.there, outing.back] {
+      expect leg.lost == leg.trip.arrives - usual_trip(network, leg.journey).arrives
+      expect leg.lost >= leg.trip.waited()
+    }
+  }
+}
