@@ -14,7 +14,7 @@ import ./town/town { Town }
 
 with test_tabs
 
-test "the island has water, streets, bridges, houses, shops and trees" {
+test "the island has water, streets, bridges, houses, shops, trees and boats" {
   set_time_limit(8m)
   tab = open_map()
   develop(tab)
@@ -35,6 +35,18 @@ test "the island has water, streets, bridges, houses, shops and trees" {
   market = corner(7, 5).mix(corner(8, 6), 0.5)
   tree = color_of(tab, market)
   expect tree.g > tree.r + 20 and tree.g > tree.b
+  expect colors_around(tab, vec2(747, 375), 4).any(it => is_near(it, 0xcfc6d8))
+}
+
+test "the picture comes back after the browser takes the GPU away" {
+  set_time_limit(8m)
+  tab = open_map()
+  tab.type("Length", "3")
+  stop_at(tab, 38)
+  tab.lose_gpu(missing_for: 1s)
+  wait(2s)
+  develop(tab)
+  expect colors_around(tab, corner(10, 7).mix(corner(10, 6), 0.5), 2).count(is_uniform) > 8
 }
 
 test "a browser with no GPU is told why there's no map" {
@@ -54,7 +66,7 @@ test "the bands are where the clock says, with a gap among them and dashes ahead
   expect colors_around(tab, band, 2).count(is_uniform) > 8
 
   gap = corner(8, 7).mix(corner(9, 7), 0.7)
-  expect colors_around(tab, gap, 2).count(it => it.r > 190) < 13
+  expect colors_around(tab, gap, 2).count(it => it.r > 190) < 10
 
   ahead = colors_around(tab, corner(14, 4).mix(corner(15, 4), 0.5), 3)
   expect 2 < ahead.count(it => is_near(it, 0xff6b81, slack: 45)) < 15

@@ -75,7 +75,7 @@ fn Drift.fleck_at(self, place: Vec2, layer: Int, lens: Lens) -> Rgba {
 
   edge =
     distance_to_box((place - middle).rotate(direction(random(seed + 3) * tau)), vec2(0.5, 0.28))
-  paper(seed + 4).with_alpha(lens.cover(edge) * 0.85)
+  paper(seed + 4).with_alpha(lens.cover(edge) * lens.faintness(1.5) * 0.85)
 }
 
 // The leading float throws up a plume for as long as it's on the route.

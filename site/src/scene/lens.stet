@@ -12,6 +12,9 @@ pub data Lens { camera: Camera2d, pixel: F32, seconds: F32 }
 // How much of a pixel a shape covers, when the pixel is this far outside its edge.
 pub fn Lens.cover(self, distance: F32) -> F32 { saturate(0.5 - distance / @pixel) }
 
+// `cover` overstates a shape that's much smaller than a pixel, so dim one of this width by this.
+pub fn Lens.faintness(self, meters: F32) -> F32 { saturate(meters / @pixel).powi(2) }
+
 // How strongly to draw a pattern of this size. It fades out before it's fine enough to shimmer.
 pub fn Lens.detail(self, meters: F32) -> F32 { saturate(meters / @pixel / 2 - 1) }
 

@@ -24,7 +24,8 @@ pub fn draw(edit pass: RenderPass, marks: [Mark], lens: Lens) {
     mark => Quad.stroke(mark.from, mark.to, mark.radius + lens.pixel),
     (pixel, mark) => {
       distance = distance_to_line(pixel.position_2d(), mark.from, mark.to) - mark.radius
-      mark.color.rgb().with_alpha(mark.color.a * lens.cover(distance))
+      mark.color.rgb()
+        .with_alpha(mark.color.a * lens.cover(distance) * lens.faintness(2 * mark.radius))
     },
   )
 }

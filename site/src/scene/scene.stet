@@ -9,6 +9,7 @@ import ../rules/streets { Junction }
 import ../rules/units { Time }
 import ../town/town { Town }
 import ./bands { Bands }
+import ./boats
 import ./buildings { Roofs }
 import ./confetti
 import ./course { Course, marched_by }
@@ -55,6 +56,7 @@ pub fn Scene.draw(edit self, canvas: HTMLCanvasElement, lens: Lens, sight: Sight
   Frame(canvas).render_to_screen(black, (edit pass) => {
     pass.camera = lens.camera
     @island.draw(edit pass, lens)
+    marks.draw(edit pass, boats.afloat(lens.seconds), lens)
     @roofs.draw(edit pass, lens, sight.losses)
     @trees.draw(edit pass, lens)
     if @festival is some(festival) { festival.draw(edit pass, lens, sight) }
