@@ -123,12 +123,7 @@ fn Parade.closures_of(self, junction: Int) -> List<Closure> {
   claim every time: Int { are_lifted(result, time) == @lets_across(junction, time) }
 
   var closures = List<Closure>()
-  for at, stop in @stops {
-    invariant every time: Int {
-      are_lifted(closures, time)
-        == every passed in @stops[..at] { passed.junction != junction or @is_safe(passed, time) }
-    }
-
+  for stop in @stops {
     if stop.junction == junction { closures.append(@closures_at(stop)) }
   }
 

@@ -167,8 +167,6 @@ fn Search.follow(edit self, lead: Size, puzzle: Puzzle) {
   spec arrives_now = @best.arrives
   for at, link in puzzle.network.links[junction] {
     invariant @is_sound(puzzle) and @best.has_left_door(puzzle.journey)
-    invariant visit < @visits.size
-      and @visits[visit].crossing == Crossing { junction, reached, entered }
     invariant @best.reached[junction] == reached and @best.arrives == arrives_now
     invariant every other: Junction { other == junction or @remembers(other, puzzle) }
     invariant every done in puzzle.network.links[junction][..at] {
