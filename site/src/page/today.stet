@@ -28,7 +28,8 @@ pub fn choose_home(home: Size?) { @chosen_home = home }
 pub live is_over = @forecast is some(shown) and clock.now >= shown.ends
 
 // There's little to see once the parade has been gone a while, unless a walker is being followed.
-pub live is_winding_down = @forecast is some(shown) and clock.now > shown.march.ends() + 5 * minute and @chosen is none
+pub live is_winding_down =
+  @forecast is some(shown) and clock.now > shown.march.ends() + 5 * minute and @chosen is none
 
 // A ready-made parade gives way to the next, but someone's own is left for them to study.
 task tour {

@@ -29,11 +29,14 @@ pub type Day { pub readonly outings: List<Outing>, pub readonly ends: Time, clos
     outing.there.journey.departs <= outing.back.trip.arrives <= @ends
   }
 
-// Whether a leg is the quickest that the closures allow, and never meets a band in a junction.
+// Whether a leg is the quickest that the closures allow, never lingers at an open barrier, and
+// never meets a band in a junction.
 spec fn Leg.keeps_the_rules(self, network: Streets, march: Parade, closed: Barriers) -> Bool {
-  puzzle.fits(network, closed, @journey)
-    and Puzzle { network, closed, journey: @journey }.is_solved_by(@trip)
-    and every crossing in @trip.crossings { march.lets_across(crossing.junction, crossing.entered) }
+  if not puzzle.fits(network, closed, @journey) { return false }
+  posed = Puzzle { network, closed, journey: @journey }
+  posed.is_solved_by(@trip) and every crossing in @trip.crossings {
+    posed.is_prompt(crossing) and march.lets_across(crossing.junction, crossing.entered)
+  }
 }
 
 spec fn Outing.runs(
