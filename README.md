@@ -29,7 +29,7 @@ These are only tested:
 - That a trip's loss is its delay against a day with no parade, which of the four counts a walker falls in, and what their choice is called.
 - That the island's streets all join up, and that planning finishes for all 40,000 with the longest parade.
 - That a drawn route follows the streets, how far the confetti reaches, and what a gap would save.
-- The picture and the page. Tests check that no walker is drawn in an occupied junction or jumps along the way, read the page's figures, and look in the drawn map for the town, the bands, the barriers, each color of walker, the fallen confetti, the darkened homes and a traced trip. No test looks for the glow, the shadows or the confetti in the air, and none has run on a real GPU.
+- The picture and the page. Tests check that no walker is drawn in an occupied junction or jumps along the way, read the page's figures, and look in the drawn map for the town, the bands, a float, the barriers, each color of walker, the confetti, the darkened homes and a traced trip. No test looks for the glow or the shadows, and none has run on a real GPU.
 
 ## What the brief left open
 

@@ -119,14 +119,33 @@ test "homes on the route go dark by the end of the day, and those far from it st
   tab = open_map()
   stop_at(tab, 110)
   develop(tab)
-  expect roof_brightness(tab, near: corner(10, 5).mix(corner(10, 6), 0.5)) < 50
-  expect roof_brightness(tab, near: corner(15, 13)) > 120
+  (on_route, far_away) = (corner(10, 5).mix(corner(10, 6), 0.5), corner(15, 13))
+  expect home_brightness(tab, on_route, meters_in: 0) < 70
+  expect home_brightness(tab, on_route, meters_in: 6) < 50
+  expect home_brightness(tab, far_away, meters_in: 0) > 140
+  expect home_brightness(tab, far_away, meters_in: 6) > 120
 }
 
-// The mean of the four homes that are nearest to a place.
-fn roof_brightness(tab: BrowserTab, near: Vec2) -> Int {
+// The mean of the four homes that are nearest to a place, this far in from their doorsteps.
+fn home_brightness(tab: BrowserTab, near: Vec2, meters_in: F32) -> Int {
   homes = Town().homes.sorted_by(home => (home.doorstep - near).length())
-  homes[..4].sum(home => brightness(color_of(tab, home.doorstep + home.inward * 6))) / 4
+  homes[..4].sum(home => brightness(color_of(tab, home.doorstep + home.inward * meters_in))) / 4
+}
+
+test "a float leads the parade, and confetti flies around it even while the clock is stopped" {
+  set_time_limit(8m)
+  tab = open_map()
+  stop_at(tab, 16)
+  develop(tab)
+
+  // After a minute the front has gone 43 m, from 12 m short of the first junction's middle.
+  float = corner(1, 6) + (corner(2, 6) - corner(1, 6)).normalize_or_zero() * (43 - 12 - 9.5)
+  expect colors_around(tab, float, 1).count(it => is_near(it, 0xffd75e)) >= 3
+
+  rooftops = float + vec2(0, -19)
+  before = colors_around(tab, rooftops, 3)
+  develop(tab)
+  expect colors_around(tab, rooftops, 3) != before
 }
 
 fn is_confetti(color: TestColor) -> Bool { color.r > 130 }

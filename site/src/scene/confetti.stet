@@ -91,7 +91,10 @@ pub fn airborne(route: Course, marched: F32, lens: Lens) -> List<Mark> {
     at = front.at + (thrown - front.heading * (age * 22)) * strength
     size = 0.3 + 0.4 * lens.pixel
     flutter = direction(age * 14 + F32(k)) * (size * sin(age * 23 + F32(k)))
-    color = paper(4 * k + 3).with_alpha(strength * smoothstep(1, 0.6, age))
+
+    // A fleck only shows once it's clear of the float, which the plume would otherwise hide.
+    opacity = strength * smoothstep(7, 13, (at - front.at).length()) * smoothstep(1, 0.6, age)
+    color = paper(4 * k + 3).with_alpha(opacity)
     Mark { from: at - flutter, to: at + flutter, radius: size, color }
   })
 }
