@@ -19,7 +19,11 @@ pub fn uniform_of(band: Size) -> Rgb { uniforms[band % uniforms.size] }
 
 data Canopy { at: Vec2, radius: F32, color: Rgb, turn: F32 }
 
-pub type Bands { ribbons: List<Mark> = [], players: List<Mark> = [], canopies: List<Canopy> = [] }
+pub type Bands {
+  pub readonly ribbons: List<Mark> = [],
+  players: List<Mark> = [],
+  canopies: List<Canopy> = [],
+}
 
 pub fn Bands.new(route: Course, lineup: Lineup, marched: F32) -> Bands {
   var bands = Bands {}

@@ -8,7 +8,8 @@ import ./tracks { Waypoint, waypoint }
 const longest_queue = 30.0
 const doorway_milliseconds = 9000.0
 
-// `at` is in the middle of a junction, or of the street outside a door. A door has no `radius`.
+// `at` is in the middle of a junction, or of the street outside a door. A door has no `radius`, and
+// a junction has no `inward`.
 pub data Place {
   at: Vec2,
   doorstep: Vec2,
@@ -83,11 +84,16 @@ pub fn figure_at(
 // they have to queue there.
 data Stretch { from: Vec2, heading: Vec2, sideways: Vec2, length: F32, reach: F32 }
 
-// Everyone keeps to the right, and on the parade's own streets they keep to the curb.
+// Everyone keeps to the right, and on the parade's own streets they keep to the curb. There they
+// stay on their door's side, even if that's the left, since a band may be between them and the
+// other.
 fn Stretch.new(walker: Int, start: Place, end: Place, to: Waypoint) -> Stretch {
   heading = (end.at - start.at).normalize_or_zero()
   innermost: F32 = if to.is_beside_parade { lane + 1.5 } else { 0.5 }
-  sideways = heading.perpendicular() * mix(innermost, curb - 0.8, random(3 * walker))
+  right = heading.perpendicular()
+  keeps_left = to.is_beside_parade and (start.inward + end.inward).dot(right) < 0
+  side = if keeps_left { -right } else { right }
+  sideways = side * mix(innermost, curb - 0.8, random(3 * walker))
   length = max((end.at - start.at).length() - start.radius - end.radius, 0)
 
   waited_seconds = if end.radius > 0 { F32(to.left - to.reached) / 1000 } else { 0 }
@@ -110,15 +116,19 @@ fn Stretch.figure_at(self, meters: F32) -> Figure {
   }
 }
 
-// A walker curves from where they stood on one street to the start of the next. Those at the back
-// of a queue have further to go in the same time, so a crowd surges when its barrier lifts.
+// A walker curves from one street's barrier to the start of the next. Those in a queue keep to
+// their line as far as the barrier, since a band may still be beside them. They have further to go
+// in the same time, so a crowd surges when its barrier lifts.
 fn crossing(approach: Stretch, middle: Vec2, exit: Stretch, progress: F32) -> Figure {
+  barrier = approach.from + approach.heading * approach.length
   corner =
     middle + (approach.sideways + exit.sideways) / max(1 + approach.heading.dot(exit.heading), 1)
-  early = approach.figure_at(approach.reach).at.mix(corner, progress)
-  late = corner.mix(exit.from, progress)
+  curve_meters = (corner - barrier).length() + (exit.from - corner).length()
+  past_barrier = mix(approach.reach - approach.length, curve_meters, progress)
+  turned = saturate(past_barrier / curve_meters)
+  (early, late) = (barrier.mix(corner, turned), corner.mix(exit.from, turned))
   Figure {
-    at: early.mix(late, progress),
+    at: early.mix(late, turned) + approach.heading * min(past_barrier, 0),
     heading: (late - early).normalize_or_zero(),
     presence: 1,
     is_moving: true,

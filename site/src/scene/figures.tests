@@ -1,11 +1,16 @@
 // The rules are proved of the plan. These tests check that the picture is true to it.
+import ../rules/barriers { Barriers }
 import ../rules/census { stage_of }
-import ../rules/day { Day }
-import ../rules/parade { Parade, band_meters }
+import ../rules/day { Day, Leg }
+import ../rules/parade { Lineup, Parade, band_meters }
+import ../rules/sketch { Sketch }
 import ../rules/units { Time, minute, second }
+import ../town/chart { Cell }
 import ../town/residents
 import ../town/tour { Outline }
-import ./course { marched_by }
+import ./bands { Bands }
+import ./course { Course, marched_by }
+import ./marks { Mark }
 import ./tracks { Tracks }
 
 data Sample { town: Town, march: Parade, today: Day, planned: Tracks, all_places: List<Place> }
@@ -13,6 +18,10 @@ data Sample { town: Town, march: Parade, today: Day, planned: Tracks, all_places
 fn Sample.new(outline: Outline, walker_count: Size) -> Sample {
   island = Town()
   march = Parade(island.streets, outline.route(island), outline.lineup())
+  Sample.around(island, march, walker_count)
+}
+
+fn Sample.around(island: Town, march: Parade, walker_count: Size) -> Sample {
   today = Day(island.streets, march, residents.errands(island, walker_count))
   planned = Tracks(today, march, island.junctions.size)
   Sample { town: island, march, today, planned, all_places: places(island) }
@@ -45,6 +54,84 @@ test "nobody is drawn in a junction that the parade occupies" {
       }
     }
   }
+}
+
+// The discs that the bands' ribbons are drawn with.
+fn Sample.ribbons(self, now: Time) -> List<Mark> {
+  Bands(Course(@town, @march), @march.lineup, marched_by(now)).ribbons
+}
+
+fn is_inside(at: Vec2, ribbons: [Mark]) -> Bool {
+  ribbons.any(disc => -lane < at.x - disc.from.x < lane and (at - disc.from).length() < disc.radius)
+}
+
+// No band or walker takes this long over a street.
+const block_time = 150 * second
+
+// The seconds that a leg spends on its way to or from a junction that the parade is near.
+fn seconds_near_parade(leg: Leg, closed: Barriers) -> List<Int> {
+  var seconds = List<Int>()
+  crossings = leg.trip.crossings
+  for k, crossing in crossings {
+    closures = closed.closures[crossing.junction]
+    if closures.is_empty() { continue }
+    approaches = if k == 0 { leg.journey.departs } else { crossings[k - 1].entered }
+    is_past = crossings.get(k + 1)?.entered else leg.trip.arrives
+    from = max(approaches, closures[0].from - block_time) / second
+    until = min(is_past, closures[closures.size - 1].until + block_time) / second
+    for at in max(from, (seconds.last() else 0) + 1)..=until { seconds.push(at) }
+  }
+
+  seconds
+}
+
+fn Sample.expect_everyone_to_keep_clear(self) {
+  closed = @march.announce(@town.junctions.size)
+  second_count = (@march.ends() + block_time) / second + 1
+  ribbons = List.filled_by(second_count, at => @ribbons(at * second))
+  occupied = List.filled_by(second_count, at => @occupied(at * second))
+  var trampled = Set<Int>(), looks = 0
+  for walker, outing in @today.outings {
+    for at in seconds_near_parade(outing.there, closed) + seconds_near_parade(outing.back, closed) {
+      figure = @figure(walker, at * second)
+      if figure.presence == 0 { continue }
+      looks += 1
+      is_in_junction =
+        occupied[at].any(middle => (figure.at - middle).length() < junction_radius - 0.01)
+      if is_in_junction or is_inside(figure.at, ribbons[at]) { _ = trampled.add(walker) }
+    }
+  }
+
+  expect trampled.size == 0
+  expect looks > 10 * @today.outings.size
+}
+
+test "none of the forty thousand is ever drawn inside a ready-made parade" {
+  set_time_limit(8m)
+  Sample(Outline.all[each(0..Outline.all.size)], 40_000).expect_everyone_to_keep_clear()
+}
+
+test "nor inside one that turns at every junction, and has every gap open" {
+  set_time_limit(8m)
+  island = Town()
+  var route = Sketch()
+  for step in 0..8 {
+    route.reach_for(island.streets, island.junction_at(Cell { column: 3 + step, row: 3 + step }))
+  }
+
+  for step in 0..8 {
+    route.reach_for(island.streets, island.junction_at(Cell { column: 11 + step, row: 9 - step }))
+  }
+
+  march = Parade(island.streets, route.junctions, Lineup { gaps: List.filled(17, true) })
+  Sample.around(island, march, 40_000).expect_everyone_to_keep_clear()
+}
+
+test "a walker whose door is on the left doesn't cross the street through a band" {
+  sample = Sample(:high_street, 15_069)
+  figure = sample.figure(15_068, 984_000)
+  expect sample.ribbons(984_000).any(disc => (figure.at - disc.from).length() < 13)
+  expect figure.presence > 0 and not is_inside(figure.at, sample.ribbons(984_000))
 }
 
 test "a walker is drawn while they're out, standing while they wait, and not while they're home" {
