@@ -19,6 +19,7 @@ pub data Door { left: Link, right: Link }
 pub type Streets { pub readonly links: List<List<Link>>, distances: List<List<Meters>> }
   claim @distances.size == @links.size and are_joined_up(@links)
   claim every goal in 0..@links.size { never_overestimates(@links, goal, @distances[goal]) }
+  claim every goal in 0..@links.size { never_underestimates(@links, goal, @distances[goal]) }
 
 spec fn are_joined_up(links: [List<Link>]) -> Bool {
   every start in 0..links.size {
@@ -38,9 +39,34 @@ spec fn has_no_shortcut(links: [Link], distance: Int, distances: [Meters]) -> Bo
   }
 }
 
+// Each distance can be walked: it leaves room for some street, and for the distance beyond that.
+spec fn never_underestimates(links: [List<Link>], goal: Int, distances: [Meters]) -> Bool {
+  distances.size == links.size and every start in 0..links.size {
+    start == goal or can_be_walked(links[start], distances[start], distances)
+  }
+}
+
+spec fn can_be_walked(links: [Link], distance: Int, distances: [Meters]) -> Bool {
+  distance == out_of_reach or any link in links {
+    distance >= crossing_meters + link.meters + distances[link.to]
+  }
+}
+
+spec fn Street.gives(self, start: Int, link: Link) -> Bool {
+  link.meters == @meters
+    and ((start == @from and link.to == @to) or (start == @to and link.to == @from))
+}
+
 pub fn Streets.new(junction_count: Size, streets: [Street]) -> Streets {
   require streets.all(street => street.from < junction_count and street.to < junction_count)
   claim result.links.size == junction_count
+
+  // Every street can be walked both ways, and there are no other links.
+  claim every start in 0..junction_count {
+    every link: Link {
+      result.links[start].has(link) == any street in streets { street.gives(start, link) }
+    }
+  }
 
   var links = List.filled(junction_count, List<Link>())
   for street in streets {
@@ -55,7 +81,7 @@ pub fn Streets.new(junction_count: Size, streets: [Street]) -> Streets {
 // This is Bellman and Ford's method: take every shortcut, until there are none left.
 fn distances_to(links: [List<Link>], goal: Size) -> List<Meters> {
   proved require are_joined_up(links) and goal < links.size
-  claim never_overestimates(links, goal, result)
+  claim never_overestimates(links, goal, result) and never_underestimates(links, goal, result)
 
   var distances: List<Meters> = List.filled(links.size, out_of_reach)
   distances[goal] = 0

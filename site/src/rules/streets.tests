@@ -20,3 +20,9 @@ test "only neighbors are linked" {
   expect grid().link(4, 1) == Link { to: 1, meters: 76 }
   expect grid().link(4, 0) is none
 }
+
+test "two short streets beat one long one" {
+  triangle =
+    [(0, 2, 500), (0, 1, 10), (2, 1, 30)].map(((from, to, meters)) => Street { from, to, meters })
+  expect Streets(3, triangle).distance(0, 2) == 24 + 10 + 24 + 30
+}
