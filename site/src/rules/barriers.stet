@@ -12,6 +12,10 @@ pub fn are_lifted(closures: [Closure], time: Int) -> Bool {
   closures.all(closure => time < closure.from or closure.until <= time)
 }
 
+pub spec fn Barriers.never_fall(self) -> Bool {
+  every closures in @closures { closures.is_empty() }
+}
+
 pub fn Barriers.is_open(self, junction: Junction, time: Int) -> Bool {
   are_lifted(@closures[junction], time)
 }

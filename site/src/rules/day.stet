@@ -8,6 +8,7 @@ import ./search
 import ./streets { Streets }
 import ./trip { Journey, Trip }
 import ./units { Time }
+import ./usual { distance_gives_usual_arrival, is_usual_arrival, no_trip_is_shorter }
 
 // A walker goes from one building to another, stays for a while and comes home.
 pub data Errand { home: Size, destination: Size, outward: Journey, stay: Time }
@@ -39,6 +40,11 @@ spec fn Leg.keeps_the_rules(self, network: Streets, march: Parade, closed: Barri
   }
 }
 
+// Whether a leg's loss is its delay against a day with no parade, and covers all of its waiting.
+spec fn Leg.is_charged_fairly(self, network: Streets) -> Bool {
+  is_usual_arrival(@trip.arrives - @lost, network, @journey) and @lost >= @trip.waited()
+}
+
 spec fn Outing.runs(
   self,
   errand: Errand,
@@ -51,6 +57,8 @@ spec fn Outing.runs(
     and @back.journey == errand.homeward(@there.trip.arrives)
     and @there.keeps_the_rules(network, march, closed)
     and @back.keeps_the_rules(network, march, closed)
+    and @there.is_charged_fairly(network)
+    and @back.is_charged_fairly(network)
 }
 
 pub fn Day.new(network: Streets, march: Parade, errands: [Errand]) -> Day {
@@ -83,12 +91,15 @@ fn plan_outing(network: Streets, march: Parade, closed: Barriers, errand: Errand
 fn plan_leg(network: Streets, march: Parade, closed: Barriers, journey: Journey) -> Leg {
   proved require march.is_guarded_by(closed)
   claim result.journey == journey and result.keeps_the_rules(network, march, closed)
+  claim result.is_charged_fairly(network)
   claim journey.departs <= result.trip.arrives
 
-  found =
-    search.quickest(Puzzle { network, closed, journey }) else panic("no streets join these doors")
-  usual = network.distance_between(journey.from, journey.to) * journey.pace
-  lost = found.arrives - journey.departs - usual
+  posed = Puzzle { network, closed, journey }
+  found = search.quickest(posed) else panic("no streets join these doors")
+  proof no_trip_is_shorter(found, posed)
+  proof distance_gives_usual_arrival(network, journey)
+  usual_time = network.distance_between(journey.from, journey.to) * journey.pace
+  lost = found.arrives - journey.departs - usual_time
   Leg { journey, trip: found, lost, choice: choice.name_for(found, lost, network, march, closed) }
 }
 

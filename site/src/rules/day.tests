@@ -1,5 +1,6 @@
 import ./parade { Lineup }
-import ./samples { errand_across, grid, march_south }
+import ./samples { door_between, errand_across, grid, march_south }
+import ./streets { Street }
 import ./units { minute, second }
 
 // The parade closes junction 1 at 878.4 seconds, 4 at 1018.4 and 7 at 1158.4. Each stays closed for
@@ -49,4 +50,13 @@ test "the day ends with the parade or the last walker, whichever is later" {
   march = march_south(Lineup(1))
   expect Day(grid(), march, []).ends == march.ends()
   expect Day(grid(), march, [errand_across(0)]).ends == 62 * minute
+}
+
+test "with no parade, not even the longest walk that there's time for loses anything" {
+  lengths: List<Int> = [76, 800_000, 800_000, 76]
+  highway =
+    Streets(5, List.filled_by(4, from => Street { from, to: from + 1, meters: lengths[from] }))
+  journey = Journey { from: door_between(0, 1), to: door_between(3, 4), departs: 0, pace: 600 }
+  march = Parade(highway, [], Lineup(1))
+  expect plan_leg(highway, march, march.announce(5), journey).lost == 0
 }

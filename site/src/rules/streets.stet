@@ -118,6 +118,16 @@ pub fn Streets.distance_to_door(self, start: Junction, door: Door) -> Int {
   crossing_meters + min(by_left, by_right)
 }
 
+// The shortest walk to a door either goes straight there, or begins with one of the streets.
+pub proof fn Streets.has_next_step(self, start: Junction, door: Door) {
+  require start < @links.size and @has_door(door) and @distance_to_door(start, door) < out_of_reach
+
+  spec beyond = @distance_to_door(start, door) - crossing_meters
+  claim (start == door.left.to and beyond == door.left.meters)
+    or (start == door.right.to and beyond == door.right.meters)
+    or any link in @links[start] { link.meters + @distance_to_door(link.to, door) <= beyond }
+}
+
 // The shortest walk between doors on different streets, when nothing is closed.
 pub fn Streets.distance_between(self, from: Door, to: Door) -> Int {
   by_left = from.left.meters + @distance_to_door(from.left.to, to)
