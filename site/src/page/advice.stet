@@ -42,7 +42,7 @@ task weigh_gaps {
   lost = await kept.run(it => it.lost_to(march))
   var found = List<Int>()
   for band in 0..march.lineup.gaps.size {
-    other = Parade { ..march, lineup: march.lineup.with_gap_toggled(band) }
+    other = march.with_lineup(march.lineup.with_gap_toggled(band))
     found.push(await kept.run(it => it.lost_to(other)) - lost)
     @latest = Advice { march, changes: found }
   }

@@ -32,6 +32,9 @@ pub fn Lineup.with_band_count(self, band_count: BandCount) -> Lineup {
 }
 
 pub fn Lineup.with_gap_toggled(self, behind_band: Size) -> Lineup {
+  claim result.gaps.size == @gaps.size
+  claim every band in 0..@gaps.size { (result.gaps[band] != @gaps[band]) == (band == behind_band) }
+
   var gaps = @gaps
   gaps[behind_band] = not gaps[behind_band]
   Lineup { gaps }
@@ -39,6 +42,8 @@ pub fn Lineup.with_gap_toggled(self, behind_band: Size) -> Lineup {
 
 // How far the front of a band is behind the front of the parade.
 pub fn Lineup.offset(self, band: Size) -> Int {
+  claim result == @gaps[..band].sum(is_gap => band_meters + if is_gap { gap_meters } else { 0 })
+
   band * band_meters + @gaps[..band].count(is_gap => is_gap) * gap_meters
 }
 
@@ -47,15 +52,28 @@ pub fn Lineup.meters(self) -> Int { @offset(@gaps.size) + band_meters }
 // A junction of the route. It covers the `crossing_meters` of the route that begin at `begins`.
 pub data Stop { junction: Junction, begins: Meters }
 
-pub data Parade { stops: List<Stop>, lineup: Lineup }
+// Whether this stop is one crossing and one street beyond the previous one.
+spec fn Stop.follows(self, previous: Stop, network: Streets) -> Bool {
+  previous.junction < network.links.size and any link in network.links[previous.junction] {
+    link.to == @junction and @begins == previous.begins + crossing_meters + link.meters
+  }
+}
 
-// Each junction of the route has to have a street to the next.
+// Other modules can't write the stops, so every parade's come from `Parade.new`.
+pub type Parade { pub readonly stops: List<Stop>, pub readonly lineup: Lineup }
+
 pub fn Parade.new(network: Streets, route: [Junction], lineup: Lineup) -> Parade {
-  var stops = List<Stop>(), begins = 0
+  require network.has_route(route)
+  claim never panics except [route_is_too_long]
+  claim result.lineup == lineup and result.stops.map(stop => stop.junction) == route
+  claim if result.stops.first() is some(start) { start.begins == 0 }
+  claim every k in 1..result.stops.size { result.stops[k].follows(result.stops[k - 1], network) }
+
+  var stops = List<Stop>(), begins: Meters = 0
   for junction in route {
     if stops.last() is some(previous) {
       link = network.link(previous.junction, junction) else panic("the route leaves the streets")
-      begins += crossing_meters + link.meters
+      begins = Meters.of(begins + crossing_meters + link.meters) else route_is_too_long()
     }
 
     stops.push(Stop { junction, begins })
@@ -63,6 +81,10 @@ pub fn Parade.new(network: Streets, route: [Junction], lineup: Lineup) -> Parade
 
   Parade { stops, lineup }
 }
+
+fn route_is_too_long() -> never { panic("the route's end is out of reach") }
+
+pub fn Parade.with_lineup(self, lineup: Lineup) -> Parade { Parade { ..self, lineup } }
 
 // When the front of the parade has marched this far.
 pub fn time_at(meters: Int) -> Int { steps_off + meters * march_pace }

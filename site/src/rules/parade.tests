@@ -1,4 +1,5 @@
 import ./samples { grid }
+import ./streets { Street }
 import ./units { second }
 
 fn down_the_middle(lineup: Lineup) -> Barriers { Parade(grid(), [1, 4, 7], lineup).announce(9) }
@@ -10,6 +11,13 @@ test "a junction closes in time to clear, and opens as the last band leaves" {
   arrives = 15 * minute + 140 * second
   expect barriers.is_open(4, arrives - 21_601)
   expect barriers.next_open(4, arrives - 21_600) == arrives + 201_600
+}
+
+test "each stop is a crossing and a street beyond the last, whichever way the street was given" {
+  uneven = Streets(3, [Street { from: 0, to: 1, meters: 50 }, Street { from: 0, to: 2, meters: 7 }])
+  expect Parade(uneven, [2, 0, 1], Lineup(1)).stops
+      .map(stop => (Int(stop.junction), Int(stop.begins)))
+    == [(2, 0), (0, 31), (1, 105)]
 }
 
 test "junctions off the route never close" {

@@ -21,6 +21,9 @@ pub fn Sketch.is_full(self) -> Bool { @junctions.size == most_junctions }
 
 // Follows the streets toward a junction, for as long as there's a fresh one that's nearer to it.
 pub fn Sketch.reach_for(edit self, network: Streets, target: Junction) {
+  require target < network.links.size
+  claim if network.has_route(old @junctions) { network.has_route(@junctions) }
+
   if @junctions.find(target) is some(at) {
     if @junctions.size - 1 - at <= eraser_reach { @junctions.truncate(at + 1) }
     return
@@ -31,6 +34,12 @@ pub fn Sketch.reach_for(edit self, network: Streets, target: Junction) {
 
 fn Sketch.step_toward(self, network: Streets, target: Junction) -> Junction? {
   claim if result is some(next) { not @junctions.has(next) }
+  claim if result is some(next) {
+    match @junctions.last() {
+      none => next == target
+      some(last) => any link in network.links[last] { link.to == next }
+    }
+  }
 
   here = @junctions.last() else return target
   remaining = network.distance(here, target)

@@ -138,3 +138,9 @@ pub fn Streets.distance_between(self, from: Door, to: Door) -> Int {
 pub fn Streets.link(self, from: Junction, to: Junction) -> Link? {
   @links[from].first_where(link => link.to == to)
 }
+
+// Whether these are all junctions of the network, and each has a street to the next.
+pub fn Streets.has_route(self, route: [Junction]) -> Bool {
+  (route.all(junction => junction < @links.size))
+    and every k in 1..route.size { @links[route[k - 1]].any(link => link.to == route[k]) }
+}

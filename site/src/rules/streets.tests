@@ -21,6 +21,12 @@ test "only neighbors are linked" {
   expect grid().link(4, 0) is none
 }
 
+test "a route can't skip a junction, stand still or leave the network" {
+  expect grid().has_route([1, 4, 3]) and grid().has_route([8])
+  expect not grid().has_route([1, 4, 6]) and not grid().has_route([4, 4])
+  expect not grid().has_route([9]) and not grid().has_route([9, 8])
+}
+
 test "two short streets beat one long one" {
   triangle =
     [(0, 2, 500), (0, 1, 10), (2, 1, 30)].map(((from, to, meters)) => Street { from, to, meters })

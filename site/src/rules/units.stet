@@ -9,8 +9,8 @@ pub const end_of_time = 1_000_000_000
 // Milliseconds, either since the day began or between two of its moments.
 pub type Time = Int where 0 <= it <= end_of_time
 
-// This stands for the distance to a place that can't be reached. Nobody could walk so far before the
-// end of time.
+// This stands for the distance to a place that can't be reached. Nobody could walk so far before
+// the end of time.
 pub const out_of_reach = 2_000_000
 
 pub type Meters = Int where 0 <= it <= out_of_reach
