@@ -17,6 +17,19 @@ fn stage_on(leg: Leg, now: Time) -> Stage {
   if is_held { :waiting } else { :walking }
 }
 
+spec fn is_under_way(leg: Leg, now: Time) -> Bool { leg.journey.departs <= now < leg.trip.arrives }
+
+// Whether the walker has reached some junction, and has yet to enter it.
+spec fn is_at_a_barrier(outing: Outing, now: Time) -> Bool {
+  (any crossing in outing.there.trip.crossings { crossing.reached <= now < crossing.entered })
+    or any crossing in outing.back.trip.crossings { crossing.reached <= now < crossing.entered }
+}
+
+spec fn is_walking(outing: Outing, now: Time) -> Bool {
+  (is_under_way(outing.there, now) or is_under_way(outing.back, now))
+    and not is_at_a_barrier(outing, now)
+}
+
 pub data Census {
   yet_to_leave: Int = 0,
   walking: Int = 0,
@@ -30,6 +43,11 @@ pub fn Census.new(today: Day, now: Time) -> Census {
   claim out_or_back == today.outings.count(outing => outing.there.journey.departs <= now)
   claim result.yet_to_leave + out_or_back == today.outings.size
   claim if now >= today.ends { result.home_again == today.outings.size }
+  claim result.walking == today.outings.count(outing => is_walking(outing, now))
+  claim result.waiting == today.outings.count(outing => is_at_a_barrier(outing, now))
+  claim result.visiting
+    == today.outings.count(it => it.there.trip.arrives <= now < it.back.journey.departs)
+  claim result.home_again == today.outings.count(outing => outing.back.trip.arrives <= now)
 
   var census = Census {}
   for outing in today.outings {
@@ -71,6 +89,15 @@ pub fn losses_by_home(today: Day, now: Time, home_count: Size) -> List<Int> {
 
 // How many of the trips that have begun made each choice, in the order of `Choice.all`.
 pub fn trips_by_choice(today: Day, now: Time) -> List<Int> {
+  claim result.size == Choice.all.size
+  claim every made: Choice {
+    result[Int(made)]
+      == today.outings.count(it => it.there.choice == made and it.there.journey.departs <= now)
+        + today.outings.count(it => it.back.choice == made and it.back.journey.departs <= now)
+  }
+
+  claim if now >= today.ends { result.sum() == 2 * today.outings.size }
+
   var trips = List.filled(Choice.all.size, 0)
   for outing in today.outings {
     if outing.there.journey.departs <= now { trips[Int(outing.there.choice)] += 1 }

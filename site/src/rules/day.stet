@@ -26,9 +26,13 @@ pub fn Outing.lost(self) -> Int { @there.lost + @back.lost }
 
 // The day `ends` when the parade is over and the last walker is home.
 pub type Day { pub readonly outings: List<Outing>, pub readonly ends: Time, closed: Barriers }
-  claim every outing in @outings {
-    outing.there.journey.departs <= outing.back.trip.arrives <= @ends
-  }
+  claim every outing in @outings { outing.is_in_order() and outing.back.trip.arrives <= @ends }
+
+spec fn Outing.is_in_order(self) -> Bool {
+  @there.trip.is_after(@there.journey.departs)
+    and @there.trip.arrives <= @back.journey.departs
+    and @back.trip.is_after(@back.journey.departs)
+}
 
 // Whether a leg is the quickest that the closures allow, never lingers at an open barrier, and
 // never meets a band in a junction.
@@ -81,7 +85,7 @@ pub fn Day.new(network: Streets, march: Parade, errands: [Errand]) -> Day {
 fn plan_outing(network: Streets, march: Parade, closed: Barriers, errand: Errand) -> Outing {
   proved require march.is_guarded_by(closed)
   claim result.runs(errand, network, march, closed)
-  claim result.there.journey.departs <= result.back.trip.arrives
+  claim result.is_in_order()
 
   there = plan_leg(network, march, closed, errand.outward)
   back = plan_leg(network, march, closed, errand.homeward(there.trip.arrives))
@@ -92,10 +96,11 @@ fn plan_leg(network: Streets, march: Parade, closed: Barriers, journey: Journey)
   proved require march.is_guarded_by(closed)
   claim result.journey == journey and result.keeps_the_rules(network, march, closed)
   claim result.is_charged_fairly(network)
-  claim journey.departs <= result.trip.arrives
+  claim result.trip.is_after(journey.departs)
 
   posed = Puzzle { network, closed, journey }
   found = search.quickest(posed) else panic("no streets join these doors")
+  proof puzzle.times_run_forward(found, posed)
   proof no_trip_is_shorter(found, posed)
   proof distance_gives_usual_arrival(network, journey)
   usual_time = network.distance_between(journey.from, journey.to) * journey.pace
@@ -103,4 +108,8 @@ fn plan_leg(network: Streets, march: Parade, closed: Barriers, journey: Journey)
   Leg { journey, trip: found, lost, choice: choice.name_for(found, lost, network, march, closed) }
 }
 
-pub fn Day.lost(self) -> Int { @outings.sum(outing => outing.lost()) }
+pub fn Day.lost(self) -> Int {
+  claim result == @outings.sum(outing => outing.there.lost + outing.back.lost)
+
+  @outings.sum(outing => outing.lost())
+}

@@ -69,3 +69,19 @@ pub spec fn Puzzle.ends_with(self, last: Crossing, arrives: Int) -> Bool {
   (last.junction == left.to and arrives == @journey.after_crossing(last.entered, left))
     or (last.junction == right.to and arrives == @journey.after_crossing(last.entered, right))
 }
+
+pub proof fn times_run_forward(taken: Trip, puzzle: Puzzle) {
+  require puzzle.allows(taken)
+  claim taken.is_after(puzzle.journey.departs)
+
+  times_run_forward_to(taken.crossings.size - 1, taken.crossings, puzzle)
+}
+
+proof fn times_run_forward_to(last: Size, way: [Crossing], puzzle: Puzzle) {
+  require puzzle.allows_way(way) and last < way.size
+  claim every k in 0..=last {
+    puzzle.journey.departs <= way[k].reached and way[k].entered <= way[last].entered
+  }
+
+  if last > 0 { times_run_forward_to(last - 1, way, puzzle) }
+}

@@ -19,6 +19,12 @@ pub fn Journey.after_crossing(self, entered: Time, link: Link) -> Int {
   entered + (crossing_meters + link.meters) * @pace
 }
 
+// Whether all of the trip's waits fall between this time and its arrival.
+pub spec fn Trip.is_after(self, departs: Time) -> Bool {
+  departs <= @arrives
+    and every crossing in @crossings { departs <= crossing.reached <= crossing.entered <= @arrives }
+}
+
 pub fn Trip.waited(self) -> Int {
   @crossings.sum(crossing => crossing.entered - crossing.reached)
 }
