@@ -68,7 +68,10 @@ fn lost_so_far(leg: Leg, now: Time) -> Time {
   if leg.trip.arrives <= now { leg.lost } else { 0 }
 }
 
-fn lost_by(outing: Outing, now: Time) -> Int {
+pub fn lost_by(outing: Outing, now: Time) -> Int {
+  claim result
+    == [outing.there, outing.back].filter(leg => leg.trip.arrives <= now).sum(leg => leg.lost)
+
   lost_so_far(outing.there, now) + lost_so_far(outing.back, now)
 }
 
@@ -81,6 +84,7 @@ pub fn losses_by_home(today: Day, now: Time, home_count: Size) -> List<Int> {
   }
 
   claim result.sum() == today.outings.sum(outing => lost_by(outing, now))
+  claim if now >= today.ends { result.sum() == today.lost() }
 
   var losses = List.filled(home_count, 0)
   for outing in today.outings { losses[outing.errand.home] += lost_by(outing, now) }

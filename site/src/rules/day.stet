@@ -45,7 +45,7 @@ spec fn Leg.keeps_the_rules(self, network: Streets, march: Parade, closed: Barri
 }
 
 // Whether a leg's loss is its delay against a day with no parade, and covers all of its waiting.
-spec fn Leg.is_charged_fairly(self, network: Streets) -> Bool {
+pub spec fn Leg.is_charged_fairly(self, network: Streets) -> Bool {
   is_usual_arrival(@trip.arrives - @lost, network, @journey) and @lost >= @trip.waited()
 }
 
