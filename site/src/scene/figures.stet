@@ -36,7 +36,10 @@ pub fn places(town: Town) -> List<Place> {
 
 fn place_of(town: Town, building: Building) -> Place {
   (left, right) = (town.junctions[building.door.left.to], town.junctions[building.door.right.to])
-  distance = junction_radius + F32(building.door.left.meters)
+
+  // A street's length may have been rounded up, which would put its last door past the barrier.
+  far_barrier = (right - left).length() - junction_radius
+  distance = min(junction_radius + F32(building.door.left.meters), far_barrier)
   Place {
     at: left + (right - left).normalize_or_zero() * distance,
     doorstep: building.doorstep,

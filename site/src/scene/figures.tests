@@ -12,6 +12,7 @@ import ./bands { Bands }
 import ./course { Course, marched_by }
 import ./marks { Mark }
 import ./tracks { Tracks }
+import ../rules/streets
 
 data Sample { town: Town, march: Parade, today: Day, planned: Tracks, all_places: List<Place> }
 
@@ -132,6 +133,27 @@ test "a walker whose door is on the left doesn't cross the street through a band
   figure = sample.figure(15_068, 984_000)
   expect sample.ribbons(984_000).any(disc => (figure.at - disc.from).length() < 13)
   expect figure.presence > 0 and not is_inside(figure.at, sample.ribbons(984_000))
+}
+
+test "a walker whose door faces a closed junction waits outside it" {
+  island = Town()
+  route: List<streets.Junction> = [
+    120, 141, 162, 161, 181, 180, 179, 178, 177, 157, 156, 135, 114, 113, 134, 155, 175, 195, 213,
+    212, 194, 174, 154, 133, 112, 91, 92, 72, 73, 74, 75, 76, 77, 78, 79, 59, 58, 57, 56, 55, 54,
+    53, 52, 51,
+  ]
+  lineup = Lineup { gaps: List.filled_by(17, band => band is 0 | 9 | 11 | 12 | 16) }
+  sample = Sample.around(island, Parade(island.streets, route, lineup), 19_986)
+  figure = sample.figure(19_985, 3_970_000)
+  expect not figure.is_moving
+    and junction_radius <= (figure.at - island.junctions[157]).length() < 13
+}
+
+test "every door's place in the street is between the barriers" {
+  island = Town()
+  for door in places(island)[island.junctions.size..] {
+    expect island.junctions.all(middle => (door.at - middle).length() >= junction_radius - 0.01)
+  }
 }
 
 test "a walker is drawn while they're out, standing while they wait, and not while they're home" {
