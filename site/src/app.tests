@@ -6,8 +6,10 @@ import ./looking {
 import ./rules/census { Census, trips_by_choice }
 import ./rules/day { Day }
 import ./rules/household { Household }
-import ./rules/parade { Parade }
+import ./rules/parade { Lineup, Parade }
+import ./rules/streets { Junction }
 import ./scene/crowd { hex_of }
+import ./town/chart { Cell }
 import ./town/residents
 import ./town/tour { Outline }
 import ./town/town { Town }
@@ -331,6 +333,67 @@ test "the best place for one more gap is marked, and saves what it says" {
 
   // Each figure is rounded by itself, so they can be an hour apart.
   expect promised < -10 and (hours_in_all(tab) - before - promised).abs() <= 1
+}
+
+// Plans the day again with each closed gap open, and expects the page to show every difference, and
+// to mark the greatest saving. Gaps are named for the band in front of them, counting from 0.
+fn expect_true_advice(tab: BrowserTab, route: [Junction], band_count: Size, open: List<Int>) {
+  built = Town()
+  lost = lost_with(built, route, band_count, open)
+  var figures = List<Text>(), gold: Text? = none, greatest_saving = 0
+  for band in 0..band_count - 1 {
+    if open.has(band) {
+      figures.push("gap")
+      continue
+    }
+
+    saving = lost - lost_with(built, route, band_count, open + [band])
+    hours = (F64(saving) / 3_600_000).round().to_int_clamped()
+    figures.push(if hours > 0 { "−{hours}" } else { "+{-hours}" })
+    if saving > greatest_saving {
+      (greatest_saving, gold) = (saving, "Gap behind band {band + 1}")
+    }
+  }
+
+  expect tab.texts(css(".gap")) == figures
+  expect gold == tab.name_of(css(".gap.best"))
+}
+
+fn lost_with(built: Town, route: [Junction], band_count: Size, open: [Int]) -> Int {
+  lineup = Lineup { gaps: List.filled_by(band_count - 1, band => open.has(band)) }
+  Day(built.streets, Parade(built.streets, route, lineup), residents.errands(built)).lost()
+}
+
+test "every figure of the first advice is true, on both sides of the gap that's open" {
+  set_time_limit(8m)
+  tab = open_tab("/")
+  tab.click("Pause")
+  wait(2s)
+  expect_true_advice(tab, Outline.high_street.route(Town()), 11, [3])
+}
+
+test "advice goes when the route or a gap changes, and what comes back is true of the new plan" {
+  set_time_limit(8m)
+  tab = open_map()
+  tab.click("Pause")
+  tab.type("Length", "6")
+  wait(2s)
+  expect tab.count(css(".gap.best")) == 1
+
+  drag_through(tab, [corner(9, 0), corner(9, 3), corner(9, 5)])
+  tab.pointer_up()
+  expect tab.texts(css(".gap")) == ["+", "+", "+", "gap", "+"] and tab.count(css(".gap.best")) == 0
+  wait(2s)
+  built = Town()
+  route = List.filled_by(6, row => built.junction_at(Cell { column: 9, row }))
+  expect_true_advice(tab, route, 6, [3])
+
+  tab.click("Gap behind band 1")
+  wait(500ms)
+  tab.click("Gap behind band 2")
+  expect tab.texts(css(".gap")) == ["gap", "gap", "+", "gap", "+"]
+  wait(2s)
+  expect_true_advice(tab, route, 6, [0, 1, 3])
 }
 
 test "the clock hurries after the parade, and then the next ready-made one begins" {

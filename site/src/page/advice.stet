@@ -1,5 +1,6 @@
 // What each gap would be worth. A second worker plans the whole day again for every one.
 import worker
+import ../rules/gaps { best_of }
 import ../rules/parade { Parade }
 import ./plan
 import ./planner { Planner }
@@ -19,18 +20,6 @@ pub live changes: List<Int> = if @latest is some(advice) and advice.march == pla
 
 // The band behind which one more gap would save most, once they've all been tried.
 pub live best_gap = best_of(@changes, plan.lineup.gaps)
-
-fn best_of(tried: [Int], gaps: [Bool]) -> Int? {
-  if tried.size < gaps.size { return none }
-  List
-    .filled_by(gaps.size, band => Int(band))
-    .filter(band => not gaps[band] and tried[band] < 0)
-    .min_by(band => tried[band])
-}
-
-expect best_of([-5, -9, -7], [false, true, false]) == 2
-expect best_of([-5], [false, false]) is none
-expect best_of([4, 0], [false, false]) is none
 
 task weigh_gaps {
   restart on plan.march
