@@ -7,6 +7,13 @@ import ./units { Meters, Time }
 
 pub type Choice = unhindered | wait | race_ahead | go_behind | use_gap
 
+// This doesn't tell the three kinds of detour apart.
+pub spec fn Choice.suits(self, taken: Trip, lost: Time) -> Bool {
+  detour = lost - taken.waited()
+  (self == :unhindered) == (lost == 0)
+    and (self == :wait) == (lost > 0 and taken.waited() >= detour)
+}
+
 // A trip that has both a wait and a detour is named for whichever cost more.
 pub fn name_for(
   taken: Trip,
@@ -15,6 +22,8 @@ pub fn name_for(
   march: Parade,
   closed: Barriers,
 ) -> Choice {
+  claim result.suits(taken, lost)
+
   if lost == 0 { return :unhindered }
   if 2 * taken.waited() >= lost { return :wait }
 

@@ -14,6 +14,9 @@ import ./usual { distance_gives_usual_arrival, is_usual_arrival, no_trip_is_shor
 pub data Errand { home: Size, destination: Size, outward: Journey, stay: Time }
 
 fn Errand.homeward(self, arrived: Time) -> Journey {
+  claim result.from == @outward.to and result.to == @outward.from
+  claim result.departs - arrived == @stay and result.pace == @outward.pace
+
   Journey { from: @outward.to, to: @outward.from, departs: arrived + @stay, pace: @outward.pace }
 }
 
@@ -63,6 +66,8 @@ spec fn Outing.runs(
     and @back.keeps_the_rules(network, march, closed)
     and @there.is_charged_fairly(network)
     and @back.is_charged_fairly(network)
+    and @there.choice.suits(@there.trip, @there.lost)
+    and @back.choice.suits(@back.trip, @back.lost)
 }
 
 pub fn Day.new(network: Streets, march: Parade, errands: [Errand]) -> Day {
@@ -95,7 +100,7 @@ fn plan_outing(network: Streets, march: Parade, closed: Barriers, errand: Errand
 fn plan_leg(network: Streets, march: Parade, closed: Barriers, journey: Journey) -> Leg {
   proved require march.is_guarded_by(closed)
   claim result.journey == journey and result.keeps_the_rules(network, march, closed)
-  claim result.is_charged_fairly(network)
+  claim result.is_charged_fairly(network) and result.choice.suits(result.trip, result.lost)
   claim result.trip.is_after(journey.departs)
 
   posed = Puzzle { network, closed, journey }
