@@ -37,3 +37,18 @@ test "the time that a trip loses is what a search with nothing closed would save
     }
   }
 }
+
+test "the cards, the doorsteps and the advice are all about the latest plan" {
+  set_time_limit(4m)
+  var planner = Planner()
+  _ = planner.plan(spiral(planner.town, Lineup(2)))
+  march = spiral(planner.town, Lineup(9).with_gap_toggled(4))
+  forecast = planner.plan(march)
+  expect planner.lost_to(march) == forecast.lost
+
+  for home, charged in planner.report(forecast.ends).losses {
+    card = planner.visit(home) else panic("the day has been planned")
+    expect card.lost == charged
+    expect card.usual.arrives == card.worst.leg.trip.arrives - card.worst.leg.lost
+  }
+}

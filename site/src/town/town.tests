@@ -46,3 +46,16 @@ test "buildings stand inside their own block" {
     expect stall.inward.dot(middle - stall.doorstep) > 15
   }
 }
+
+test "each street and its crossing are as long as they look, to the nearest meter" {
+  town = Town()
+  for start, links in town.streets.links {
+    for link in links {
+      drawn = (town.junctions[link.to] - town.junctions[start]).length()
+      expect (F32(24 + link.meters) - drawn).abs() <= 0.5
+    }
+  }
+
+  expect town.streets.links.sum(links => links.size) == 2 * town.roads.size
+  expect town.roads.all(road => town.streets.link(road.from, road.to) is not none)
+}
