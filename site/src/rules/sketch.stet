@@ -15,7 +15,11 @@ pub type Sketch { pub readonly junctions: List<Junction> = [] }
     every earlier in 0..later { @junctions[earlier] != @junctions[later] }
   }
 
-pub fn Sketch.new() -> Sketch { Sketch {} }
+pub fn Sketch.new() -> Sketch {
+  claim every network: Streets { network.has_route(result.junctions) }
+
+  Sketch {}
+}
 
 pub fn Sketch.is_full(self) -> Bool { @junctions.size == most_junctions }
 
