@@ -17,23 +17,35 @@ It needs a browser with WebGPU.
 
 These are proved for any streets, parade and errands. They're about calls that return: nothing proves that planning ends, or that it never panics.
 
-- **Nobody crosses a junction while the parade occupies it.** A junction is open exactly when the slowest walker could get across without sharing it with a band, and every crossing in a day's plan begins at such a moment. (`Parade.announce`, `Day.new`)
-- **Each walker takes the earliest arrival.** Both the trip there and the trip home follow the streets, and no other way of walking and waiting gets there sooner. So a walker waits only when no detour is quicker. Nor does anyone wait at a barrier that's up. (`search.quickest`, `Day.new`, with the definitions in puzzle.stet)
-- **Everyone who sets out is accounted for.** Every errand gets a trip there and a trip home. At any moment, the counts of those walking, waiting, at their errand and home again add up to the number who have set out, and at the day's end all are home. (`Day.new`, `Census.new`)
-- **A doorstep is charged with its own residents' losses,** all of them and no others, as each trip ends. (`losses_by_home`)
-- **Confetti is never taken off a street,** and **a drawn route never comes back to a junction.** (`Litter.strew`, `Sketch`)
+- **Nobody crosses a junction while the parade occupies it.** The parade passes through just the route's junctions, in order, each a crossing and a street beyond the last, and each band follows the bands and gaps in front of it. A junction is open exactly when the slowest walker could get across without sharing it with a band, and every crossing in a day's plan begins at such a moment. (`Parade.new`, `Lineup.offset`, `Parade.announce`, `Day.new`)
+- **Each walker takes the earliest arrival.** Both the trip there and the trip home follow the streets, and no other way of walking and waiting gets there sooner. So a walker waits only when no detour is quicker. Nor does anyone wait at a barrier that's up. (`Streets.new`, `search.quickest`, `Day.new`, with the definitions in puzzle.stet)
+- **A trip's loss is exactly how much later it arrives than the quickest trip with nothing closed,** leaving at the same moment. That's never less than its waiting. It's counted under "Lost no time" just when it lost none, and under "Waited at a barrier" just when waiting was at least half of a loss. (`Day.new`, with the definition in usual.stet)
+- **Everyone who sets out is accounted for.** Every errand gets a trip there and a trip home. At any moment, the counts of those walking, at a barrier, at their errand and home again are each the number whose plan has them there. They add up to the number who have set out, and at the day's end all are home. Each trip that has begun is counted once, under its own choice. (`Day.new`, `Census.new`, `trips_by_choice`)
+- **A doorstep is charged with its own residents' losses,** all of them and no others, as each trip ends. At the day's end, the doorsteps add up to the day's whole loss. (`losses_by_home`, `Day.lost`)
+- **A house's card agrees with its doorstep** at the day's end, since the card is about the whole evening. It counts that home's residents, and tells of the trip of theirs that lost most. (`Household.new`, `card_agrees_with_doorstep`)
+- **The gold gap is the closed one whose figure saves most.** There is one just when every place has been tried, and some closed one would help. (`gaps.best_of`)
+- **Confetti is never taken off a street.** Each street that the front has finished is strewn, and none is laid off the route or ahead of the front. (`Litter.strew`)
+- **A drawn route follows the streets, and never comes back to a junction.** Making a parade of such a route can't panic, except by the check that it's within 2,000 km. (`Sketch`, `Sketch.reach_for`, `Parade.new`)
+
+These are checked on every call, and would panic:
+
+- That the route which the page hands to `Parade.new` follows the streets. No proof follows a drawn route through the page's vars, and the ready-made ones are only tested.
+- That a walker's doors are on the island's streets, that some way joins them, and that someone lives in a tapped house.
 
 These are only tested:
 
-- Which streets join which junctions, how far each band is behind the front, how far each junction is along the route, and how long a street takes to walk. The proofs take those as given. The search is also compared with a slow flood of walkers that does its own sums.
-- That a trip's loss is its delay against a day with no parade, which of the four counts a walker falls in, and what their choice is called.
-- That the island's streets all join up, and that planning finishes for all 40,000 with the longest parade.
-- That a drawn route follows the streets, how far the confetti reaches, and what a gap would save.
-- The picture and the page. Tests check that no walker is drawn in an occupied junction or jumps along the way, read the page's figures, and look in the drawn map for the town, the bands, a float, the barriers, each color of walker, the confetti, the darkened homes and a traced trip. No test looks for the glow or the shadows, and none has run on a real GPU.
+- The island that the proofs are given: that its streets all join up and are as long as they look, and where its doors are. The proofs also take as given how long a street takes to walk, so the search is compared with a slow flood of walkers that does its own sums.
+- That planning finishes for all 40,000 with the longest parade, and that the cards and doorsteps come from the latest plan.
+- Whether a detour is called racing ahead, going behind or making for a gap.
+- What a gap would save. Every figure on the page is compared with a day that's planned afresh, for High Street and for a drawn route with one gap open and with three.
+- That a drawn route goes where the pointer does, and how far confetti reaches along the street that the front is in.
+- That no walker is drawn inside a band or an occupied junction. All 40,000 are placed at each second that they're near the parade, on the three ready-made routes and a zigzag. That runs the shader's code on the CPU. A sample of them is checked never to jump along the way.
+- The picture and the page. Tests read the page's figures, and look in the drawn map for the town, the bands, a float, the barriers, each color of walker, the confetti, the darkened homes and a traced trip. No test looks for the glow or the shadows, and none has run on a real GPU.
 
 ## What the brief left open
 
 - Only junctions close. People can walk along the curb beside the bands, and any number can cross at once, so there's no crush and every gap is the same 80 m.
+- People keep to the right, but on the parade's streets they keep to their own door's side, and only change sides in an open junction. A band is as wide as its ribbon. A float's canopy overhangs the curb, and people walk under it.
 - Each walker has one pace. To race ahead is to take a detour that beats the parade, and not to run. They leave when they meant to, and stay as long at their errand however late they are.
 - A trip crosses at least one junction, so nobody has an errand on their own street.
 - A trip with both a wait and a detour is named, and colored from its start, for whichever cost more.
