@@ -39,6 +39,16 @@ test "going around the finish is racing ahead, and around the start is going beh
   expect leg_there(Parade(grid(), [4, 7], Lineup(10)), 1200).choice == :go_behind
 }
 
+test "a walker who only moves one street over has neither raced ahead nor gone behind" {
+  // Both doors are just west of the route, and far from its ends. The usual way is 17, 24, 31.
+  march = Parade(grid(7), [3, 10, 17, 24, 31, 38, 45], Lineup(10))
+  (from, to) = (door_between(16, 17, from_left: 70), door_between(30, 31, from_left: 70))
+  journey = Journey { from, to, departs: 26 * minute, pace: 600 }
+  leg = plan_leg(grid(7), march, march.announce(49), journey)
+  expect leg.trip.crossings.map(crossing => crossing.junction) == [16, 23, 30]
+  expect leg.choice != :race_ahead and leg.choice != :go_behind
+}
+
 test "a walker who is held up stays as long, and so starts home later" {
   outing =
     Day(grid(), march_south(Lineup(10)), [errand_across(30 * minute, stay: minute)]).outings[0]
