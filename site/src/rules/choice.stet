@@ -1,17 +1,62 @@
 // Names what a walker did about the parade. This describes a trip, and plays no part in finding it.
 import ./barriers { Barriers }
-import ./parade { Parade }
+import ./parade { Parade, Stop }
 import ./streets { Junction, Streets }
 import ./trip { Crossing, Trip }
 import ./units { Meters, Time }
 
 pub type Choice = unhindered | wait | race_ahead | go_behind | use_gap
 
-// This doesn't tell the three kinds of detour apart.
-pub spec fn Choice.suits(self, taken: Trip, lost: Time) -> Bool {
+// Whether the walker really did what this name says.
+pub spec fn Choice.suits(
+  self,
+  taken: Trip,
+  lost: Time,
+  network: Streets,
+  march: Parade,
+  closed: Barriers,
+) -> Bool {
   detour = lost - taken.waited()
   (self == :unhindered) == (lost == 0)
     and (self == :wait) == (lost > 0 and taken.waited() >= detour)
+    and @suits_way(taken.crossings, network, march, closed)
+}
+
+// A walker gets past the parade either at a junction of its route, or around one of its ends.
+spec fn Choice.suits_way(
+  self,
+  way: [Crossing],
+  network: Streets,
+  march: Parade,
+  closed: Barriers,
+) -> Bool {
+  is_off_route = every crossing in way { closed.closures[crossing.junction].is_empty() }
+  match self {
+    :unhindered | :wait => true
+    :race_ahead => (any at in way {
+      is_before_a_band(at, closed) and not is_after_a_band(at, closed)
+    }) or (is_off_route and goes_next_to(way, march.stops.last(), network))
+    :go_behind => (any at in way {
+      is_after_a_band(at, closed) and not is_before_a_band(at, closed)
+    }) or (is_off_route and goes_next_to(way, march.stops.first(), network))
+    :use_gap => any at in way { is_after_a_band(at, closed) and is_before_a_band(at, closed) }
+  }
+}
+
+spec fn is_before_a_band(crossing: Crossing, closed: Barriers) -> Bool {
+  any closure in closed.closures[crossing.junction] { crossing.entered < closure.from }
+}
+
+spec fn is_after_a_band(crossing: Crossing, closed: Barriers) -> Bool {
+  any closure in closed.closures[crossing.junction] { closure.until <= crossing.entered }
+}
+
+// Whether the way has a junction that's one street from this end of the route.
+spec fn goes_next_to(way: [Crossing], end: Stop?, network: Streets) -> Bool {
+  stop = end else return false
+  any crossing in way {
+    any link in network.links[stop.junction] { link.to == crossing.junction }
+  }
 }
 
 // A trip that has both a wait and a detour is named for whichever cost more.
@@ -22,7 +67,8 @@ pub fn name_for(
   march: Parade,
   closed: Barriers,
 ) -> Choice {
-  claim result.suits(taken, lost)
+  proved require every at in taken.crossings { closed.is_open(at.junction, at.entered) }
+  claim result.suits(taken, lost, network, march, closed)
 
   if lost == 0 { return :unhindered }
   if 2 * taken.waited() >= lost { return :wait }

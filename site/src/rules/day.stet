@@ -66,8 +66,8 @@ spec fn Outing.runs(
     and @back.keeps_the_rules(network, march, closed)
     and @there.is_charged_fairly(network)
     and @back.is_charged_fairly(network)
-    and @there.choice.suits(@there.trip, @there.lost)
-    and @back.choice.suits(@back.trip, @back.lost)
+    and @there.choice.suits(@there.trip, @there.lost, network, march, closed)
+    and @back.choice.suits(@back.trip, @back.lost, network, march, closed)
 }
 
 pub fn Day.new(network: Streets, march: Parade, errands: [Errand]) -> Day {
@@ -100,7 +100,8 @@ fn plan_outing(network: Streets, march: Parade, closed: Barriers, errand: Errand
 fn plan_leg(network: Streets, march: Parade, closed: Barriers, journey: Journey) -> Leg {
   proved require march.is_guarded_by(closed)
   claim result.journey == journey and result.keeps_the_rules(network, march, closed)
-  claim result.is_charged_fairly(network) and result.choice.suits(result.trip, result.lost)
+  claim result.is_charged_fairly(network)
+    and result.choice.suits(result.trip, result.lost, network, march, closed)
   claim result.trip.is_after(journey.departs)
 
   posed = Puzzle { network, closed, journey }
