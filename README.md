@@ -1,6 +1,6 @@
 # Across the Parade
 
-A parade crosses an island at dusk while forty thousand people run their errands. They all know when each crossing will close and reopen, so they wait (yellow), race ahead (green), go around behind (blue) or make for a gap (lilac). Confetti stays wherever a parade has been, and each home darkens by the minutes that its residents have lost.
+A parade crosses an island at dusk while forty thousand people run their errands. They all know when each crossing will close and reopen, so they wait (yellow), race ahead (green), go around behind (blue), make for a gap (lilac) or keep to the side streets (peach). Confetti stays wherever a parade has been, and each home darkens by the minutes that its residents have lost.
 
 - **Drag along the streets** to draw a route of up to 44 junctions, or pick a ready-made one. Left alone, the island puts those on in turn.
 - **Set the length, and press between two bands** to open a gap. Each place shows how many hours a gap there would save, and the best is gold.
@@ -20,6 +20,7 @@ These are proved for any streets, parade and errands. They're about calls that r
 - **Nobody crosses a junction while the parade occupies it.** The parade passes through just the route's junctions, in order, each a crossing and a street beyond the last, and each band follows the bands and gaps in front of it. A junction is open exactly when the slowest walker could get across without sharing it with a band, and every crossing in a day's plan begins at such a moment. (`Parade.new`, `Lineup.offset`, `Parade.announce`, `Day.new`)
 - **Each walker takes the earliest arrival.** Both the trip there and the trip home follow the streets, and no other way of walking and waiting gets there sooner. So a walker waits only when no detour is quicker. Nor does anyone wait at a barrier that's up. (`Streets.new`, `search.quickest`, `Day.new`, with the definitions in puzzle.stet)
 - **A trip's loss is exactly how much later it arrives than the quickest trip with nothing closed,** leaving at the same moment. That's never less than its waiting. It's counted under "Lost no time" just when it lost none, and under "Waited at a barrier" just when waiting was at least half of a loss. (`Day.new`, with the definition in usual.stet)
+- **A detour did what its name says.** One that "raced ahead" entered a junction of the route before its first closure, or kept off the route and passed a junction next to the finish. One that "went around behind" entered after the last closure, or kept off and passed next to the start. One that "made for a gap" entered between two closures. One that "kept to side streets" did none of those. (`Day.new`, with the definitions in choice.stet)
 - **Everyone who sets out is accounted for.** Every errand gets a trip there and a trip home. At any moment, the counts of those walking, at a barrier, at their errand and home again are each the number whose plan has them there. They add up to the number who have set out, and at the day's end all are home. Each trip that has begun is counted once, under its own choice. (`Day.new`, `Census.new`, `trips_by_choice`)
 - **A doorstep is charged with its own residents' losses,** all of them and no others, as each trip ends. At the day's end, the doorsteps add up to the day's whole loss. (`losses_by_home`, `Day.lost`)
 - **A house's card agrees with its doorstep** at the day's end, since the card is about the whole evening. It counts that home's residents, and tells of the trip of theirs that lost most. (`Household.new`, `card_agrees_with_doorstep`)
@@ -36,7 +37,7 @@ These are only tested:
 
 - The island that the proofs are given: that its streets all join up and are as long as they look, and where its doors are. The proofs also take as given how long a street takes to walk, so the search is compared with a slow flood of walkers that does its own sums.
 - That planning finishes for all 40,000 with the longest parade, and that the cards and doorsteps come from the latest plan.
-- Whether a detour is called racing ahead, going behind or making for a gap.
+- Which name a detour gets when it has earned more than one.
 - What a gap would save. Every figure on the page is compared with a day that's planned afresh, for High Street and for a drawn route with one gap open and with three.
 - That a drawn route goes where the pointer does, and how far confetti reaches along the street that the front is in.
 - That no walker is drawn inside a band or an occupied junction. All 40,000 are placed at each second that they're near the parade, on the three ready-made routes and a zigzag. That runs the shader's code on the CPU. A sample of them is checked never to jump along the way.
@@ -48,7 +49,7 @@ These are only tested:
 - People keep to the right, but on the parade's streets they keep to their own door's side, and only change sides in an open junction. A band is as wide as its ribbon. A float's canopy overhangs the curb, and people walk under it.
 - Each walker has one pace. To race ahead is to take a detour that beats the parade, and not to run. They leave when they meant to, and stay as long at their errand however late they are.
 - A trip crosses at least one junction, so nobody has an errand on their own street.
-- A trip with both a wait and a detour is named, and colored from its start, for whichever cost more.
+- A trip with both a wait and a detour is named, and colored from its start, for whichever cost more. A detour that crosses the route more than once is named for a gap if it uses one, and otherwise for its closest shave.
 - The errands are the same every evening, so any change in the time lost comes from the parade.
 
 ## The code

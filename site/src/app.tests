@@ -99,6 +99,7 @@ fn is_green(color: TestColor) -> Bool { color.g > color.r + 70 and color.g > col
 fn is_blue(color: TestColor) -> Bool { color.b > color.r + 100 and color.b > color.g + 20 }
 fn is_yellow(color: TestColor) -> Bool { color.g > color.b + 70 and color.r > color.g }
 fn is_lilac(color: TestColor) -> Bool { color.b > color.g + 55 and color.r > color.g + 40 }
+fn is_peach(color: TestColor) -> Bool { color.r > color.g + 50 and 0 < color.g - color.b < 35 }
 
 test "walkers stream ahead of the front, behind the tail and through the gap, or wait" {
   set_time_limit(8m)
@@ -111,9 +112,11 @@ test "walkers stream ahead of the front, behind the tail and through the gap, or
   expect behind.count(is_blue) > 3 + 2 * behind.count(is_green)
   expect street_colors(tab, corner(8, 7), corner(8, 8)).count(is_lilac) > 3
   expect street_colors(tab, corner(4, 6), corner(4, 7)).count(is_yellow) > 3
+  expect street_colors(tab, corner(11, 7), corner(11, 8)).count(is_peach) > 3
 
   far_away = street_colors(tab, corner(15, 5), corner(15, 6))
   expect far_away.count(it => is_near(it, 0x7f87b5, slack: 45)) > 5
+  expect far_away.count(is_peach) == 0
 }
 
 test "homes on the route go dark by the end of the day, and those far from it stay light" {

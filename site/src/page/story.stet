@@ -12,6 +12,7 @@ table deed(made: Choice) -> Str {
   :race_ahead => "races ahead of the parade"
   :go_behind  => "goes around behind the parade"
   :use_gap    => "makes for a gap"
+  :keep_aside => "keeps to the side streets"
 }
 
 fn in_words(time: Int) -> Text {

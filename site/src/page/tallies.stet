@@ -20,6 +20,7 @@ table label_of(made: Choice) -> Str {
   :race_ahead => "Raced ahead"
   :go_behind  => "Went around behind"
   :use_gap    => "Made for a gap"
+  :keep_aside => "Kept to side streets"
 }
 
 pub view TimeLost() {

@@ -31,6 +31,6 @@ test "a loss reaches its own doorstep when the trip is over" {
 }
 
 test "a choice is counted when its trip begins" {
-  expect trips_by_choice(two_walkers(), 30 * minute - 1) == [2, 0, 0, 0, 0]
-  expect trips_by_choice(two_walkers(), 30 * minute) == [2, 1, 0, 0, 0]
+  expect trips_by_choice(two_walkers(), 30 * minute - 1) == [2, 0, 0, 0, 0, 0]
+  expect trips_by_choice(two_walkers(), 30 * minute) == [2, 1, 0, 0, 0, 0]
 }

@@ -5,7 +5,7 @@ import ./streets { Junction, Streets }
 import ./trip { Crossing, Trip }
 import ./units { Meters, Time }
 
-pub type Choice = unhindered | wait | race_ahead | go_behind | use_gap
+pub type Choice = unhindered | wait | race_ahead | go_behind | use_gap | keep_aside
 
 // Whether the walker really did what this name says.
 pub spec fn Choice.suits(
@@ -40,6 +40,9 @@ spec fn Choice.suits_way(
       is_after_a_band(at, closed) and not is_before_a_band(at, closed)
     }) or (is_off_route and goes_next_to(way, march.stops.first(), network))
     :use_gap => any at in way { is_after_a_band(at, closed) and is_before_a_band(at, closed) }
+    :keep_aside => is_off_route
+      and not goes_next_to(way, march.stops.first(), network)
+      and not goes_next_to(way, march.stops.last(), network)
   }
 }
 
@@ -54,7 +57,7 @@ spec fn is_after_a_band(crossing: Crossing, closed: Barriers) -> Bool {
 // Whether the way has a junction that's one street from this end of the route.
 spec fn goes_next_to(way: [Crossing], end: Stop?, network: Streets) -> Bool {
   stop = end else return false
-  any crossing in way {
+  stop.junction < network.links.size and any crossing in way {
     any link in network.links[stop.junction] { link.to == crossing.junction }
   }
 }
@@ -67,39 +70,46 @@ pub fn name_for(
   march: Parade,
   closed: Barriers,
 ) -> Choice {
-  proved require every at in taken.crossings { closed.is_open(at.junction, at.entered) }
+  proved require every at in taken.crossings {
+    at.junction < closed.closures.size and closed.is_open(at.junction, at.entered)
+  }
+
   claim result.suits(taken, lost, network, march, closed)
 
   if lost == 0 { return :unhindered }
   if 2 * taken.waited() >= lost { return :wait }
 
   passings = taken.crossings.filter_map(crossing => passing(crossing, closed))
-  passings.min_by(it => it.margin)?.choice else around_an_end(taken, network, march)
+  passings.min_by(it => it.margin)?.choice else name_off_route(taken, network, march)
 }
 
 // A crossing of the route, and by how long it missed the parade.
 data Passing { choice: Choice, margin: Int }
 
 fn passing(crossing: Crossing, closed: Barriers) -> Passing? {
-  closures = closed.closures[crossing.junction]
-  (closes, reopens) = ((try closures.first()).from, (try closures.last()).until)
-  if crossing.entered < closes {
-    Passing { choice: :race_ahead, margin: closes - crossing.entered }
-  } else if crossing.entered >= reopens {
-    Passing { choice: :go_behind, margin: crossing.entered - reopens }
-  } else {
-    Passing { choice: :use_gap, margin: 0 }
+  (closures, entered) = (closed.closures[crossing.junction], crossing.entered)
+  reopened = closures.filter(it => it.until <= entered).map(it => it.until).max()
+  closes = closures.filter(it => entered < it.from).map(it => it.from).min()
+  match (reopened, closes) {
+    (none, none) => none
+    (none, some(time)) => Passing { choice: :race_ahead, margin: time - entered }
+    (some(time), none) => Passing { choice: :go_behind, margin: entered - time }
+    (some(_), some(_)) => Passing { choice: :use_gap, margin: 0 }
   }
 }
 
-// A detour that never touches the route has gone around whichever end of it is nearer.
-fn around_an_end(taken: Trip, network: Streets, march: Parade) -> Choice {
+// A detour that never touches the route has only gone around an end if it passes next to one.
+fn name_off_route(taken: Trip, network: Streets, march: Parade) -> Choice {
   (start, finish) = (march.stops[0].junction, march.stops[march.stops.size - 1].junction)
-  is_ahead = closest_approach(taken, network, finish) < closest_approach(taken, network, start)
-  if is_ahead { :race_ahead } else { :go_behind }
+  match (berth(taken, network, start), berth(taken, network, finish)) {
+    (none, none) => :keep_aside
+    (some(_), none) => :go_behind
+    (none, some(_)) => :race_ahead
+    (some(behind), some(ahead)) => if ahead < behind { :race_ahead } else { :go_behind }
+  }
 }
 
-fn closest_approach(taken: Trip, network: Streets, junction: Junction) -> Meters {
-  distances = taken.crossings.map(crossing => network.distance(crossing.junction, junction))
-  distances.min() else panic("every trip crosses a junction")
+// The shortest street from this junction to one of the trip's, if there is one.
+fn berth(taken: Trip, network: Streets, junction: Junction) -> Meters? {
+  taken.crossings.filter_map(crossing => network.link(junction, crossing.junction)?.meters).min()
 }

@@ -46,7 +46,7 @@ test "a walker who only moves one street over has neither raced ahead nor gone b
   journey = Journey { from, to, departs: 26 * minute, pace: 600 }
   leg = plan_leg(grid(7), march, march.announce(49), journey)
   expect leg.trip.crossings.map(crossing => crossing.junction) == [16, 23, 30]
-  expect leg.choice != :race_ahead and leg.choice != :go_behind
+  expect leg.choice == :keep_aside
 }
 
 test "a walker who is held up stays as long, and so starts home later" {

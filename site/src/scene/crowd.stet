@@ -16,6 +16,7 @@ pub table hex_of(made: Choice) -> u32 {
   :race_ahead => 0x5cf58a
   :go_behind  => 0x3fcaff
   :use_gap    => 0xf0a6ff
+  :keep_aside => 0xffa285
 }
 
 const colors: List<Rgb> = Choice.all.map(made => srgb(hex_of(made)))
