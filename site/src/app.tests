@@ -338,6 +338,20 @@ test "the best place for one more gap is marked, and saves what it says" {
   expect promised < -10 and (hours_in_all(tab) - before - promised).abs() <= 1
 }
 
+test "a short parade's minutes aren't shown as nothing, nor its best gap as a cost" {
+  set_time_limit(8m)
+  tab = open_map()
+  tab.type("Length", "4")
+  drag_through(tab, [corner(3, 0), corner(4, 0)])
+  tab.pointer_up()
+  stop_at(tab, 60)
+  wait(2s)
+
+  // It costs 12 minutes, and the best gap would save 4.
+  expect tab.texts(css(".gap.best")) == ["−0.1"]
+  expect tab.texts(css(".headline")) == ["0.2 hours so far, of 0.2 in all"]
+}
+
 // Plans the day again with each closed gap open, and expects the page to show every difference, and
 // to mark the greatest saving. Gaps are named for the band in front of them, counting from 0.
 fn expect_true_advice(tab: BrowserTab, route: [Junction], band_count: Size, open: List<Int>) {
