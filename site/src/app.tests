@@ -365,8 +365,9 @@ fn expect_true_advice(tab: BrowserTab, route: [Junction], band_count: Size, open
     }
 
     saving = lost - lost_with(built, route, band_count, open + [band])
-    hours = (F64(saving) / 3_600_000).round().to_int_clamped()
-    figures.push(if hours > 0 { "−{hours}" } else { "+{-hours}" })
+    hours = F64(saving.abs()) / 3_600_000
+    size = hours.to_fixed(if hours < 0.95 { 1 } else { 0 })
+    figures.push(if saving > 0 { "−{size}" } else { "+{size}" })
     if saving > greatest_saving {
       (greatest_saving, gold) = (saving, "Gap behind band {band + 1}")
     }

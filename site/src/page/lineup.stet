@@ -48,13 +48,13 @@ view Gap(band: Size, is_open: Bool) {
     if is_open {
       "gap"
     } else if advice.changes.get(band) is some(change) {
-      {signed(hours_in(change))}
+      {signed_hours(change)}
     } else {
       "+"
     }
   </button>
 }
 
-fn signed(number: Int) -> Text {
-  if number < 0 { "−{-number}" } else { "+{number}" }
+fn signed_hours(change: Int) -> Text {
+  if change < 0 { "−{hours_in(-change)}" } else { "+{hours_in(change)}" }
 }

@@ -10,9 +10,14 @@ import ./today
 
 const hour = 60 * minute
 
-pub fn hours_in(time: Int) -> Int { (time + hour / 2).floor_div(hour) }
+// Less than an hour is given in tenths, so that a short parade doesn't seem to cost nothing.
+pub fn hours_in(time: Int) -> Text {
+  tenths = (10 * time + hour / 2) / hour
+  if time > 0 and tenths < 10 { "0.{tenths}" } else { ((time + hour / 2) / hour).with_commas() }
+}
 
-expect [29, 30, 89, -31].map(minutes => hours_in(minutes * minute)) == [0, 1, 1, -1]
+expect [0, 2, 3, 56, 57, 89, 90, 60_000].map(minutes => hours_in(minutes * minute))
+  == ["0", "0.0", "0.1", "0.9", "1", "1", "2", "1,000"]
 
 table label_of(made: Choice) -> Str {
   :unhindered => "Lost no time"
@@ -24,12 +29,14 @@ table label_of(made: Choice) -> Str {
 }
 
 pub view TimeLost() {
+  hours = hours_in(today.report.losses.sum())
+
   <section class="lost" aria-label="Time lost">
     <h2>"Time lost"</h2>
     <p class="headline">
-      <strong>{hours_in(today.report.losses.sum()).with_noun("hour", "hours")}</strong>
+      <strong>if hours == "1" { "1 hour" } else { "{hours} hours" }</strong>
       if today.forecast is some(forecast) {
-        " so far, of {hours_in(forecast.lost).with_commas()} in all"
+        " so far, of {hours_in(forecast.lost)} in all"
       }
     </p>
     <div class="scale">
