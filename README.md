@@ -3,7 +3,7 @@
 A parade crosses an island at dusk while forty thousand people run their errands. They all know when each crossing will close and reopen, so they wait (yellow), race ahead (green), go around behind (blue), make for a gap (lilac) or keep to the side streets (peach). Confetti stays wherever a parade has been, and each home darkens by the minutes that its residents have lost.
 
 - **Drag along the streets** to draw a route of up to 44 junctions, or pick a ready-made one. Left alone, the island puts those on in turn.
-- **Set the length, and press between two bands** to open a gap. Each place shows how many hours a gap there would save, and the best is gold.
+- **Set the length, and press between two bands** to open a gap. Each place shows how many hours a gap there would save, and the best is gold. A gap that a shorter parade has no room for comes back when it grows again.
 - **Tap a house** to see its worst trip beside the usual way, and to watch that walker make it.
 - **Pause, hurry or scrub the clock.** Changing the lineup keeps the time, so you can compare two plans at one moment. Scroll or pinch to zoom in as far as the drummers.
 

@@ -1,4 +1,5 @@
 // The parades that the island puts on until someone plans their own.
+import ../rules/design { Design }
 import ../rules/parade { Lineup }
 import ../rules/streets { Junction }
 import ./chart { Cell }
@@ -36,5 +37,7 @@ pub fn Outline.lineup(self) -> Lineup {
   unbroken = Lineup(@band_count)
   @gap_behind.map(band => unbroken.with_gap_toggled(band)) else unbroken
 }
+
+pub fn Outline.design(self, town: Town) -> Design { Design(@route(town), @lineup()) }
 
 pub fn Outline.next(self) -> Outline { Outline.all[(Int(self) + 1) % Outline.all.size] }
