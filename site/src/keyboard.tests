@@ -1,5 +1,15 @@
 // What a pointer can do on the map, the keys can too.
+import random
 import test_tabs { css, open_tab, role, wait }
+import ./looking { stop_at }
+import ./rules/census { trips_by_choice }
+import ./rules/day { Day }
+import ./rules/parade { Parade }
+import ./rules/units { minute }
+import ./town/chart { Cell }
+import ./town/residents
+import ./town/tour { Outline }
+import ./town/town { Town }
 
 with test_tabs
 
@@ -9,4 +19,39 @@ test "the keys can send a parade off, and choose a house" {
   for key in ["tab", "enter", "right", "enter", "space"] { tab.press(key) }
   wait(150ms)
   expect (tab.texts(role(:timer))[0], tab.count(css(".story"))) == ("7:15 pm", 1)
+}
+
+// The arrows that follow a street of the chart from this corner, and where each leads.
+fn ways_from(here: Cell) -> List<(Text, Cell)> {
+  var ways = List<(Text, Cell)>()
+  if here.has_street_above() { ways.push(("right", here.step(1, 0))) }
+  if here.has_street_on_left() { ways.push(("down", here.step(0, 1))) }
+  if here.step(-1, 0).has_street_above() { ways.push(("left", here.step(-1, 0))) }
+  if here.step(0, -1).has_street_on_left() { ways.push(("up", here.step(0, -1))) }
+  ways
+}
+
+test "a random route that's typed is the one that's marched" {
+  set_time_limit(8m)
+  (tab, built) = (open_tab("/"), Town())
+  var dice = random.new(1), here = Cell { column: 10, row: 6 }
+  for _ in 0..3 {
+    var corners: List<Cell> = [here]
+    tab.press_in(css("canvas"), "enter")
+    while corners.size < 44 {
+      ways = ways_from(here).filter(way => not corners.has(way.1))
+      if ways.is_empty() { break }
+      (arrow, next) = ways[dice.below(ways.size)]
+      tab.press(arrow)
+      corners.push(next)
+      here = next
+    }
+
+    tab.press("enter")
+    stop_at(tab, 110)
+    route = corners.map(corner => built.junction_at(corner))
+    march = Parade(built.streets, route, Outline.high_street.lineup())
+    trips = trips_by_choice(Day(built.streets, march, residents.errands(built)), 110 * minute)
+    expect tab.texts(css(".choices dd")) == trips.map(count => count.with_commas())
+  }
 }
