@@ -5,6 +5,7 @@ A parade crosses an island at dusk while forty thousand people run their errands
 - **Drag along the streets** to draw a route of up to 44 junctions, or pick a ready-made one. Left alone, the island puts those on in turn.
 - **Set the length, and press between two bands** to open a gap. Each place shows how many hours a gap there would save, and the best is gold. A gap that a shorter parade has no room for comes back when it grows again.
 - **Tap a house** to see its worst trip beside the usual way, and to watch that walker make it.
+- **With a keyboard,** Tab to the map. The arrows move a marker along the streets, Enter starts a route and sends it off, Escape gives it up, and Space visits each house nearby. + and − zoom, and under "Move the map" the arrows pan.
 - **Pause, hurry or scrub the clock.** Changing the lineup keeps the time, so you can compare two plans at one moment. Scroll or pinch to zoom in as far as the drummers.
 
 It needs a browser with WebGPU.
@@ -63,4 +64,4 @@ It's all in site/src.
 | scene/ | The shaders. The GPU places every walker from their planned track and the time, which is why the clock can be scrubbed. |
 | page/ | The controls, and the two workers that plan the day and weigh the gaps. |
 
-The page uses Stet's look and icons, extra/gestures, and the zoom rules and buttons of extra/zoomable. It leaves the `Zoomable` frame, which enlarges its markup and takes drags for panning, where this map has to be redrawn sharp and a drag draws a route. It leaves widgets/shortcuts too, since its only keys are the map's, which extra/gestures reads.
+The page uses Stet's look and icons, extra/gestures, and the zoom rules and buttons of extra/zoomable. It leaves the `Zoomable` frame, which enlarges its markup and takes drags for panning, where this map has to be redrawn sharp and a drag draws a route. It leaves widgets/shortcuts too, since its only keys are the map's, and they only apply while that has the focus.

@@ -24,6 +24,7 @@ h2 { margin: 0 0 0.4rem; font-size: 0.72rem; letter-spacing: 0.09em; text-transf
 /* The map */
 .map { grid-area: map; position: relative; overflow: hidden; border-bottom-left-radius: 1rem; background: #14304f; }
 .map canvas { position: absolute; inset: 0; width: 100%; height: 100%; touch-action: none; }
+.map canvas:focus-visible { outline: 2px solid var(--gold); outline-offset: -2px; }
 .tool-draw { cursor: crosshair; }
 .tool-move { cursor: grab; }
 .tools { position: absolute; top: 0.75rem; left: 0.75rem; }

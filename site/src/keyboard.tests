@@ -1,7 +1,8 @@
 // What a pointer can do on the map, the keys can too.
 import random
+import shading { vec2 }
 import test_tabs { css, open_tab, role, wait }
-import ./looking { stop_at }
+import ./looking { color_of, develop, is_near, open_map, stop_at }
 import ./rules/census { trips_by_choice }
 import ./rules/day { Day }
 import ./rules/parade { Parade }
@@ -34,7 +35,7 @@ fn ways_from(here: Cell) -> List<(Text, Cell)> {
 test "a random route that's typed is the one that's marched" {
   set_time_limit(8m)
   (tab, built) = (open_tab("/"), Town())
-  var dice = random.new(1), here = Cell { column: 10, row: 6 }
+  var dice = random.new(1), here = Cell { column: 9, row: 6 }
   for _ in 0..3 {
     var corners: List<Cell> = [here]
     tab.press_in(css("canvas"), "enter")
@@ -49,9 +50,48 @@ test "a random route that's typed is the one that's marched" {
 
     tab.press("enter")
     stop_at(tab, 110)
-    route = corners.map(corner => built.junction_at(corner))
+    route = corners.map(cell => built.junction_at(cell))
     march = Parade(built.streets, route, Outline.high_street.lineup())
     trips = trips_by_choice(Day(built.streets, march, residents.errands(built)), 110 * minute)
     expect tab.texts(css(".choices dd")) == trips.map(count => count.with_commas())
   }
+}
+
+test "a typed route waits while the focus is elsewhere, and Escape gives it up" {
+  set_time_limit(8m)
+  tab = open_tab("/")
+  for key in ["tab", "enter", "right", "tab", "shift+tab"] { tab.press(key) }
+  tab.press("enter")
+  expect tab.texts(role(:timer)) == ["7:15 pm"]
+
+  stop_at(tab, 30)
+  for key in ["enter", "down", "escape", "enter"] { tab.press_in(css("canvas"), key) }
+  expect tab.texts(role(:timer)) == ["7:30 pm"]
+}
+
+test "Space goes around all of a junction's houses, and then starts again" {
+  set_time_limit(8m)
+  (tab, built) = (open_tab("/"), Town())
+  count = built.homes_around(built.junction_at(Cell { column: 9, row: 6 })).size
+  tab.type("Length", "4")
+  var cards = List<Text>()
+  for _ in 0..=count {
+    tab.press_in(css("canvas"), "space")
+    wait(150ms)
+    cards.push(tab.texts(css(".story"))[0])
+  }
+
+  expect Set.of(cards).size == count > 5 and cards[count] == cards[0]
+}
+
+test "the marker shows when Tab reaches the map, and a zoomed map follows it" {
+  set_time_limit(8m)
+  tab = open_map()
+  tab.press("tab")
+  expect tab.has_text(css(".notice"), "Arrows move the marker.")
+  for key in ["+", "+", "up", "left"] { tab.press(key) }
+  develop(tab)
+
+  // The marker is in the middle of the map, and four times its size.
+  expect is_near(color_of(tab, vec2(26, 0) * 4), 0xffffff)
 }

@@ -57,6 +57,7 @@ task draw {
       losses: today.report.losses,
       litter: today.litter,
       sketch: @sketched,
+      marker: if pointer.is_steering { pointer.marker } else { none },
       trail: @chosen_trail,
       followed: today.chosen?.worst.walker,
     }
@@ -74,7 +75,9 @@ fn focus_on(canvas: HTMLCanvasElement, frame_time: F64) -> Lens {
 
 live hint: Str = match pointer.drawing {
   some(route) if route.is_full() => "That's as far as the bands can march."
+  some(_) if pointer.is_steering => "Arrows draw the route. Enter sends the parade off, and Escape gives up."
   some(_) => "Let go to send the parade off. Go back to rub out."
+  none if pointer.is_steering => "Arrows move the marker. Enter starts a route, and Space visits each house nearby."
   none if today.is_over => "Everyone is home. The darkest doorsteps lost the most time."
   none if today.is_winding_down => "The parade is over, so the clock hurries everyone home."
   none if pointer.tool == :move => "Drag to move the map. Scroll or pinch to zoom."
@@ -95,6 +98,8 @@ pub view TownMap() {
       on.pointercancel={pointer.cancel(event)}
       on.wheel={pointer.turn_wheel(event)}
       on.keydown={pointer.press_key(event)}
+      on.keyup={pointer.release_key(event)}
+      on.blur={pointer.lose_focus()}
     ></canvas>
     <div class="tools segmented" role="group" aria-label="What a drag does">
       for tool in Tool.all {

@@ -1,6 +1,9 @@
 // What pointers, wheels and keys do on the map.
+import shading { Vec2, vec2 }
 import extra/gestures { Motion, Pointers }
 import ../rules/sketch { Sketch }
+import ../rules/streets { Junction }
+import ../town/chart { Cell }
 import ./plan
 import ./today
 import ./viewport { Viewport }
@@ -18,6 +21,11 @@ pub var tool = Tool.draw
 pub var shown = Viewport { width: 1, height: 1 }
 pub var drawing: Sketch? = none
 
+// The keys steer a marker from junction to junction. It starts at a crossroads in the middle, and
+// only shows while they're in use.
+pub var marker: Junction = plan.island.junction_at(Cell { column: 9, row: 6 })
+pub var is_steering = false
+
 var pointers = Pointers()
 
 pub fn choose_tool(chosen: Tool) { @tool = chosen }
@@ -27,6 +35,7 @@ pub fn resize(width: F64, height: F64) { (@shown.width, @shown.height) = (width,
 // A second finger gives up the drawing, and pinches the map.
 pub fn press(event: PointerEvent) {
   @pointers.press(event)
+  @is_steering = false
   is_drawing = @tool == :draw and event.button == 0 and @pointers.count() == 1
   @drawing = if is_drawing { Sketch() } else { none }
   draw_to(event)
@@ -49,6 +58,10 @@ pub fn lift(event: PointerEvent) {
     today.choose_home(plan.island.home_near(@shown.place_at(event.x, event.y)))
   }
 
+  if not @is_steering { send_off() }
+}
+
+fn send_off() {
   if @drawing.take() is some(route) and route.junctions.size >= 2 {
     plan.set_route(route.junctions)
   }
@@ -65,9 +78,66 @@ pub fn turn_wheel(event: PointerEvent) {
 }
 
 pub fn press_key(event: KeyEvent) {
-  motion = gestures.key(event, @shown.width, @shown.height) else return
-  event.prevent_default()
-  @shown.follow(motion)
+  is_shortcut = event.ctrl or event.alt or event.meta
+  if can_steer() and not is_shortcut and steer(event.key) {
+    event.prevent_default()
+    @is_steering = true
+    @shown.center_on(plan.island.junctions[@marker])
+  } else if gestures.key(event, @shown.width, @shown.height) is some(motion) {
+    event.prevent_default()
+    @shown.follow(motion)
+  }
+}
+
+// Tab is let go on the map when it has just brought the focus there.
+pub fn release_key(event: KeyEvent) {
+  if event.key == "Tab" and can_steer() { @is_steering = true }
+}
+
+// A route that's half typed waits for the focus to come back.
+pub fn lose_focus() {
+  if @drawing is none { @is_steering = false }
+}
+
+fn can_steer() -> Bool { @pointers.count() == 0 and (@tool == :draw or @drawing is not none) }
+
+// Returns false if the key isn't one of the marker's.
+fn steer(key: Str) -> Bool {
+  match key {
+    "ArrowLeft" => step(vec2(-1, 0))
+    "ArrowRight" => step(vec2(1, 0))
+    "ArrowUp" => step(vec2(0, -1))
+    "ArrowDown" => step(vec2(0, 1))
+    "Enter" if @drawing is none => {
+      @drawing = Sketch()
+      move_marker(@marker)
+    }
+    "Enter" => send_off()
+    "Escape" => @drawing = none
+    " " => choose_next_home()
+    else => return false
+  }
+
+  true
+}
+
+fn step(heading: Vec2) {
+  if plan.island.junction_toward(@marker, heading) is some(next) { move_marker(next) }
+}
+
+// While a route is being drawn, the marker only goes where that can follow.
+fn move_marker(to: Junction) {
+  @marker = to
+  if edit @drawing is some(route) {
+    route.reach_for(plan.island.streets, to)
+    @marker = route.junctions.last() else panic("the route has begun")
+  }
+}
+
+fn choose_next_home() {
+  homes = plan.island.homes_around(@marker)
+  next = homes.find_where(home => today.chosen_home == home).map(at => (at + 1) % homes.size) else 0
+  today.choose_home(homes.get(next))
 }
 
 pub fn zoom_by(scale: F64) {

@@ -20,7 +20,7 @@ pub var has_failed = false
 // This outlasts the day.
 pub var litter = Litter()
 
-var chosen_home: Size? = none
+pub var chosen_home: Size? = none
 pub var chosen: Household? = none
 
 pub fn choose_home(home: Size?) { @chosen_home = home }

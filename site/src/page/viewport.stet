@@ -21,6 +21,13 @@ pub fn Viewport.follow(edit self, motion: Motion) {
   @zoom.follow(motion, across, down, closest_zoom)
 }
 
+// This stops short if it would show what's beyond the chart's edge.
+pub fn Viewport.center_on(edit self, place: Vec2) {
+  camera = @camera()
+  shift = (camera.top_left + camera.size / 2 - place) * (F32(@width) / camera.size.x)
+  @follow(Motion { x: @width / 2, y: @height / 2, dx: F64(shift.x), dy: F64(shift.y) })
+}
+
 pub fn Viewport.place_at(self, x: F64, y: F64) -> Vec2 {
   (across, down) = @extents()
   vec2(

@@ -14,3 +14,12 @@ test "zooming keeps a place under the pointer, and dragging takes it along" {
   shown.follow(Motion { x: 350, y: 180, dx: 50, dy: -20 })
   expect (shown.place_at(350, 180) - place).length() < 0.01
 }
+
+test "a place can be brought to the middle, once the map is zoomed in" {
+  var shown = Viewport { width: 870, height: 600 }
+  shown.center_on(vec2(400, -250))
+  expect shown.place_at(435, 300).length() < 0.01
+  shown.follow(Motion { x: 300, y: 200, scale: 4 })
+  shown.center_on(vec2(400, -250))
+  expect (shown.place_at(435, 300) - vec2(400, -250)).length() < 0.01
+}

@@ -28,6 +28,7 @@ pub data Sight {
   losses: [Int],
   litter: read Litter,
   sketch: [Junction],
+  marker: Junction?,
   trail: [Mark],
   followed: Size?,
 }
@@ -61,6 +62,9 @@ pub fn Scene.draw(edit self, canvas: HTMLCanvasElement, lens: Lens, sight: Sight
     @trees.draw(edit pass, lens)
     if @festival is some(festival) { festival.draw(edit pass, lens, sight) }
     marks.draw(edit pass, signs.sketched(sight.town, sight.sketch), lens)
+    if sight.marker is some(junction) {
+      marks.draw(edit pass, signs.marker(sight.town.junctions[junction]), lens)
+    }
   })
 }
 

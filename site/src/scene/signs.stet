@@ -1,5 +1,5 @@
 // What the stewards put out: a dashed line along the route, and barriers at the closed junctions.
-import shading { Vec2, srgb, white }
+import shading { Vec2, srgb, vec2, white }
 import ../rules/barriers { Barriers }
 import ../rules/parade { Parade }
 import ../rules/streets { Junction }
@@ -7,6 +7,7 @@ import ../rules/units { Time }
 import ../town/terrace { curb, junction_radius }
 import ../town/town { Town }
 import ./course { Course }
+import ./lens { shadow_color }
 import ./marks { Mark, dot, line_through }
 
 const route_color = srgb(0xff6b81)
@@ -38,6 +39,12 @@ pub fn sketched(town: Town, junctions: [Junction]) -> List<Mark> {
   line_through(places, 7, white.opaque())
     + line_through(places, 4.5, route_color.opaque())
     + ends.flat_map(roundel)
+}
+
+// A diamond around the junction that the keys have got to.
+pub fn marker(at: Vec2) -> List<Mark> {
+  corners = [vec2(1, 0), vec2(0, 1), vec2(-1, 0), vec2(0, -1), vec2(1, 0)].map(way => at + way * 26)
+  line_through(corners, 5, shadow_color.opaque()) + line_through(corners, 2.8, white.opaque())
 }
 
 fn roundel(at: Vec2) -> List<Mark> {

@@ -111,6 +111,21 @@ pub fn Town.junction_nearest(self, place: Vec2) -> Junction {
   nearest
 }
 
+// The far end of the street that leaves a junction within 45 degrees of this heading, if one does.
+pub fn Town.junction_toward(self, from: Junction, heading: Vec2) -> Junction? {
+  @streets.links[from]
+    .map(link => link.to)
+    .first_where(to => (@junctions[to] - @junctions[from]).normalize_or_zero().dot(heading) > 0.71)
+}
+
+// The homes whose doors are nearer to this end of their street than to the other.
+pub fn Town.homes_around(self, junction: Junction) -> List<Size> {
+  List.filled_by(@homes.size, home => Size(home)).filter(home => {
+    door = @homes[home].door
+    junction == if door.left.meters <= door.right.meters { door.left.to } else { door.right.to }
+  })
+}
+
 // The home that's at this place or close by, if any.
 pub fn Town.home_near(self, place: Vec2) -> Size? {
   distances = @homes.map(home => (home.doorstep + home.inward * 7 - place).length())

@@ -1,4 +1,4 @@
-import shading { saturate }
+import shading { saturate, vec2 }
 import ../rules/units { out_of_reach }
 import ./terrace { curb, house_back, house_front }
 
@@ -58,4 +58,20 @@ test "each street and its crossing are as long as they look, to the nearest mete
 
   expect town.streets.links.sum(links => links.size) == 2 * town.roads.size
   expect town.roads.all(road => town.streets.link(road.from, road.to) is not none)
+}
+
+test "the four arrows lead down every street, and every home is around just one junction" {
+  town = Town()
+  var homes = List<Size>()
+  for from, links in town.streets.links {
+    headings = [vec2(-1, 0), vec2(1, 0), vec2(0, -1), vec2(0, 1)]
+    expect headings.filter_map(heading => town.junction_toward(from, heading)).sorted()
+      == links.map(link => link.to).sorted()
+    for home in town.homes_around(from) {
+      expect (town.homes[home].doorstep - town.junctions[from]).length() < 50
+      homes.push(home)
+    }
+  }
+
+  expect Set.of(homes).size == homes.size == town.homes.size
 }
