@@ -1,6 +1,7 @@
 // Nothing that a person makes is lost.
 import random
 import test_tabs { BrowserTab, css, open_tab }
+import ./looking { stop_at }
 
 with test_tabs
 
@@ -31,4 +32,29 @@ test "only a press on a gap opens or closes it" {
 
     expect gaps_in(tab) == gaps[..band_count - 1]
   }
+}
+
+fn draw_a_street(tab: BrowserTab, arrow: Str) {
+  for key in ["enter", arrow, "enter"] { tab.press_in(css("canvas"), key) }
+}
+
+fn figures_of(tab: BrowserTab) -> List<Text> {
+  stop_at(tab, 110)
+  tab.texts(css(".size, .headline, .choices dd"))
+}
+
+test "someone's own parade is still there after a reload, and after a look at a ready-made one" {
+  set_time_limit(8m)
+  tab = open_tab("/")
+  draw_a_street(tab, "down")
+  tab.click("Gap behind band 7")
+  own = figures_of(tab)
+
+  tab.reload()
+  expect figures_of(tab) == own and tab.count(css(".outlines [aria-pressed=true]")) == 0
+
+  tab.click("Canalside")
+  expect figures_of(tab) != own
+  tab.click("Parade 1")
+  expect figures_of(tab) == own
 }
