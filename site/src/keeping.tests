@@ -58,3 +58,46 @@ test "someone's own parade is still there after a reload, and after a look at a 
   tab.click("Parade 1")
   expect figures_of(tab) == own
 }
+
+// A parade is begun by drawing a route or changing a ready-made one. Here they're told apart by
+// their lineups.
+test "whatever is done in two tabs, each parade can be had back as it was left" {
+  set_time_limit(8m)
+  tabs = [open_tab("/"), open_tab("/")]
+  var dice = random.new(1), made = List<List<Bool>>(), on_show: List<Int?> = [none, none]
+  var arrows: List<Text> = ["down", "down"]
+  for _ in 0..100 {
+    (which, deed) = (dice.below(2), dice.below(6))
+    tab = tabs[which]
+    match deed {
+      0 => {
+        tab.click(["High Street", "Grand circle", "Canalside"][dice.below(3)])
+        on_show[which] = none
+        continue
+      }
+      1 => {
+        draw_a_street(tab, arrows[which])
+        arrows[which] = if arrows[which] == "down" { "up" } else { "down" }
+        on_show[which] = none
+      }
+      2 => tab.type("Length", "{2 + (gaps_in(tab).size + dice.below(16)) % 17}")
+      else => tab.click("Gap behind band {1 + dice.below(gaps_in(tab).size)}")
+    }
+
+    if on_show[which] is some(number) {
+      made[number] = gaps_in(tab)
+    } else {
+      on_show[which] = made.size
+      made.push(gaps_in(tab))
+    }
+  }
+
+  tabs[0].reload()
+  kept = List.filled_by(tabs[0].count(css(".own button")), number => {
+    tabs[0].click("Parade {number + 1}")
+    gaps_in(tabs[0])
+  })
+
+  expect kept.size == made.size > 10
+  expect kept.sorted() == made.sorted()
+}
