@@ -48,9 +48,10 @@ aside dl > div, .scale-ends { display: flex; justify-content: space-between; }
 aside dt { color: inherit; font-size: inherit; }
 aside dd { font-weight: 600; }
 .swatch { display: inline-block; width: 0.65rem; height: 0.65rem; margin-right: 0.5rem; border-radius: 50%; }
-.outlines { display: flex; flex-wrap: wrap; gap: 0.25rem; }
+.outlines, .own { display: flex; flex-wrap: wrap; gap: 0.25rem; }
 .outlines button { padding-inline: 0.45rem; }
-.outlines [aria-pressed=true] { color: var(--gold); }
+.own { max-height: 4.75rem; margin: -0.25rem; padding: 0.25rem; overflow-y: auto; }
+:is(.outlines, .own) [aria-pressed=true] { color: var(--gold); }
 .headline { color: var(--quiet); }
 .headline strong { display: block; font-size: 1.9rem; line-height: 1.15; color: #fff; }
 .scale { display: flex; margin: 0.6rem 0 0.2rem; overflow: hidden; border: 1px solid var(--line); border-radius: 0.4rem; }

@@ -18,7 +18,7 @@ view Page() {
     <TownMap/>
     if today.chosen is some(household) { <HouseholdCard chosen={household}/> }
     <footer><LineupEditor/><Transport/></footer>
-    <aside><Outlines/><TimeLost/><Choices/><Whereabouts/></aside>
+    <aside><Outlines/><OwnParades/><TimeLost/><Choices/><Whereabouts/></aside>
   </main>
 }
 
@@ -29,10 +29,31 @@ view Outlines() {
       for outline in Outline.all {
         <button
           class="small"
-          aria-pressed={plan.ready_made == outline}
-          on.click={plan.adopt(outline)}
+          aria-pressed={plan.origin == :ready_made(outline)}
+          on.click={plan.adopt(:ready_made(outline))}
         >
           {outline.title}
+        </button>
+      }
+    </div>
+  </section>
+}
+
+view OwnParades() {
+  if plan.own_designs.is_empty() { return }
+
+  <section aria-label="Your parades">
+    <h2>"Your parades"</h2>
+    <div class="own">
+      for page, design in plan.own_designs key page {
+        <button
+          class="small"
+          aria-label="Parade {page + 1}"
+          aria-pressed={plan.origin == :own(page)}
+          disabled={not design.fits(plan.island.streets)}
+          on.click={plan.adopt(:own(page))}
+        >
+          "{page + 1}"
         </button>
       }
     </div>

@@ -98,6 +98,49 @@ test "whatever is done in two tabs, each parade can be had back as it was left" 
     gaps_in(tabs[0])
   })
 
-  expect kept.size == made.size > 10
-  expect kept.sorted() == made.sorted()
+  expect kept == made and made.size > 10
+}
+
+test "two tabs that change the same parade each keep their own" {
+  set_time_limit(8m)
+  first = open_tab("/")
+  first.type("Length", "3")
+  second = open_tab("/")
+  first.click("Gap behind band 1")
+  second.click("Gap behind band 2")
+  first.click("Parade 2")
+  second.click("Parade 1")
+  expect gaps_in(first) == [false, true] and gaps_in(second) == [true, false]
+}
+
+test "a saved route that doesn't fit the island isn't marched, and a spoiled store is survived" {
+  set_time_limit(8m)
+  tab = open_tab("/")
+  routes: List<Text> = ["0,1", "0", "0,2", "0,1,0", "0,999"]
+  gaps = List.filled(17, "false").join(",")
+  designs = routes.map(route => "\{\"route\":[{route}],\"band_count\":2,\"gaps\":[{gaps}]}")
+  tab.store(:local, "parades", "\{\"designs\":[{designs.join(",")}]}")
+  tab.reload()
+  expect tab.texts(css(".own [aria-pressed=true]")) == ["1"]
+  expect tab.texts(css(".own [disabled]")) == ["2", "3", "4", "5"]
+
+  tab.store(:local, "parades", "nonsense")
+  tab.click("Gap behind band 1")
+  expect gaps_in(tab) == [true] and tab.count(css(".own button")) == 5
+
+  tab.store(:local, "parades", none)
+  tab.click("Gap behind band 1")
+  expect gaps_in(tab) == [false] and tab.texts(css(".own button")) == ["1"]
+}
+
+test "a browser that can't save still lets someone plan" {
+  set_time_limit(8m)
+  tab = open_tab("/")
+  tab.set_storage_full(true)
+  tab.type("Length", "3")
+  tab.click("Gap behind band 2")
+  tab.click("Canalside")
+  tab.click("Parade 1")
+  expect gaps_in(tab) == [false, true]
+  expect tab.screen().contains("Your changes couldn't be saved on this device.")
 }

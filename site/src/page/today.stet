@@ -33,10 +33,10 @@ pub live is_winding_down =
 
 // A ready-made parade gives way to the next, but someone's own is left for them to study.
 task tour {
-  run while @is_over and clock.is_running and @chosen is none and plan.ready_made is some(outline)
+  run while @is_over and clock.is_running and @chosen is none and plan.origin is :ready_made(outline)
 
   await sleep(6s)
-  plan.adopt(outline.next())
+  plan.adopt(:ready_made(outline.next()))
 }
 
 task keep_time {
