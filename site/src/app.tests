@@ -426,6 +426,21 @@ test "the clock hurries after the parade, and then the next ready-made one begin
   expect tab.texts(css(".size")) == ["16 bands, 960 m"] and tab.texts(role(:timer)) == ["7:15 pm"]
 }
 
+test "the next ready-made parade doesn't cut in on someone who is drawing" {
+  set_time_limit(8m)
+  tab = open_tab("/")
+  tab.set_frame_rate(5)
+  wait(400ms)
+  tab.type("Time of day", "120")
+  expect becomes_true(10s, () => tab.is_visible("Watch again"))
+
+  tab.point_at(css("canvas"), 300, 200)
+  tab.pointer_down()
+  wait(7s)
+  tab.pointer_up()
+  expect tab.texts(css(".size")) == ["11 bands, 740 m"]
+}
+
 test "someone's own parade is left as it ended" {
   set_time_limit(8m)
   tab = open_tab("/")
