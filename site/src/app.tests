@@ -426,19 +426,31 @@ test "the clock hurries after the parade, and then the next ready-made one begin
   expect tab.texts(css(".size")) == ["16 bands, 960 m"] and tab.texts(role(:timer)) == ["7:15 pm"]
 }
 
-test "the next ready-made parade doesn't cut in on someone who is drawing" {
+test "the next ready-made parade doesn't cut in on someone who is using the map" {
   set_time_limit(8m)
-  tab = open_tab("/")
+  tab = open_map()
   tab.set_frame_rate(5)
   wait(400ms)
   tab.type("Time of day", "120")
   expect becomes_true(10s, () => tab.is_visible("Watch again"))
 
-  tab.point_at(css("canvas"), 300, 200)
-  tab.pointer_down()
+  // This presses on the water, since a chosen house would hold the tour up by itself.
+  drag_through(tab, [corner(0, 2)])
   wait(7s)
   tab.pointer_up()
   expect tab.texts(css(".size")) == ["11 bands, 740 m"]
+
+  // Any two of these waits are long enough for the tour to go on.
+  for key in ["+", "left", "enter", "down", "escape", "-"] {
+    wait(4s)
+    tab.press_in(css("canvas"), key)
+    expect tab.texts(css(".size")) == ["11 bands, 740 m"]
+  }
+
+  wait(4s)
+  expect tab.texts(css(".size")) == ["11 bands, 740 m"]
+  wait(2200ms)
+  expect tab.texts(css(".size")) == ["16 bands, 960 m"]
 }
 
 test "someone's own parade is left as it ended" {
