@@ -6,6 +6,7 @@ import ../rules/units { minute }
 import ./clock
 import ./plan
 import ./planner { Forecast, Planner, Report }
+import ./pointer
 
 // This lags a moment behind the plan. The map draws the forecast's own parade, so that the bands
 // and the walkers always belong to the same day.
@@ -31,9 +32,12 @@ pub live is_over = @forecast is some(shown) and clock.now >= shown.ends
 pub live is_winding_down =
   @forecast is some(shown) and clock.now > shown.march.ends() + 5 * minute and @chosen is none
 
+live is_left_alone = clock.is_running and @chosen is none and pointer.drawing is none
+
 // A ready-made parade gives way to the next, but someone's own is left for them to study.
 task tour {
-  run while @is_over and clock.is_running and @chosen is none and plan.origin is :ready_made(outline)
+  run while @is_over and @is_left_alone and plan.origin is :ready_made(outline)
+  restart on pointer.shown, pointer.marker
 
   await sleep(6s)
   plan.adopt(:ready_made(outline.next()))
