@@ -75,9 +75,11 @@ fn focus_on(canvas: HTMLCanvasElement, frame_time: F64) -> Lens {
 
 live hint: Str = match pointer.drawing {
   some(route) if route.is_full() => "That's as far as the bands can march."
-  some(_) if pointer.is_steering => "Arrows draw the route. Enter sends the parade off, and Escape gives up."
+  some(_) if pointer.is_steering =>
+    "Arrows draw the route. Enter sends the parade off, and Escape gives up."
   some(_) => "Let go to send the parade off. Go back to rub out."
-  none if pointer.is_steering => "Arrows move the marker. Enter starts a route, and Space visits each house nearby."
+  none if pointer.is_steering =>
+    "Arrows move the marker. Enter starts a route, and Space visits each house nearby."
   none if today.is_over => "Everyone is home. The darkest doorsteps lost the most time."
   none if today.is_winding_down => "The parade is over, so the clock hurries everyone home."
   none if pointer.tool == :move => "Drag to move the map. Scroll or pinch to zoom."

@@ -99,7 +99,9 @@ pub fn lose_focus() {
   if @drawing is none { @is_steering = false }
 }
 
-fn can_steer() -> Bool { @pointers.count() == 0 and (@tool == :draw or @drawing is not none) }
+fn can_steer() -> Bool {
+  @pointers.count() == 0 and (@tool == :draw or @drawing is not none)
+}
 
 // Returns false if the key isn't one of the marker's.
 fn steer(key: Str) -> Bool {

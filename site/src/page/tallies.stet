@@ -34,10 +34,10 @@ pub view TimeLost() {
   <section class="lost" aria-label="Time lost">
     <h2>"Time lost"</h2>
     <p class="headline">
-      <strong>if hours == "1" { "1 hour" } else { "{hours} hours" }</strong>
-      if today.forecast is some(forecast) {
-        " so far, of {hours_in(forecast.lost)} in all"
-      }
+      <strong>
+        if hours == "1" { "1 hour" } else { "{hours} hours" }
+      </strong>
+      if today.forecast is some(forecast) { " so far, of {hours_in(forecast.lost)} in all" }
     </p>
     <div class="scale">
       for step in 0..=20 { <Swatch color={doorstep_color(F32(step) / 20)}/> }

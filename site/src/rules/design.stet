@@ -7,6 +7,7 @@ import ./streets { Junction, Streets }
 // `gaps` has a place for every band that could march, so shortening the parade forgets none.
 pub data Design { route: List<Junction>, band_count: BandCount, gaps: List<Bool> }
   where gaps.size == most_bands - 1
+
 pub Design is Json
 
 pub fn Design.new(route: [Junction], lineup: Lineup) -> Design {
@@ -23,5 +24,7 @@ pub fn Design.with_gap_toggled(self, behind_band: Size) -> Design {
 
 // Whether the route is one that could have been drawn. A saved one may be from another island.
 pub fn Design.fits(self, network: Streets) -> Bool {
-  2 <= @route.size <= most_junctions and Set.of(@route).size == @route.size and network.has_route(@route)
+  2 <= @route.size <= most_junctions
+    and Set.of(@route).size == @route.size
+    and network.has_route(@route)
 }
