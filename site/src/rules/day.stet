@@ -76,6 +76,11 @@ pub fn Day.new(network: Streets, march: Parade, errands: [Errand]) -> Day {
     result.outings[k].runs(errands[k], network, march, result.closed)
   }
 
+  // The clock stops at the day's end, so that mustn't cut the parade short, or drag on.
+  claim result.ends >= march.ends()
+  claim result.ends == march.ends()
+    or any it in result.outings { it.back.trip.arrives == result.ends }
+
   closed = march.announce(network.links.size)
   var outings = List<Outing>(), ends = march.ends()
   for errand in errands {

@@ -28,6 +28,23 @@ pub fn Sketch.reach_for(edit self, network: Streets, target: Junction) {
   require target < network.links.size
   claim if network.has_route(old @junctions) { network.has_route(@junctions) }
 
+  // Only going back rubs anything out, and then just the few junctions beyond the target.
+  spec before = old @junctions
+  claim match before.find(target) {
+    some(at) => @junctions == if before.size - at <= 4 { before[..at + 1] } else { before[..] }
+    none => @junctions.size >= before.size and @junctions[..before.size] == before
+  }
+
+  // A route begins where it's told to, and grows when it's led one street further.
+  claim if before.is_empty() { @junctions == [target] }
+  claim if before.last() is some(last)
+      and before.size < most_junctions
+      and not before.has(target)
+      and network.has_route(before)
+      and network.links[last].any(link => link.to == target) {
+    @junctions.size > before.size
+  }
+
   if @junctions.find(target) is some(at) {
     if @junctions.size - 1 - at <= eraser_reach { @junctions.truncate(at + 1) }
     return
