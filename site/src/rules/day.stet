@@ -71,6 +71,7 @@ spec fn Outing.runs(
 }
 
 pub fn Day.new(network: Streets, march: Parade, errands: [Errand]) -> Day {
+  claim terminates
   claim result.outings.size == errands.size and march.is_guarded_by(result.closed)
   claim every k in 0..errands.size {
     result.outings[k].runs(errands[k], network, march, result.closed)

@@ -49,6 +49,7 @@ pub fn quickest(puzzle: Puzzle) -> Trip? {
   while search.best_lead() is some(lead) {
     invariant search.is_sound(puzzle) and search.best.has_left_door(puzzle.journey)
     invariant every junction: Junction { search.remembers(junction, puzzle) }
+    decreases search.work_left()
 
     search.follow(lead, puzzle)
   }
@@ -93,6 +94,9 @@ spec fn Search.remembers(self, junction: Junction, puzzle: Puzzle) -> Bool {
     or @best.has_tried(junction, puzzle)
 }
 
+// The search ends, since a lead is only added when some junction's time gets earlier.
+spec fn Search.work_left(self) -> Int { @best.reached.sum(time => Int(time)) + @leads.size }
+
 // Returns none once no lead could beat the best trip so far. There are seldom more than a few dozen
 // leads, so a plain list does as well as a heap.
 fn Search.best_lead(self) -> Size? {
@@ -120,6 +124,7 @@ fn Search.reach(edit self, junction: Junction, time: Int, visit: Size?, puzzle: 
   proved require @is_sound(puzzle) and junction < puzzle.network.links.size
   proved require leads_to(@visits, visit, junction, time, puzzle)
   claim @is_sound(puzzle) and @visits == old @visits and @best.arrives == old @best.arrives
+  claim @work_left() <= (old self).work_left()
   claim every other in 0..puzzle.network.links.size {
     @best.reached[other]
       == if other == junction {
@@ -146,6 +151,7 @@ fn Search.follow(edit self, lead: Size, puzzle: Puzzle) {
   proved require every junction: Junction { @remembers(junction, puzzle) }
   claim @is_sound(puzzle) and @best.has_left_door(puzzle.journey)
   claim every junction: Junction { @remembers(junction, puzzle) }
+  claim @work_left() < (old self).work_left()
 
   journey = puzzle.journey
   junction = @leads.swap_remove(lead).junction

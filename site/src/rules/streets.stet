@@ -59,6 +59,7 @@ spec fn Street.gives(self, start: Int, link: Link) -> Bool {
 
 pub fn Streets.new(junction_count: Size, streets: [Street]) -> Streets {
   require streets.all(street => street.from < junction_count and street.to < junction_count)
+  claim terminates
   claim result.links.size == junction_count
 
   // Every street can be walked both ways, and there are no other links.
@@ -85,15 +86,26 @@ fn distances_to(links: [List<Link>], goal: Size) -> List<Meters> {
 
   var distances: List<Meters> = List.filled(links.size, out_of_reach)
   distances[goal] = 0
-  while take_shortcuts(links, edit distances) {}
+  while take_shortcuts(links, edit distances) {
+    decreases total(distances)
+  }
+
   distances
 }
 
+spec fn total(distances: [Meters]) -> Int { distances.sum(meters => Int(meters)) }
+
 // Returns whether there were any.
 fn take_shortcuts(links: [List<Link>], edit distances: List<Meters>) -> Bool {
+  claim if result { total(distances) < total(old distances) }
+
   var found_one = false
   for start in 0..links.size {
+    invariant total(distances) + (if found_one { 1 } else { 0 }) <= total(old distances)
+
     for link in links[start] {
+      invariant total(distances) + (if found_one { 1 } else { 0 }) <= total(old distances)
+
       by_link = crossing_meters + link.meters + distances[link.to]
       if by_link < distances[start] {
         distances[start] = by_link

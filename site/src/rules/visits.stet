@@ -18,8 +18,9 @@ pub spec fn leads_to(
 }
 
 pub spec fn are_lawful(visits: [Visit], puzzle: Puzzle) -> Bool {
-  every visit in visits {
-    puzzle.allows_crossing(visit.crossing)
+  every at, visit in visits {
+    (visit.previous is not some(previous) or previous < at)
+      and puzzle.allows_crossing(visit.crossing)
       and puzzle.is_prompt(visit.crossing)
       and leads_to(visits, visit.previous, visit.crossing.junction, visit.crossing.reached, puzzle)
   }
@@ -31,6 +32,8 @@ pub fn way_to(visits: [Visit], last: Size, puzzle: Puzzle) -> List<Crossing> {
   claim puzzle.allows_way(result)
   claim every crossing in result { puzzle.is_prompt(crossing) }
   claim result[result.size - 1] == visits[last].crossing
+
+  decreases last
 
   visit = visits[last]
   previous = visit.previous else return [visit.crossing]
