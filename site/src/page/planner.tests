@@ -52,3 +52,21 @@ test "the cards, the doorsteps and the advice are all about the latest plan" {
     expect card.usual.arrives == card.worst.leg.trip.arrives - card.worst.leg.lost
   }
 }
+
+test "any scribble on the island can be planned, and gets its walkers home" (
+  strokes: List<u16>,
+  lineup: Lineup,
+) {
+  set_time_limit(4m)
+  island = Town()
+  var route = Sketch()
+  for target in [100, 101] + strokes.map(stroke => Int(stroke) % island.junctions.size) {
+    route.reach_for(island.streets, target)
+  }
+
+  march = Parade(island.streets, route.junctions, lineup)
+  var planner = Planner { errands: residents.errands(island, 500), town: island }
+  forecast = planner.plan(march)
+  expect planner.report(forecast.ends).census == Census { home_again: 500 }
+  expect forecast.ends < 240 * minute
+}
