@@ -40,6 +40,11 @@ class Tab:
     def click(self, selector):
         self.run(f"document.querySelector({selector!r}).click()")
 
+    def press(self, *keys):
+        self.run("document.querySelector('canvas').focus()")
+        for key in keys:
+            self.call("Input.dispatchKeyEvent", type="keyDown", key=key)
+
     def wait_for(self, selector):
         deadline = time.monotonic() + 60
         while not self.run(f"!!document.querySelector({selector!r})"):
@@ -52,8 +57,15 @@ class Tab:
 
 
 def use(tab):
-    tab.click(".gap.best")
+    """Asks for each kind of answer that a worker gives."""
+    for control in [".gap.best", ".outlines button:last-child"]:
+        tab.click(control)
+        tab.wait_for_new_advice()
+
+    tab.press("Enter", "ArrowUp", "ArrowUp", "Enter")
     tab.wait_for_new_advice()
+    tab.press(" ")
+    tab.wait_for(".story")
 
 
 def stop(server):
