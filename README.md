@@ -14,6 +14,7 @@ It needs a browser with WebGPU.
     stet run      # serves it at http://127.0.0.1:8080
     stet test     # takes a few minutes, since the pictures are drawn in software
     stet prove
+    slow/offline.py   # uses the page in a real Chromium, after its server has gone
 
 ## The rules
 

@@ -7,6 +7,7 @@ import ../rules/streets { Junction }
 import ../scene/lens { Lens }
 import ../scene/scene { Scene, Sight }
 import ../scene/trail { trail_of }
+import ./advice
 import ./clock
 import ./plan
 import ./pointer { Tool }
@@ -115,7 +116,7 @@ pub view TownMap() {
       can_zoom_out={pointer.shown.zoom.scale > 1}
       on.zoom={pointer.zoom_by(value)}
     />
-    if today.has_failed {
+    if today.has_failed or advice.has_failed {
       <p class="notice" role="alert">"The walkers couldn't be loaded. Try reloading the page."</p>
     } else if @has_gpu == false {
       <p class="notice" role="alert">"The map needs a browser with WebGPU."</p>
