@@ -4,7 +4,7 @@ import graphics { RenderPass }
 import shading {
   Quad, Rgb, Rgba, Vec2, abs, fract, mix, random, smoothstep, srgb, transparent, vec2, white,
 }
-import ../town/terrace { Building, curb, house_back, house_front }
+import ../town/terrace { Building, built_share, curb, house_back, house_front, seam }
 import ../town/town { Town }
 import ./doorsteps { darken, doorstep_color, gloom_of }
 import ./lens { Lens, distance_to_box, paint, shadow_color, shadow_fall }
@@ -39,11 +39,11 @@ pub fn Roofs.new(town: Town) -> Roofs {
 fn roofs_of(buildings: [Building], kind: Kind, colors: [Rgb]) -> List<Roof> {
   List.filled_by(buildings.size, k => {
     building = buildings[k]
-    depth = kind.depth * mix(0.78, 0.98, random(2 * k))
+    depth = kind.depth * built_share(k)
     Roof {
       center: building.doorstep + building.inward * ((step_depth + depth) / 2),
       inward: building.inward,
-      half_size: vec2(building.width - if kind == :stall { 3 } else { 0.5 }, depth) / 2,
+      half_size: vec2(building.width - if kind == :stall { 3 } else { seam }, depth) / 2,
       height: kind.height,
       color: colors[(random(2 * k + 1) * F32(colors.size)).to_int_clamped()],
       index: u32(k),

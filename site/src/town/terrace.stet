@@ -1,5 +1,5 @@
 // Lays out a row of buildings along one side of a block.
-import shading { Vec2, round }
+import shading { Vec2, mix, random, round, vec2 }
 import ../rules/streets { Door, Junction, Link, crossing_meters }
 import ../rules/units { Meters }
 
@@ -10,12 +10,26 @@ pub const house_back = 29.0
 
 const usual_width = 11.5
 
+// Neighboring roofs are this far apart.
+pub const seam = 0.5
+
 // How far a junction's barriers are from its middle.
 pub const junction_radius = F32(crossing_meters) / 2
 
 // `doorstep` is just outside the middle of its front wall, and `inward` points from there to its
 // back.
 pub data Building { door: Door, doorstep: Vec2, inward: Vec2, width: F32 }
+
+// Buildings vary in depth. This is how much of its plot the one with this number fills.
+pub fn built_share(number: Size) -> F32 { mix(0.78, 0.98, random(2 * number)) }
+
+// How far a place is from the house with this number, or from its doorstep.
+pub fn distance_to_house(place: Vec2, house: Building, number: Size) -> F32 {
+  offset = place - house.doorstep
+  (along, back) = (offset.cross(house.inward).abs(), offset.dot(house.inward))
+  depth = (house_front - curb) / 2 + (house_back - house_front) * built_share(number)
+  vec2(max(along - (house.width - seam) / 2, 0), back - back.clamp(0, depth)).length()
+}
 
 // A street, with the block on its right. `before` and `after` point along the block's neighboring
 // sides, away from this one, and are none where there's no street on that side.

@@ -2,7 +2,7 @@
 import shading { Vec2 }
 import ../rules/streets { Junction, Street, Streets }
 import ./chart { Cell, Ground }
-import ./terrace { Building, Frontage, street_meters }
+import ./terrace { Building, Frontage, distance_to_house, street_meters }
 
 pub data Road { from: Junction, to: Junction, is_bridge: Bool = false }
 
@@ -128,9 +128,9 @@ pub fn Town.homes_around(self, junction: Junction) -> List<Size> {
 
 // The home that's at this place or close by, if any.
 pub fn Town.home_near(self, place: Vec2) -> Size? {
-  distances = @homes.map(home => (home.doorstep + home.inward * 7 - place).length())
+  distances = List.filled_by(@homes.size, home => distance_to_house(place, @homes[home], home))
   nearest = try distances.min()
-  if nearest < 25 { distances.find(nearest) } else { none }
+  if nearest < 18 { distances.find(nearest) } else { none }
 }
 
 // The place that's these fractions of the way across and down the block.
