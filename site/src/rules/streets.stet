@@ -86,25 +86,40 @@ fn distances_to(links: [List<Link>], goal: Size) -> List<Meters> {
 
   var distances: List<Meters> = List.filled(links.size, out_of_reach)
   distances[goal] = 0
-  while take_shortcuts(links, edit distances) {
+  while take_shortcuts(links, goal, edit distances) {
+    invariant are_walkable(links, goal, distances)
     decreases total(distances)
   }
 
   distances
 }
 
+spec fn are_walkable(links: [List<Link>], goal: Size, distances: [Meters]) -> Bool {
+  goal < links.size and never_underestimates(links, goal, distances) and distances[goal] == 0
+}
+
 spec fn total(distances: [Meters]) -> Int { distances.sum(meters => Int(meters)) }
 
 // Returns whether there were any.
-fn take_shortcuts(links: [List<Link>], edit distances: List<Meters>) -> Bool {
+fn take_shortcuts(links: [List<Link>], goal: Size, edit distances: List<Meters>) -> Bool {
+  proved require are_joined_up(links) and are_walkable(links, goal, distances)
+  claim are_walkable(links, goal, distances)
   claim if result { total(distances) < total(old distances) }
+  claim result or never_overestimates(links, goal, distances)
 
   var found_one = false
   for start in 0..links.size {
+    invariant are_walkable(links, goal, distances)
     invariant total(distances) + (if found_one { 1 } else { 0 }) <= total(old distances)
+    invariant found_one
+      or every done in 0..start { has_no_shortcut(links[done], distances[done], distances) }
 
-    for link in links[start] {
+    for at, link in links[start] {
+      invariant are_walkable(links, goal, distances)
       invariant total(distances) + (if found_one { 1 } else { 0 }) <= total(old distances)
+      invariant found_one
+        or every done in 0..start { has_no_shortcut(links[done], distances[done], distances) }
+      invariant found_one or has_no_shortcut(links[start][..at], distances[start], distances)
 
       by_link = crossing_meters + link.meters + distances[link.to]
       if by_link < distances[start] {
