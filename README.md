@@ -18,31 +18,33 @@ It needs a browser with WebGPU.
 
 ## The rules
 
-These are proved for any streets, parade and errands. They're about calls that return: nothing proves that planning ends, or that it never panics.
+These are proved for any streets, parade and errands. They're about calls that return. Working out the distances and planning a day are proved to end, but nothing proves that they never end in a panic.
 
 - **Nobody crosses a junction while the parade occupies it.** The parade passes through just the route's junctions, in order, each a crossing and a street beyond the last, and each band follows the bands and gaps in front of it. A junction is open exactly when the slowest walker could get across without sharing it with a band, and every crossing in a day's plan begins at such a moment. (`Parade.new`, `Lineup.offset`, `Parade.announce`, `Day.new`)
 - **Each walker takes the earliest arrival.** Both the trip there and the trip home follow the streets, and no other way of walking and waiting gets there sooner. So a walker waits only when no detour is quicker. Nor does anyone wait at a barrier that's up. (`Streets.new`, `search.quickest`, `Day.new`, with the definitions in puzzle.stet)
 - **A trip's loss is exactly how much later it arrives than the quickest trip with nothing closed,** leaving at the same moment. That's never less than its waiting. It's counted under "Lost no time" just when it lost none, and under "Waited at a barrier" just when waiting was at least half of a loss. (`Day.new`, with the definition in usual.stet)
 - **A detour did what its name says.** One that "raced ahead" entered a junction of the route before its first closure, or kept off the route and passed a junction next to the finish. One that "went around behind" entered after the last closure, or kept off and passed next to the start. One that "made for a gap" entered between two closures. One that "kept to side streets" did none of those. (`Day.new`, with the definitions in choice.stet)
-- **Everyone who sets out is accounted for.** Every errand gets a trip there and a trip home. At any moment, the counts of those walking, at a barrier, at their errand and home again are each the number whose plan has them there. They add up to the number who have set out, and at the day's end all are home. Each trip that has begun is counted once, under its own choice. (`Day.new`, `Census.new`, `trips_by_choice`)
+- **Everyone who sets out is accounted for.** Every errand gets a trip there and a trip home. At any moment, the counts of those walking, at a barrier, at their errand and home again are each the number whose plan has them there. They add up to the number who have set out, and at the day's end all are home. The day ends when the parade does or the last walker is home, whichever is later. Each trip that has begun is counted once, under its own choice. (`Day.new`, `Census.new`, `trips_by_choice`)
 - **A doorstep is charged with its own residents' losses,** all of them and no others, as each trip ends. At the day's end, the doorsteps add up to the day's whole loss. (`losses_by_home`, `Day.lost`)
 - **A house's card agrees with its doorstep** at the day's end, since the card is about the whole evening. It counts that home's residents, and tells of the trip of theirs that lost most. (`Household.new`, `card_agrees_with_doorstep`)
 - **The gold gap is the closed one whose figure saves most.** There is one just when every place has been tried, and some closed one would help. (`gaps.best_of`)
 - **Confetti is never taken off a street.** Each street that the front has finished is strewn, and none is laid off the route or ahead of the front. (`Litter.strew`)
-- **A drawn route follows the streets, and never comes back to a junction.** Making a parade of such a route can't panic, except by the check that it's within 2,000 km. (`Sketch`, `Sketch.reach_for`, `Parade.new`)
+- **A drawn route follows the streets, and never comes back to a junction.** It starts where it's told to, grows when it's led to a fresh neighbor unless it's full, and only loses junctions when it's led back over the last three. Making a parade of such a route can't panic, except by the check that it's within 2,000 km. (`Sketch`, `Sketch.reach_for`, `Parade.new`)
+- **Saving a parade leaves every other as it was,** including another tab's version of the same one. (`Notebook.add`, `Notebook.revise`)
 
 These are checked on every call, and would panic:
 
-- That the route which the page hands to `Parade.new` follows the streets. No proof follows a drawn route through the page's vars, and the ready-made ones are only tested.
+- That the route which the page hands to `Parade.new` follows the streets. No proof follows a drawn route through the page's vars, and the ready-made ones are only tested. A saved route that doesn't fit the island can't be chosen.
 - That a walker's doors are on the island's streets, that some way joins them, and that someone lives in a tapped house.
 
 These are only tested:
 
 - The island that the proofs are given: that its streets all join up and are as long as they look, and where its doors are. The proofs also take as given how long a street takes to walk, so the search is compared with a slow flood of walkers that does its own sums.
-- That planning finishes for all 40,000 with the longest parade, and that the cards and doorsteps come from the latest plan.
+- That choosing the errands ends, that planning doesn't panic for all 40,000 with the longest parade or for 500 with random ones, when a parade is over, and that the cards and doorsteps come from the latest plan.
 - Which name a detour gets when it has earned more than one.
 - What a gap would save. Every figure on the page is compared with a day that's planned afresh, for High Street and for a drawn route with one gap open and with three.
-- That a drawn route goes where the pointer does, and how far confetti reaches along the street that the front is in.
+- That the page saves each change and offers it back, and that the length slider forgets no gap.
+- That a drawn route goes where the pointer or the arrows do, that a tap picks the house that's drawn there, and how far confetti reaches along the street that the front is in.
 - That no walker is drawn inside a band or an occupied junction. All 40,000 are placed at each second that they're near the parade, on the three ready-made routes and a zigzag. That runs the shader's code on the CPU. A sample of them is checked never to jump along the way.
 - The picture and the page. Tests read the page's figures, and look in the drawn map for the town, the bands, a float, the barriers, each color of walker, the confetti, the darkened homes and a traced trip. No test looks for the glow or the shadows, and none has run on a real GPU.
 
@@ -53,6 +55,9 @@ These are only tested:
 - Each walker has one pace. To race ahead is to take a detour that beats the parade, and not to run. They leave when they meant to, and stay as long at their errand however late they are.
 - A trip crosses at least one junction, so nobody has an errand on their own street.
 - A trip with both a wait and a detour is named, and colored from its start, for whichever cost more. A detour that crosses the route more than once is named for a gap if it uses one, and otherwise for its closest shave.
+- Confetti stays until the page is reloaded. Parades stay until the browser's storage is cleared, and can't be named or deleted.
+- A doorstep is as dark as it gets at 40 minutes, and its card has the true figure.
+- Going around the finish counts as racing ahead even once the front has got there, and going around the start counts as going behind even before the tail has left.
 - The errands are the same every evening, so any change in the time lost comes from the parade.
 
 ## The code
@@ -64,6 +69,6 @@ It's all in site/src.
 | rules/ | The closures, the search and the accounts, in whole numbers, with their proofs. Start with day.stet. |
 | town/ | The island, which is built from a chart of letters, and its residents. |
 | scene/ | The shaders. The GPU places every walker from their planned track and the time, which is why the clock can be scrubbed. |
-| page/ | The controls, and the two workers that plan the day and weigh the gaps. |
+| page/ | The controls, the saved parades, and the two workers that plan the day and weigh the gaps. |
 
 The page uses Stet's look and icons, extra/gestures, and the zoom rules and buttons of extra/zoomable. It leaves the `Zoomable` frame, which enlarges its markup and takes drags for panning, where this map has to be redrawn sharp and a drag draws a route. It leaves widgets/shortcuts too, since its only keys are the map's, and they only apply while that has the focus.
