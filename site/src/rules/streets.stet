@@ -100,7 +100,8 @@ spec fn are_walkable(links: [List<Link>], goal: Size, distances: [Meters]) -> Bo
 
 spec fn total(distances: [Meters]) -> Int { distances.sum(meters => Int(meters)) }
 
-// Returns whether there were any.
+// Returns whether there were any. The invariants say why the method works: each distance can still
+// be walked, each shortcut lowers their total, and a pass that finds none has checked every link.
 fn take_shortcuts(links: [List<Link>], goal: Size, edit distances: List<Meters>) -> Bool {
   proved require are_joined_up(links) and are_walkable(links, goal, distances)
   claim are_walkable(links, goal, distances)
