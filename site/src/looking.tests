@@ -1,5 +1,6 @@
 // Opens the page with a GPU, and reads its picture at places on the island.
-import shading { Vec2 }
+import colors
+import shading { Vec2, Vec3, vec3 }
 import test_tabs { BrowserTab, TestColor, css, open_blank_tab, wait }
 import ./town/chart { Cell }
 
@@ -32,6 +33,14 @@ pub fn stop_at(tab: BrowserTab, minutes: Int) {
   wait(150ms)
 }
 
+// Slides the clock to the day's end, without pausing it.
+pub fn go_to_the_end(tab: BrowserTab) {
+  tab.set_gpu_drawing(false)
+  wait(150ms)
+  tab.type("Time of day", tab.attribute("Time of day", "max") else panic("the slider has an end"))
+  wait(150ms)
+}
+
 pub fn corner(column: Int, row: Int) -> Vec2 { Cell { column, row }.place() }
 
 // Where a place is on the map, while that shows the whole island.
@@ -58,14 +67,14 @@ pub fn color_of(tab: BrowserTab, place: Vec2) -> TestColor {
 // The pixels in a square around a place, out to `reach` pixels each way.
 pub fn colors_around(tab: BrowserTab, place: Vec2, reach: Int) -> List<TestColor> {
   (x, y) = point_of(tab, place)
-  var colors = List<TestColor>()
+  var pixels = List<TestColor>()
   for down in -reach..=reach {
     for across in -reach..=reach {
-      colors.push(tab.color_at(css("canvas"), x + F64(across), y + F64(down)))
+      pixels.push(tab.color_at(css("canvas"), x + F64(across), y + F64(down)))
     }
   }
 
-  colors
+  pixels
 }
 
 pub fn is_near(color: TestColor, hex: Int, slack: Int = 20) -> Bool {
@@ -74,3 +83,10 @@ pub fn is_near(color: TestColor, hex: Int, slack: Int = 20) -> Bool {
 }
 
 pub fn brightness(color: TestColor) -> Int { (color.r + color.g + color.b) / 3 }
+
+// A color in Oklab, where x is its lightness from 0 to 1. The eye can just tell two colors apart
+// when they're about 0.02 from each other.
+pub fn perceived(color: TestColor) -> Vec3 {
+  (lightness, a, b) = colors.rgb(u8(color.r), u8(color.g), u8(color.b)).to_oklab()
+  vec3(F32(lightness), F32(a), F32(b))
+}

@@ -1,0 +1,65 @@
+// How dark the homes are drawn, with the whole island in view.
+import shading { Vec3 }
+import test_tabs { BrowserTab, css, wait }
+import ./looking { color_of, develop, drag_through, go_to_the_end, open_map, perceived }
+import ./rules/census { losses_by_home }
+import ./rules/day { Day }
+import ./rules/parade { Parade }
+import ./rules/units { Time, end_of_time, minute }
+import ./town/residents
+import ./town/terrace { Building }
+import ./town/tour { Outline }
+import ./town/town { Town }
+
+with test_tabs
+
+fn losses_under(built: Town, outline: Outline, time: Time) -> List<Int> {
+  march = Parade(built.streets, outline.route(built), outline.lineup())
+  losses_by_home(Day(built.streets, march, residents.errands(built)), time, built.homes.size)
+}
+
+// This is the mean of both slopes, whichever way the ridge runs.
+fn roof_of(tab: BrowserTab, home: Building) -> Vec3 {
+  middle = home.doorstep + home.inward * 8.5
+  offset = home.inward * 3 + home.inward.perpendicular() * 2.5
+  (perceived(color_of(tab, middle - offset)) + perceived(color_of(tab, middle + offset))) / 2
+}
+
+// The darkest of several places is one that has no confetti on it.
+fn street_before(tab: BrowserTab, home: Building) -> Vec3 {
+  places = List.filled_by(8, k => home.doorstep - home.inward * (3.5 + F32(k)))
+  places.map(place => perceived(color_of(tab, place))).sorted_by(color => color.x)[0]
+}
+
+test "the worst-hit homes can be told apart, and a gap lightens the worst of all" {
+  set_time_limit(8m)
+  (tab, built) = (open_map(), Town())
+  losses = losses_under(built, :grand_circle, end_of_time)
+  homes = [183, 120, 60].map(minutes => {
+    home = losses.find_where(lost => (lost - minutes * minute).abs() < minute / 2)
+    built.homes[home else panic("a home lost that much")]
+  })
+
+  tab.click("Grand circle")
+  go_to_the_end(tab)
+  expect tab.texts(css(".headline strong")) == ["855 hours"]
+  develop(tab)
+  roofs = homes.map(home => roof_of(tab, home))
+  expect roofs[0].x + 0.04 < roofs[1].x and roofs[1].x + 0.07 < roofs[2].x
+  for k, home in homes { expect (roofs[k] - street_before(tab, home)).length() > 0.15 }
+
+  tab.click("Gap behind band 8")
+  go_to_the_end(tab)
+  expect tab.texts(css(".headline strong")) == ["549 hours"]
+  develop(tab)
+  expect roof_of(tab, homes[0]).x > roofs[0].x + 0.08
+
+  tab.set_gpu_drawing(false)
+  drag_through(tab, [homes[0].doorstep + homes[0].inward * 7])
+  tab.pointer_up()
+  wait(200ms)
+  expect tab.has_text(css(".story"), "they lose 87 minutes")
+  tab.click("Grand circle")
+  go_to_the_end(tab)
+  expect tab.has_text(css(".story"), "they lose 183 minutes")
+}
