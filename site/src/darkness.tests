@@ -1,11 +1,14 @@
 // How dark the homes are drawn, with the whole island in view.
 import shading { Vec3 }
 import test_tabs { BrowserTab, css, wait }
-import ./looking { color_of, develop, drag_through, go_to_the_end, open_map, perceived }
+import ./looking {
+  color_of, develop, drag_through, go_to_the_end, on_screen, open_map, perceived, stop_at,
+}
 import ./rules/census { losses_by_home }
 import ./rules/day { Day }
 import ./rules/parade { Parade }
 import ./rules/units { Time, end_of_time, minute }
+import ./scene/doorsteps { doorstep_color, gloom_of }
 import ./town/residents
 import ./town/terrace { Building }
 import ./town/tour { Outline }
@@ -62,4 +65,24 @@ test "the worst-hit homes can be told apart, and a gap lightens the worst of all
   tab.click("Grand circle")
   go_to_the_end(tab)
   expect tab.has_text(css(".story"), "they lose 183 minutes")
+}
+
+// The first two are stopped while their bands are in the streets.
+test "a roof is the color of its loss, whichever house it is and whatever the parade" {
+  set_time_limit(8m)
+  (tab, built) = (open_map(), Town())
+  for (outline, minutes) in [
+    (Outline.high_street, 50),
+    (Outline.grand_circle, 65),
+    (Outline.canal_side, 130),
+  ] {
+    tab.click(outline.title)
+    stop_at(tab, minutes)
+    develop(tab)
+    losses = losses_under(built, outline, minutes * minute)
+    for home in 0..built.homes.size by 17 {
+      due = perceived(on_screen(doorstep_color(gloom_of(losses[home]))))
+      expect (roof_of(tab, built.homes[home]) - due).length() < 0.02
+    }
+  }
 }

@@ -1,6 +1,6 @@
 // Opens the page with a GPU, and reads its picture at places on the island.
 import colors
-import shading { Vec2, Vec3, vec3 }
+import shading { Rgb, Vec2, Vec3, vec3 }
 import test_tabs { BrowserTab, TestColor, css, open_blank_tab, wait }
 import ./town/chart { Cell }
 
@@ -83,6 +83,11 @@ pub fn is_near(color: TestColor, hex: Int, slack: Int = 20) -> Bool {
 }
 
 pub fn brightness(color: TestColor) -> Int { (color.r + color.g + color.b) / 3 }
+
+pub fn on_screen(color: Rgb) -> TestColor {
+  shown = (color.to_srgb() * 255).map(shading.round)
+  TestColor { r: shown.r.to_int_clamped(), g: shown.g.to_int_clamped(), b: shown.b.to_int_clamped() }
+}
 
 // A color in Oklab, where x is its lightness from 0 to 1. The eye can just tell two colors apart
 // when they're about 0.02 from each other.
