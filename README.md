@@ -46,6 +46,7 @@ These are only tested:
 - That the page saves each change and offers it back, and that the length slider forgets no gap.
 - That a drawn route goes where the pointer or the arrows do, that a tap picks the house that's drawn there, and how far confetti reaches along the street that the front is in.
 - That no walker is drawn inside a band or an occupied junction. All 40,000 are placed at each second that they're near the parade, on the three ready-made routes and a zigzag. That runs the shader's code on the CPU. A sample of them is checked never to jump along the way.
+- That each second lost darkens a doorstep up to 240 minutes, that the legend's six colors stand apart from one another and from the street, and that a sample of roofs have the colors of their losses under each ready-made parade.
 - The picture and the page. Tests read the page's figures, and look in the drawn map for the town, the bands, a float, the barriers, each color of walker, the confetti, the darkened homes and a traced trip. No test looks for the glow or the shadows, and none has run on a real GPU.
 
 ## What the brief left open
@@ -56,7 +57,7 @@ These are only tested:
 - A trip crosses at least one junction, so nobody has an errand on their own street.
 - A trip with both a wait and a detour is named, and colored from its start, for whichever cost more. A detour that crosses the route more than once is named for a gap if it uses one, and otherwise for its closest shave.
 - Confetti stays until the page is reloaded. Parades stay until the browser's storage is cleared, and can't be named or deleted.
-- A doorstep is as dark as it gets at 40 minutes, and its card has the true figure.
+- Every parade has the same scale of doorsteps, which darkens by an equal step from 0 to 10, 30, 60, 120 and 240 minutes, and smoothly in between. A whole house takes that color, and no glow or shadow falls on it. Near the dark end, a few minutes are too little to see, and past 240 it's as dark as it gets, but its card has the true figure.
 - Going around the finish counts as racing ahead even once the front has got there, and going around the start counts as going behind even before the tail has left.
 - The errands are the same every evening, so any change in the time lost comes from the parade.
 

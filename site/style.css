@@ -44,7 +44,7 @@ h2 { margin: 0 0 0.4rem; font-size: 0.72rem; letter-spacing: 0.09em; text-transf
 aside section { padding: 0.85rem 0; border-top: 1px solid var(--line); }
 aside p, aside dl, aside dd { margin: 0; }
 aside dl { display: grid; gap: 0.2rem; grid-template-columns: 1fr; }
-aside dl > div, .scale-ends { display: flex; justify-content: space-between; }
+aside dl > div { display: flex; justify-content: space-between; }
 aside dt { color: inherit; font-size: inherit; }
 aside dd { font-weight: 600; }
 .swatch { display: inline-block; width: 0.65rem; height: 0.65rem; margin-right: 0.5rem; border-radius: 50%; }
@@ -54,9 +54,10 @@ aside dd { font-weight: 600; }
 :is(.outlines, .own) [aria-pressed=true] { color: var(--gold); }
 .headline { color: var(--quiet); }
 .headline strong { display: block; font-size: 1.9rem; line-height: 1.15; color: #fff; }
-.scale { display: flex; margin: 0.6rem 0 0.2rem; overflow: hidden; border: 1px solid var(--line); border-radius: 0.4rem; }
-.scale .swatch { flex: 1; margin: 0; border-radius: 0; }
-.scale-ends { font-size: 0.75rem; color: var(--quiet); }
+.scale { display: flex; flex-wrap: wrap; gap: 2px; margin: 0.5rem 0 0; font-size: 0.75rem; color: var(--quiet); }
+.scale figcaption { width: 100%; margin: 0; font-size: inherit; color: inherit; }
+.scale div { flex: 1; text-align: center; }
+.scale .swatch { display: block; width: auto; height: 0.85rem; margin: 0 0 0.15rem; border-radius: 0.2rem; }
 
 /* The lineup */
 .lineup { min-width: 0; }

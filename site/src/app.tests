@@ -125,10 +125,10 @@ test "homes on the route go dark by the end of the day, and those far from it st
   stop_at(tab, 110)
   develop(tab)
   (on_route, far_away) = (corner(10, 5).mix(corner(10, 6), 0.5), corner(15, 13))
-  expect home_brightness(tab, on_route, meters_in: 0) < 70
-  expect home_brightness(tab, on_route, meters_in: 6) < 50
-  expect home_brightness(tab, far_away, meters_in: 0) > 140
-  expect home_brightness(tab, far_away, meters_in: 6) > 120
+  expect home_brightness(tab, on_route, meters_in: 0) < 135
+  expect home_brightness(tab, on_route, meters_in: 6) < 135
+  expect home_brightness(tab, far_away, meters_in: 0) > 180
+  expect home_brightness(tab, far_away, meters_in: 6) > 180
 }
 
 // The mean of the four homes that are nearest to a place, this far in from their doorsteps.

@@ -1,6 +1,6 @@
 // How dark the homes are drawn, with the whole island in view.
 import shading { Vec3 }
-import test_tabs { BrowserTab, css, wait }
+import test_tabs { BrowserTab, css, open_tab, wait }
 import ./looking {
   color_of, develop, drag_through, go_to_the_end, on_screen, open_map, perceived, stop_at,
 }
@@ -8,7 +8,7 @@ import ./rules/census { losses_by_home }
 import ./rules/day { Day }
 import ./rules/parade { Parade }
 import ./rules/units { Time, end_of_time, minute }
-import ./scene/doorsteps { doorstep_color, gloom_of }
+import ./scene/doorsteps { doorstep_color }
 import ./town/residents
 import ./town/terrace { Building }
 import ./town/tour { Outline }
@@ -38,9 +38,9 @@ test "the worst-hit homes can be told apart, and a gap lightens the worst of all
   set_time_limit(8m)
   (tab, built) = (open_map(), Town())
   losses = losses_under(built, :grand_circle, end_of_time)
-  homes = [183, 120, 60].map(minutes => {
-    home = losses.find_where(lost => (lost - minutes * minute).abs() < minute / 2)
-    built.homes[home else panic("a home lost that much")]
+  homes = [end_of_time, 120 * minute, 60 * minute].map(wanted => {
+    nearest = losses.sorted_by(lost => (lost - wanted).abs())[0]
+    built.homes[losses.find(nearest) else panic("a home lost that much")]
   })
 
   tab.click("Grand circle")
@@ -81,8 +81,19 @@ test "a roof is the color of its loss, whichever house it is and whatever the pa
     develop(tab)
     losses = losses_under(built, outline, minutes * minute)
     for home in 0..built.homes.size by 17 {
-      due = perceived(on_screen(doorstep_color(gloom_of(losses[home]))))
+      due = perceived(on_screen(doorstep_color(losses[home])))
       expect (roof_of(tab, built.homes[home]) - due).length() < 0.02
     }
+  }
+}
+
+test "each of the legend's six marks is under the color of a home that lost that much" {
+  set_time_limit(8m)
+  tab = open_tab("/")
+  expect tab.texts(css(".scale div")) == ["0", "10", "30", "60", "120", "240+"]
+  for k, minutes in [0, 10, 30, 60, 120, 240] {
+    due = on_screen(doorstep_color(minutes * minute))
+    style = tab.attribute(css(".scale div:nth-of-type({k + 1}) .swatch"), "style") else ""
+    expect style.replace(",", "").contains("rgb({due.r} {due.g} {due.b})")
   }
 }

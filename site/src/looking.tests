@@ -86,7 +86,11 @@ pub fn brightness(color: TestColor) -> Int { (color.r + color.g + color.b) / 3 }
 
 pub fn on_screen(color: Rgb) -> TestColor {
   shown = (color.to_srgb() * 255).map(shading.round)
-  TestColor { r: shown.r.to_int_clamped(), g: shown.g.to_int_clamped(), b: shown.b.to_int_clamped() }
+  TestColor {
+    r: shown.r.to_int_clamped(),
+    g: shown.g.to_int_clamped(),
+    b: shown.b.to_int_clamped(),
+  }
 }
 
 // A color in Oklab, where x is its lightness from 0 to 1. The eye can just tell two colors apart

@@ -3,7 +3,7 @@ import shading { srgb }
 import ../rules/choice { Choice }
 import ../rules/units { minute }
 import ../scene/crowd { hex_of }
-import ../scene/doorsteps { darkest_minutes, doorstep_color }
+import ../scene/doorsteps { shades }
 import ../town/residents { population }
 import ./swatch { Swatch }
 import ./today
@@ -39,12 +39,15 @@ pub view TimeLost() {
       </strong>
       if today.forecast is some(forecast) { " so far, of {hours_in(forecast.lost)} in all" }
     </p>
-    <div class="scale">
-      for step in 0..=20 { <Swatch color={doorstep_color(F32(step) / 20)}/> }
-    </div>
-    <p class="scale-ends">
-      <span>"Minutes per doorstep: 0"</span><span>"{darkest_minutes}+"</span>
-    </p>
+    <figure class="scale">
+      <figcaption>"Minutes per doorstep"</figcaption>
+      for k, shade in shades key k {
+        <div>
+          <Swatch color={shade.color}/>
+          if k == shades.size - 1 { "{shade.minutes}+" } else { "{shade.minutes}" }
+        </div>
+      }
+    </figure>
   </section>
 }
 

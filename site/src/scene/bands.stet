@@ -69,7 +69,7 @@ fn Bands.add_rank(edit self, route: Course, meters: F32, rank: Int, size: F32) {
   }
 }
 
-// The floats light up the streets and the houses around them.
+// The floats light up the streets around them.
 pub fn Bands.draw_glow(self, edit pass: RenderPass) {
   pass.draw_quads(
     gpu.Buffer.of(@canopies),

@@ -6,14 +6,10 @@ import shading {
 }
 import ../town/terrace { Building, built_share, curb, house_back, house_front, seam }
 import ../town/town { Town }
-import ./doorsteps { darken, doorstep_color, gloom_of }
+import ./doorsteps { doorstep_color }
 import ./lens { Lens, distance_to_box, paint, shadow_color, shadow_fall }
 
 const step_depth = house_front - curb
-
-const house_colors = [
-  srgb(0xa795bd), srgb(0xb89aac), srgb(0x9b93c0), srgb(0xbba0b2), srgb(0xa899b8),
-]
 
 const awning_colors = [srgb(0x237a80), srgb(0x3c62a8), srgb(0x3c8068), srgb(0x2f7fa3)]
 
@@ -24,19 +20,16 @@ table Kind | depth: F32               | height: F32 {
 }
 
 // A roof has its own coordinates, in which x runs along the street and y runs away from it.
-data Roof { center: Vec2, inward: Vec2, half_size: Vec2, height: F32, color: Rgb, index: u32 }
+data Roof { center: Vec2, inward: Vec2, half_size: Vec2, height: F32, index: u32 }
 
 pub type Roofs { houses: gpu.Buffer<Roof>, shops: gpu.Buffer<Roof> }
 
 pub fn Roofs.new(town: Town) -> Roofs {
-  shops = roofs_of(town.shops, :shop, awning_colors) + roofs_of(town.stalls, :stall, awning_colors)
-  Roofs {
-    houses: gpu.Buffer.of(roofs_of(town.homes, :house, house_colors)),
-    shops: gpu.Buffer.of(shops),
-  }
+  shops = roofs_of(town.shops, :shop) + roofs_of(town.stalls, :stall)
+  Roofs { houses: gpu.Buffer.of(roofs_of(town.homes, :house)), shops: gpu.Buffer.of(shops) }
 }
 
-fn roofs_of(buildings: [Building], kind: Kind, colors: [Rgb]) -> List<Roof> {
+fn roofs_of(buildings: [Building], kind: Kind) -> List<Roof> {
   List.filled_by(buildings.size, k => {
     building = buildings[k]
     depth = kind.depth * built_share(k)
@@ -45,7 +38,6 @@ fn roofs_of(buildings: [Building], kind: Kind, colors: [Rgb]) -> List<Roof> {
       inward: building.inward,
       half_size: vec2(building.width - if kind == :stall { 3 } else { seam }, depth) / 2,
       height: kind.height,
-      color: colors[(random(2 * k + 1) * F32(colors.size)).to_int_clamped()],
       index: u32(k),
     }
   })
@@ -53,7 +45,7 @@ fn roofs_of(buildings: [Building], kind: Kind, colors: [Rgb]) -> List<Roof> {
 
 // `losses` has the milliseconds that each home has lost.
 pub fn Roofs.draw(self, edit pass: RenderPass, lens: Lens, losses: [Int]) {
-  glooms = gpu.Buffer.of(losses.map(gloom_of))
+  shades = gpu.Buffer.of(losses.map(doorstep_color))
   draw_shadows(edit pass, @houses)
   draw_shadows(edit pass, @shops)
   pass.draw_quads(
@@ -62,7 +54,7 @@ pub fn Roofs.draw(self, edit pass: RenderPass, lens: Lens, losses: [Int]) {
     roof => roof.quad(step_depth + lens.pixel),
     (pixel, roof) => roof.house_at(
       roof.local(pixel.position_2d()),
-      glooms.items()[roof.index],
+      shades.items()[roof.index],
       lens,
     ),
   )
@@ -97,20 +89,21 @@ fn Roof.local(self, place: Vec2) -> Vec2 {
   vec2((place - @center).dot(@inward.perpendicular()), (place - @center).dot(@inward))
 }
 
-fn Roof.house_at(self, at: Vec2, gloom: F32, lens: Lens) -> Rgba {
+// A house has no color of its own, so that it can be read against the legend.
+fn Roof.house_at(self, at: Vec2, shade: Rgb, lens: Lens) -> Rgba {
   doorstep = distance_to_box(at + vec2(0, @half_size.y + 1), vec2(@half_size.x - 1.8, 1.3)) - 1
   chimney_at = vec2(random(Int(@index)) - 0.5, 0.45) * @half_size
   chimney = distance_to_box(at - chimney_at, vec2(0.7, 0.5))
-  slate = darken(@color, gloom)
   tiles = 1 - 0.1 * lens.detail(1.1) * fract(abs(at.y) / 1.1)
 
-  var color = paint(transparent, doorstep_color(gloom), lens.cover(doorstep))
+  var color = paint(transparent, shade, lens.cover(doorstep))
   color =
-    paint(color, slate * @sunlight(at, lens) * tiles, lens.cover(distance_to_box(at, @half_size)))
-  paint(color, slate * 0.45, lens.cover(chimney) * lens.detail(2.5))
+    paint(color, shade * @sunlight(at, lens) * tiles, lens.cover(distance_to_box(at, @half_size)))
+  paint(color, shade * 0.45, lens.cover(chimney) * lens.detail(2.5))
 }
 
-// The ridge runs along the street on most houses, and across it on every third.
+// The ridge runs along the street on most houses, and across it on every third. The two slopes
+// differ by much less than a step of the legend.
 fn Roof.sunlight(self, at: Vec2, lens: Lens) -> F32 {
   (slope, from_ridge) = if @index % 3 == 0 {
     (@inward.perpendicular(), at.x)
@@ -118,16 +111,18 @@ fn Roof.sunlight(self, at: Vec2, lens: Lens) -> F32 {
     (@inward, at.y)
   }
 
-  0.86 + slope.dot(shadow_fall) * 0.36 * (2 * lens.cover(from_ridge) - 1)
+  1 + slope.dot(shadow_fall) * 0.18 * (2 * lens.cover(from_ridge) - 1)
 }
 
 // A shop has a flat roof behind a striped awning. A stall is so shallow that it's all awning.
 fn Roof.shop_at(self, at: Vec2, lens: Lens) -> Rgba {
   wall = distance_to_box(at, @half_size)
-  top = @color.mix(white, mix(0.16, 0.03, lens.cover(wall + 0.9)))
+  pick = random(2 * Int(@index) + 1) * F32(awning_colors.size)
+  cloth = awning_colors[pick.to_int_clamped(0, awning_colors.size - 1)]
+  top = cloth.mix(white, mix(0.16, 0.03, lens.cover(wall + 0.9)))
   stripe = lens.cover((abs(fract(at.x / 3) - 0.5) - 0.25) * 3)
   awning = distance_to_box(at + vec2(0, @half_size.y - 2), vec2(@half_size.x, 5))
 
   roof = paint(transparent, top, lens.cover(wall))
-  paint(roof, @color.mix(white, stripe * 0.45), lens.cover(awning))
+  paint(roof, cloth.mix(white, stripe * 0.45), lens.cover(awning))
 }

@@ -3,7 +3,7 @@ import ../looking { on_screen, perceived }
 import ../rules/units { second }
 
 fn light_after(lost: Int) -> F32 {
-  color = doorstep_color(gloom_of(lost))
+  color = doorstep_color(lost)
   0.2126 * color.r + 0.7152 * color.g + 0.0722 * color.b
 }
 
@@ -12,9 +12,7 @@ test "each second that's lost darkens a doorstep, up to 240 minutes" {
   expect light_after(240 * minute) == light_after(each(241, 500, 100_000) * minute)
 }
 
-fn look_after(minutes: Int) -> Vec3 {
-  perceived(on_screen(doorstep_color(gloom_of(minutes * minute))))
-}
+fn look_after(minutes: Int) -> Vec3 { perceived(on_screen(doorstep_color(minutes * minute))) }
 
 test "each of the legend's marks is plainly darker than the last, and 7 minutes than none" {
   marked = [0, 10, 30, 60, 120, 240].map(look_after)

@@ -34,7 +34,7 @@ pub data Sight {
 }
 
 // The parts of the picture that change with the plan.
-type Festival { march: Parade, route: Course, closed: Barriers, crowd: Crowd }
+type Festival { march: Parade, route: Course, closed: Barriers, crowd: Crowd, marching: Bands }
 
 pub type Scene { island: Island, roofs: Roofs, trees: Trees, festival: Festival? = none }
 
@@ -43,23 +43,28 @@ pub fn Scene.new(town: Town) -> Scene {
 }
 
 pub fn Scene.stage(edit self, town: Town, march: Parade, planned: Tracks) {
+  route = Course(town, march)
   @festival = Festival {
     march,
-    route: Course(town, march),
+    route,
     closed: march.announce(town.junctions.size),
     crowd: Crowd(town, planned),
+    marching: Bands(route, march.lineup, 0),
   }
 }
 
 pub fn Scene.draw(edit self, canvas: HTMLCanvasElement, lens: Lens, sight: Sight) {
-  if edit @festival is some(festival) { festival.crowd.move_to(sight.now) }
+  if edit @festival is some(festival) { festival.move_to(sight.now) }
 
   Frame(canvas).render_to_screen(black, (edit pass) => {
     pass.camera = lens.camera
     @island.draw(edit pass, lens)
     marks.draw(edit pass, boats.afloat(lens.seconds), lens)
-    @roofs.draw(edit pass, lens, sight.losses)
     @trees.draw(edit pass, lens)
+    if @festival is some(festival) { festival.marching.draw_glow(edit pass) }
+
+    // A roof's color is its loss, so no tree's shadow or float's glow falls on it.
+    @roofs.draw(edit pass, lens, sight.losses)
     if @festival is some(festival) { festival.draw(edit pass, lens, sight) }
     marks.draw(edit pass, signs.sketched(sight.town, sight.sketch), lens)
     if sight.marker is some(junction) {
@@ -68,15 +73,18 @@ pub fn Scene.draw(edit self, canvas: HTMLCanvasElement, lens: Lens, sight: Sight
   })
 }
 
+fn Festival.move_to(edit self, now: Time) {
+  @crowd.move_to(now)
+  @marching = Bands(@route, @march.lineup, marched_by(now))
+}
+
 fn Festival.draw(self, edit pass: RenderPass, lens: Lens, sight: Sight) {
   marched = marched_by(sight.now)
-  marching = Bands(@route, @march.lineup, marched)
   @draw_litter(edit pass, lens, sight)
-  marching.draw_glow(edit pass)
   marks.draw(edit pass, signs.route_ahead(@route, marched), lens)
   @crowd.draw(edit pass, lens)
   marks.draw(edit pass, signs.barriers_down(sight.town, @march, @closed, sight.now), lens)
-  marching.draw(edit pass, lens)
+  @marching.draw(edit pass, lens)
   marks.draw(edit pass, confetti.airborne(@route, marched, lens), lens)
   marks.draw(edit pass, sight.trail, lens)
   if sight.followed is some(walker) { @crowd.draw_ring(edit pass, lens, walker) }
