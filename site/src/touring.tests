@@ -11,7 +11,7 @@ fn run_to_the_end(tab: BrowserTab) {
 }
 
 test "the tour goes on by itself, but a parade that someone chose is left as it ended" {
-  set_time_limit(8m)
+  set_time_limit(15m)
   tab = open_tab("/")
   run_to_the_end(tab)
   wait(5800ms)
@@ -25,4 +25,69 @@ test "the tour goes on by itself, but a parade that someone chose is left as it 
   wait(1m)
   expect on_show(tab) == ["Canalside"] and tab.is_visible("Watch again")
   expect tab.texts(css(".headline strong")) == ["415 hours"]
+}
+
+// Nothing can hurry the first day along without using the page, so each way has its own test.
+fn expect_no_tour(tab: BrowserTab) {
+  run_to_the_end(tab)
+  wait(1m)
+  expect on_show(tab) == ["High Street"] and tab.is_visible("Watch again")
+}
+
+test "a press ends the tour, even on a button that's disabled" {
+  set_time_limit(15m)
+  tab = open_tab("/")
+  expect tab.is_disabled("Zoom out")
+  tab.point_at("Zoom out", 5, 5)
+  tab.pointer_down()
+  expect_no_tour(tab)
+}
+
+test "a press on the map ends the tour, even in its last second" {
+  set_time_limit(15m)
+  tab = open_tab("/")
+  run_to_the_end(tab)
+  wait(5s)
+  tab.point_at(css("canvas"), 5, 200)
+  tab.pointer_down()
+  tab.point_at(css("canvas"), 5, 250)
+  tab.pointer_up()
+  expect_no_tour(tab)
+}
+
+test "a key ends the tour, even when nothing has the focus" {
+  set_time_limit(15m)
+  tab = open_tab("/")
+  tab.press("x")
+  expect_no_tour(tab)
+}
+
+test "a turn of the wheel ends the tour, even where nothing scrolls" {
+  set_time_limit(15m)
+  tab = open_tab("/")
+  tab.scroll_by(css("h1"), 0, 50)
+  expect_no_tour(tab)
+}
+
+test "a screen reader's click ends the tour, though it comes with no press" {
+  set_time_limit(15m)
+  tab = open_tab("/")
+  tab.fire_event("90×", "click")
+  expect_no_tour(tab)
+}
+
+test "a change to a control ends the tour until a reload, and moving the pointer doesn't" {
+  set_time_limit(15m)
+  tab = open_tab("/")
+  wait(150ms)
+  tab.type("Time of day", "130")
+  expect_no_tour(tab)
+
+  tab.reload()
+  tab.hover("Canalside")
+  run_to_the_end(tab)
+  wait(3s)
+  tab.hover(css("canvas"))
+  wait(3200ms)
+  expect on_show(tab) == ["Grand circle"]
 }
