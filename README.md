@@ -2,7 +2,7 @@
 
 A parade crosses an island at dusk while forty thousand people run their errands. They all know when each crossing will close and reopen, so they wait (yellow), race ahead (green), go around behind (blue), make for a gap (lilac) or keep to the side streets (peach). Confetti stays wherever a parade has been, and each home darkens by the minutes that its residents have lost.
 
-- **Drag along the streets** to draw a route of up to 44 junctions, or pick a ready-made one. Left alone, the island puts those on in turn.
+- **Drag along the streets** to draw a route of up to 44 junctions, or pick a ready-made one. Left alone, the island puts those on in turn. Your first press, key, turn of the wheel or change to a control ends that tour until a reload.
 - **Set the length, and press between two bands** to open a gap. Each place shows how many hours a gap there would save, and the best is gold. A gap that a shorter parade has no room for comes back when it grows again.
 - **Your parades are kept** in this browser. Each route that you draw, and each ready-made parade that you change, gets a numbered button, and the page opens on the newest.
 - **Tap a house** to see its worst trip beside the usual way, and to watch that walker make it.
@@ -47,6 +47,7 @@ These are only tested:
 - That a drawn route goes where the pointer or the arrows do, that a tap picks the house that's drawn there, and how far confetti reaches along the street that the front is in.
 - That no walker is drawn inside a band or an occupied junction. All 40,000 are placed at each second that they're near the parade, on the three ready-made routes and a zigzag. That runs the shader's code on the CPU. A sample of them is checked never to jump along the way.
 - That each second lost darkens a doorstep up to 240 minutes, that the legend's six colors stand apart from one another and from the street, and that a sample of roofs have the colors of their losses under each ready-made parade.
+- That the tour ends with each way of using the page, and not when the pointer only moves.
 - The picture and the page. Tests read the page's figures, and look in the drawn map for the town, the bands, a float, the barriers, each color of walker, the confetti, the darkened homes and a traced trip. No test looks for the glow or the shadows, and none has run on a real GPU.
 
 ## What the brief left open

@@ -6,7 +6,6 @@ import ../rules/units { minute }
 import ./clock
 import ./plan
 import ./planner { Forecast, Planner, Report }
-import ./pointer
 
 // This lags a moment behind the plan. The map draws the forecast's own parade, so that the bands
 // and the walkers always belong to the same day.
@@ -32,12 +31,18 @@ pub live is_over = @forecast is some(shown) and clock.now >= shown.ends
 pub live is_winding_down =
   @forecast is some(shown) and clock.now > shown.march.ends() + 5 * minute and @chosen is none
 
-live is_left_alone = clock.is_running and @chosen is none and pointer.drawing is none
+var has_been_used = false
 
-// A ready-made parade gives way to the next, but someone's own is left for them to study.
+// This listens to the window, so it covers every control. A screen reader may click one, or change
+// its value, without any press or key.
+task notice_first_use {
+  await Window.wait_for(["pointerdown", "keydown", "wheel", "click", "input"])
+  @has_been_used = true
+}
+
+// Each ready-made parade gives way to the next, until someone uses the page.
 task tour {
-  run while @is_over and @is_left_alone and plan.origin is :ready_made(outline)
-  restart on pointer.shown, pointer.marker
+  run while @is_over and not @has_been_used and plan.origin is :ready_made(outline)
 
   await sleep(6s)
   plan.adopt(:ready_made(outline.next()))

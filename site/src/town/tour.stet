@@ -1,4 +1,4 @@
-// The parades that the island puts on until someone plans their own.
+// The parades that the island puts on until someone uses the page.
 import ../rules/design { Design }
 import ../rules/parade { Lineup }
 import ../rules/streets { Junction }
