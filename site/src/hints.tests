@@ -1,5 +1,6 @@
 // The hint on the map says what's happening.
-import test_tabs { BrowserTab, css }
+import random
+import test_tabs { BrowserTab, css, wait }
 import ./looking { open_map, stop_at }
 
 with test_tabs
@@ -13,4 +14,35 @@ test "the hint doesn't say that a paused clock hurries" {
   expect not says_it_hurries(tab)
   tab.click("Play")
   expect says_it_hurries(tab)
+}
+
+fn minutes_in(tab: BrowserTab) -> Int {
+  tab.value("Time of day").to_int() else panic("not a number")
+}
+
+// In a second and a half, a hurried clock goes five minutes, and any other less than three.
+test "the hint says that the clock hurries just when it outruns every speed" {
+  set_time_limit(8m)
+  tab = open_map()
+  tab.set_frame_rate(4)
+  tab.click("90×")
+  var dice = random.new(1), hurried = 0
+  for _ in 0..24 {
+    stop_at(tab, [10, 60, 90, 125][dice.below(4)])
+    if dice.below(3) == 0 {
+      tab.press_in(css("canvas"), "space")
+      tab.focus("Play")
+    } else if tab.is_visible("Close") {
+      tab.click("Close")
+    }
+
+    if dice.below(2) == 0 { tab.click("Play") }
+    wait(250ms)
+    (is_said, before) = (says_it_hurries(tab), minutes_in(tab))
+    wait(1500ms)
+    expect is_said == (minutes_in(tab) > before + 3)
+    if is_said { hurried += 1 }
+  }
+
+  expect hurried > 0
 }
