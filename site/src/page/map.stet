@@ -82,7 +82,7 @@ live hint: Str = match pointer.drawing {
   none if pointer.is_steering =>
     "Arrows move the marker. Enter starts a route, and Space visits each house nearby."
   none if today.is_over => "Everyone is home. The darkest doorsteps lost the most time."
-  none if today.is_winding_down => "The parade is over, so the clock hurries everyone home."
+  none if today.is_hurrying => "The parade is over, so the clock hurries everyone home."
   none if pointer.tool == :move => "Drag to move the map. Scroll or pinch to zoom."
   none => "Drag along the streets to draw a route. Tap a house to hear its story."
 }
