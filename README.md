@@ -5,6 +5,7 @@ A parade crosses an island at dusk while forty thousand people run their errands
 - **Drag along the streets** to draw a route of up to 44 junctions, or pick a ready-made one. Left alone, the island puts those on in turn. Your first press, key, turn of the wheel or change to a control ends that tour until a reload.
 - **Set the length, and press between two bands** to open a gap. Each place shows how many hours a gap there would save, and the best is gold. A gap that a shorter parade has no room for comes back when it grows again.
 - **Your parades are kept** in this browser. Each route that you draw, and each ready-made parade that you change, gets a numbered button, and the page opens on the newest.
+- **Remove** takes the one on show off the list, and shows the newest that's left, or else High Street. The others keep their numbers, and no number is used again. **Undo** puts back the last that you removed, and is offered until you use it, remove another or reload.
 - **Tap a house** to see its worst trip beside the usual way, and to watch that walker make it.
 - **With a keyboard,** Tab to the map. The arrows move a marker along the streets, Enter starts a route and sends it off, Escape gives it up, and Space visits each house nearby. + and − zoom, and under "Move the map" the arrows pan.
 - **Pause, hurry or scrub the clock.** Changing the lineup keeps the time, so you can compare two plans at one moment. Scroll or pinch to zoom in as far as the drummers.
@@ -53,11 +54,13 @@ These are only tested:
 ## What the brief left open
 
 - Only junctions close. People can walk along the curb beside the bands, and any number can cross at once, so there's no crush and every gap is the same 80 m.
-- People keep to the right, but on the parade's streets they keep to their own door's side, and only change sides in an open junction. A band is as wide as its ribbon. A float's canopy overhangs the curb, and people walk under it.
+- People keep to the right, but on the parade's streets they keep to their own door's side, and only change sides in an open junction. A band is as wide as its ribbon. A float keeps its width, so its canopy overhangs the curb, and people walk under it.
 - Each walker has one pace. To race ahead is to take a detour that beats the parade, and not to run. They leave when they meant to, and stay as long at their errand however late they are.
 - A trip crosses at least one junction, so nobody has an errand on their own street.
 - A trip with both a wait and a detour is named, and colored from its start, for whichever cost more. A detour that crosses the route more than once is named for a gap if it uses one, and otherwise for its closest shave.
-- Confetti stays until the page is reloaded. Parades stay until the browser's storage is cleared, and can't be named or deleted.
+- Confetti stays until the page is reloaded.
+- Parades have numbers, and no names. The newest is the one with the highest number. A removed one is never listed again unless that's undone, but stays in the browser's storage. Clearing that storage erases them all, and starts the numbers again.
+- Another tab goes on showing a parade that was removed, with no Remove, and a change there saves it under a new number. Each tab has its own Undo, which brings a parade back as it was last saved by any tab.
 - Every parade has the same scale of doorsteps, which darkens by an equal step from 0 to 10, 30, 60, 120 and 240 minutes, and smoothly in between. A whole house takes that color, and no glow or shadow falls on it. Near the dark end, a few minutes are too little to see, and past 240 it's as dark as it gets, but its card has the true figure.
 - Going around the finish counts as racing ahead even once the front has got there, and going around the start counts as going behind even before the tail has left.
 - The errands are the same every evening, so any change in the time lost comes from the parade.
