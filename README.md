@@ -31,7 +31,8 @@ These are proved for any streets, parade and errands. They're about calls that r
 - **The gold gap is the closed one whose figure saves most.** There is one just when every place has been tried, and some closed one would help. (`gaps.best_of`)
 - **Confetti is never taken off a street.** Each street that the front has finished is strewn, and none is laid off the route or ahead of the front. (`Litter.strew`)
 - **A drawn route follows the streets, and never comes back to a junction.** It starts where it's told to, grows when it's led to a fresh neighbor unless it's full, and only loses junctions when it's led back over the last three. Making a parade of such a route can't panic, except by the check that it's within 2,000 km. (`Sketch`, `Sketch.reach_for`, `Parade.new`)
-- **Saving a parade leaves every other as it was,** including another tab's version of the same one. (`Notebook.add`, `Notebook.revise`)
+- **Saving a parade leaves every other as it was,** including another tab's version of the same one. A new one gets a number that none has had, and so does a change to one that was removed. (`Notebook`, `Notebook.add`, `Notebook.revise`)
+- **Removing a parade, or putting it back, leaves every other as it was.** It goes back under its old number, whatever has been done to the others meanwhile. The list has just those that aren't removed. (`Notebook`, `Notebook.remove`, `Notebook.put_back`, `Notebook.entries`)
 
 These are checked on every call, and would panic:
 
@@ -44,7 +45,7 @@ These are only tested:
 - That choosing the errands ends, that planning doesn't panic for all 40,000 with the longest parade or for 500 with random ones, when a parade is over, and that the cards and doorsteps come from the latest plan.
 - Which name a detour gets when it has earned more than one.
 - What a gap would save. Every figure on the page is compared with a day that's planned afresh, for High Street and for a drawn route with one gap open and with three.
-- That the page saves each change and offers it back, and that the length slider forgets no gap.
+- That the page saves each change and offers it back, that Remove and Undo act on the right parade and what each tab then shows, and that the length slider forgets no gap.
 - That a drawn route goes where the pointer or the arrows do, that a tap picks the house that's drawn there, and how far confetti reaches along the street that the front is in.
 - That no walker is drawn inside a band or an occupied junction. All 40,000 are placed at each second that they're near the parade, on the three ready-made routes and a zigzag. That runs the shader's code on the CPU. A sample of them is checked never to jump along the way.
 - That each second lost darkens a doorstep up to 240 minutes, that the legend's six colors stand apart from one another and from the street, and that a sample of roofs have the colors of their losses under each ready-made parade.
@@ -76,4 +77,4 @@ It's all in site/src.
 | scene/ | The shaders. The GPU places every walker from their planned track and the time, which is why the clock can be scrubbed. |
 | page/ | The controls, the saved parades, and the two workers that plan the day and weigh the gaps. |
 
-The page uses Stet's look and icons, extra/gestures, and the zoom rules and buttons of extra/zoomable. It leaves the `Zoomable` frame, which enlarges its markup and takes drags for panning, where this map has to be redrawn sharp and a drag draws a route. It leaves widgets/shortcuts too, since its only keys are the map's, and they only apply while that has the focus.
+The page uses Stet's look and icons, extra/gestures, and the zoom rules and buttons of extra/zoomable. It leaves the `Zoomable` frame, which enlarges its markup and takes drags for panning, where this map has to be redrawn sharp and a drag draws a route. It leaves widgets/shortcuts too, since its only keys are the map's, and they only apply while that has the focus. Undo isn't one of widgets/toasts, which could be dismissed, and would cover the clock's controls for as long as it's offered. Nor does it use extra/undo, which would restore the whole list over another tab's changes.

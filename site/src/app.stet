@@ -39,21 +39,30 @@ view Outlines() {
   </section>
 }
 
+// The section takes the focus when Remove or Undo goes.
 view OwnParades() {
-  if plan.own_designs.is_empty() { return }
+  if plan.own_parades.is_empty() and plan.last_removed is none { return }
 
-  <section aria-label="Your parades">
-    <h2>"Your parades"</h2>
+  <section aria-label="Your parades" tabindex="-1">
+    <div class="own-heading">
+      <h2>"Your parades"</h2>
+      if plan.last_removed is not none {
+        <button class="small undo" on.click={plan.undo_removal()}>"Undo"</button>
+      }
+      if plan.can_remove {
+        <button class="small remove" on.click={plan.remove()}>"Remove"</button>
+      }
+    </div>
     <div class="own">
-      for page, design in plan.own_designs key page {
+      for entry in plan.own_parades {
         <button
           class="small"
-          aria-label="Parade {page + 1}"
-          aria-pressed={plan.origin == :own(page)}
-          disabled={not design.fits(plan.island.streets)}
-          on.click={plan.adopt(:own(page))}
+          aria-label="Parade {entry.page + 1}"
+          aria-pressed={plan.origin == :own(entry.page)}
+          disabled={not entry.design.fits(plan.island.streets)}
+          on.click={plan.adopt(:own(entry.page))}
         >
-          "{page + 1}"
+          "{entry.page + 1}"
         </button>
       }
     </div>

@@ -14,7 +14,7 @@ test "a gap is still there after the length has been dragged past it and back" {
   expect tab.texts(css(".gap")) == ["+", "+", "+", "gap", "gap"]
 }
 
-fn gaps_in(tab: BrowserTab) -> List<Bool> { tab.texts(css(".gap")).map(text => text == "gap") }
+pub fn gaps_in(tab: BrowserTab) -> List<Bool> { tab.texts(css(".gap")).map(text => text == "gap") }
 
 test "only a press on a gap opens or closes it" {
   set_time_limit(8m)
@@ -34,11 +34,11 @@ test "only a press on a gap opens or closes it" {
   }
 }
 
-fn draw_a_street(tab: BrowserTab, arrow: Str) {
+pub fn draw_a_street(tab: BrowserTab, arrow: Str) {
   for key in ["enter", arrow, "enter"] { tab.press_in(css("canvas"), key) }
 }
 
-fn figures_of(tab: BrowserTab) -> List<Text> {
+pub fn figures_of(tab: BrowserTab) -> List<Text> {
   stop_at(tab, 110)
   tab.texts(css(".size, .headline, .choices dd"))
 }

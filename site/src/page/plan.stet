@@ -1,7 +1,7 @@
 // The parade that's being planned, and the island that it's on.
 import storage
 import ../rules/design { Design }
-import ../rules/notebook { Notebook }
+import ../rules/notebook { Entry, Notebook }
 import ../rules/parade { BandCount, Parade }
 import ../rules/streets { Junction }
 import ../town/tour { Outline }
@@ -14,13 +14,10 @@ pub type Origin = ready_made(Outline) | own(page: Size)
 pub var island = Town()
 
 live saved = storage.slot("parades", Notebook())
-pub live own_designs = @saved.value.designs
+pub live own_parades = @saved.value.entries()
 
 // The page opens on the person's newest parade, if they have one.
-pub var origin = match @own_designs.find_last_where(it => it.fits(@island.streets)) {
-  some(page) => Origin.own(page)
-  none => Origin.ready_made(:high_street)
-}
+pub var origin = newest()
 
 var current = design_of(@origin)
 
@@ -28,10 +25,22 @@ pub live route = @current.route
 pub live lineup = @current.lineup()
 pub live march = Parade(@island.streets, @route, @lineup)
 
+// Another tab may have removed the parade that's on show here.
+pub live can_remove = @origin is :own(page) and @saved.value.get(page) is not none
+
+pub var last_removed: Entry? = none
+
+fn newest() -> Origin {
+  match @own_parades.last_where(it => it.design.fits(@island.streets)) {
+    some(entry) => :own(entry.page)
+    none => :ready_made(:high_street)
+  }
+}
+
 fn design_of(chosen: Origin) -> Design {
   match chosen {
     :ready_made(outline) => outline.design(@island)
-    :own(page) => @own_designs[page]
+    :own(page) => @saved.value.get(page) else panic("only a listed parade can be chosen")
   }
 }
 
@@ -50,6 +59,18 @@ pub fn set_route(junctions: [Junction]) {
 pub fn set_band_count(band_count: BandCount) { revise(Design { ..@current, band_count }) }
 
 pub fn toggle_gap(behind_band: Size) { revise(@current.with_gap_toggled(behind_band)) }
+
+pub fn remove() {
+  :own(page) = @origin else return
+  taken = @saved.change(it => it.remove(page))
+  @last_removed = Entry { page, design: taken else @current }
+  adopt(newest())
+}
+
+pub fn undo_removal() {
+  entry = @last_removed.take() else return
+  adopt(:own(@saved.change(it => it.put_back(entry.page, entry.design))))
+}
 
 fn add(made: Design) {
   @origin = :own(@saved.change(it => it.add(made)))

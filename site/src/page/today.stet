@@ -28,8 +28,10 @@ pub fn choose_home(home: Size?) { @chosen_home = home }
 pub live is_over = @forecast is some(shown) and clock.now >= shown.ends
 
 // There's little to see once the parade has been gone a while, unless a walker is being followed.
-pub live is_hurrying =
-  clock.is_running and @forecast is some(shown) and clock.now > shown.march.ends() + 5 * minute and @chosen is none
+pub live is_hurrying = clock.is_running
+  and @forecast is some(shown)
+  and clock.now > shown.march.ends() + 5 * minute
+  and @chosen is none
 
 var has_been_used = false
 

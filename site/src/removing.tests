@@ -1,0 +1,117 @@
+// Removing a parade, and putting it back.
+import test_tabs { BrowserTab, css, open_blank_tab, open_tab }
+import ./keeping { draw_a_street, figures_of, gaps_in }
+
+with test_tabs
+
+fn listed(tab: BrowserTab) -> List<Text> { tab.texts(css(".own button")) }
+
+fn on_show(tab: BrowserTab) -> List<Text> { tab.texts(css("aside [aria-pressed=true]")) }
+
+test "a removed parade comes back under its number, with its route, length and gaps" {
+  set_time_limit(8m)
+  tab = open_tab("/")
+  draw_a_street(tab, "down")
+  draw_a_street(tab, "right")
+  tab.type("Length", "7")
+  tab.click("Gap behind band 2")
+  second = (figures_of(tab), gaps_in(tab))
+  draw_a_street(tab, "up")
+  tab.type("Length", "3")
+
+  tab.click("Parade 2")
+  tab.click("Remove")
+  expect listed(tab) == ["1", "3"] and on_show(tab) == ["3"] and gaps_in(tab) == [false, true]
+
+  tab.click("Undo")
+  expect listed(tab) == ["1", "2", "3"] and on_show(tab) == ["2"] and not tab.is_visible("Undo")
+  expect (figures_of(tab), gaps_in(tab)) == second
+}
+
+test "a removed number isn't used again after a reload, and High Street follows the last to go" {
+  set_time_limit(8m)
+  tab = open_tab("/")
+  for arrow in ["down", "right", "up"] { draw_a_street(tab, arrow) }
+  tab.click("Remove")
+  tab.reload()
+  expect listed(tab) == ["1", "2"] and on_show(tab) == ["2"] and not tab.is_visible("Undo")
+
+  draw_a_street(tab, "up")
+  expect listed(tab) == ["1", "2", "4"] and on_show(tab) == ["4"]
+
+  for _ in 0..3 { tab.click("Remove") }
+  expect listed(tab) == [] and on_show(tab) == ["High Street"] and not tab.is_visible("Remove")
+  tab.press("tab")
+  expect tab.is_focused("Undo")
+  tab.click("Undo")
+  expect listed(tab) == ["1"] and on_show(tab) == ["1"]
+}
+
+test "another tab goes on showing a removed parade, and saves a change under a new number" {
+  set_time_limit(8m)
+  first = open_tab("/")
+  first.type("Length", "3")
+  draw_a_street(first, "down")
+  first.type("Length", "2")
+  second = open_tab("/")
+  for tab in [first, second] { tab.click("Parade 1") }
+
+  first.click("Remove")
+  expect gaps_in(second) == [false, false] and listed(second) == ["2"]
+  second.click("Gap behind band 1")
+  expect listed(first) == listed(second) == ["2", "3"]
+
+  first.click("Undo")
+  for tab in [first, second] {
+    expect listed(tab) == ["1", "2", "3"]
+    lineups = listed(tab).map(number => {
+      tab.click("Parade {number}")
+      gaps_in(tab)
+    })
+
+    expect lineups == [[false, false], [false], [true, false]]
+  }
+}
+
+test "Undo keeps a change that another tab made before the parade was removed" {
+  set_time_limit(8m)
+  first = open_tab("/")
+  first.type("Length", "3")
+  open_tab("/").click("Gap behind band 2")
+  first.click("Remove")
+  first.click("Undo")
+  expect listed(first) == ["1"] and gaps_in(first) == [false, true]
+}
+
+test "parades that were saved before any could be removed keep their numbers" {
+  set_time_limit(8m)
+  tab = open_blank_tab()
+  gaps = List.filled(17, "false").join(",")
+  designs = [2, 3, 4].map(count => "\{\"route\":[0,1],\"band_count\":{count},\"gaps\":[{gaps}]}")
+  tab.store(:local, "parades", "\{\"designs\":[{designs.join(",")}]}")
+  tab.visit("/")
+  expect listed(tab) == ["1", "2", "3"] and on_show(tab) == ["3"]
+
+  tab.click("Parade 1")
+  tab.click("Remove")
+  tab.reload()
+  tab.click("Parade 2")
+  expect listed(tab) == ["2", "3"] and tab.texts(css(".size")) == ["3 bands, 180 m"]
+}
+
+test "Undo still works if the browser's storage has been cleared, or is full" {
+  set_time_limit(8m)
+  tab = open_tab("/")
+  tab.type("Length", "3")
+  tab.click("Remove")
+  tab.store(:local, "parades", none)
+  tab.type("Length", "2")
+  tab.click("Undo")
+  expect listed(tab) == ["1", "2"] and on_show(tab) == ["2"] and gaps_in(tab) == [false, false]
+
+  tab.set_storage_full(true)
+  tab.click("Remove")
+  expect listed(tab) == ["1"] and gaps_in(tab) == [false]
+  tab.click("Undo")
+  expect listed(tab) == ["1", "2"] and gaps_in(tab) == [false, false]
+}
