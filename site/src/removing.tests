@@ -1,4 +1,5 @@
 // Removing a parade, and putting it back.
+import random
 import test_tabs { BrowserTab, css, open_blank_tab, open_tab }
 import ./keeping { draw_a_street, figures_of, gaps_in }
 
@@ -114,4 +115,83 @@ test "Undo still works if the browser's storage has been cleared, or is full" {
   expect listed(tab) == ["1"] and gaps_in(tab) == [false]
   tab.click("Undo")
   expect listed(tab) == ["1", "2"] and gaps_in(tab) == [false, false]
+}
+
+// ## A plain model of two tabs
+
+// Parades are told apart by their gaps. A number of 0 stands for High Street.
+data Numbered { number: Int, gaps: List<Bool> }
+data Desk { shown: Numbered, removed: Numbered? = none }
+
+const high_street = Numbered { number: 0, gaps: List.filled_by(10, band => band == 3) }
+
+fn newest_of(kept: [Numbered]) -> Numbered { kept.max_by(it => it.number) else high_street }
+
+test "whatever two tabs draw, change, remove or undo, each shows what it should" {
+  set_time_limit(8m)
+  tabs = [open_tab("/"), open_tab("/")]
+  var dice = random.new(1), kept = List<Numbered>(), highest = 0
+  var desks = List.filled(2, Desk { shown: high_street }), is_down = [false, false]
+  for _ in 0..300 {
+    (which, deed) = (dice.below(2), dice.below(20))
+    tab = tabs[which]
+    edit desk = desks[which]
+    number = desk.shown.number
+    match deed {
+      0 => {
+        tab.reload()
+        desk = Desk { shown: newest_of(kept) }
+        is_down[which] = false
+      }
+      1..=2 => {
+        draw_a_street(tab, if is_down[which] { "up" } else { "down" })
+        is_down[which] = not is_down[which]
+        highest += 1
+        desk.shown.number = highest
+        kept.push(desk.shown)
+      }
+      3..=7 => {
+        band = dice.below(10)
+        tab.click("Gap behind band {band + 1}")
+        if kept.has(desk.shown) {
+          kept.retain(it => it.number != number)
+        } else {
+          highest += 1
+          desk.shown.number = highest
+        }
+
+        desk.shown.gaps[band] = not desk.shown.gaps[band]
+        kept.push(desk.shown)
+      }
+      8..=14 if kept.find_where(it => it.number == number) is some(at) => {
+        tab.click("Remove")
+        desk.removed = kept.remove(at)
+        desk.shown = newest_of(kept)
+      }
+      15..=17 if desk.removed is some(back) => {
+        tab.click("Undo")
+        kept.push(back)
+        desk = Desk { shown: back }
+      }
+      18..=19 if not kept.is_empty() => {
+        desk.shown = kept[dice.below(kept.size)]
+        tab.click("Parade {desk.shown.number}")
+      }
+      else => continue
+    }
+
+    for k, each_tab in tabs { expect_to_show(each_tab, desks[k], kept) }
+  }
+
+  expect highest > kept.size + 20
+}
+
+fn expect_to_show(tab: BrowserTab, desk: Desk, kept: [Numbered]) {
+  numbers = kept.map(it => it.number).sorted()
+  is_listed = numbers.has(desk.shown.number)
+  expect listed(tab) == numbers.map(number => "{number}") and gaps_in(tab) == desk.shown.gaps
+  expect on_show(tab).has("{desk.shown.number}") == is_listed
+  expect on_show(tab).has("High Street") == (desk.shown.number == 0)
+  expect tab.is_visible("Remove") == is_listed
+  expect tab.is_visible("Undo") == (desk.removed is not none)
 }
