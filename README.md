@@ -4,7 +4,7 @@ A parade crosses an island at dusk while forty thousand people run their errands
 
 - **Drag along the streets** to draw a route of up to 44 junctions, or pick a ready-made one. Left alone, the island puts those on in turn. Your first press, key, turn of the wheel or change to a control ends that tour until a reload.
 - **Set the length, and press between two bands** to open a gap. Each place shows how many hours a gap there would save, and the best is gold. A gap that a shorter parade has no room for comes back when it grows again.
-- **Your parades are kept** in this browser. Each route that you draw, and each ready-made parade that you change, gets a numbered button, and the page opens on the newest.
+- **Your parades are kept** in this browser. Each route that you draw, and each ready-made parade that you change, gets a numbered button, and the page opens on the newest. The list scrolls to the one that's put on show.
 - **Remove** takes the one on show off the list, and shows the newest that's left, or else High Street. The others keep their numbers, and no number is used again. **Undo** puts back the last that you removed, and is offered until you use it, remove another or reload.
 - **Tap a house** to see its worst trip beside the usual way, and to watch that walker make it.
 - **With a keyboard,** Tab to the map. The arrows move a marker along the streets, Enter starts a route and sends it off, Escape gives it up, and Space visits each house nearby. + and − zoom, and under "Move the map" the arrows pan.

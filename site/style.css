@@ -55,7 +55,7 @@ aside dd { font-weight: 600; }
 .own-heading h2 { margin: 0; }
 .own-heading .undo { grid-area: undo; }
 .own-heading .remove { grid-area: remove; }
-.own { max-height: 4.75rem; margin: -0.25rem; padding: 0.25rem; overflow-y: auto; }
+.own { position: relative; max-height: 4.75rem; margin: -0.25rem; padding: 0.25rem; overflow-y: auto; }
 :is(.outlines, .own) [aria-pressed=true] { color: var(--gold); }
 .headline { color: var(--quiet); }
 .headline strong { display: block; font-size: 1.9rem; line-height: 1.15; color: #fff; }

@@ -1,3 +1,4 @@
+import browser
 import ./page/lineup { LineupEditor }
 import ./page/map { TownMap }
 import ./page/plan
@@ -6,6 +7,9 @@ import ./page/tallies { Choices, TimeLost, Whereabouts }
 import ./page/today
 import ./page/transport { Transport }
 import ./town/tour { Outline }
+
+// In pixels, as in style.css.
+const list_padding = 4
 
 view Page() {
   <main class="dark">
@@ -41,6 +45,19 @@ view Outlines() {
 
 // The section takes the focus when Remove or Undo goes.
 view OwnParades() {
+  // Only the list scrolls. On a phone, scroll_into_view would take the page away from the map.
+  task bring_into_view {
+    run while plan.is_listed
+    restart on plan.origin
+
+    await next_draw()
+    list = document.element("div.own")
+    button = document.element("div.own button[aria-pressed=true]")
+    highest = button.offset_top - list_padding
+    lowest = button.offset_top + button.offset_height + list_padding - list.client_height
+    list.scroll_top = min(max(list.scroll_top, F64(lowest)), F64(highest))
+  }
+
   if plan.own_parades.is_empty() and plan.last_removed is none { return }
 
   <section aria-label="Your parades" tabindex="-1">
@@ -49,7 +66,7 @@ view OwnParades() {
       if plan.last_removed is not none {
         <button class="small undo" on.click={plan.undo_removal()}>"Undo"</button>
       }
-      if plan.can_remove {
+      if plan.is_listed {
         <button class="small remove" on.click={plan.remove()}>"Remove"</button>
       }
     </div>

@@ -144,3 +144,32 @@ test "a browser that can't save still lets someone plan" {
   expect gaps_in(tab) == [false, true]
   expect tab.screen().contains("Your changes couldn't be saved on this device.")
 }
+
+fn is_in_view(tab: BrowserTab, number: Int) -> Bool {
+  (list, button) = (tab.bounding_box(css(".own")), tab.bounding_box("Parade {number}"))
+  list.y <= button.y and button.y + button.height <= list.y + list.height
+}
+
+test "the button of the parade on show is brought into view, and nothing else scrolls" {
+  set_time_limit(8m)
+  tab = open_tab("/")
+  for number in 1..=30 {
+    draw_a_street(tab, if number % 2 == 0 { "up" } else { "down" })
+    expect is_in_view(tab, number)
+  }
+
+  tab.reload()
+  expect is_in_view(tab, 30) and not is_in_view(tab, 1)
+
+  tab.click("Parade 1")
+  tab.click("Remove")
+  expect is_in_view(tab, 30)
+  tab.click("Undo")
+  expect is_in_view(tab, 1)
+
+  // On a phone, the list is below the window.
+  tab.resize(390, 700)
+  draw_a_street(tab, "down")
+  expect is_in_view(tab, 31) and tab.bounding_box(css(".own")).y > 700
+  expect tab.bounding_box(css("main")).y == 0
+}

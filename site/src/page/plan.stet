@@ -25,8 +25,8 @@ pub live route = @current.route
 pub live lineup = @current.lineup()
 pub live march = Parade(@island.streets, @route, @lineup)
 
-// Another tab may have removed the parade that's on show here.
-pub live can_remove = @origin is :own(page) and @saved.value.get(page) is not none
+// Whether the parade on show is among the person's own. Another tab may have removed it.
+pub live is_listed = @origin is :own(page) and @saved.value.get(page) is not none
 
 pub var last_removed: Entry? = none
 
