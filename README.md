@@ -3,6 +3,7 @@
 A parade crosses an island at dusk while forty thousand people run their errands. They all know when each crossing will close and reopen, so they wait (yellow), race ahead (green), go around behind (blue), make for a gap (lilac) or keep to the side streets (peach). Confetti stays wherever a parade has been, and each home darkens by the minutes that its residents have lost.
 
 - **Drag along the streets** to draw a route of up to 44 junctions, or pick a ready-made one. Left alone, the island puts those on in turn. Your first press, key, turn of the wheel or change to a control ends that tour until a reload.
+- **Start** is a green arrow that points the way, and **Finish** is checkered. Each has its name beside it.
 - **Set the length, and press between two bands** to open a gap. Each place shows how many hours a gap there would save, and the best is gold. A gap that a shorter parade has no room for comes back when it grows again.
 - **Your parades are kept** in this browser. Each route that you draw, and each ready-made parade that you change, gets a numbered button, and the page opens on the newest. The list scrolls to the one that's put on show.
 - **Remove** takes the one on show off the list, and shows the newest that's left, or else High Street. The others keep their numbers, and no number is used again. **Undo** puts back the last that you removed, and is offered until you use it, remove another or reload.
@@ -50,7 +51,7 @@ These are only tested:
 - That no walker is drawn inside a band or an occupied junction. All 40,000 are placed at each second that they're near the parade, on the three ready-made routes and a zigzag. That runs the shader's code on the CPU. A sample of them is checked never to jump along the way.
 - That each second lost darkens a doorstep up to 240 minutes, that the legend's six colors stand apart from one another and from the street, and that a sample of roofs have the colors of their losses under each ready-made parade.
 - That the tour ends with each way of using the page, and not when the pointer only moves.
-- The picture and the page. Tests read the page's figures, and look in the drawn map for the town, the bands, a float, the barriers, each color of walker, the confetti, the darkened homes and a traced trip. No test looks for the glow or the shadows, and none has run on a real GPU.
+- The picture and the page. Tests read the page's figures, and look in the drawn map for the town, the bands, a float, the start and the finish, the barriers, each color of walker, the confetti, the darkened homes and a traced trip. No test looks for the glow or the shadows, and none has run on a real GPU.
 
 ## What the brief left open
 

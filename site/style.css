@@ -22,11 +22,15 @@ h1 { margin: 0; font: italic 700 1.55rem/1.15 Georgia, serif; color: var(--gold)
 h2 { margin: 0 0 0.4rem; font-size: 0.72rem; letter-spacing: 0.09em; text-transform: uppercase; color: var(--quiet); }
 
 /* The map */
-.map { grid-area: map; position: relative; overflow: hidden; border-bottom-left-radius: 1rem; background: #14304f; }
+.map { grid-area: map; position: relative; overflow: clip; border-bottom-left-radius: 1rem; background: #14304f; }
 .map canvas { position: absolute; inset: 0; width: 100%; height: 100%; touch-action: none; }
 .map canvas:focus-visible { outline: 2px solid var(--gold); outline-offset: -2px; }
 .tool-draw { cursor: crosshair; }
 .tool-move { cursor: grab; }
+.end-label {
+  position: absolute; translate: 0 -50%; border-radius: 8px; background: #fff; color: var(--panel);
+  font-size: 11px; font-weight: 700; line-height: 15px; text-align: center; pointer-events: none; user-select: none;
+}
 .tools { position: absolute; top: 0.75rem; left: 0.75rem; }
 .notice {
   position: absolute; bottom: 0.75rem; left: 0.75rem; max-width: calc(100% - 8.5rem); margin: 0; padding: 0.3rem 0.8rem;

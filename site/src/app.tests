@@ -1,7 +1,8 @@
 import shading { Vec2, vec2 }
 import test_tabs { BrowserTab, TestColor, becomes_true, css, open_tab, role, wait }
 import ./looking {
-  brightness, color_of, colors_around, corner, develop, drag_through, is_near, open_map, stop_at,
+  brightness, color_of, colors_around, corner, develop, drag_through, is_near, open_map, point_of,
+  stop_at,
 }
 import ./rules/census { Census, trips_by_choice }
 import ./rules/day { Day }
@@ -72,6 +73,39 @@ test "the bands are where the clock says, with a gap among them and dashes ahead
 
   ahead = colors_around(tab, corner(14, 4).mix(corner(15, 4), 0.5), 3)
   expect 2 < ahead.count(it => is_near(it, 0xff6b81, slack: 45)) < 15
+}
+
+// How far a label's middle is to the east of a place, in pixels. It has to be level with it.
+fn label_offset(tab: BrowserTab, title: Str, place: Vec2) -> F64 {
+  (map, label) = (tab.bounding_box(css("canvas")), tab.bounding_box(css(".end-label", text: title)))
+  (x, y) = point_of(tab, place)
+  expect (label.y + label.height / 2 - map.y - y).abs() < 1
+  label.x + label.width / 2 - map.x - x
+}
+
+test "the start is a green arrow and the finish is checkered, and each has its name beside it" {
+  set_time_limit(8m)
+  tab = open_map()
+  stop_at(tab, 118)
+  develop(tab)
+  (start, finish) = (corner(1, 6), corner(18, 4))
+
+  // The arrow has a barb ahead of its middle, and none behind.
+  way = (corner(2, 6) - start).normalize_or_zero()
+  expect color_of(tab, start + way * 4 + way.perpendicular() * 3).r > 200
+  expect is_green(color_of(tab, start - way * 4 + way.perpendicular() * 4))
+  squares = [vec2(3, 3), vec2(3, -3), vec2(-3, -3), vec2(-3, 3)]
+  expect squares.map(at => brightness(color_of(tab, finish + at)) > 128)
+    == [true, false, true, false]
+
+  expect -35 < label_offset(tab, "Start", start) < -25
+  expect 25 < label_offset(tab, "Finish", finish) < 35
+
+  // A phone has no room to the west of the start.
+  tab.set_gpu_drawing(false)
+  tab.resize(390, 800)
+  wait(50ms)
+  expect 20 < label_offset(tab, "Start", start) < 30
 }
 
 // This looks across the street that leads from a junction toward a neighboring corner.

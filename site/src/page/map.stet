@@ -2,8 +2,10 @@
 import browser
 import gpu
 import graphics
+import shading { Vec2, vec2 }
 import extra/zoomable/buttons { Buttons }
 import ../rules/streets { Junction }
+import ../scene/ends
 import ../scene/lens { Lens }
 import ../scene/scene { Scene, Sight }
 import ../scene/trail { trail_of }
@@ -13,6 +15,9 @@ import ./plan
 import ./pointer { Tool }
 import ./today
 import ./viewport { closest_zoom }
+
+// In CSS pixels.
+const label_width = 42.0
 
 var screen: HTMLCanvasElement? = none
 var has_gpu: Bool? = none
@@ -104,6 +109,12 @@ pub view TownMap() {
       on.keyup={pointer.release_key(event)}
       on.blur={pointer.lose_focus()}
     ></canvas>
+    if @has_gpu == true and today.forecast is some(shown) {
+      places = shown.march.stops.map(stop => plan.island.junctions[stop.junction])
+      (start, finish) = (places[0], places[places.size - 1])
+      <EndLabel title="Start" end={start} other={finish}/>
+      <EndLabel title="Finish" end={finish} other={start}/>
+    }
     <div class="tools segmented" role="group" aria-label="What a drag does">
       for tool in Tool.all {
         <button aria-pressed={pointer.tool == tool} on.click={pointer.choose_tool(tool)}>
@@ -124,4 +135,25 @@ pub view TownMap() {
       <p class="notice" role="status">{@hint}</p>
     }
   </div>
+}
+
+// A label is beside its mark, where it mostly covers street. It faces away from the other end,
+// unless the map's edge would cut it off.
+view EndLabel(title: Str, end: Vec2, other: Vec2) {
+  (west, y) = pointer.shown.point_of(end - vec2(ends.radius, 0))
+  (east, _) = pointer.shown.point_of(end + vec2(ends.radius, 0))
+  is_west = if end.x < other.x {
+    west > label_width
+  } else {
+    east > pointer.shown.width - label_width
+  }
+
+  <span
+    class="end-label"
+    style.left="{if is_west { west - label_width } else { east }}px"
+    style.top="{y}px"
+    style.width="{label_width}px"
+  >
+    {title}
+  </span>
 }

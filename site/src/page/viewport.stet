@@ -1,7 +1,7 @@
 // Which part of the island the map shows. Points are in CSS pixels from the map's top left corner.
 import shading { Camera2d, Vec2, vec2 }
 import extra/gestures { Motion }
-import extra/zoomable/zoom { Extent, Zoom, point_at }
+import extra/zoomable/zoom { Extent, Zoom, drawn_at, point_at }
 
 // The island and a margin of water, in meters.
 const chart_width = 1740.0
@@ -33,6 +33,14 @@ pub fn Viewport.place_at(self, x: F64, y: F64) -> Vec2 {
   vec2(
     F32((point_at(x, @zoom.x, @zoom.scale, across) - 0.5) * chart_width),
     F32((point_at(y, @zoom.y, @zoom.scale, down) - 0.5) * chart_height),
+  )
+}
+
+pub fn Viewport.point_of(self, place: Vec2) -> (F64, F64) {
+  (across, down) = @extents()
+  (
+    drawn_at(F64(place.x) / chart_width + 0.5, @zoom.x, @zoom.scale, across),
+    drawn_at(F64(place.y) / chart_height + 0.5, @zoom.y, @zoom.scale, down),
   )
 }
 

@@ -23,3 +23,10 @@ test "a place can be brought to the middle, once the map is zoomed in" {
   shown.center_on(vec2(400, -250))
   expect (shown.place_at(435, 300) - vec2(400, -250)).length() < 0.01
 }
+
+test "a place's point is where that place is found, however the map is zoomed" {
+  var shown = Viewport { width: 900, height: 500 }
+  shown.follow(Motion { x: 300, y: 200, scale: each(1.0, 4.0) })
+  (x, y) = shown.point_of(shown.place_at(120, 430))
+  expect (x - 120).abs() < 0.01 and (y - 430).abs() < 0.01
+}

@@ -14,6 +14,7 @@ import ./buildings { Roofs }
 import ./confetti
 import ./course { Course, marched_by }
 import ./crowd { Crowd }
+import ./ends
 import ./ground { Island }
 import ./lens { Lens }
 import ./marks { Mark }
@@ -66,7 +67,9 @@ pub fn Scene.draw(edit self, canvas: HTMLCanvasElement, lens: Lens, sight: Sight
     // A roof's color is its loss, so no tree's shadow or float's glow falls on it.
     @roofs.draw(edit pass, lens, sight.losses)
     if @festival is some(festival) { festival.draw(edit pass, lens, sight) }
-    marks.draw(edit pass, signs.sketched(sight.town, sight.sketch), lens)
+    sketch = sight.sketch.map(junction => sight.town.junctions[junction])
+    marks.draw(edit pass, signs.sketched(sketch), lens)
+    ends.draw(edit pass, sketch, lens)
     if sight.marker is some(junction) {
       marks.draw(edit pass, signs.marker(sight.town.junctions[junction]), lens)
     }
@@ -82,6 +85,7 @@ fn Festival.draw(self, edit pass: RenderPass, lens: Lens, sight: Sight) {
   marched = marched_by(sight.now)
   @draw_litter(edit pass, lens, sight)
   marks.draw(edit pass, signs.route_ahead(@route, marched), lens)
+  ends.draw(edit pass, @route.bends.map(bend => bend.at), lens)
   @crowd.draw(edit pass, lens)
   marks.draw(edit pass, signs.barriers_down(sight.town, @march, @closed, sight.now), lens)
   @marching.draw(edit pass, lens)

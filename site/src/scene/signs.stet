@@ -2,7 +2,6 @@
 import shading { Vec2, srgb, vec2, white }
 import ../rules/barriers { Barriers }
 import ../rules/parade { Parade }
-import ../rules/streets { Junction }
 import ../rules/units { Time }
 import ../town/terrace { curb, junction_radius }
 import ../town/town { Town }
@@ -28,27 +27,18 @@ pub fn route_ahead(route: Course, marched: F32) -> List<Mark> {
     })
   }
 
-  for end in [route.bends[0], route.bends[route.bends.size - 1]] { marks.extend(roundel(end.at)) }
   marks
 }
 
 // A route that someone is drawing is a bold line with a white edge.
-pub fn sketched(town: Town, junctions: [Junction]) -> List<Mark> {
-  places = junctions.map(junction => town.junctions[junction])
-  ends = [places.first(), places.last()].filter_map(end => end)
-  line_through(places, 7, white.opaque())
-    + line_through(places, 4.5, route_color.opaque())
-    + ends.flat_map(roundel)
+pub fn sketched(places: [Vec2]) -> List<Mark> {
+  line_through(places, 7, white.opaque()) + line_through(places, 4.5, route_color.opaque())
 }
 
 // A diamond around the junction that the keys have got to.
 pub fn marker(at: Vec2) -> List<Mark> {
   corners = [vec2(1, 0), vec2(0, 1), vec2(-1, 0), vec2(0, -1), vec2(1, 0)].map(way => at + way * 26)
   line_through(corners, 5, shadow_color.opaque()) + line_through(corners, 2.8, white.opaque())
-}
-
-fn roundel(at: Vec2) -> List<Mark> {
-  [dot(at, 8, white.opaque()), dot(at, 6, route_color.opaque()), dot(at, 2.5, white.opaque())]
 }
 
 // A closed junction has a barrier across each street that the parade doesn't use.
