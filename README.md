@@ -14,7 +14,7 @@ A parade crosses an island at dusk while forty thousand people run their errands
 It needs a browser with WebGPU.
 
     stet run      # serves it at http://127.0.0.1:8080
-    stet test     # takes a few minutes, since the pictures are drawn in software
+    stet test     # takes about a quarter of an hour, since the pictures are drawn in software
     stet prove
     slow/offline.py   # uses the page in a real Chromium, after its server has gone
 
@@ -65,6 +65,7 @@ These are only tested:
 - Another tab goes on showing a parade that was removed, with no Remove, and a change there saves it under a new number. Each tab has its own Undo, which brings a parade back as it was last saved by any tab.
 - Every parade has the same scale of doorsteps, which darkens by an equal step from 0 to 10, 30, 60, 120 and 240 minutes, and smoothly in between. A whole house takes that color, and no glow or shadow falls on it. Near the dark end, a few minutes are too little to see, and past 240 it's as dark as it gets, but its card has the true figure.
 - Going around the finish counts as racing ahead even once the front has got there, and going around the start counts as going behind even before the tail has left.
+- The words Start and Finish keep their size, so they can hide a few houses until you zoom in.
 - The errands are the same every evening, so any change in the time lost comes from the parade.
 
 ## The code

@@ -3,7 +3,7 @@
 import gpu
 import graphics { RenderPass }
 import math { pi }
-import shading { Quad, Rgb, Rgba, Vec2, sin, srgb, transparent, vec2, white }
+import shading { Quad, Rgb, Rgba, Vec2, sin, srgb, transparent, white }
 import ./lens { Lens, distance_to_line, paint, shadow_color }
 
 pub const radius = 14.0

@@ -7,7 +7,7 @@ import ../town/terrace { curb, junction_radius }
 import ../town/town { Town }
 import ./course { Course }
 import ./lens { shadow_color }
-import ./marks { Mark, dot, line_through }
+import ./marks { Mark, line_through }
 
 const route_color = srgb(0xff6b81)
 const barrier_red = srgb(0xf2352f)
