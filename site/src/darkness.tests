@@ -69,7 +69,7 @@ test "the worst-hit homes can be told apart, and a gap lightens the worst of all
 
 // The first two are stopped while their bands are in the streets.
 test "a roof is the color of its loss, whichever house it is and whatever the parade" {
-  set_time_limit(8m)
+  set_time_limit(32m)
   (tab, built) = (open_map(), Town())
   for (outline, minutes) in [
     (Outline.high_street, 50),

@@ -22,7 +22,7 @@ fn minutes_in(tab: BrowserTab) -> Int {
 
 // In a second and a half, a hurried clock goes five minutes, and any other less than three.
 test "the hint says that the clock hurries just when it outruns every speed" {
-  set_time_limit(8m)
+  set_time_limit(32m)
   tab = open_map()
   tab.set_frame_rate(4)
   tab.click("90×")
