@@ -8,6 +8,9 @@ A parade crosses an island at dusk while forty thousand people run their errands
 - **Your parades are kept** in this browser. Each route that you draw, and each ready-made parade that you change, gets a numbered button, and the page opens on the newest. The list scrolls to the one that's put on show.
 - **Remove** takes the one on show off the list, and shows the newest that's left, or else High Street. The others keep their numbers, and no number is used again. **Undo** puts back the last that you removed, and is offered until you use it, remove another or reload.
 - **Tap a house** to see its worst trip beside the usual way, and to watch that walker make it.
+- **The evening in brief** gives the hours lost, the people who lose over 5 minutes on their two trips, the worst home's minutes, and when the last band leaves the last junction. Press the worst home's minutes to find that house and open its card.
+- **Pin this plan** keeps a copy of the one on show, which all tabs share and a reload keeps. Its figures stand beside the others, its route is a faint outline, and each card gives its loss too. A home is better or worse off if it loses at least a minute less or more than under the pinned plan, and **Most helped** and **Most hurt** find the extremes. **Change** colors the doorsteps blue for better and orange for worse, until you **Unpin**.
+- **Swap** shows the pinned plan and pins the other, and the clock keeps its time. If the pin's own parade has since been changed or removed, it's saved under a new number.
 - **With a keyboard,** Tab to the map. The arrows move a marker along the streets, Enter starts a route and sends it off, Escape gives it up, and Space visits each house nearby. + and − zoom, and under "Move the map" the arrows pan.
 - **Pause, hurry or scrub the clock.** Changing the lineup keeps the time, so you can compare two plans at one moment. Scroll or pinch to zoom in as far as the drummers.
 
@@ -66,6 +69,9 @@ These are only tested:
 - Every parade has the same scale of doorsteps, which darkens by an equal step from 0 to 10, 30, 60, 120 and 240 minutes, and smoothly in between. A whole house takes that color, and no glow or shadow falls on it. Near the dark end, a few minutes are too little to see, and past 240 it's as dark as it gets, but its card has the true figure.
 - Going around the finish counts as racing ahead even once the front has got there, and going around the start counts as going behind even before the tail has left.
 - The words Start and Finish keep their size, so they can hide a few houses until you zoom in.
+- The evening in brief, the comparison and the Change colors are about the whole evening, whatever the clock says. While a plan is being worked out, its figures are "…", a card gives no losses, and under Change every home is gray. The map goes on showing the earlier day until then, and so do the counts of what has happened so far.
+- Of homes that tie for worst, most helped or most hurt, the one that's first in the island's list is chosen.
+- The pin changes only by Pin, Swap or Unpin, and none of those alters or removes a saved parade. It keeps the gaps that a short parade has no room for, so a change to one of those counts as a change. A saved pin that doesn't fit the island is ignored.
 - The errands are the same every evening, so any change in the time lost comes from the parade.
 
 ## The code
