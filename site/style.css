@@ -68,6 +68,14 @@ aside dd { font-weight: 600; }
 .scale div { flex: 1; text-align: center; }
 .scale .swatch { display: block; width: auto; height: 0.85rem; margin: 0 0 0.15rem; border-radius: 0.2rem; }
 
+/* The evening in brief */
+.brief div:has(> table) { border: 0; border-radius: 0; background: none; overflow: visible; }
+.brief table { width: 100%; min-width: 0; font-size: inherit; --row-background: transparent; }
+.brief :is(th, td) { height: 1.5rem; padding: 0 0 0 0.5rem; border: 0; background: none; white-space: nowrap; }
+.brief :is(th, td):first-child { padding: 0; white-space: normal; }
+.brief th { font-size: 0.75rem; font-weight: 400; color: var(--quiet); }
+.brief td + td { font-weight: 600; }
+
 /* The lineup */
 .lineup { min-width: 0; }
 .length { display: flex; flex-wrap: wrap; align-items: center; gap: 0.25rem 0.75rem; }

@@ -1,4 +1,5 @@
 import browser
+import ./page/brief { Brief }
 import ./page/lineup { LineupEditor }
 import ./page/map { TownMap }
 import ./page/plan
@@ -22,7 +23,7 @@ view Page() {
     <TownMap/>
     if today.chosen is some(household) { <HouseholdCard chosen={household}/> }
     <footer><LineupEditor/><Transport/></footer>
-    <aside><Outlines/><OwnParades/><TimeLost/><Choices/><Whereabouts/></aside>
+    <aside><Outlines/><OwnParades/><Brief/><TimeLost/><Choices/><Whereabouts/></aside>
   </main>
 }
 

@@ -37,6 +37,10 @@ pub fn toggle() { @is_running = not @is_running }
 
 pub fn set_speed(chosen: Speed) { @speed = chosen }
 
+pub fn nearest_minute(time: Int) -> Int { (time + minute / 2) / minute }
+
+expect [0, 29_999, 30_000, 89_999].map(nearest_minute) == [0, 0, 1, 1]
+
 pub fn time_of_day(time: Time) -> Text {
   minutes = time / minute
   "{first_hour + minutes / 60}:{(minutes % 60).zero_pad(2)}"

@@ -2,6 +2,7 @@
 import ../rules/census { Census, losses_by_home, trips_by_choice }
 import ../rules/choice { Choice }
 import ../rules/day { Day, Errand }
+import ../rules/evening { Evening }
 import ../rules/household { Household }
 import ../rules/parade { Parade }
 import ../rules/units { Time }
@@ -10,7 +11,7 @@ import ../town/residents
 import ../town/town { Town }
 
 // How the whole day will go with this parade.
-pub data Forecast { march: Parade, tracks: Tracks, ends: Time, lost: Int }
+pub data Forecast { march: Parade, tracks: Tracks, ends: Time, evening: Evening }
 
 // How things stand at one moment. `losses` is by home, and `trips` is by choice.
 pub data Report { time: Time, census: Census, losses: List<Int>, trips: List<Int> }
@@ -37,7 +38,7 @@ pub fn Planner.plan(edit self, march: Parade) -> Forecast {
     march,
     tracks: Tracks(today, march, @town.junctions.size),
     ends: today.ends,
-    lost: today.lost(),
+    evening: Evening(today, march, @town.homes.size),
   }
 
   @today = today

@@ -22,7 +22,7 @@ test "everyone gets home from the longest parades, with no gaps or with every ga
   forecast = planner.plan(spiral(planner.town, Lineup { gaps: List.filled(17, each(false, true)) }))
   at_the_end = planner.report(forecast.ends)
   expect at_the_end.census == Census { home_again: 40_000 }
-  expect at_the_end.losses.sum() == forecast.lost > 0
+  expect at_the_end.losses.sum() == forecast.evening.lost > 0
   expect forecast.tracks.starts.size == 40_001 and forecast.ends < 240 * minute
 }
 
@@ -44,11 +44,11 @@ test "the cards, the doorsteps and the advice are all about the latest plan" {
   _ = planner.plan(spiral(planner.town, Lineup(2)))
   march = spiral(planner.town, Lineup(9).with_gap_toggled(4))
   forecast = planner.plan(march)
-  expect planner.lost_to(march) == forecast.lost
+  expect planner.lost_to(march) == forecast.evening.lost
 
   for home, charged in planner.report(forecast.ends).losses {
     card = planner.visit(home) else panic("the day has been planned")
-    expect card.lost == charged
+    expect card.lost == charged == forecast.evening.losses[home]
     expect card.usual.arrives == card.worst.leg.trip.arrives - card.worst.leg.lost
   }
 }

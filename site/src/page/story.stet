@@ -3,7 +3,7 @@ import icons { Icon }
 import ../rules/choice { Choice }
 import ../rules/household { Household }
 import ../rules/units { minute, second }
-import ./clock { time_of_day }
+import ./clock { nearest_minute, time_of_day }
 import ./today
 
 table deed(made: Choice) -> Str {
@@ -17,7 +17,7 @@ table deed(made: Choice) -> Str {
 
 fn in_words(time: Int) -> Text {
   if time < 2 * minute { return time.ceil_div(second).with_noun("second", "seconds") }
-  "{(time + minute / 2) / minute} minutes"
+  "{nearest_minute(time)} minutes"
 }
 
 expect [1, 119_000, 149_000, 150_000].map(in_words)

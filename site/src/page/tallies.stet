@@ -10,6 +10,9 @@ import ./today
 
 const hour = 60 * minute
 
+// This stands in for a figure that's being worked out.
+pub const pending = "…"
+
 // Less than an hour is given in tenths, so that a short parade doesn't seem to cost nothing.
 pub fn hours_in(time: Int) -> Text {
   tenths = (10 * time + hour / 2) / hour
@@ -30,6 +33,7 @@ table label_of(made: Choice) -> Str {
 
 pub view TimeLost() {
   hours = hours_in(today.report.losses.sum())
+  in_all = today.evening.map(evening => hours_in(evening.lost)) else pending
 
   <section class="lost" aria-label="Time lost">
     <h2>"Time lost"</h2>
@@ -37,7 +41,7 @@ pub view TimeLost() {
       <strong>
         if hours == "1" { "1 hour" } else { "{hours} hours" }
       </strong>
-      if today.forecast is some(forecast) { " so far, of {hours_in(forecast.lost)} in all" }
+      if today.forecast is not none { " so far, of {in_all} in all" }
     </p>
     <figure class="scale">
       <figcaption>"Minutes per doorstep"</figcaption>

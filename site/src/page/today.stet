@@ -1,5 +1,6 @@
 // The day that's on show, which a worker works out from the plan.
 import worker
+import ../rules/evening { Evening }
 import ../rules/household { Household }
 import ../rules/litter { Litter }
 import ../rules/units { minute }
@@ -10,6 +11,9 @@ import ./planner { Forecast, Planner, Report }
 // This lags a moment behind the plan. The map draws the forecast's own parade, so that the bands
 // and the walkers always belong to the same day.
 pub var forecast: Forecast? = none
+
+// This is none while the plan is being worked out.
+pub live evening: Evening? = if @forecast?.march == plan.march { @forecast?.evening } else { none }
 
 // This counts the forecasts, so that the map can tell when there's a new one.
 pub var edition = 0

@@ -1,0 +1,27 @@
+// The evening's four figures.
+import test_tabs { BrowserTab, css, open_tab, wait }
+import ./looking { go_to_the_end }
+
+with test_tabs
+
+pub fn shown_figures(tab: BrowserTab) -> List<Text> { tab.texts(css(".brief td:nth-child(2)")) }
+
+pub const high_street: List<Text> = ["343", "1,236", "66", "8:15"]
+pub const unknown: List<Text> = ["…", "…", "…", "…"]
+
+test "the four figures are about the whole evening, and never about an earlier plan" {
+  set_time_limit(8m)
+  tab = open_tab("/")
+  wait(150ms)
+  expect tab.texts(css(".brief td:nth-child(1)"))
+    == ["Hours lost", "People losing over 5 min", "Worst home's minutes", "Last band leaves"]
+  expect shown_figures(tab) == high_street
+  go_to_the_end(tab)
+  expect shown_figures(tab) == high_street
+
+  tab.click("Grand circle")
+  expect shown_figures(tab) == unknown and tab.has_text(css(".headline"), "of … in all")
+  wait(150ms)
+  expect shown_figures(tab) == ["855", "3,706", "183", "8:27"]
+  expect tab.has_text(css(".headline"), "of 855 in all")
+}
