@@ -31,6 +31,11 @@ h2 { margin: 0 0 0.4rem; font-size: 0.72rem; letter-spacing: 0.09em; text-transf
   position: absolute; translate: 0 -50%; border-radius: 8px; background: #fff; color: var(--panel);
   font-size: 11px; font-weight: 700; line-height: 15px; text-align: center; pointer-events: none; user-select: none;
 }
+.end-label.faded { opacity: 0.2; }
+.house-ring {
+  position: absolute; translate: -50% -50%; aspect-ratio: 1; border-radius: 50%; pointer-events: none;
+  box-shadow: 0 0 0 1px var(--panel), 0 0 0 4px var(--gold), 0 0 0 6px var(--panel);
+}
 .tools { position: absolute; top: 0.75rem; left: 0.75rem; }
 .notice {
   position: absolute; bottom: 0.75rem; left: 0.75rem; max-width: calc(100% - 8.5rem); margin: 0; padding: 0.3rem 0.8rem;
@@ -38,9 +43,10 @@ h2 { margin: 0 0 0.4rem; font-size: 0.72rem; letter-spacing: 0.09em; text-transf
 }
 
 .story {
-  grid-area: map; place-self: start end; z-index: 1; width: 15rem; margin: 0.75rem; padding: 0.75rem;
-  border: 1px solid var(--line); border-radius: 0.75rem; background: #14152bee; font-size: 0.8rem;
+  grid-area: map; place-self: start end; z-index: 1; width: 15rem; max-width: calc(var(--room) - 1.5rem);
+  margin: 0.75rem; padding: 0.75rem; border: 1px solid var(--line); border-radius: 0.75rem; background: #14152bee; font-size: 0.8rem;
 }
+.story.west { justify-self: start; margin-top: 3.5rem; }
 .story p { margin: 0 0 0.4rem; }
 .story .icon { float: right; margin: -0.5rem -0.5rem 0 0; }
 
@@ -107,6 +113,6 @@ aside dd { font-weight: 600; }
   main > footer { padding: 0.75rem 1rem; }
   .map { border-radius: 0; }
   .notice { font-size: 0.7rem; }
-  .story { grid-area: story; justify-self: stretch; width: auto; margin-bottom: 0; }
+  .story, .story.west { grid-area: story; justify-self: stretch; width: auto; max-width: none; margin: 0.75rem 0.75rem 0; }
   .bands { flex-wrap: wrap; }
 }

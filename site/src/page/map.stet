@@ -14,10 +14,11 @@ import ./clock
 import ./plan
 import ./pointer { Tool }
 import ./today
-import ./viewport { closest_zoom }
+import ./viewport { Ring, closest_zoom }
 
 // In CSS pixels.
 const label_width = 42.0
+const label_height = 15.0
 
 var screen: HTMLCanvasElement? = none
 var has_gpu: Bool? = none
@@ -32,6 +33,13 @@ live sketched: List<Junction> = if pointer.drawing is some(route) {
 }
 
 live chosen_trail = today.chosen.map(household => trail_of(plan.island, household)) else []
+
+// The mark around the house whose card is open.
+pub live ring: Ring? = if @has_gpu == true and today.chosen is some(household) {
+  pointer.shown.ring_around(plan.island.homes[household.home])
+} else {
+  none
+}
 
 // A browser may take its GPU away, as after a long sleep, and then have none for a while.
 task find_gpu {
@@ -115,6 +123,14 @@ pub view TownMap() {
       <EndLabel title="Start" end={start} other={finish}/>
       <EndLabel title="Finish" end={finish} other={start}/>
     }
+    if @ring is some(ring) {
+      <span
+        class="house-ring"
+        style.left="{ring.x}px"
+        style.top="{ring.y}px"
+        style.width="{2 * ring.radius}px"
+      ></span>
+    }
     <div class="tools segmented" role="group" aria-label="What a drag does">
       for tool in Tool.all {
         <button aria-pressed={pointer.tool == tool} on.click={pointer.choose_tool(tool)}>
@@ -148,9 +164,15 @@ view EndLabel(title: Str, end: Vec2, other: Vec2) {
     east > pointer.shown.width - label_width
   }
 
+  left = if is_west { west - label_width } else { east }
+  hides_the_house = @ring is some(ring)
+    and left - ring.radius < ring.x < left + label_width + ring.radius
+    and (ring.y - y).abs() < ring.radius + label_height / 2
+
   <span
     class="end-label"
-    style.left="{if is_west { west - label_width } else { east }}px"
+    class.faded={hides_the_house}
+    style.left="{left}px"
     style.top="{y}px"
     style.width="{label_width}px"
   >

@@ -4,7 +4,11 @@ import ../rules/choice { Choice }
 import ../rules/household { Household }
 import ../rules/units { minute, second }
 import ./clock { nearest_minute, time_of_day }
+import ./map
 import ./today
+
+// The pixels that a card and its margins usually take across the map.
+const usual_room = 264.0
 
 table deed(made: Choice) -> Str {
   :unhindered => "walks straight there"
@@ -26,7 +30,11 @@ expect [1, 119_000, 149_000, 150_000].map(in_words)
 pub view HouseholdCard(chosen: Household) {
   leg = chosen.worst.leg
 
-  <section class="story" aria-label="The chosen doorstep">
+  // The card leaves the northeast corner if its house is on that side, and narrows if it has to.
+  is_west = map.ring is some(ring) and ring.room_east < min(usual_room, ring.room_west)
+  room = map.ring.map(ring => if is_west { ring.room_west } else { ring.room_east }) else usual_room
+
+  <section class="story" class.west={is_west} style.--room="{room}px" aria-label="The chosen doorstep">
     <button class="icon ghost small" aria-label="Close" on.click={today.choose_home(none)}>
       <Icon name={icons.x}/>
     </button>

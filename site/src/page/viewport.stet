@@ -2,12 +2,16 @@
 import shading { Camera2d, Vec2, vec2 }
 import extra/gestures { Motion }
 import extra/zoomable/zoom { Extent, Zoom, drawn_at, point_at }
+import ../town/terrace { Building, house_radius }
 
 // The island and a margin of water, in meters.
 const chart_width = 1740.0
 const chart_height = 1200.0
 
 pub const closest_zoom = 12.0
+
+// In pixels, so that it can be seen on a phone.
+const smallest_ring = 11.0
 
 pub data Viewport { width: F64, height: F64, zoom: Zoom = Zoom.new() }
 
@@ -42,6 +46,15 @@ pub fn Viewport.point_of(self, place: Vec2) -> (F64, F64) {
     drawn_at(F64(place.x) / chart_width + 0.5, @zoom.x, @zoom.scale, across),
     drawn_at(F64(place.y) / chart_height + 0.5, @zoom.y, @zoom.scale, down),
   )
+}
+
+// A circle on the map, and the room that's left on each side of it.
+pub data Ring { x: F64, y: F64, radius: F64, room_west: F64, room_east: F64 }
+
+pub fn Viewport.ring_around(self, house: Building) -> Ring {
+  (x, y) = @point_of(house.middle())
+  radius = max(house_radius * @width / F64(@camera().size.x), smallest_ring)
+  Ring { x, y, radius, room_west: x - radius, room_east: @width - x - radius }
 }
 
 pub fn Viewport.camera(self) -> Camera2d {

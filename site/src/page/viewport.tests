@@ -1,3 +1,5 @@
+import ../town/town { Town }
+
 test "the whole island fits in a wide window and in a tall one, and isn't stretched" {
   wide = Viewport { width: 2000, height: 600 }.camera()
   expect (wide.size - vec2(4000, 1200)).length() < 0.01
@@ -29,4 +31,17 @@ test "a place's point is where that place is found, however the map is zoomed" {
   shown.follow(Motion { x: 300, y: 200, scale: each(1.0, 4.0) })
   (x, y) = shown.point_of(shown.place_at(120, 430))
   expect (x - 120).abs() < 0.01 and (y - 430).abs() < 0.01
+}
+
+test "every house is inside its ring, from its doorstep to its back corners" {
+  var shown = Viewport { width: 900, height: 500 }
+  shown.follow(Motion { x: 300, y: 200, scale: each(1.0, closest_zoom) })
+  for house in Town().homes {
+    (ring, side) = (shown.ring_around(house), house.inward.perpendicular() * house.width / 2)
+    back = house.doorstep + house.inward * 16.7
+    for corner in [house.doorstep - side, house.doorstep + side, back - side, back + side] {
+      (x, y) = shown.point_of(corner)
+      expect (x - ring.x).hypot(y - ring.y) < ring.radius
+    }
+  }
 }

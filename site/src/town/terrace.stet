@@ -20,6 +20,11 @@ pub const junction_radius = F32(crossing_meters) / 2
 // back.
 pub data Building { door: Door, doorstep: Vec2, inward: Vec2, width: F32 }
 
+// A house and its doorstep are within this many meters of its middle.
+pub const house_radius = 13.0
+
+pub fn Building.middle(self) -> Vec2 { @doorstep + @inward * ((house_back - house_front) / 2) }
+
 // Buildings vary in depth. This is how much of its plot the one with this number fills.
 pub fn built_share(number: Size) -> F32 { mix(0.78, 0.98, random(2 * number)) }
 

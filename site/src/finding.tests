@@ -1,0 +1,66 @@
+// A house whose card is open can be seen.
+import shading { Vec2, vec2 }
+import test_tabs { BrowserTab, css, wait }
+import ./looking { corner, drag_through, open_map, point_of }
+import ./town/town { Town }
+
+with test_tabs
+
+// Returns the middle of the house that it tapped.
+fn tap_house_near(tab: BrowserTab, place: Vec2) -> Vec2 {
+  middle = Town().homes.map(home => home.middle()).sorted_by(it => (it - place).length())[0]
+  drag_through(tab, [middle])
+  tab.pointer_up()
+  wait(150ms)
+  middle
+}
+
+pub fn is_clear_of_its_card(tab: BrowserTab) -> Bool {
+  not tab.bounding_box(css(".house-ring")).overlaps(tab.bounding_box(css(".story")))
+}
+
+test "a tapped house has a ring around it, and its card never covers it" {
+  set_time_limit(8m)
+  tab = open_map()
+  for (width, height) in [(1440, 900), (801, 521)] {
+    tab.resize(width, height)
+    wait(50ms)
+    for place in [corner(17, 1), corner(18, 4), corner(10, 4), corner(3, 2), corner(16, 11)] {
+      (x, y) = point_of(tab, tap_house_near(tab, place))
+      (map, ring) = (tab.bounding_box(css("canvas")), tab.bounding_box(css(".house-ring")))
+      expect (ring.x + ring.width / 2 - map.x - x).abs() < 1
+      expect (ring.y + ring.height / 2 - map.y - y).abs() < 1
+      expect is_clear_of_its_card(tab) and tab.bounding_box(css(".story")).width > 200
+      expect not tab.bounding_box(css(".story")).overlaps(tab.bounding_box(css(".tools")))
+      tab.click("Close")
+      wait(150ms)
+    }
+  }
+
+  expect tab.count(css(".house-ring")) == 0
+}
+
+test "a card keeps clear while the map is moved under it" {
+  set_time_limit(8m)
+  tab = open_map()
+  tab.resize(801, 521)
+  wait(50ms)
+  _ = tap_house_near(tab, vec2(0, 0))
+  for _ in 0..4 { tab.click("Zoom in") }
+  tab.click("Move the map")
+  for (key, times) in [("left", 8), ("down", 2), ("right", 16)] {
+    for _ in 0..times {
+      tab.press_in(css("canvas"), key)
+      expect is_clear_of_its_card(tab)
+    }
+  }
+}
+
+test "a name fades while it's over the chosen house" {
+  set_time_limit(8m)
+  tab = open_map()
+  _ = tap_house_near(tab, corner(1, 6) - vec2(30, 0))
+  expect tab.texts(css(".end-label.faded")) == ["Start"]
+  _ = tap_house_near(tab, corner(1, 8))
+  expect tab.count(css(".end-label.faded")) == 0
+}
