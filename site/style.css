@@ -81,6 +81,7 @@ aside dd { font-weight: 600; }
 .brief :is(th, td):first-child { padding: 0; white-space: normal; }
 .brief th { font-size: 0.75rem; font-weight: 400; color: var(--quiet); }
 .brief td + td { font-weight: 600; }
+.brief td button { min-width: 2.5rem; min-height: 1.5rem; text-align: right; font-weight: inherit; color: var(--gold); text-decoration: underline; }
 
 /* The lineup */
 .lineup { min-width: 0; }

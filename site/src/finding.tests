@@ -1,6 +1,6 @@
 // A house whose card is open can be seen.
 import shading { Vec2, vec2 }
-import test_tabs { BrowserTab, css, wait }
+import test_tabs { BrowserTab, css, open_blank_tab, open_tab, wait }
 import ./looking { corner, drag_through, open_map, point_of }
 import ./town/town { Town }
 
@@ -63,4 +63,43 @@ test "a name fades while it's over the chosen house" {
   expect tab.texts(css(".end-label.faded")) == ["Start"]
   _ = tap_house_near(tab, corner(1, 8))
   expect tab.count(css(".end-label.faded")) == 0
+}
+
+test "the keys go from the worst home's minutes to its card, and back" {
+  set_time_limit(8m)
+  tab = open_tab("/")
+  wait(150ms)
+  tab.press_in("Worst home, 66 minutes", "enter")
+  wait(150ms)
+  expect tab.has_text(css(".story"), "they lose 66 minutes") and tab.is_focused(css(".story"))
+  for key in ["tab", "enter"] { tab.press(key) }
+  wait(150ms)
+  expect tab.count(css(".story")) == 0 and tab.is_focused("Worst home, 66 minutes")
+}
+
+// Whether the ring is on the map and in the window, with nothing over it.
+pub fn is_in_view(tab: BrowserTab, window_height: F64) -> Bool {
+  (map, ring) = (tab.bounding_box(css("canvas")), tab.bounding_box(css(".house-ring")))
+  map.x <= ring.x <= map.x + map.width - ring.width
+    and max(map.y, 0) <= ring.y <= min(map.y + map.height, window_height) - ring.height
+    and not tab.bounding_boxes(css(".story, .tools, .notice")).any(box => box.overlaps(ring))
+}
+
+test "a phone scrolls back to the house and its card, each time" {
+  set_time_limit(8m)
+  tab = open_blank_tab()
+  tab.add_gpu()
+  tab.add_touch_screen()
+  tab.resize(390, 700)
+  tab.visit("/")
+  tab.set_gpu_drawing(false)
+  wait(150ms)
+  for _ in 0..2 {
+    tab.focus("Worst home, 66 minutes")
+    expect tab.bounding_box(css("canvas")).y < -200
+    tab.tap("Worst home, 66 minutes")
+    wait(150ms)
+    card = tab.bounding_box(css(".story"))
+    expect is_in_view(tab, 700) and card.y + card.height <= 700
+  }
 }

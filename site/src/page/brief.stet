@@ -4,6 +4,7 @@ import extra/data_table
 import ../rules/evening { Evening }
 import ../rules/units { minute }
 import ./clock { nearest_minute, time_of_day }
+import ./finder
 import ./tallies { hours_in, pending }
 import ./today
 
@@ -45,10 +46,24 @@ view Amount(figure: Figure, evening: Evening?) {
     match figure {
       :hours => "{hours_in(known.lost)}"
       :delayed => "{known.delayed.with_commas()}"
-      :worst_home => "{nearest_minute(known.losses[known.worst_home()]).with_commas()}"
+      :worst_home => <WorstHome evening={known}/>
       :ends => "{time_of_day(nearest_minute(known.march.ends()) * minute)}"
     }
   } else {
     "{pending}"
   }
+}
+
+view WorstHome(evening: Evening) {
+  home = evening.worst_home()
+  minutes = nearest_minute(evening.losses[home]).with_commas()
+
+  <button
+    id="worst"
+    class="plain"
+    aria-label="Worst home, {minutes} minutes"
+    on.click={finder.find(home, "worst")}
+  >
+    {minutes}
+  </button>
 }

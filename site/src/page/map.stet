@@ -101,7 +101,7 @@ live hint: Str = match pointer.drawing {
 }
 
 pub view TownMap() {
-  <div class="map">
+  <div class="map" id="map">
     <canvas
       role="img"
       aria-label="A map of the island"

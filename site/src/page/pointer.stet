@@ -142,6 +142,8 @@ fn choose_next_home() {
   today.choose_home(homes.get(next))
 }
 
+pub fn bring_into_view(home: Size) { @shown.reveal(plan.island.homes[home]) }
+
 pub fn zoom_by(scale: F64) {
   @shown.follow(Motion { x: @shown.width / 2, y: @shown.height / 2, scale })
 }

@@ -4,8 +4,8 @@ import ../rules/choice { Choice }
 import ../rules/household { Household }
 import ../rules/units { minute, second }
 import ./clock { nearest_minute, time_of_day }
+import ./finder
 import ./map
-import ./today
 
 // The pixels that a card and its margins usually take across the map.
 const usual_room = 264.0
@@ -34,8 +34,8 @@ pub view HouseholdCard(chosen: Household) {
   is_west = map.ring is some(ring) and ring.room_east < min(usual_room, ring.room_west)
   room = map.ring.map(ring => if is_west { ring.room_west } else { ring.room_east }) else usual_room
 
-  <section class="story" class.west={is_west} style.--room="{room}px" aria-label="The chosen doorstep">
-    <button class="icon ghost small" aria-label="Close" on.click={today.choose_home(none)}>
+  <section id="story" tabindex="-1" class="story" class.west={is_west} style.--room="{room}px" aria-label="The chosen doorstep">
+    <button class="icon ghost small" aria-label="Close" on.click={finder.close_card()}>
       <Icon name={icons.x}/>
     </button>
     <h2>"{chosen.residents} people live here"</h2>

@@ -13,6 +13,10 @@ pub const closest_zoom = 12.0
 // In pixels, so that it can be seen on a phone.
 const smallest_ring = 11.0
 
+// The tools take this many pixels along the map's top, and the hint along its bottom.
+const top_strip = 52.0
+const bottom_strip = 72.0
+
 pub data Viewport { width: F64, height: F64, zoom: Zoom = Zoom.new() }
 
 fn Viewport.extents(self) -> (Extent, Extent) {
@@ -55,6 +59,17 @@ pub fn Viewport.ring_around(self, house: Building) -> Ring {
   (x, y) = @point_of(house.middle())
   radius = max(house_radius * @width / F64(@camera().size.x), smallest_ring)
   Ring { x, y, radius, room_west: x - radius, room_east: @width - x - radius }
+}
+
+// The zoom stays as it is, unless that leaves the house among the controls.
+pub fn Viewport.reveal(edit self, house: Building) {
+  loop {
+    @center_on(house.middle())
+    ring = @ring_around(house)
+    is_clear = top_strip + ring.radius <= ring.y <= @height - bottom_strip - ring.radius
+    if is_clear or @zoom.scale >= closest_zoom { return }
+    @follow(Motion { x: ring.x, y: ring.y, scale: 1.25 })
+  }
 }
 
 pub fn Viewport.camera(self) -> Camera2d {

@@ -45,3 +45,18 @@ test "every house is inside its ring, from its doorstep to its back corners" {
     }
   }
 }
+
+test "any house can be revealed, clear of the controls, from any zoom and on any screen" {
+  (width, height) = each((1144.0, 772.0), (505.0, 390.0), (390.0, 421.0), (740.0, 306.0))
+  var start = Viewport { width, height }
+  start.follow(Motion { x: 30, y: 200, scale: each(1.0, 2.0, closest_zoom) })
+  for house in Town().homes {
+    var shown = copy start
+    shown.reveal(house)
+    ring = shown.ring_around(house)
+    expect ring.room_west > 0 and ring.room_east > 0
+    expect ring.y - ring.radius >= 52 and ring.y + ring.radius <= height - 72
+    expect shown.zoom.scale >= start.zoom.scale
+    if house.middle().y.abs() < 200 { expect shown.zoom.scale == start.zoom.scale }
+  }
+}

@@ -1,0 +1,31 @@
+// Goes to a house that a figure is about, and back again.
+import ./pointer
+import ./today
+
+// `button` is the id of the one that was pressed.
+data Search { home: Size, button: HtmlName, is_over: Bool = false }
+
+var latest: Search? = none
+
+pub fn find(home: Size, button: HtmlName) {
+  today.choose_home(home)
+  pointer.bring_into_view(home)
+  @latest = Search { home, button }
+}
+
+// On a phone, the buttons are far below the map and its card.
+task go_to_card {
+  run while @latest is some(search) and not search.is_over and today.chosen?.home == search.home
+
+  Window.focus("story")
+  Window.scroll_to("map")
+  @latest = Search { ..search, is_over: true }
+}
+
+pub fn close_card() {
+  if @latest.take() is some(search) and today.chosen_home == search.home {
+    Window.focus(search.button)
+  }
+
+  today.choose_home(none)
+}
