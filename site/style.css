@@ -82,6 +82,7 @@ aside dd { font-weight: 600; }
 .brief th { font-size: 0.75rem; font-weight: 400; color: var(--quiet); }
 .brief td + td { font-weight: 600; }
 .brief td button { min-width: 2.5rem; min-height: 1.5rem; text-align: right; font-weight: inherit; color: var(--gold); text-decoration: underline; }
+.pinning { display: flex; gap: 0.25rem; margin-top: 0.5rem; }
 
 /* The lineup */
 .lineup { min-width: 0; }

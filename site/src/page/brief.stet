@@ -1,10 +1,11 @@
-// The evening in four figures.
+// The evening in four figures, beside the pinned plan's.
 import fields
 import extra/data_table
 import ../rules/evening { Evening }
 import ../rules/units { minute }
 import ./clock { nearest_minute, time_of_day }
 import ./finder
+import ./pin
 import ./tallies { hours_in, pending }
 import ./today
 
@@ -15,38 +16,50 @@ table Figure | title: Str {
   ends       | "Last band leaves"
 }
 
+table Side | title: Str | worst_home: Str {
+  shown | "On show" | "Worst home"
+  pinned | "Pinned" | "Pinned plan's worst home"
+}
+
+fn column_for(side: Side) -> data_table.Column {
+  data_table.column(side.name, side.title, sortable: false, numeric: true, has_data: false)
+}
+
 data Line { figure: Figure }
 Line is fields.Fields
 
 const lines: List<Line> = Figure.all.map(figure => Line { figure })
 
+// The section takes the focus when Unpin goes.
 pub view Brief() {
-  live columns = [
-    data_table.column("figure", "Figure", sortable: false),
-    data_table.column("shown", "On show", sortable: false, numeric: true, has_data: false),
-  ]
-
+  live columns = [data_table.column("figure", "Figure", sortable: false)]
+    + Side.all.filter(side => side == :shown or pin.is_set).map(column_for)
   live table = data_table.table(lines, line => line.figure.name, @columns)
 
-  <section class="brief" aria-label="The evening in brief">
+  <section class="brief" aria-label="The evening in brief" tabindex="-1">
     <h2>"The evening in brief"</h2>
     <data_table.Table table={@table} label="The evening's figures" cards={false}>
       view cell(line, field) {
         match field {
-          "shown" => <Amount figure={line.figure} evening={today.evening}/>
+          "shown" => <Amount figure={line.figure} side={:shown} evening={today.evening}/>
+          "pinned" => <Amount figure={line.figure} side={:pinned} evening={today.pinned_evening}/>
           else => "{line.figure.title}"
         }
       }
     </data_table.Table>
+    <div class="pinning">
+      <button class="small" on.click={pin.set()}>"Pin this plan"</button>
+      if pin.is_set { <button class="small" on.click={pin.clear()}>"Unpin"</button> }
+    </div>
   </section>
 }
 
-view Amount(figure: Figure, evening: Evening?) {
+view Amount(figure: Figure, side: Side, evening: Evening?) {
   if evening is some(known) {
     match figure {
       :hours => "{hours_in(known.lost)}"
       :delayed => "{known.delayed.with_commas()}"
-      :worst_home => <WorstHome evening={known}/>
+      :worst_home => <WorstHome side={side} evening={known}/>
       :ends => "{time_of_day(nearest_minute(known.march.ends()) * minute)}"
     }
   } else {
@@ -54,15 +67,15 @@ view Amount(figure: Figure, evening: Evening?) {
   }
 }
 
-view WorstHome(evening: Evening) {
+view WorstHome(side: Side, evening: Evening) {
   home = evening.worst_home()
   minutes = nearest_minute(evening.losses[home]).with_commas()
 
   <button
-    id="worst"
+    id="worst-{side.name}"
     class="plain"
-    aria-label="Worst home, {minutes} minutes"
-    on.click={finder.find(home, "worst")}
+    aria-label="{side.worst_home}, {minutes} minutes"
+    on.click={finder.find(home, "worst-{side.name}")}
   >
     {minutes}
   </button>

@@ -32,7 +32,9 @@ live sketched: List<Junction> = if pointer.drawing is some(route) {
   []
 }
 
-live chosen_trail = today.chosen.map(household => trail_of(plan.island, household)) else []
+// An earlier plan's trip isn't traced.
+live traced = if today.evening is none { none } else { today.chosen }
+live chosen_trail = @traced.map(household => trail_of(plan.island, household)) else []
 
 // The mark around the house whose card is open.
 pub live ring: Ring? = if @has_gpu == true and today.chosen is some(household) {
@@ -73,7 +75,7 @@ task draw {
       sketch: @sketched,
       marker: if pointer.is_steering { pointer.marker } else { none },
       trail: @chosen_trail,
-      followed: today.chosen?.worst.walker,
+      followed: @traced?.worst.walker,
     }
 
     picture.draw(canvas, focus_on(canvas, frame_time), sight)

@@ -1,4 +1,5 @@
 // The parade that's being planned, and the island that it's on.
+import json { Json }
 import storage
 import ../rules/design { Design }
 import ../rules/notebook { Entry, Notebook }
@@ -10,6 +11,7 @@ import ./clock
 
 // A ready-made parade becomes the person's own once they change it.
 pub type Origin = ready_made(Outline) | own(page: Size)
+pub Origin is Json
 
 pub var island = Town()
 
@@ -19,7 +21,7 @@ pub live own_parades = @saved.value.entries()
 // The page opens on the person's newest parade, if they have one.
 pub var origin = newest()
 
-var current = design_of(@origin)
+pub var current = design_of(@origin)
 
 pub live route = @current.route
 pub live lineup = @current.lineup()

@@ -47,6 +47,11 @@ pub fn Planner.plan(edit self, march: Parade) -> Forecast {
 
 pub fn Planner.lost_to(self, march: Parade) -> Int { Day(@town.streets, march, @errands).lost() }
 
+// This leaves the day that's on show as it is.
+pub fn Planner.evening_with(self, march: Parade) -> Evening {
+  Evening(Day(@town.streets, march, @errands), march, @town.homes.size)
+}
+
 pub fn Planner.visit(self, home: Size?) -> Household? {
   Household(try @today, @town.streets, try home)
 }

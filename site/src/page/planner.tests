@@ -45,6 +45,8 @@ test "the cards, the doorsteps and the advice are all about the latest plan" {
   march = spiral(planner.town, Lineup(9).with_gap_toggled(4))
   forecast = planner.plan(march)
   expect planner.lost_to(march) == forecast.evening.lost
+  expect planner.evening_with(march) == forecast.evening
+  expect planner.evening_with(spiral(planner.town, Lineup(3))).lost < forecast.evening.lost
 
   for home, charged in planner.report(forecast.ends).losses {
     card = planner.visit(home) else panic("the day has been planned")

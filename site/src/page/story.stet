@@ -6,6 +6,9 @@ import ../rules/units { minute, second }
 import ./clock { nearest_minute, time_of_day }
 import ./finder
 import ./map
+import ./pin
+import ./tallies { pending }
+import ./today
 
 // The pixels that a card and its margins usually take across the map.
 const usual_room = 264.0
@@ -39,11 +42,15 @@ pub view HouseholdCard(chosen: Household) {
       <Icon name={icons.x}/>
     </button>
     <h2>"{chosen.residents} people live here"</h2>
-    if chosen.lost == 0 {
+    if today.evening is none {
+      <p>"Working out their evening{pending}"</p>
+    } else if chosen.lost == 0 {
       <p>"The parade costs none of them any time."</p>
+      <PinnedLoss home={chosen.home}/>
     } else {
       going = if chosen.worst.to == chosen.home { "starts home" } else { "sets out" }
       <p>"Over the evening, they lose {in_words(chosen.lost)} between them."</p>
+      <PinnedLoss home={chosen.home}/>
       <p>
         "The unluckiest {going} at {time_of_day(leg.journey.departs)}, {deed(leg.choice)} and loses {in_words(leg.lost)}. Dots show the usual way."
       </p>
@@ -52,4 +59,16 @@ pub view HouseholdCard(chosen: Household) {
       </button>
     }
   </section>
+}
+
+view PinnedLoss(home: Size) {
+  if not pin.is_set { return }
+
+  <p class="pinned-loss">
+    match today.pinned_evening.map(evening => evening.losses[home]) {
+      none => "Working out the pinned plan{pending}"
+      some(0) => "Under the pinned plan, they lose no time."
+      some(lost) => "Under the pinned plan, they lose {in_words(lost)}."
+    }
+  </p>
 }

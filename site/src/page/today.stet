@@ -5,6 +5,7 @@ import ../rules/household { Household }
 import ../rules/litter { Litter }
 import ../rules/units { minute }
 import ./clock
+import ./pin
 import ./plan
 import ./planner { Forecast, Planner, Report }
 
@@ -12,8 +13,11 @@ import ./planner { Forecast, Planner, Report }
 // and the walkers always belong to the same day.
 pub var forecast: Forecast? = none
 
-// This is none while the plan is being worked out.
-pub live evening: Evening? = if @forecast?.march == plan.march { @forecast?.evening } else { none }
+var last_pinned: Evening? = none
+
+// Each of these is none while its plan is being worked out.
+pub live evening = if @forecast?.march == plan.march { @forecast?.evening } else { none }
+pub live pinned_evening = if @last_pinned?.march == pin.march { @last_pinned } else { none }
 
 // This counts the forecasts, so that the map can tell when there's a new one.
 pub var edition = 0
@@ -25,6 +29,8 @@ pub var has_failed = false
 pub var litter = Litter()
 
 pub var chosen_home: Size? = none
+
+// This is always from the same day as the forecast.
 pub var chosen: Household? = none
 
 pub fn choose_home(home: Size?) { @chosen_home = home }
@@ -76,18 +82,27 @@ task consult_planner {
   }
 
   loop {
-    march = plan.march
-    is_stale = @forecast?.march != march
-    if is_stale {
-      @forecast = await kept.run((edit it) => it.plan(march))
-      @edition += 1
+    // A plan that's pinned in this tab has usually been worked out already.
+    if @pinned_evening is none and pin.is_set and @forecast?.march == pin.march {
+      @last_pinned = @forecast?.evening
     }
 
-    home = @chosen_home
-    if is_stale or @chosen?.home != home { @chosen = await kept.run(it => it.visit(home)) }
+    (march, home) = (plan.march, @chosen_home)
+    is_stale = @forecast?.march != march
+    if is_stale {
+      (@forecast, @chosen) = await kept.run((edit it) => (it.plan(march), it.visit(home)))
+      @edition += 1
+    } else if @chosen?.home != home {
+      @chosen = await kept.run(it => it.visit(home))
+    }
 
     now = clock.now
     if is_stale or @report.time != now { @report = await kept.run(it => it.report(now)) }
+
+    if @pinned_evening is none and pin.march is some(pinned) {
+      @last_pinned = await kept.run(it => it.evening_with(pinned))
+    }
+
     await sleep(100ms)
   }
 }

@@ -1,4 +1,5 @@
 // The parades that the island puts on until someone uses the page.
+import json { Json }
 import ../rules/design { Design }
 import ../rules/parade { Lineup }
 import ../rules/streets { Junction }
@@ -10,6 +11,8 @@ pub table Outline | title: Str     | band_count: Int | gap_behind: Int? {
   grand_circle    | "Grand circle" | 16              | none
   canal_side      | "Canalside"    | 13              | 8
 }
+
+pub Outline is Json
 
 // The corners of the chart at which the route turns, as columns and rows.
 fn Outline.turns(self) -> List<(Int, Int)> {

@@ -1,0 +1,20 @@
+// The plan that the one on show is compared with. All tabs share it.
+import json { Json }
+import storage
+import ../rules/design { Design }
+import ../rules/parade { Parade }
+import ./plan { Origin }
+
+// The design is a copy, so it outlasts any change to the parade that it came from.
+data Pin { design: Design, origin: Origin }
+Pin is Json
+
+live saved = storage.slot<Pin?>("pin", none)
+live pinned: Pin? = if @saved.value is some(it) and it.design.fits(plan.island.streets) { it } else { none }
+
+pub live is_set = @pinned is not none
+pub live march = @pinned.map(it => Parade(plan.island.streets, it.design.route, it.design.lineup()))
+
+pub fn set() { @saved.set(Pin { design: plan.current, origin: plan.origin }) }
+
+pub fn clear() { @saved.set(none) }

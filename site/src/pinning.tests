@@ -1,0 +1,74 @@
+// Pinning a plan, and what stays as it was.
+import test_tabs { BrowserTab, css, open_tab, role, wait }
+import ./brief { high_street, shown_figures, unknown }
+import ./keeping { gaps_in }
+import ./looking { stop_at }
+
+with test_tabs
+
+pub fn pinned_figures(tab: BrowserTab) -> List<Text> { tab.texts(css(".brief td:nth-child(3)")) }
+
+pub const grand_circle: List<Text> = ["855", "3,706", "183", "8:27"]
+pub const circle_with_a_gap: List<Text> = ["549", "2,179", "95", "8:29"]
+
+test "pinning saves no parade and leaves the clock alone, and pinning again replaces the pin" {
+  set_time_limit(8m)
+  tab = open_tab("/")
+  stop_at(tab, 50)
+  expect pinned_figures(tab) == [] and not tab.is_visible("Unpin")
+  tab.click("Pin this plan")
+  wait(150ms)
+  expect shown_figures(tab) == high_street and pinned_figures(tab) == high_street
+  expect tab.stored(:local, "parades") is none
+  expect tab.texts(role(:timer)) == ["7:50 pm"] and tab.is_visible("Play")
+
+  tab.click("Grand circle")
+  expect shown_figures(tab) == unknown and pinned_figures(tab) == high_street
+  tab.click("Pin this plan")
+  expect pinned_figures(tab) == unknown
+
+  // The pinned plan is left before it has been worked out.
+  tab.click("Gap behind band 8")
+  wait(150ms)
+  expect shown_figures(tab) == circle_with_a_gap and pinned_figures(tab) == grand_circle
+
+  tab.press_in("Unpin", "enter")
+  expect pinned_figures(tab) == [] and tab.is_focused(css(".brief"))
+  tab.reload()
+  expect pinned_figures(tab) == [] and shown_figures(tab).size == 4
+}
+
+test "a card gives both losses, and neither from an earlier plan" {
+  set_time_limit(8m)
+  (tab, other) = (open_tab("/"), open_tab("/"))
+  for step in ["Grand circle", "Pin this plan", "Gap behind band 8"] { tab.click(step) }
+  wait(150ms)
+  tab.click("Pinned plan's worst home, 183 minutes")
+  wait(150ms)
+  expect tab.texts(css(".story p"))[..2] == [
+    "Over the evening, they lose 87 minutes between them.",
+    "Under the pinned plan, they lose 183 minutes.",
+  ]
+
+  other.click("Pin this plan")
+  expect tab.texts(css(".pinned-loss")) == ["Working out the pinned plan…"]
+  tab.click("Gap behind band 8")
+  expect tab.texts(css(".story p")) == ["Working out their evening…"]
+  wait(150ms)
+  expect tab.has_text(css(".story"), "they lose 183 minutes between them")
+
+  other.click("Unpin")
+  expect tab.count(css(".pinned-loss")) == 0
+}
+
+test "a saved pin that's spoiled, or doesn't fit the island, is ignored" {
+  set_time_limit(8m)
+  tab = open_tab("/")
+  gaps = List.filled(17, "false").join(",")
+  for route in ["0", "0,2", "0,1,0", "0,999", "nonsense", "0,1"] {
+    design = "\{\"route\":[{route}],\"band_count\":2,\"gaps\":[{gaps}]}"
+    tab.store(:local, "pin", "\{\"design\":{design},\"origin\":\{\"ready_made\":\"high_street\"}}")
+    wait(150ms)
+    expect tab.is_visible("Unpin") == (route == "0,1") and shown_figures(tab) == high_street
+  }
+}
