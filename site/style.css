@@ -83,6 +83,7 @@ aside dd { font-weight: 600; }
 .brief td + td { font-weight: 600; }
 .brief td button { min-width: 2.5rem; min-height: 1.5rem; text-align: right; font-weight: inherit; color: var(--gold); text-decoration: underline; }
 .pinning { display: flex; gap: 0.25rem; margin-top: 0.5rem; }
+.fortunes { margin-top: 0.75rem; }
 
 /* The lineup */
 .lineup { min-width: 0; }

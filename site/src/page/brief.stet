@@ -51,6 +51,7 @@ pub view Brief() {
       <button class="small" on.click={pin.set()}>"Pin this plan"</button>
       if pin.is_set { <button class="small" on.click={pin.clear()}>"Unpin"</button> }
     </div>
+    if pin.is_set { <Fortunes/> }
   </section>
 }
 
@@ -78,5 +79,32 @@ view WorstHome(side: Side, evening: Evening) {
     on.click={finder.find(home, "worst-{side.name}")}
   >
     {minutes}
+  </button>
+}
+
+view Fortunes() {
+  <dl class="fortunes">
+    <Homes title="Homes better off" count={today.comparison?.better_off}/>
+    <Homes title="Homes worse off" count={today.comparison?.worse_off}/>
+    <Homes title="About the same" count={today.comparison?.about_the_same}/>
+  </dl>
+  <div class="pinning">
+    <Extreme title="Most helped" id="most-helped" home={today.comparison?.most_helped}/>
+    <Extreme title="Most hurt" id="most-hurt" home={today.comparison?.most_hurt}/>
+  </div>
+}
+
+view Homes(title: Str, count: Size?) {
+  <div><dt>{title}</dt><dd>{count.map(known => known.with_commas()) else pending}</dd></div>
+}
+
+view Extreme(title: Str, id: HtmlName, home: Size?) {
+  <button
+    id={id}
+    class="small"
+    disabled={home is none}
+    on.click={if home is some(found) { finder.find(found, id) }}
+  >
+    {title}
   </button>
 }

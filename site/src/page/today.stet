@@ -1,5 +1,6 @@
 // The day that's on show, which a worker works out from the plan.
 import worker
+import ../rules/comparison { Comparison }
 import ../rules/evening { Evening }
 import ../rules/household { Household }
 import ../rules/litter { Litter }
@@ -18,6 +19,11 @@ var last_pinned: Evening? = none
 // Each of these is none while its plan is being worked out.
 pub live evening = if @forecast?.march == plan.march { @forecast?.evening } else { none }
 pub live pinned_evening = if @last_pinned?.march == pin.march { @last_pinned } else { none }
+
+pub live comparison: Comparison? = match (@evening, @pinned_evening) {
+  (some(shown), some(pinned)) => Comparison(shown, pinned)
+  else => none
+}
 
 // This counts the forecasts, so that the map can tell when there's a new one.
 pub var edition = 0

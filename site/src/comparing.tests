@@ -1,0 +1,70 @@
+// Whom the plan on show helps and hurts, against the pinned one.
+import test_tabs { BrowserTab, css, open_tab, wait }
+import ./brief { high_street, shown_figures }
+import ./looking { drag_through, go_to_the_end, open_map, stop_at }
+import ./pinning { pinned_figures }
+import ./town/tour { Outline }
+import ./town/town { Town }
+
+with test_tabs
+
+// The homes that are better off, worse off and about the same.
+pub fn counts(tab: BrowserTab) -> List<Text> { tab.texts(css(".fortunes dd")) }
+
+// Presses a button, and returns what the card says of the plan on show and of the pinned one.
+pub fn card_of(tab: BrowserTab, button: Str) -> List<Text> {
+  tab.click(button)
+  wait(150ms)
+  tab.texts(css(".story p"))[..2]
+}
+
+pub fn losing(shown: Int, pinned: Int) -> List<Text> {
+  [
+    "Over the evening, they lose {shown} minutes between them.",
+    "Under the pinned plan, they lose {pinned} minutes.",
+  ]
+}
+
+test "a plan that's compared with itself leaves every home about the same" {
+  set_time_limit(8m)
+  tab = open_tab("/")
+  tab.click("Pin this plan")
+  wait(150ms)
+  expect shown_figures(tab) == high_street and pinned_figures(tab) == high_street
+  expect tab.texts(css(".fortunes dt")) == ["Homes better off", "Homes worse off", "About the same"]
+  expect counts(tab) == ["0", "0", "2,324"]
+  expect tab.is_disabled("Most helped") and tab.is_disabled("Most hurt")
+  expect tab.count(css(".own button")) == 0
+}
+
+test "High Street's gold gap leaves 317 homes worse off, whatever the clock says" {
+  set_time_limit(8m)
+  tab = open_tab("/")
+  tab.click("Pin this plan")
+  wait(150ms)
+  tab.click("Gap behind band 8")
+  stop_at(tab, 15)
+  expect shown_figures(tab) == ["280", "629", "57", "8:17"] and pinned_figures(tab) == high_street
+  expect counts(tab) == ["1,045", "317", "962"]
+  expect card_of(tab, "Most hurt") == losing(34, pinned: 27)
+
+  go_to_the_end(tab)
+  expect counts(tab) == ["1,045", "317", "962"]
+  expect card_of(tab, "Most helped") == losing(23, pinned: 46)
+
+  tab.click("Gap behind band 2")
+  expect counts(tab) == ["…", "…", "…"]
+  expect tab.is_disabled("Most helped") and tab.is_disabled("Most hurt")
+}
+
+test "High Street marched backward costs the same, but helps and hurts a thousand homes each" {
+  set_time_limit(8m)
+  (tab, built) = (open_map(), Town())
+  tab.click("Pin this plan")
+  drag_through(tab, Outline.high_street.route(built).reversed().map(at => built.junctions[at]))
+  tab.pointer_up()
+  wait(150ms)
+  expect shown_figures(tab) == ["344", "1,230", "58", "8:15"]
+  expect counts(tab) == ["979", "983", "362"]
+  expect card_of(tab, "Most hurt") == losing(56, pinned: 9)
+}
