@@ -1,7 +1,6 @@
 // Pinning a plan, and what stays as it was.
 import test_tabs { BrowserTab, css, open_tab, role, wait }
 import ./brief { high_street, shown_figures, unknown }
-import ./keeping { gaps_in }
 import ./looking { stop_at }
 
 with test_tabs

@@ -5,9 +5,9 @@ import ./keeping { draw_a_street, figures_of, gaps_in }
 
 with test_tabs
 
-fn listed(tab: BrowserTab) -> List<Text> { tab.texts(css(".own button")) }
+pub fn listed(tab: BrowserTab) -> List<Text> { tab.texts(css(".own button")) }
 
-fn on_show(tab: BrowserTab) -> List<Text> { tab.texts(css("aside [aria-pressed=true]")) }
+pub fn on_show(tab: BrowserTab) -> List<Text> { tab.texts(css(":is(.outlines, .own) [aria-pressed=true]")) }
 
 test "a removed parade comes back under its number, with its route, length and gaps" {
   set_time_limit(8m)

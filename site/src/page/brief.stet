@@ -49,7 +49,10 @@ pub view Brief() {
     </data_table.Table>
     <div class="pinning">
       <button class="small" on.click={pin.set()}>"Pin this plan"</button>
-      if pin.is_set { <button class="small" on.click={pin.clear()}>"Unpin"</button> }
+      if pin.is_set {
+        <button class="small" on.click={pin.swap()}>"Swap"</button>
+        <button class="small" on.click={pin.clear()}>"Unpin"</button>
+      }
     </div>
     if pin.is_set { <Fortunes/> }
   </section>

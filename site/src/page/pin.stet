@@ -15,6 +15,18 @@ live pinned: Pin? = if @saved.value is some(it) and it.design.fits(plan.island.s
 pub live is_set = @pinned is not none
 pub live march = @pinned.map(it => Parade(plan.island.streets, it.design.route, it.design.lineup()))
 
-pub fn set() { @saved.set(Pin { design: plan.current, origin: plan.origin }) }
+fn on_show() -> Pin { Pin { design: plan.current, origin: plan.origin } }
+
+pub fn set() { @saved.set(on_show()) }
+
+// Another tab may have changed the pin a moment ago. The pin may be its plan's only copy, so that's
+// saved before it's replaced.
+pub fn swap() {
+  @saved.read_again()
+  taken = @pinned else return
+  left = on_show()
+  plan.recall(taken.design, taken.origin)
+  @saved.set(left)
+}
 
 pub fn clear() { @saved.set(none) }

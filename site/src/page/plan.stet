@@ -52,6 +52,18 @@ pub fn adopt(chosen: Origin) {
   clock.start_again()
 }
 
+// Shows a copy that was made earlier, as the parade that it came from if that's still the same. The
+// clock keeps its place.
+pub fn recall(copied: Design, from: Origin) {
+  @origin = match from {
+    :ready_made(_) if design_of(from) == copied => from
+    :ready_made(_) => :own(@saved.change(it => it.add(copied)))
+    :own(page) => :own(@saved.change(it => it.recall(page, copied)))
+  }
+
+  @current = copied
+}
+
 // A new route is a new parade, so that a stray drag can't spoil the last one.
 pub fn set_route(junctions: [Junction]) {
   add(Design { ..@current, route: junctions })

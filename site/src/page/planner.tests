@@ -6,7 +6,7 @@ import ../rules/units { minute }
 import ../town/chart { Cell }
 
 // The longest route that can be drawn, wound up so that it shuts people in.
-fn spiral(island: Town, lineup: Lineup) -> Parade {
+pub fn spiral(island: Town, lineup: Lineup) -> Parade {
   var route = Sketch()
   for (column, row) in [(2, 3), (12, 3), (12, 11), (4, 11), (4, 5), (9, 5), (9, 9), (5, 9)] {
     route.reach_for(island.streets, island.junction_at(Cell { column, row }))

@@ -57,6 +57,18 @@ pub fn Notebook.revise(edit self, page: Size, before: Design, after: Design) -> 
   page
 }
 
+// Returns a page that has this design: the one that it was copied from, if that's listed and
+// unchanged, or else a new one.
+pub fn Notebook.recall(edit self, page: Size, copied: Design) -> Size {
+  claim @get(result) == copied
+  claim result == if old @get(page) == copied { page } else { old @page_count() }
+  claim @page_count() == old @page_count() + if old @get(page) == copied { 0 } else { 1 }
+  // No parade is altered or removed, and no removed one comes back.
+  claim every other in 0..old @page_count() { @get(other) == (old self).get(other) }
+
+  if @get(page) == copied { page } else { @add(copied) }
+}
+
 // Returns what was on the page.
 pub fn Notebook.remove(edit self, page: Size) -> Design? {
   claim result == old @get(page) and @get(page) is none and @designs == old @designs

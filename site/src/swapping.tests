@@ -1,0 +1,124 @@
+// Swapping the plan on show with the pinned one.
+import json
+import test_tabs { BrowserTab, css, open_tab, role, wait }
+import ./brief { high_street, shown_figures, unknown }
+import ./comparing { counts }
+import ./keeping { gaps_in }
+import ./looking { go_to_the_end, stop_at }
+import ./page/planner { spiral }
+import ./pinning { circle_with_a_gap, grand_circle, pinned_figures }
+import ./removing { listed, on_show }
+import ./rules/design { Design }
+import ./rules/parade { Lineup }
+import ./town/town { Town }
+
+with test_tabs
+
+fn click_each(tab: BrowserTab, buttons: [Str]) {
+  for button in buttons { tab.click(button) }
+  wait(150ms)
+}
+
+// The bands that have a gap behind them, counting from 1.
+fn open_gaps(tab: BrowserTab) -> List<Int> {
+  gaps = gaps_in(tab)
+  List.filled_by(gaps.size, band => band + 1).filter(band => gaps[band - 1])
+}
+
+test "a swap shows the ready-made parade that was pinned, and the clock stays paused at its time" {
+  set_time_limit(8m)
+  tab = open_tab("/")
+  click_each(tab, ["Grand circle", "Pin this plan", "Gap behind band 8"])
+  expect shown_figures(tab) == circle_with_a_gap and pinned_figures(tab) == grand_circle
+  expect counts(tab)[..2] == ["1,525", "256"]
+
+  stop_at(tab, 60)
+  tab.click("Swap")
+  expect shown_figures(tab) == unknown and pinned_figures(tab) == unknown
+  wait(1s)
+  expect on_show(tab) == ["Grand circle"] and listed(tab) == ["1"]
+  expect shown_figures(tab) == grand_circle and pinned_figures(tab) == circle_with_a_gap
+  expect counts(tab)[..2] == ["256", "1,525"]
+  expect tab.texts(role(:timer)) == ["8:00 pm"] and tab.is_visible("Play")
+}
+
+test "a pin whose parade has changed is saved under a new number, but only once" {
+  set_time_limit(8m)
+  tab = open_tab("/")
+  click_each(tab, ["Grand circle", "Gap behind band 8", "Pin this plan", "Gap behind band 4"])
+  expect shown_figures(tab) == ["470", "1,530", "75", "8:31"]
+  expect pinned_figures(tab) == circle_with_a_gap and counts(tab) == ["1,050", "630", "644"]
+
+  tab.click("Swap")
+  expect on_show(tab) == ["2"] and open_gaps(tab) == [8]
+  tab.click("Swap")
+  expect on_show(tab) == ["1"] and open_gaps(tab) == [4, 8] and listed(tab) == ["1", "2"]
+}
+
+test "a pin outlasts its parade and a reload, and a swap doesn't bring the old number back" {
+  set_time_limit(8m)
+  tab = open_tab("/")
+  click_each(tab, ["Grand circle", "Gap behind band 8", "Pin this plan", "Remove"])
+  tab.reload()
+  wait(150ms)
+  expect on_show(tab) == ["High Street"] and pinned_figures(tab) == circle_with_a_gap
+  expect counts(tab) == ["1,362", "774", "188"]
+
+  click_each(tab, ["Swap"])
+  expect listed(tab) == ["2"] and on_show(tab) == ["2"]
+  expect shown_figures(tab) == circle_with_a_gap and pinned_figures(tab) == high_street
+}
+
+// Most days end with the same slow walker, but the longest parade outlasts them.
+test "after a swap, the clock goes no further than the new day does, and runs on if it was running" {
+  set_time_limit(8m)
+  tab = open_tab("/")
+  longest = spiral(Town(), Lineup { gaps: List.filled(17, true) })
+  design = Design(longest.stops.map(stop => stop.junction), longest.lineup)
+  tab.store(:local, "parades", "\{\"designs\":[{json.encode(design)}]}")
+  go_to_the_end(tab)
+  short_day = tab.texts(role(:timer))
+  click_each(tab, ["Pin this plan", "Parade 1"])
+  go_to_the_end(tab)
+  expect tab.texts(role(:timer)) > short_day
+
+  click_each(tab, ["Swap"])
+  expect tab.texts(role(:timer)) == short_day and tab.is_visible("Watch again")
+  click_each(tab, ["Swap"])
+  expect tab.is_visible("Pause")
+}
+
+test "a swap takes the newest pin, even if this tab hasn't heard of it" {
+  set_time_limit(8m)
+  tab = open_tab("/")
+  click_each(tab, ["Canalside", "Pin this plan"])
+  canalside = tab.stored(:local, "pin")
+  click_each(tab, ["Grand circle", "Pin this plan", "High Street"])
+  tab.store(:local, "pin", canalside, is_heard: false)
+  tab.click("Swap")
+  expect on_show(tab) == ["Canalside"]
+
+  tab.store(:local, "pin", none, is_heard: false)
+  tab.click("Swap")
+  expect on_show(tab) == ["Canalside"] and not tab.is_visible("Unpin")
+}
+
+test "a browser that can't save still pins and swaps" {
+  set_time_limit(8m)
+  tab = open_tab("/")
+  tab.set_storage_full(true)
+  click_each(tab, ["Gap behind band 1", "Pin this plan", "Gap behind band 2", "Swap"])
+  expect on_show(tab) == ["2"] and open_gaps(tab) == [1, 4]
+  tab.click("Swap")
+  expect on_show(tab) == ["1"] and open_gaps(tab) == [1, 2, 4]
+}
+
+test "a pin that's unlike the ready-made parade it names is saved as it was pinned" {
+  set_time_limit(8m)
+  tab = open_tab("/")
+  tab.click("Pin this plan")
+  saved = tab.stored(:local, "pin") else panic("it was pinned")
+  tab.store(:local, "pin", saved.replace("high_street", "canal_side"))
+  tab.click("Swap")
+  expect on_show(tab) == ["1"] and open_gaps(tab) == [4]
+}
