@@ -69,6 +69,8 @@ aside dd { font-weight: 600; }
 :is(.outlines, .own) [aria-pressed=true] { color: var(--gold); }
 .headline { color: var(--quiet); }
 .headline strong { display: block; font-size: 1.9rem; line-height: 1.15; color: #fff; }
+.measures { display: flex; margin-top: 0.6rem; }
+.measures button { flex: 1; }
 .scale { display: flex; flex-wrap: wrap; gap: 2px; margin: 0.5rem 0 0; font-size: 0.75rem; color: var(--quiet); }
 .scale figcaption { width: 100%; margin: 0; font-size: inherit; color: inherit; }
 .scale div { flex: 1; text-align: center; }

@@ -12,13 +12,13 @@ with test_tabs
 pub fn counts(tab: BrowserTab) -> List<Text> { tab.texts(css(".fortunes dd")) }
 
 // Presses a button, and returns what the card says of the plan on show and of the pinned one.
-pub fn card_of(tab: BrowserTab, button: Str) -> List<Text> {
+fn card_of(tab: BrowserTab, button: Str) -> List<Text> {
   tab.click(button)
   wait(150ms)
   tab.texts(css(".story p"))[..2]
 }
 
-pub fn losing(shown: Int, pinned: Int) -> List<Text> {
+fn losing(shown: Int, pinned: Int) -> List<Text> {
   [
     "Over the evening, they lose {shown} minutes between them.",
     "Under the pinned plan, they lose {pinned} minutes.",

@@ -16,13 +16,13 @@ import ./town/town { Town }
 
 with test_tabs
 
-fn losses_under(built: Town, outline: Outline, time: Time) -> List<Int> {
+pub fn losses_under(built: Town, outline: Outline, time: Time) -> List<Int> {
   march = Parade(built.streets, outline.route(built), outline.lineup())
   losses_by_home(Day(built.streets, march, residents.errands(built)), time, built.homes.size)
 }
 
 // This is the mean of both slopes, whichever way the ridge runs.
-fn roof_of(tab: BrowserTab, home: Building) -> Vec3 {
+pub fn roof_of(tab: BrowserTab, home: Building) -> Vec3 {
   middle = home.doorstep + home.inward * 8.5
   offset = home.inward * 3 + home.inward.perpendicular() * 2.5
   (perceived(color_of(tab, middle - offset)) + perceived(color_of(tab, middle + offset))) / 2

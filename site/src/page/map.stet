@@ -11,6 +11,7 @@ import ../scene/scene { Scene, Sight }
 import ../scene/trail { trail_of }
 import ./advice
 import ./clock
+import ./legend
 import ./plan
 import ./pointer { Tool }
 import ./today
@@ -70,7 +71,7 @@ task draw {
     sight = Sight {
       town: plan.island,
       now: clock.now,
-      losses: today.report.losses,
+      home_colors: legend.home_colors,
       litter: today.litter,
       sketch: @sketched,
       marker: if pointer.is_steering { pointer.marker } else { none },
@@ -96,8 +97,11 @@ live hint: Str = match pointer.drawing {
   some(_) => "Let go to send the parade off. Go back to rub out."
   none if pointer.is_steering =>
     "Arrows move the marker. Enter starts a route, and Space visits each house nearby."
-  none if today.is_over => "Everyone is home. The darkest doorsteps lost the most time."
-  none if today.is_hurrying => "The parade is over, so the clock hurries everyone home."
+  none if today.is_over and legend.measure == :lost => "Everyone is home. The darkest doorsteps lost the most time."
+  none if today.is_hurrying and not today.is_over => "The parade is over, so the clock hurries everyone home."
+  none if legend.measure == :change and today.comparison is none => "Working out the change…"
+  none if legend.measure == :change =>
+    "Blue homes are better off than under the pinned plan, and orange ones worse off."
   none if pointer.tool == :move => "Drag to move the map. Scroll or pinch to zoom."
   none => "Drag along the streets to draw a route. Tap a house to hear its story."
 }

@@ -3,8 +3,8 @@ import shading { srgb }
 import ../rules/choice { Choice }
 import ../rules/units { minute }
 import ../scene/crowd { hex_of }
-import ../scene/doorsteps { shades }
 import ../town/residents { population }
+import ./legend { Legend }
 import ./swatch { Swatch }
 import ./today
 
@@ -43,15 +43,7 @@ pub view TimeLost() {
       </strong>
       if today.forecast is not none { " so far, of {in_all} in all" }
     </p>
-    <figure class="scale">
-      <figcaption>"Minutes per doorstep"</figcaption>
-      for k, shade in shades key k {
-        <div>
-          <Swatch color={shade.color}/>
-          if k == shades.size - 1 { "{shade.minutes}+" } else { "{shade.minutes}" }
-        </div>
-      }
-    </figure>
+    <Legend/>
   </section>
 }
 

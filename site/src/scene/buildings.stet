@@ -6,7 +6,6 @@ import shading {
 }
 import ../town/terrace { Building, built_share, curb, house_back, house_front, seam }
 import ../town/town { Town }
-import ./doorsteps { doorstep_color }
 import ./lens { Lens, distance_to_box, paint, shadow_color, shadow_fall }
 
 const step_depth = house_front - curb
@@ -43,9 +42,9 @@ fn roofs_of(buildings: [Building], kind: Kind) -> List<Roof> {
   })
 }
 
-// `losses` has the milliseconds that each home has lost.
-pub fn Roofs.draw(self, edit pass: RenderPass, lens: Lens, losses: [Int]) {
-  shades = gpu.Buffer.of(losses.map(doorstep_color))
+// `colors` is by home.
+pub fn Roofs.draw(self, edit pass: RenderPass, lens: Lens, colors: [Rgb]) {
+  shades = gpu.Buffer.of(colors)
   draw_shadows(edit pass, @houses)
   draw_shadows(edit pass, @shops)
   pass.draw_quads(

@@ -26,3 +26,33 @@ test "no loss makes a home look like the street" {
     expect look_after(minutes).x > street.x + 0.1 and (look_after(minutes) - street).length() > 0.15
   }
 }
+
+fn look_of_change(change: Int) -> Vec3 { perceived(on_screen(change_color(change))) }
+
+fn strength_of(change: Int) -> F32 { (look_of_change(change) - look_of_change(0)).length() }
+
+test "a change of under a minute is gray, and one of a minute plainly isn't" {
+  sign = each(-1, 1)
+  expect look_of_change(0).y.abs() < 0.01 and look_of_change(0).z.abs() < 0.01
+  expect change_color(sign * (minute - 1)) == change_color(0)
+  expect strength_of(sign * minute) > 0.06
+}
+
+test "a change grows stronger with each minute up to 60, and no further" {
+  sign = each(-1, 1)
+  for minutes in 0..60 {
+    expect strength_of(sign * (minutes + 1) * minute) > strength_of(sign * minutes * minute)
+  }
+
+  expect strength_of(sign * 60 * minute) > strength_of(sign * 10 * minute) + 0.1
+  expect change_color(sign * 60 * minute) == change_color(sign * each(61, 10_000) * minute)
+}
+
+// Oklab's z runs from blue to yellow, which people who confuse red with green can still see.
+test "better off is always blue, and worse off always orange" {
+  for minutes in 1..=60 {
+    (better, worse) = (look_of_change(-minutes * minute), look_of_change(minutes * minute))
+    expect better.z < -0.06 and better.y.abs() < -better.z / 2
+    expect worse.z > 0.06 and worse.y > 0
+  }
+}

@@ -1,7 +1,7 @@
 // The whole picture, drawn from the ground up.
 import browser
 import graphics { Frame, RenderPass }
-import shading { black }
+import shading { Rgb, black }
 import ../rules/barriers { Barriers }
 import ../rules/litter { Litter }
 import ../rules/parade { Parade }
@@ -26,7 +26,7 @@ import ./trees { Trees }
 pub data Sight {
   town: read Town,
   now: Time,
-  losses: [Int],
+  home_colors: [Rgb],
   litter: read Litter,
   sketch: [Junction],
   marker: Junction?,
@@ -65,7 +65,7 @@ pub fn Scene.draw(edit self, canvas: HTMLCanvasElement, lens: Lens, sight: Sight
     if @festival is some(festival) { festival.marching.draw_glow(edit pass) }
 
     // A roof's color is its loss, so no tree's shadow or float's glow falls on it.
-    @roofs.draw(edit pass, lens, sight.losses)
+    @roofs.draw(edit pass, lens, sight.home_colors)
     if @festival is some(festival) { festival.draw(edit pass, lens, sight) }
     sketch = sight.sketch.map(junction => sight.town.junctions[junction])
     marks.draw(edit pass, signs.sketched(sketch), lens)
