@@ -78,13 +78,16 @@ aside dd { font-weight: 600; }
 
 /* The evening in brief */
 .brief div:has(> table) { border: 0; border-radius: 0; background: none; overflow: visible; }
-.brief table { width: 100%; min-width: 0; font-size: inherit; --row-background: transparent; }
+.brief table { width: 100%; min-width: 0; font-size: 0.8rem; --row-background: transparent; }
 .brief :is(th, td) { height: 1.5rem; padding: 0 0 0 0.5rem; border: 0; background: none; white-space: nowrap; }
 .brief :is(th, td):first-child { padding: 0; white-space: normal; }
 .brief th { font-size: 0.75rem; font-weight: 400; color: var(--quiet); }
+.brief th + th { width: 3.3rem; }
 .brief td + td { font-weight: 600; }
 .brief td button { min-width: 2.5rem; min-height: 1.5rem; text-align: right; font-weight: inherit; color: var(--gold); text-decoration: underline; }
 .pinning { display: flex; gap: 0.25rem; margin-top: 0.5rem; }
+.brief .pinned-key { display: flex; align-items: center; gap: 0.5rem; margin-top: 0.5rem; font-size: 0.75rem; color: var(--quiet); }
+.pinned-key::before { content: ""; width: 2rem; height: 0.6rem; border: 1px solid #74b8b4; border-radius: 0.3rem; background: #74b8b440; }
 .fortunes { margin-top: 0.75rem; }
 
 /* The lineup */

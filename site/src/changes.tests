@@ -1,5 +1,5 @@
 // The map of changes.
-import shading { Rgb, vec2 }
+import shading { Rgb }
 import test_tabs { BrowserTab, css, open_tab, wait }
 import ./comparing { counts }
 import ./darkness { losses_under, roof_of }

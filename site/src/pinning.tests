@@ -1,7 +1,8 @@
 // Pinning a plan, and what stays as it was.
-import test_tabs { BrowserTab, css, open_tab, role, wait }
+import shading { Vec2 }
+import test_tabs { BrowserTab, TestColor, css, open_tab, role, wait }
 import ./brief { high_street, shown_figures, unknown }
-import ./looking { stop_at }
+import ./looking { color_of, corner, develop, is_near, open_map, stop_at }
 
 with test_tabs
 
@@ -70,4 +71,32 @@ test "a saved pin that's spoiled, or doesn't fit the island, is ignored" {
     wait(150ms)
     expect tab.is_visible("Unpin") == (route == "0,1") and shown_figures(tab) == high_street
   }
+}
+
+fn is_teal(color: TestColor) -> Bool { color.g > color.r + 35 and color.g > 110 }
+
+// At how many of twelve places along a street there's an outline on both curbs, and none between.
+fn outlined_places(tab: BrowserTab, from: Vec2, to: Vec2) -> Int {
+  side = (to - from).normalize_or_zero().perpendicular()
+  List.filled_by(12, k => from.mix(to, 0.25 + F32(k) / 24)).count(place => {
+    [side, -side].all(
+      way => [8, 9].any(meters => is_teal(color_of(tab, place + way * F32(meters))))
+    ) and not is_teal(color_of(tab, place))
+  })
+}
+
+test "the pinned route is an unbroken outline, which the live one isn't, and goes when unpinned" {
+  set_time_limit(8m)
+  tab = open_map()
+  tab.click("Pin this plan")
+  tab.click("Canalside")
+  stop_at(tab, 0)
+  develop(tab)
+  expect outlined_places(tab, corner(16, 4), corner(17, 4)) == 12
+  expect outlined_places(tab, corner(12, 2), corner(12, 3)) == 0
+
+  tab.click("Unpin")
+  develop(tab)
+  expect outlined_places(tab, corner(16, 4), corner(17, 4)) == 0
+  expect is_near(color_of(tab, corner(16, 4).mix(corner(17, 4), 0.5)), 0x1b1d38, slack: 3)
 }

@@ -7,7 +7,9 @@ with test_tabs
 
 pub fn listed(tab: BrowserTab) -> List<Text> { tab.texts(css(".own button")) }
 
-pub fn on_show(tab: BrowserTab) -> List<Text> { tab.texts(css(":is(.outlines, .own) [aria-pressed=true]")) }
+pub fn on_show(tab: BrowserTab) -> List<Text> {
+  tab.texts(css(":is(.outlines, .own) [aria-pressed=true]"))
+}
 
 test "a removed parade comes back under its number, with its route, length and gaps" {
   set_time_limit(8m)

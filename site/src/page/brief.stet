@@ -17,8 +17,8 @@ table Figure | title: Str {
 }
 
 table Side | title: Str | worst_home: Str {
-  shown | "On show" | "Worst home"
-  pinned | "Pinned" | "Pinned plan's worst home"
+  shown    | "On show"  | "Worst home"
+  pinned   | "Pinned"   | "Pinned plan's worst home"
 }
 
 fn column_for(side: Side) -> data_table.Column {
@@ -54,7 +54,10 @@ pub view Brief() {
         <button class="small" on.click={pin.clear()}>"Unpin"</button>
       }
     </div>
-    if pin.is_set { <Fortunes/> }
+    if pin.is_set {
+      <p class="pinned-key">"The pinned route"</p>
+      <Fortunes/>
+    }
   </section>
 }
 

@@ -7,11 +7,13 @@ import ./swatch { Swatch }
 import ./today
 
 pub table Measure | title: Str {
-  lost | "Minutes lost"
-  change | "Change"
+  lost            | "Minutes lost"
+  change          | "Change"
 }
 
-const change_marks: List<(Text, Int)> = [("−60", -60), ("−10", -10), ("0", 0), ("+10", 10), ("+60", 60)]
+const change_marks: List<(Text, Int)> = [
+  ("−60", -60), ("−10", -10), ("0", 0), ("+10", 10), ("+60", 60),
+]
 
 pub var measure = Measure.lost
 
@@ -32,7 +34,9 @@ pub view Legend() {
   if pin.is_set {
     <div class="measures segmented" role="group" aria-label="What the doorsteps show">
       for choice in Measure.all {
-        <button aria-pressed={@measure == choice} on.click={@measure = choice}>{choice.title}</button>
+        <button aria-pressed={@measure == choice} on.click={@measure = choice}>
+          {choice.title}
+        </button>
       }
     </div>
   }

@@ -12,6 +12,7 @@ import ../scene/trail { trail_of }
 import ./advice
 import ./clock
 import ./legend
+import ./pin
 import ./plan
 import ./pointer { Tool }
 import ./today
@@ -74,6 +75,7 @@ task draw {
       home_colors: legend.home_colors,
       litter: today.litter,
       sketch: @sketched,
+      pinned: pin.route,
       marker: if pointer.is_steering { pointer.marker } else { none },
       trail: @chosen_trail,
       followed: @traced?.worst.walker,
@@ -97,8 +99,10 @@ live hint: Str = match pointer.drawing {
   some(_) => "Let go to send the parade off. Go back to rub out."
   none if pointer.is_steering =>
     "Arrows move the marker. Enter starts a route, and Space visits each house nearby."
-  none if today.is_over and legend.measure == :lost => "Everyone is home. The darkest doorsteps lost the most time."
-  none if today.is_hurrying and not today.is_over => "The parade is over, so the clock hurries everyone home."
+  none if today.is_over and legend.measure == :lost =>
+    "Everyone is home. The darkest doorsteps lost the most time."
+  none if today.is_hurrying and not today.is_over =>
+    "The parade is over, so the clock hurries everyone home."
   none if legend.measure == :change and today.comparison is none => "Working out the change…"
   none if legend.measure == :change =>
     "Blue homes are better off than under the pinned plan, and orange ones worse off."

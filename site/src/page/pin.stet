@@ -3,6 +3,7 @@ import json { Json }
 import storage
 import ../rules/design { Design }
 import ../rules/parade { Parade }
+import ../rules/streets { Junction }
 import ./plan { Origin }
 
 // The design is a copy, so it outlasts any change to the parade that it came from.
@@ -10,9 +11,15 @@ data Pin { design: Design, origin: Origin }
 Pin is Json
 
 live saved = storage.slot<Pin?>("pin", none)
-live pinned: Pin? = if @saved.value is some(it) and it.design.fits(plan.island.streets) { it } else { none }
+
+live pinned: Pin? = if @saved.value is some(it) and it.design.fits(plan.island.streets) {
+  it
+} else {
+  none
+}
 
 pub live is_set = @pinned is not none
+pub live route: List<Junction> = @pinned?.design.route else []
 pub live march = @pinned.map(it => Parade(plan.island.streets, it.design.route, it.design.lineup()))
 
 fn on_show() -> Pin { Pin { design: plan.current, origin: plan.origin } }

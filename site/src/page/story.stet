@@ -37,7 +37,14 @@ pub view HouseholdCard(chosen: Household) {
   is_west = map.ring is some(ring) and ring.room_east < min(usual_room, ring.room_west)
   room = map.ring.map(ring => if is_west { ring.room_west } else { ring.room_east }) else usual_room
 
-  <section id="story" tabindex="-1" class="story" class.west={is_west} style.--room="{room}px" aria-label="The chosen doorstep">
+  <section
+    id="story"
+    tabindex="-1"
+    class="story"
+    class.west={is_west}
+    style.--room="{room}px"
+    aria-label="The chosen doorstep"
+  >
     <button class="icon ghost small" aria-label="Close" on.click={finder.close_card()}>
       <Icon name={icons.x}/>
     </button>

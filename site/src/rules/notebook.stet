@@ -63,6 +63,7 @@ pub fn Notebook.recall(edit self, page: Size, copied: Design) -> Size {
   claim @get(result) == copied
   claim result == if old @get(page) == copied { page } else { old @page_count() }
   claim @page_count() == old @page_count() + if old @get(page) == copied { 0 } else { 1 }
+
   // No parade is altered or removed, and no removed one comes back.
   claim every other in 0..old @page_count() { @get(other) == (old self).get(other) }
 

@@ -12,7 +12,7 @@ const shallows = srgb(0x245c78)
 const foam = srgb(0x4f8ba1)
 const quay_shadow = srgb(0x112640)
 const pavement = srgb(0x4d4a6e)
-const asphalt = srgb(0x1b1d38)
+pub const asphalt = srgb(0x1b1d38)
 
 table color_of(ground: Ground) -> Rgb {
   :water  => deep_water

@@ -29,6 +29,7 @@ pub data Sight {
   home_colors: [Rgb],
   litter: read Litter,
   sketch: [Junction],
+  pinned: [Junction],
   marker: Junction?,
   trail: [Mark],
   followed: Size?,
@@ -60,6 +61,8 @@ pub fn Scene.draw(edit self, canvas: HTMLCanvasElement, lens: Lens, sight: Sight
   Frame(canvas).render_to_screen(black, (edit pass) => {
     pass.camera = lens.camera
     @island.draw(edit pass, lens)
+    pinned = sight.pinned.map(junction => sight.town.junctions[junction])
+    marks.draw(edit pass, signs.pinned(pinned, lens), lens)
     marks.draw(edit pass, boats.afloat(lens.seconds), lens)
     @trees.draw(edit pass, lens)
     if @festival is some(festival) { festival.marching.draw_glow(edit pass) }

@@ -6,10 +6,12 @@ import ../rules/units { Time }
 import ../town/terrace { curb, junction_radius }
 import ../town/town { Town }
 import ./course { Course }
-import ./lens { shadow_color }
+import ./ground { asphalt }
+import ./lens { Lens, shadow_color }
 import ./marks { Mark, line_through }
 
 const route_color = srgb(0xff6b81)
+const pinned_color = srgb(0x74b8b4)
 const barrier_red = srgb(0xf2352f)
 const dash_spacing = 14.0
 
@@ -33,6 +35,13 @@ pub fn route_ahead(route: Course, marched: F32) -> List<Mark> {
 // A route that someone is drawing is a bold line with a white edge.
 pub fn sketched(places: [Vec2]) -> List<Mark> {
   line_through(places, 7, white.opaque()) + line_through(places, 4.5, route_color.opaque())
+}
+
+// The pinned route is an unbroken outline along the curbs, so it shows even where the live route
+// takes the same streets. The tint inside helps on a phone, where the outline is very fine.
+pub fn pinned(places: [Vec2], lens: Lens) -> List<Mark> {
+  line_through(places, curb, pinned_color.opaque())
+    + line_through(places, max(curb - max(1.6, 1.5 * lens.pixel), 0), asphalt.mix(pinned_color, 0.12).opaque())
 }
 
 // A diamond around the junction that the keys have got to.
