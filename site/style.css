@@ -48,6 +48,8 @@ h2 { margin: 0 0 0.4rem; font-size: 0.72rem; letter-spacing: 0.09em; text-transf
 }
 .story.west { justify-self: start; margin-top: 3.5rem; }
 .story p { margin: 0 0 0.4rem; }
+.story .working { position: absolute; }
+.story .outdated { visibility: hidden; }
 .story .icon { float: right; margin: -0.5rem -0.5rem 0 0; }
 
 /* The figures */

@@ -50,10 +50,14 @@ test "a card gives both losses, and neither from an earlier plan" {
     "Under the pinned plan, they lose 183 minutes.",
   ]
 
+  expect tab.has_text(css(".story"), "In the plan on show, the unluckiest")
+
   other.click("Pin this plan")
   expect tab.texts(css(".pinned-loss")) == ["Working out the pinned plan…"]
+  height = tab.bounding_box(css(".story")).height
   tab.click("Gap behind band 8")
   expect tab.texts(css(".story p")) == ["Working out their evening…"]
+  expect not tab.is_visible("Watch that trip") and tab.bounding_box(css(".story")).height == height
   wait(150ms)
   expect tab.has_text(css(".story"), "they lose 183 minutes between them")
 

@@ -31,8 +31,6 @@ expect [1, 119_000, 149_000, 150_000].map(in_words)
   == ["1 second", "119 seconds", "2 minutes", "3 minutes"]
 
 pub view HouseholdCard(chosen: Household) {
-  leg = chosen.worst.leg
-
   // The card leaves the northeast corner if its house is on that side, and narrows if it has to.
   is_west = map.ring is some(ring) and ring.room_east < min(usual_room, ring.room_west)
   room = map.ring.map(ring => if is_west { ring.room_west } else { ring.room_east }) else usual_room
@@ -49,23 +47,28 @@ pub view HouseholdCard(chosen: Household) {
       <Icon name={icons.x}/>
     </button>
     <h2>"{chosen.residents} people live here"</h2>
-    if today.evening is none {
-      <p>"Working out their evening{pending}"</p>
-    } else if chosen.lost == 0 {
-      <p>"The parade costs none of them any time."</p>
-      <PinnedLoss home={chosen.home}/>
-    } else {
-      going = if chosen.worst.to == chosen.home { "starts home" } else { "sets out" }
-      <p>"Over the evening, they lose {in_words(chosen.lost)} between them."</p>
-      <PinnedLoss home={chosen.home}/>
-      <p>
-        "The unluckiest {going} at {time_of_day(leg.journey.departs)}, {deed(leg.choice)} and loses {in_words(leg.lost)}. Dots show the usual way."
-      </p>
-      <button class="small" on.click={clock.play_from(leg.journey.departs)}>
-        "Watch that trip"
-      </button>
-    }
+    // An earlier plan's story keeps its room, or on a phone the controls below would jump.
+    if today.evening is none { <p class="working">"Working out their evening{pending}"</p> }
+    <div class.outdated={today.evening is none}><Losses chosen={chosen}/></div>
   </section>
+}
+
+view Losses(chosen: Household) {
+  leg = chosen.worst.leg
+
+  if chosen.lost == 0 {
+    <p>"The parade costs none of them any time."</p>
+    <PinnedLoss home={chosen.home}/>
+  } else {
+    who = if pin.is_set { "In the plan on show, the unluckiest" } else { "The unluckiest" }
+    going = if chosen.worst.to == chosen.home { "starts home" } else { "sets out" }
+    <p>"Over the evening, they lose {in_words(chosen.lost)} between them."</p>
+    <PinnedLoss home={chosen.home}/>
+    <p>
+      "{who} {going} at {time_of_day(leg.journey.departs)}, {deed(leg.choice)} and loses {in_words(leg.lost)}. Dots show the usual way."
+    </p>
+    <button class="small" on.click={clock.play_from(leg.journey.departs)}>"Watch that trip"</button>
+  }
 }
 
 view PinnedLoss(home: Size) {
