@@ -1,5 +1,6 @@
 // Swapping the plan on show with the pinned one.
 import json
+import random
 import test_tabs { BrowserTab, css, open_tab, role, wait }
 import ./brief { high_street, shown_figures, unknown }
 import ./comparing { counts }
@@ -121,4 +122,97 @@ test "a pin that's unlike the ready-made parade it names is saved as it was pinn
   tab.store(:local, "pin", saved.replace("high_street", "canal_side"))
   tab.click("Swap")
   expect on_show(tab) == ["1"] and open_gaps(tab) == [4]
+}
+
+// ## A plain model of two tabs
+
+// `name` is what its button says. Plans are told apart by their gaps.
+data Named { name: Text, gaps: List<Bool> }
+
+const ready_made = [
+  Named { name: "High Street", gaps: List.filled_by(10, band => band == 3) },
+  Named { name: "Canalside", gaps: List.filled_by(12, band => band == 8) },
+]
+
+// `kept` has every parade that has had a number, and none in place of one that's removed.
+data Shelf { kept: List<Named?> = [], pinned: Named? = none }
+
+fn Shelf.own(self) -> List<Named> { @kept.filter_map(it => it) }
+
+fn Shelf.newest(self) -> Named { @own().last() else ready_made[0] }
+
+fn Shelf.save_anew(edit self, gaps: [Bool]) -> Named {
+  made = Named { name: "{@kept.size + 1}", gaps }
+  @kept.push(made)
+  made
+}
+
+test "whatever two tabs do, only pin, swap and unpin change the pin, and those spoil no parade" {
+  set_time_limit(16m)
+  tabs = [open_tab("/"), open_tab("/")]
+  var dice = random.new(1), shelf = Shelf {}, shown = List.filled(2, ready_made[0])
+  var found_again = 0, saved_anew = 0
+  for _ in 0..250 {
+    (which, deed) = (dice.below(2), dice.below(24))
+    (tab, before) = (tabs[which], copy shown[which])
+    saved_pin = tab.stored(:local, "pin")
+    match deed {
+      0..=2 => {
+        tab.click("Pin this plan")
+        shelf.pinned = before
+      }
+      3 if shelf.pinned is not none => {
+        tab.click("Unpin")
+        shelf.pinned = none
+      }
+      4..=10 if copy shelf.pinned is some(pinned) => {
+        tab.click("Swap")
+        is_there = ready_made.has(pinned) or shelf.own().has(pinned)
+        if is_there { found_again += 1 } else { saved_anew += 1 }
+        shown[which] = if is_there { pinned } else { shelf.save_anew(pinned.gaps) }
+        shelf.pinned = before
+      }
+      11..=16 => {
+        band = dice.below(3)
+        tab.click("Gap behind band {band + 1}")
+        shown[which].gaps[band] = not before.gaps[band]
+        match shelf.kept.find(some(before)) {
+          some(at) => shelf.kept[at] = shown[which]
+          none => shown[which] = shelf.save_anew(shown[which].gaps)
+        }
+      }
+      17..=19 if shelf.kept.find_where(it => it?.name == before.name) is some(at) => {
+        tab.click("Remove")
+        shelf.kept[at] = none
+        shown[which] = shelf.newest()
+      }
+      20..=22 => {
+        shown[which] = ready_made[dice.below(2)]
+        tab.click(shown[which].name)
+      }
+      23 => {
+        tab.reload()
+        shown[which] = shelf.newest()
+      }
+      else => continue
+    }
+
+    expect deed <= 10 or tab.stored(:local, "pin") == saved_pin
+    for k, each_tab in tabs { expect_to_show(each_tab, shown[k], shelf) }
+  }
+
+  for parade in shelf.own() {
+    tabs[0].click("Parade {parade.name}")
+    expect gaps_in(tabs[0]) == parade.gaps
+  }
+
+  expect found_again > 20 and saved_anew > 5
+}
+
+fn expect_to_show(tab: BrowserTab, shown: Named, shelf: Shelf) {
+  names = shelf.own().map(it => it.name)
+  has_button = ready_made.has(shown) or names.has(shown.name)
+  expect listed(tab) == names and gaps_in(tab) == shown.gaps
+  expect on_show(tab) == List.filled(if has_button { 1 } else { 0 }, shown.name)
+  expect tab.is_visible("Swap") == (shelf.pinned is not none)
 }
