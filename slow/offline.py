@@ -67,6 +67,11 @@ def use(tab):
     tab.press(" ")
     tab.wait_for(".story")
 
+    # A plan that's left as soon as it's pinned has to be worked out by itself.
+    tab.run("""for (const control of ['.outlines button', '.pinning button', '.own button'])
+                 document.querySelector(control).click()""")
+    tab.wait_for("#most-helped:enabled")
+
 
 def stop(server):
     if server.poll() is None:

@@ -103,6 +103,16 @@ pub fn Parade.uses_street(self, a: Junction, b: Junction) -> Bool {
 // When the last band leaves the last junction.
 pub fn Parade.ends(self) -> Time { time_at(@route_meters() + @lineup.meters()) }
 
+// The last band is in the last junction until the parade ends, and then no band is in it again.
+pub proof fn ends_as_the_last_band_leaves(march: Parade) {
+  claim if march.stops.last() is some(finish) and march.ends() returns ends {
+    march.occupies(march.lineup.gaps.size, finish, ends - 1)
+      and every band in 0..march.lineup.band_count() {
+        every time: Int { time < ends or not march.occupies(band, finish, time) }
+      }
+  }
+}
+
 // Whether any part of a band is inside a junction. Places along the route are multiplied by the
 // marching pace, so that they're whole numbers at every millisecond.
 pub spec fn Parade.occupies(self, band: Size, stop: Stop, time: Int) -> Bool {

@@ -40,8 +40,11 @@ pub fn sketched(places: [Vec2]) -> List<Mark> {
 // The pinned route is an unbroken outline along the curbs, so it shows even where the live route
 // takes the same streets. The tint inside helps on a phone, where the outline is very fine.
 pub fn pinned(places: [Vec2], lens: Lens) -> List<Mark> {
-  line_through(places, curb, pinned_color.opaque())
-    + line_through(places, max(curb - max(1.6, 1.5 * lens.pixel), 0), asphalt.mix(pinned_color, 0.12).opaque())
+  line_through(places, curb, pinned_color.opaque()) + line_through(
+    places,
+    max(curb - max(1.6, 1.5 * lens.pixel), 0),
+    asphalt.mix(pinned_color, 0.12).opaque(),
+  )
 }
 
 // A diamond around the junction that the keys have got to.
