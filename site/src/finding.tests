@@ -85,7 +85,7 @@ pub fn is_in_view(tab: BrowserTab, window_height: F64) -> Bool {
     and not tab.bounding_boxes(css(".story, .tools, .notice")).any(box => box.overlaps(ring))
 }
 
-test "a phone scrolls back to the house and its card, each time" {
+test "a phone scrolls back to the house and its card each time, and stays there when that's closed" {
   set_time_limit(8m)
   tab = open_blank_tab()
   tab.add_gpu()
@@ -93,7 +93,9 @@ test "a phone scrolls back to the house and its card, each time" {
   tab.resize(390, 700)
   tab.visit("/")
   tab.set_gpu_drawing(false)
+  tab.tap("Pin this plan")
   wait(150ms)
+  expect not tab.overflows_horizontally(css("html"))
   for _ in 0..2 {
     tab.focus("Worst home, 66 minutes")
     expect tab.bounding_box(css("canvas")).y < -200
@@ -102,4 +104,8 @@ test "a phone scrolls back to the house and its card, each time" {
     card = tab.bounding_box(css(".story"))
     expect is_in_view(tab, 700) and card.y + card.height <= 700
   }
+
+  tab.tap("Close")
+  wait(150ms)
+  expect tab.count(css(".story")) == 0 and tab.bounding_box(css("canvas")).y.abs() < 1
 }

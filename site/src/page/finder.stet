@@ -22,8 +22,9 @@ task go_to_card {
   @latest = Search { ..search, is_over: true }
 }
 
-pub fn close_card() {
-  if @latest.take() is some(search) and today.chosen_home == search.home {
+// Only the keys go back to the button, since on a phone that takes the page away from the map.
+pub fn close_card(is_by_key: Bool) {
+  if @latest.take() is some(search) and is_by_key and today.chosen_home == search.home {
     Window.focus(search.button)
   }
 
