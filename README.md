@@ -7,7 +7,7 @@ A parade crosses an island at dusk while forty thousand people run their errands
 - **Set the length, and press between two bands** to open a gap. Each place shows how many hours a gap there would save, and the best is gold. A gap that a shorter parade has no room for comes back when it grows again.
 - **Your parades are kept** in this browser. Each route that you draw, and each ready-made parade that you change, gets a numbered button, and the page opens on the newest. The list scrolls to the one that's put on show.
 - **Remove** takes the one on show off the list, and shows the newest that's left, or else High Street. The others keep their numbers, and no number is used again. **Undo** puts back the last that you removed, and is offered until you use it, remove another or reload.
-- **Tap a house** to see its worst trip beside the usual way, and to watch that walker make it.
+- **Tap a house** to see its worst trip beside the usual way, and to watch that walker make it. A gold ring marks the house, and its card keeps clear of it.
 - **The evening in brief** gives the hours lost, the people who lose over 5 minutes on their two trips, the worst home's minutes, and when the last band leaves the last junction. Press the worst home's minutes to find that house and open its card.
 - **Pin this plan** keeps a copy of the one on show, which all tabs share and a reload keeps. Its figures stand beside the others, its route is a faint outline, and each card gives its loss too. A home is better or worse off if it loses at least a minute less or more than under the pinned plan, and **Most helped** and **Most hurt** find the extremes. **Change** colors the doorsteps blue for better and orange for worse, until you **Unpin**.
 - **Swap** shows the pinned plan and pins the other, and the clock keeps its time. If the pin's own parade has since been changed or removed, it's saved under a new number.
@@ -32,16 +32,19 @@ These are proved for any streets, parade and errands. They're about calls that r
 - **Everyone who sets out is accounted for.** Every errand gets a trip there and a trip home. At any moment, the counts of those walking, at a barrier, at their errand and home again are each the number whose plan has them there. They add up to the number who have set out, and at the day's end all are home. The day ends when the parade does or the last walker is home, whichever is later. Each trip that has begun is counted once, under its own choice. (`Day.new`, `Census.new`, `trips_by_choice`)
 - **A doorstep is charged with its own residents' losses,** all of them and no others, as each trip ends. At the day's end, the doorsteps add up to the day's whole loss. (`losses_by_home`, `Day.lost`)
 - **A house's card agrees with its doorstep** at the day's end, since the card is about the whole evening. It counts that home's residents, and tells of the trip of theirs that lost most. (`Household.new`, `card_agrees_with_doorstep`)
+- **The evening's figures are the day's own,** before they're rounded. The time lost is that of every trip, a person counts just when their two trips lose over 5 minutes, and no home loses more than the worst one. The time that's given is when the last band leaves the last junction, and no band is in it after that. (`Evening.new`, `Evening.worst_home`, `ends_as_the_last_band_leaves`)
+- **A home's change is exactly its loss under one plan less its loss under the other.** The changes add up to the difference between the two totals, and every home is counted once, as better off or worse off just when it changes by a minute or more. There's a most helped or most hurt home just when some home is better or worse off, and it's the first of those that change most. (`Evening`, `Comparison.new`)
 - **The gold gap is the closed one whose figure saves most.** There is one just when every place has been tried, and some closed one would help. (`gaps.best_of`)
 - **Confetti is never taken off a street.** Each street that the front has finished is strewn, and none is laid off the route or ahead of the front. (`Litter.strew`)
 - **A drawn route follows the streets, and never comes back to a junction.** It starts where it's told to, grows when it's led to a fresh neighbor unless it's full, and only loses junctions when it's led back over the last three. Making a parade of such a route can't panic, except by the check that it's within 2,000 km. (`Sketch`, `Sketch.reach_for`, `Parade.new`)
 - **Saving a parade leaves every other as it was,** including another tab's version of the same one. A new one gets a number that none has had, and so does a change to one that was removed. (`Notebook`, `Notebook.add`, `Notebook.revise`)
 - **Removing a parade, or putting it back, leaves every other as it was.** It goes back under its old number, whatever has been done to the others meanwhile. The list has just those that aren't removed. (`Notebook`, `Notebook.remove`, `Notebook.put_back`, `Notebook.entries`)
+- **Bringing back a pinned parade of your own alters and removes none.** It's found under its old number just when that's listed and unchanged, and otherwise it gets a new one. (`Notebook.recall`)
 
 These are checked on every call, and would panic:
 
 - That the route which the page hands to `Parade.new` follows the streets. No proof follows a drawn route through the page's vars, and the ready-made ones are only tested. A saved route that doesn't fit the island can't be chosen.
-- That a walker's doors are on the island's streets, that some way joins them, and that someone lives in a tapped house.
+- That a walker's doors are on the island's streets, that some way joins them, that someone lives in a tapped house, that the island has a home, and that two plans that are compared have the same number of homes.
 
 These are only tested:
 
@@ -50,6 +53,9 @@ These are only tested:
 - Which name a detour gets when it has earned more than one.
 - What a gap would save. Every figure on the page is compared with a day that's planned afresh, for High Street and for a drawn route with one gap open and with three.
 - That the page saves each change and offers it back, that Remove and Undo act on the right parade and what each tab then shows, and that the length slider forgets no gap.
+- That the pin changes only by Pin, Swap or Unpin, that those do nothing else to the saved parades, and which parade Swap shows. Two tabs that act at random are compared with a plain model.
+- That the page compares the right two plans, rounds their figures, and gives none from an earlier plan.
+- That a house that's found is in view and clear of its card, the colors of changes, and the pinned route's outline.
 - That a drawn route goes where the pointer or the arrows do, that a tap picks the house that's drawn there, and how far confetti reaches along the street that the front is in.
 - That no walker is drawn inside a band or an occupied junction. All 40,000 are placed at each second that they're near the parade, on the three ready-made routes and a zigzag. That runs the shader's code on the CPU. A sample of them is checked never to jump along the way.
 - That each second lost darkens a doorstep up to 240 minutes, that the legend's six colors stand apart from one another and from the street, and that a sample of roofs have the colors of their losses under each ready-made parade.
@@ -68,8 +74,10 @@ These are only tested:
 - Another tab goes on showing a parade that was removed, with no Remove, and a change there saves it under a new number. Each tab has its own Undo, which brings a parade back as it was last saved by any tab.
 - Every parade has the same scale of doorsteps, which darkens by an equal step from 0 to 10, 30, 60, 120 and 240 minutes, and smoothly in between. A whole house takes that color, and no glow or shadow falls on it. Near the dark end, a few minutes are too little to see, and past 240 it's as dark as it gets, but its card has the true figure.
 - Going around the finish counts as racing ahead even once the front has got there, and going around the start counts as going behind even before the tail has left.
-- The words Start and Finish keep their size, so they can hide a few houses until you zoom in.
+- The words Start and Finish keep their size, so they can hide a few houses until you zoom in. One that's over the chosen house fades.
+- Finding a house keeps the zoom, unless the house would be among the controls along the map's top or bottom, and then it zooms in until it isn't. The card takes the focus, and closing it with a key goes back to the button. A card moves to the northwest corner while its house is near the map's east side.
 - The evening in brief, the comparison and the Change colors are about the whole evening, whatever the clock says. While a plan is being worked out, its figures are "…", a card gives no losses, and under Change every home is gray. The map goes on showing the earlier day until then, and so do the counts of what has happened so far.
+- A card gives a loss of under two minutes in seconds, under either plan. The pinned plan's worst home can be pressed too.
 - Of homes that tie for worst, most helped or most hurt, the one that's first in the island's list is chosen.
 - The pin changes only by Pin, Swap or Unpin, and none of those alters or removes a saved parade. It keeps the gaps that a short parade has no room for, so a change to one of those counts as a change. A saved pin that doesn't fit the island is ignored.
 - The errands are the same every evening, so any change in the time lost comes from the parade.
@@ -83,6 +91,6 @@ It's all in site/src.
 | rules/ | The closures, the search and the accounts, in whole numbers, with their proofs. Start with day.stet. |
 | town/ | The island, which is built from a chart of letters, and its residents. |
 | scene/ | The shaders. The GPU places every walker from their planned track and the time, which is why the clock can be scrubbed. |
-| page/ | The controls, the saved parades, and the two workers that plan the day and weigh the gaps. |
+| page/ | The controls, the saved parades, the pin, and the two workers. One plans the day and the pinned plan's evening, and the other weighs the gaps. |
 
-The page uses Stet's look and icons, extra/gestures, and the zoom rules and buttons of extra/zoomable. It leaves the `Zoomable` frame, which enlarges its markup and takes drags for panning, where this map has to be redrawn sharp and a drag draws a route. It leaves widgets/shortcuts too, since its only keys are the map's, and they only apply while that has the focus. Undo isn't one of widgets/toasts, which could be dismissed, and would cover the clock's controls for as long as it's offered. Nor does it use extra/undo, which would restore the whole list over another tab's changes.
+The page uses Stet's look and icons, extra/data_table for the evening's figures, extra/gestures, and the zoom rules and buttons of extra/zoomable. It leaves the `Zoomable` frame, which enlarges its markup and takes drags for panning, where this map has to be redrawn sharp and a drag draws a route. It leaves widgets/shortcuts too, since its only keys are the map's, and they only apply while that has the focus. Undo isn't one of widgets/toasts, which could be dismissed, and would cover the clock's controls for as long as it's offered. Nor does it use extra/undo, which would restore the whole list over another tab's changes.
