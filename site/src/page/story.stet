@@ -43,7 +43,11 @@ pub view HouseholdCard(chosen: Household) {
     style.--room="{room}px"
     aria-label="The chosen doorstep"
   >
-    <button class="icon ghost small" aria-label="Close" on.click={finder.close_card(event.click_count == 0)}>
+    <button
+      class="icon ghost small"
+      aria-label="Close"
+      on.click={finder.close_card(event.click_count == 0)}
+    >
       <Icon name={icons.x}/>
     </button>
     <h2>"{chosen.residents} people live here"</h2>
