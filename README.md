@@ -5,14 +5,16 @@ A parade crosses an island at dusk while forty thousand people run their errands
 - **Drag along the streets** to draw a route of up to 44 junctions, or pick a ready-made one. Left alone, the island puts those on in turn. Your first press, key, turn of the wheel or change to a control ends that tour until a reload.
 - **Start** is a green arrow that points the way, and **Finish** is checkered. Each has its name beside it.
 - **Set the length, and press between two bands** to open a gap. Each place shows how many hours a gap there would save, and the best is gold. A gap that a shorter parade has no room for comes back when it grows again.
+- **Steps off** sets when the parade starts, from 7:00 to 8:00 in steps of 5 minutes, and is 7:15 until you change it. It's one setting for whichever parade is on show, which all tabs share and a reload keeps. The whole parade moves by just that much, the errands stay as they are, and no saved parade is added, altered or removed. The page opens 23 minutes after step-off, and a parade that you choose, draw or watch again runs from step-off.
+- **Nobody sets out from home after 8:20, which flatters a late parade.** The page says so under Steps off whenever "Last band leaves" reads later than that.
 - **Your parades are kept** in this browser. Each route that you draw, and each ready-made parade that you change, gets a numbered button, and the page opens on the newest. The list scrolls to the one that's put on show.
 - **Remove** takes the one on show off the list, and shows the newest that's left, or else High Street. The others keep their numbers, and no number is used again. **Undo** puts back the last that you removed, and is offered until you use it, remove another or reload.
 - **Tap a house** to see its worst trip beside the usual way, and to watch that walker make it. A gold ring marks the house, and its card keeps clear of it.
 - **The evening in brief** gives the hours lost, the people who lose over 5 minutes on their two trips, the worst home's minutes, and when the last band leaves the last junction. Press the worst home's minutes to find that house and open its card.
-- **Pin this plan** keeps a copy of the one on show, which all tabs share and a reload keeps. Its figures stand beside the others, its route is a faint outline, and each card gives its loss too. A home is better or worse off if it loses at least a minute less or more than under the pinned plan, and **Most helped** and **Most hurt** find the extremes. **Change** colors the doorsteps blue for better and orange for worse, until you **Unpin**.
-- **Swap** shows the pinned plan and pins the other, and the clock keeps its time. If the pin's own parade has since been changed or removed, it's saved under a new number.
+- **Pin this plan** keeps a copy of the one on show, with its step-off time, so you can compare two times too. All tabs share it, and a reload keeps it. Its figures stand beside the others, its route is a faint outline, and each card gives its loss too. A home is better or worse off if it loses at least a minute less or more than under the pinned plan, and **Most helped** and **Most hurt** find the extremes. **Change** colors the doorsteps blue for better and orange for worse, until you **Unpin**.
+- **Swap** shows the pinned plan and pins the other. Steps off goes to the pinned plan's time, and the clock keeps its own. If the pin's own parade has since been changed or removed, it's saved under a new number.
 - **With a keyboard,** Tab to the map. The arrows move a marker along the streets, Enter starts a route and sends it off, Escape gives it up, and Space visits each house nearby. + and − zoom, and under "Move the map" the arrows pan.
-- **Pause, hurry or scrub the clock.** Changing the lineup keeps the time, so you can compare two plans at one moment. Scroll or pinch to zoom in as far as the drummers.
+- **Pause, hurry or scrub the clock.** Changing the lineup or the step-off keeps the clock's time, as far as the new day reaches, so you can compare two plans at one moment. Scroll or pinch to zoom in as far as the drummers.
 
 It needs a browser with WebGPU.
 
@@ -20,6 +22,10 @@ It needs a browser with WebGPU.
     stet test     # takes about a quarter of an hour, since the pictures are drawn in software
     stet prove
     slow/offline.py   # uses the page in a real Chromium, after its server has gone
+
+## An open question
+
+Should a pinned plan follow Steps off? Every figure is meant to follow the new time, but the pinned plan may change only by Pin, Swap or Unpin. That rule wins, so the pin keeps the time that it was pinned with, and says what it is. Swap brings that time back, for all tabs. To compare two parades at a new time, pin one of them again at that time.
 
 ## The rules
 
@@ -79,8 +85,10 @@ These are only tested:
 - The evening in brief, the comparison and the Change colors are about the whole evening, whatever the clock says. While a plan is being worked out, its figures are "…", a card gives no losses, and under Change every home is gray. The map goes on showing the earlier day until then, and so do the counts of what has happened so far.
 - A card gives a loss of under two minutes in seconds, under either plan. The pinned plan's worst home can be pressed too.
 - Of homes that tie for worst, most helped or most hurt, the one that's first in the island's list is chosen.
-- The pin changes only by Pin, Swap or Unpin, and none of those alters or removes a saved parade. It keeps the gaps that a short parade has no room for, so a change to one of those counts as a change. A saved pin that doesn't fit the island is ignored.
-- The errands are the same every evening, so any change in the time lost comes from the parade.
+- The pin changes only by Pin, Swap or Unpin, and none of those alters or removes a saved parade. It keeps the gaps that a short parade has no room for, so a change to one of those counts as a change. A saved pin that doesn't fit the island is ignored, and one that was saved with no time steps off at 7:15.
+- The word about 8:20 goes by the rounded time, and by the pinned plan's as well as the one on show. It doesn't wait for the figures to be worked out.
+- A parade that steps off at 7:00 has its first barriers down just before the clock begins. A saved step-off that the control doesn't offer counts as 7:15.
+- The errands are the same every evening, so any change in the time lost comes from the parade and its step-off.
 
 ## The code
 
