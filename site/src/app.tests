@@ -7,7 +7,7 @@ import ./looking {
 import ./rules/census { Census, trips_by_choice }
 import ./rules/day { Day }
 import ./rules/household { Household }
-import ./rules/parade { Lineup, Parade }
+import ./rules/parade { Lineup, Parade, usual_step_off }
 import ./rules/streets { Junction }
 import ./scene/crowd { hex_of }
 import ./town/chart { Cell }
@@ -274,7 +274,12 @@ test "tapping a house tells its story, and shows its worst trip and who is makin
 }
 
 fn high_street_day(built: Town) -> Day {
-  march = Parade(built.streets, Outline.high_street.route(built), Outline.high_street.lineup())
+  march = Parade(
+    built.streets,
+    Outline.high_street.route(built),
+    Outline.high_street.lineup(),
+    usual_step_off,
+  )
   Day(built.streets, march, residents.errands(built))
 }
 
@@ -413,7 +418,8 @@ fn expect_true_advice(tab: BrowserTab, route: [Junction], band_count: Size, open
 
 fn lost_with(built: Town, route: [Junction], band_count: Size, open: [Int]) -> Int {
   lineup = Lineup { gaps: List.filled_by(band_count - 1, band => open.has(band)) }
-  Day(built.streets, Parade(built.streets, route, lineup), residents.errands(built)).lost()
+  Day(built.streets, Parade(built.streets, route, lineup, usual_step_off), residents.errands(built))
+    .lost()
 }
 
 test "every figure of the first advice is true, on both sides of the gap that's open" {

@@ -6,7 +6,7 @@ import ./looking {
 }
 import ./rules/census { losses_by_home }
 import ./rules/day { Day }
-import ./rules/parade { Parade }
+import ./rules/parade { Parade, usual_step_off }
 import ./rules/units { Time, end_of_time, minute }
 import ./scene/doorsteps { doorstep_color }
 import ./town/residents
@@ -17,7 +17,7 @@ import ./town/town { Town }
 with test_tabs
 
 pub fn losses_under(built: Town, outline: Outline, time: Time) -> List<Int> {
-  march = Parade(built.streets, outline.route(built), outline.lineup())
+  march = Parade(built.streets, outline.route(built), outline.lineup(), usual_step_off)
   losses_by_home(Day(built.streets, march, residents.errands(built)), time, built.homes.size)
 }
 

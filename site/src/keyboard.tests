@@ -5,7 +5,7 @@ import test_tabs { css, open_tab, role, wait }
 import ./looking { color_of, develop, is_near, open_map, stop_at }
 import ./rules/census { trips_by_choice }
 import ./rules/day { Day }
-import ./rules/parade { Parade }
+import ./rules/parade { Parade, usual_step_off }
 import ./rules/units { minute }
 import ./town/chart { Cell }
 import ./town/residents
@@ -51,7 +51,7 @@ test "a random route that's typed is the one that's marched" {
     tab.press("enter")
     stop_at(tab, 110)
     route = corners.map(cell => built.junction_at(cell))
-    march = Parade(built.streets, route, Outline.high_street.lineup())
+    march = Parade(built.streets, route, Outline.high_street.lineup(), usual_step_off)
     trips = trips_by_choice(Day(built.streets, march, residents.errands(built)), 110 * minute)
     expect tab.texts(css(".choices dd")) == trips.map(count => count.with_commas())
   }

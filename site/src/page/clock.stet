@@ -1,5 +1,5 @@
 // The day's clock.
-import ../rules/parade { steps_off }
+import ../rules/parade { usual_step_off }
 import ../rules/units { Time, minute }
 
 const first_hour = 7
@@ -26,7 +26,7 @@ pub fn advance(real_milliseconds: F64, day_ends: Time, is_hurried: Bool) {
 
 pub fn go_to(time: Time) { @now = time }
 
-pub fn start_again() { play_from(steps_off) }
+pub fn start_again() { play_from(usual_step_off) }
 
 pub fn play_from(time: Time) {
   @now = time

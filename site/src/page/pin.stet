@@ -2,7 +2,7 @@
 import json { Json }
 import storage
 import ../rules/design { Design }
-import ../rules/parade { Parade }
+import ../rules/parade { Parade, usual_step_off }
 import ../rules/streets { Junction }
 import ./plan { Origin }
 
@@ -20,7 +20,10 @@ live pinned: Pin? = if @saved.value is some(it) and it.design.fits(plan.island.s
 
 pub live is_set = @pinned is not none
 pub live route: List<Junction> = @pinned?.design.route else []
-pub live march = @pinned.map(it => Parade(plan.island.streets, it.design.route, it.design.lineup()))
+
+pub live march = @pinned.map(
+  it => Parade(plan.island.streets, it.design.route, it.design.lineup(), usual_step_off)
+)
 
 fn on_show() -> Pin { Pin { design: plan.current, origin: plan.origin } }
 

@@ -3,7 +3,7 @@ import json { Json }
 import storage
 import ../rules/design { Design }
 import ../rules/notebook { Entry, Notebook }
-import ../rules/parade { BandCount, Parade }
+import ../rules/parade { BandCount, Parade, usual_step_off }
 import ../rules/streets { Junction }
 import ../town/tour { Outline }
 import ../town/town { Town }
@@ -25,7 +25,7 @@ pub var current = design_of(@origin)
 
 pub live route = @current.route
 pub live lineup = @current.lineup()
-pub live march = Parade(@island.streets, @route, @lineup)
+pub live march = Parade(@island.streets, @route, @lineup, usual_step_off)
 
 // Whether the parade on show is among the person's own. Another tab may have removed it.
 pub live is_listed = @origin is :own(page) and @saved.value.get(page) is not none

@@ -1,29 +1,57 @@
 // These run the whole island at its real size.
 import ../rules/household { usual_trip }
-import ../rules/parade { Lineup }
+import ../rules/parade { Lineup, usual_step_off }
 import ../rules/sketch { Sketch }
 import ../rules/units { minute }
 import ../town/chart { Cell }
+import ../town/tour { Outline }
 
 // The longest route that can be drawn, wound up so that it shuts people in.
-pub fn spiral(island: Town, lineup: Lineup) -> Parade {
+pub fn spiral(island: Town, lineup: Lineup, steps_off: Time = usual_step_off) -> Parade {
   var route = Sketch()
   for (column, row) in [(2, 3), (12, 3), (12, 11), (4, 11), (4, 5), (9, 5), (9, 9), (5, 9)] {
     route.reach_for(island.streets, island.junction_at(Cell { column, row }))
   }
 
   expect route.is_full()
-  Parade(island.streets, route.junctions, lineup)
+  Parade(island.streets, route.junctions, lineup, steps_off)
 }
 
-test "everyone gets home from the longest parades, with no gaps or with every gap" {
+test "everyone gets home from the longest parades, early or late, with no gaps or with every gap" {
   set_time_limit(4m)
   var planner = Planner()
-  forecast = planner.plan(spiral(planner.town, Lineup { gaps: List.filled(17, each(false, true)) }))
+  lineup = Lineup { gaps: List.filled(17, each(false, true)) }
+  forecast = planner.plan(spiral(planner.town, lineup, each(0, 15, 60) * minute))
   at_the_end = planner.report(forecast.ends)
   expect at_the_end.census == Census { home_again: 40_000 }
   expect at_the_end.losses.sum() == forecast.evening.lost > 0
   expect forecast.tracks.starts.size == 40_001 and forecast.ends < 240 * minute
+}
+
+// This changes with any trip's way, waits, arrival, loss or name.
+fn digest_of(today: Day) -> Int {
+  var digest = 0
+  for leg in today.outings.flat_map(outing => [outing.there, outing.back]) {
+    way = leg.trip.crossings.flat_map(at => [Int(at.junction), Int(at.reached), Int(at.entered)])
+    for number in way + [Int(leg.trip.arrives), Int(leg.lost), Int(leg.choice)] {
+      digest = (digest * 1009 + number) % 1_000_000_007
+    }
+  }
+
+  digest
+}
+
+// The digests were taken from the last version in which every parade stepped off at 7:15.
+test "at 7:15, every trip around a ready-made parade is as it always was" {
+  set_time_limit(4m)
+  planner = Planner()
+  digests = Outline.all.map(outline => {
+    route = outline.route(planner.town)
+    march = Parade(planner.town.streets, route, outline.lineup(), usual_step_off)
+    digest_of(Day(planner.town.streets, march, planner.errands))
+  })
+
+  expect digests == [848_349_374, 83_741_821, 41_596_838]
 }
 
 test "the time that a trip loses is what a search with nothing closed would save" {
@@ -66,7 +94,7 @@ test "any scribble on the island can be planned, and gets its walkers home" (
     route.reach_for(island.streets, target)
   }
 
-  march = Parade(island.streets, route.junctions, lineup)
+  march = Parade(island.streets, route.junctions, lineup, usual_step_off)
   var planner = Planner { errands: residents.errands(island, 500), town: island }
   forecast = planner.plan(march)
   expect planner.report(forecast.ends).census == Census { home_again: 500 }

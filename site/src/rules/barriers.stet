@@ -2,8 +2,9 @@
 import ./streets { Junction }
 import ./units { Time }
 
-// The barriers are down at `from`, and up again at `until`.
-pub data Closure { from: Time, until: Time }
+// The barriers are down at `from`, and up again at `until`. They fall ahead of the parade, so for
+// one that steps off as the day begins, `from` is negative.
+pub data Closure { from: Int, until: Time }
 
 // Each junction has a list of closures, which may overlap and come in any order.
 pub data Barriers { closures: List<List<Closure>> }

@@ -1,4 +1,4 @@
-import ./parade { Lineup }
+import ./parade { Lineup, usual_step_off }
 import ./samples { door_between, errand_across, grid, march_south }
 import ./streets { Street }
 import ./units { minute, second }
@@ -25,7 +25,7 @@ test "a walker who meets the tail waits for it" {
 }
 
 test "a walker goes behind where the tail has already passed" {
-  leg = leg_there(Parade(grid(), [1, 0, 3, 6, 7, 4], Lineup(3)), 1560)
+  leg = leg_there(Parade(grid(), [1, 0, 3, 6, 7, 4], Lineup(3), usual_step_off), 1560)
   expect (leg.choice, leg.lost) == (:go_behind, 4 * minute)
 }
 
@@ -35,13 +35,13 @@ test "a walker makes for a gap" {
 }
 
 test "going around the finish is racing ahead, and around the start is going behind" {
-  expect leg_there(Parade(grid(), [1, 4], Lineup(10)), 1200).choice == :race_ahead
-  expect leg_there(Parade(grid(), [4, 7], Lineup(10)), 1200).choice == :go_behind
+  expect leg_there(Parade(grid(), [1, 4], Lineup(10), usual_step_off), 1200).choice == :race_ahead
+  expect leg_there(Parade(grid(), [4, 7], Lineup(10), usual_step_off), 1200).choice == :go_behind
 }
 
 test "a walker who only moves one street over has neither raced ahead nor gone behind" {
   // Both doors are just west of the route, and far from its ends. The usual way is 17, 24, 31.
-  march = Parade(grid(7), [3, 10, 17, 24, 31, 38, 45], Lineup(10))
+  march = Parade(grid(7), [3, 10, 17, 24, 31, 38, 45], Lineup(10), usual_step_off)
   (from, to) = (door_between(16, 17, from_left: 70), door_between(30, 31, from_left: 70))
   journey = Journey { from, to, departs: 26 * minute, pace: 600 }
   leg = plan_leg(grid(7), march, march.announce(49), journey)
@@ -67,6 +67,6 @@ test "with no parade, not even the longest walk that there's time for loses anyt
   highway =
     Streets(5, List.filled_by(4, from => Street { from, to: from + 1, meters: lengths[from] }))
   journey = Journey { from: door_between(0, 1), to: door_between(3, 4), departs: 0, pace: 600 }
-  march = Parade(highway, [], Lineup(1))
+  march = Parade(highway, [], Lineup(1), usual_step_off)
   expect plan_leg(highway, march, march.announce(5), journey).lost == 0
 }

@@ -1,5 +1,5 @@
 // The confetti on the ground. Nobody ever sweeps it up.
-import ./parade { Parade, march_pace, steps_off, time_at }
+import ./parade { Parade, march_pace }
 import ./streets { Junction, crossing_meters }
 import ./units { Time, out_of_reach }
 
@@ -18,7 +18,7 @@ spec fn has_marched(march: Parade, street: (Junction, Junction), meters: Int, no
     (from, to) = (march.stops[k - 1], march.stops[k])
     street == (from.junction, to.junction)
       and meters <= to.begins - from.begins
-      and now >= time_at(from.begins + crossing_meters / 2 + meters)
+      and now >= march.time_at(from.begins + crossing_meters / 2 + meters)
   }
 }
 
@@ -29,7 +29,7 @@ pub fn Litter.strew(edit self, march: Parade, now: Time) {
   // Once the front is past the middle of a junction, the whole street before it is strewn.
   claim every k in 1..march.stops.size {
     (from, to) = (march.stops[k - 1], march.stops[k])
-    if now >= time_at(to.begins + crossing_meters / 2) {
+    if now >= march.time_at(to.begins + crossing_meters / 2) {
       @reach((from.junction, to.junction)) >= to.begins - from.begins
     }
   }
@@ -39,7 +39,7 @@ pub fn Litter.strew(edit self, march: Parade, now: Time) {
     @reach(street) == (old self).reach(street) or has_marched(march, street, @reach(street), now)
   }
 
-  marched = (now - steps_off) / march_pace - crossing_meters / 2
+  marched = (now - march.steps_off) / march_pace - crossing_meters / 2
   for k in 1..march.stops.size {
     (from, to) = (march.stops[k - 1], march.stops[k])
     street = (from.junction, to.junction)

@@ -3,7 +3,7 @@ import ./barriers { Barriers, Closure, are_lifted }
 import ./streets { Junction, Streets, crossing_meters }
 import ./units { Meters, Time, minute, slowest_pace }
 
-pub const steps_off = 15 * minute
+pub const usual_step_off = 15 * minute
 
 // The milliseconds that it takes over a meter. Anyone on foot can overtake it.
 pub const march_pace = 1400
@@ -60,12 +60,17 @@ spec fn Stop.follows(self, previous: Stop, network: Streets) -> Bool {
 }
 
 // Other modules can't write the stops, so every parade's come from `Parade.new`.
-pub type Parade { pub readonly stops: List<Stop>, pub readonly lineup: Lineup }
+pub type Parade {
+  pub readonly stops: List<Stop>,
+  pub readonly lineup: Lineup,
+  pub readonly steps_off: Time,
+}
 
-pub fn Parade.new(network: Streets, route: [Junction], lineup: Lineup) -> Parade {
+pub fn Parade.new(network: Streets, route: [Junction], lineup: Lineup, steps_off: Time) -> Parade {
   require network.has_route(route)
   claim never panics except [route_is_too_long]
   claim result.lineup == lineup and result.stops.map(stop => stop.junction) == route
+  claim result.steps_off == steps_off
   claim if result.stops.first() is some(start) { start.begins == 0 }
   claim every k in 1..result.stops.size { result.stops[k].follows(result.stops[k - 1], network) }
 
@@ -79,7 +84,7 @@ pub fn Parade.new(network: Streets, route: [Junction], lineup: Lineup) -> Parade
     stops.push(Stop { junction, begins })
   }
 
-  Parade { stops, lineup }
+  Parade { stops, lineup, steps_off }
 }
 
 fn route_is_too_long() -> never { panic("the route's end is out of reach") }
@@ -87,7 +92,7 @@ fn route_is_too_long() -> never { panic("the route's end is out of reach") }
 pub fn Parade.with_lineup(self, lineup: Lineup) -> Parade { Parade { ..self, lineup } }
 
 // When the front of the parade has marched this far.
-pub fn time_at(meters: Int) -> Int { steps_off + meters * march_pace }
+pub fn Parade.time_at(self, meters: Int) -> Int { @steps_off + meters * march_pace }
 
 pub fn Parade.route_meters(self) -> Int {
   @stops.last().map(stop => stop.begins + crossing_meters) else 0
@@ -101,7 +106,7 @@ pub fn Parade.uses_street(self, a: Junction, b: Junction) -> Bool {
 }
 
 // When the last band leaves the last junction.
-pub fn Parade.ends(self) -> Time { time_at(@route_meters() + @lineup.meters()) }
+pub fn Parade.ends(self) -> Time { @time_at(@route_meters() + @lineup.meters()) }
 
 // The last band is in the last junction until the parade ends, and then no band is in it again.
 pub proof fn ends_as_the_last_band_leaves(march: Parade) {
@@ -116,7 +121,7 @@ pub proof fn ends_as_the_last_band_leaves(march: Parade) {
 // Whether any part of a band is inside a junction. Places along the route are multiplied by the
 // marching pace, so that they're whole numbers at every millisecond.
 pub spec fn Parade.occupies(self, band: Size, stop: Stop, time: Int) -> Bool {
-  front = time - steps_off - @lineup.offset(band) * march_pace
+  front = time - @steps_off - @lineup.offset(band) * march_pace
   back = front - band_meters * march_pace
   front >= stop.begins * march_pace and back < (stop.begins + crossing_meters) * march_pace
 }
@@ -173,7 +178,7 @@ fn Parade.closure_for(self, band: Size, stop: Stop) -> Closure {
     (result.from <= time < result.until) != @misses(band, stop, time)
   }
 
-  arrives = time_at(stop.begins + @lineup.offset(band))
+  arrives = @time_at(stop.begins + @lineup.offset(band))
   passing_time = (crossing_meters + band_meters) * march_pace
   Closure { from: arrives - clearing_time, until: arrives + passing_time }
 }

@@ -2,7 +2,9 @@ import ./samples { grid }
 import ./streets { Street }
 import ./units { second }
 
-fn down_the_middle(lineup: Lineup) -> Barriers { Parade(grid(), [1, 4, 7], lineup).announce(9) }
+fn down_the_middle(lineup: Lineup) -> Barriers {
+  Parade(grid(), [1, 4, 7], lineup, usual_step_off).announce(9)
+}
 
 test "a junction closes in time to clear, and opens as the last band leaves" {
   barriers = down_the_middle(Lineup(2))
@@ -15,7 +17,7 @@ test "a junction closes in time to clear, and opens as the last band leaves" {
 
 test "each stop is a crossing and a street beyond the last, whichever way the street was given" {
   uneven = Streets(3, [Street { from: 0, to: 1, meters: 50 }, Street { from: 0, to: 2, meters: 7 }])
-  expect Parade(uneven, [2, 0, 1], Lineup(1)).stops
+  expect Parade(uneven, [2, 0, 1], Lineup(1), usual_step_off).stops
       .map(stop => (Int(stop.junction), Int(stop.begins)))
     == [(2, 0), (0, 31), (1, 105)]
 }
@@ -47,6 +49,22 @@ test "changing the length keeps the gaps that still have a band behind them" {
 }
 
 test "the parade ends when its last junction opens for good" {
-  parade = Parade(grid(), [1, 4, 7], Lineup(3).with_gap_toggled(1))
+  parade = Parade(grid(), [1, 4, 7], Lineup(3).with_gap_toggled(1), usual_step_off)
   expect parade.announce(9).closures[7].map(closure => closure.until).max() == parade.ends()
+}
+
+test "each crossing closes and reopens as much earlier or later as the parade steps off" (
+  lineup: Lineup,
+) {
+  change = (each(0..=12) * 5 - 15) * minute
+  moved = Parade(grid(), [1, 4, 7], lineup, 15 * minute + change).announce(9)
+  expect moved.closures == down_the_middle(lineup).closures.map(closures => {
+    closures.map(it => Closure { from: it.from + change, until: it.until + change })
+  })
+}
+
+test "a parade that steps off as the day begins has its first junction closed already" {
+  barriers = Parade(grid(), [1, 4, 7], Lineup(1), 0).announce(9)
+  expect barriers.closures[1] == [Closure { from: -21_600, until: 117_600 }]
+  expect barriers.next_open(1, 0) == 117_600
 }

@@ -6,7 +6,7 @@
 //     |   |   |
 //     6 - 7 - 8
 import ./day { Errand }
-import ./parade { Lineup, Parade }
+import ./parade { Lineup, Parade, usual_step_off }
 import ./streets { Door, Junction, Link, Street, Streets }
 import ./trip { Journey }
 import ./units { Time, minute }
@@ -30,7 +30,7 @@ pub fn door_between(left: Junction, right: Junction, from_left: Int = 38) -> Doo
 }
 
 // A parade down the middle street, through junctions 1, 4 and 7.
-pub fn march_south(lineup: Lineup) -> Parade { Parade(grid(), [1, 4, 7], lineup) }
+pub fn march_south(lineup: Lineup) -> Parade { Parade(grid(), [1, 4, 7], lineup, usual_step_off) }
 
 // An errand across junction 4. Each way usually takes a minute, and reaches it after 22.8 seconds.
 pub fn errand_across(departs: Time, stay: Time = 60 * minute, home: Size = 0) -> Errand {

@@ -1,6 +1,6 @@
 // Where a parade's route runs on the map.
 import shading { Vec2 }
-import ../rules/parade { Parade, march_pace, steps_off }
+import ../rules/parade { Parade, march_pace }
 import ../rules/units { Time }
 import ../town/terrace { junction_radius }
 import ../town/town { Town }
@@ -22,7 +22,7 @@ pub fn Course.new(town: Town, march: Parade) -> Course {
   }
 }
 
-pub fn marched_by(now: Time) -> F32 { F32(now - steps_off) / F32(march_pace) }
+pub fn marched_by(march: Parade, now: Time) -> F32 { F32(now - march.steps_off) / F32(march_pace) }
 
 pub fn Course.meters(self) -> F32 { @bends[@bends.size - 1].meters + junction_radius }
 

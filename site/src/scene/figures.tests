@@ -2,7 +2,7 @@
 import ../rules/barriers { Barriers }
 import ../rules/census { stage_of }
 import ../rules/day { Day, Leg }
-import ../rules/parade { Lineup, Parade, band_meters }
+import ../rules/parade { Lineup, Parade, band_meters, usual_step_off }
 import ../rules/sketch { Sketch }
 import ../rules/units { Time, minute, second }
 import ../town/chart { Cell }
@@ -18,7 +18,7 @@ data Sample { town: Town, march: Parade, today: Day, planned: Tracks, all_places
 
 fn Sample.new(outline: Outline, walker_count: Size) -> Sample {
   island = Town()
-  march = Parade(island.streets, outline.route(island), outline.lineup())
+  march = Parade(island.streets, outline.route(island), outline.lineup(), usual_step_off)
   Sample.around(island, march, walker_count)
 }
 
@@ -36,7 +36,7 @@ fn Sample.figure(self, walker: Int, now: Time) -> Figure {
 fn Sample.occupied(self, now: Time) -> List<Vec2> {
   fronts = List.filled_by(
     @march.lineup.band_count(),
-    band => marched_by(now) - F32(@march.lineup.offset(band)),
+    band => marched_by(@march, now) - F32(@march.lineup.offset(band)),
   )
   @march.stops
     .filter(stop => fronts.any(front => 0 <= front - F32(stop.begins) < F32(band_meters + 24)))
@@ -59,7 +59,7 @@ test "nobody is drawn in a junction that the parade occupies" {
 
 // The discs that the bands' ribbons are drawn with.
 fn Sample.ribbons(self, now: Time) -> List<Mark> {
-  Bands(Course(@town, @march), @march.lineup, marched_by(now)).ribbons
+  Bands(Course(@town, @march), @march.lineup, marched_by(@march, now)).ribbons
 }
 
 fn is_inside(at: Vec2, ribbons: [Mark]) -> Bool {
@@ -124,7 +124,15 @@ test "nor inside one that turns at every junction, and has every gap open" {
     route.reach_for(island.streets, island.junction_at(Cell { column: 11 + step, row: 9 - step }))
   }
 
-  march = Parade(island.streets, route.junctions, Lineup { gaps: List.filled(17, true) })
+  march =
+    Parade(island.streets, route.junctions, Lineup { gaps: List.filled(17, true) }, usual_step_off)
+  Sample.around(island, march, 40_000).expect_everyone_to_keep_clear()
+}
+
+test "nor inside one that steps off as early or as late as it can" {
+  set_time_limit(8m)
+  (island, outline) = (Town(), Outline.high_street)
+  march = Parade(island.streets, outline.route(island), outline.lineup(), each(0, 60) * minute)
   Sample.around(island, march, 40_000).expect_everyone_to_keep_clear()
 }
 
@@ -143,7 +151,7 @@ test "a walker whose door faces a closed junction waits outside it" {
     53, 52, 51,
   ]
   lineup = Lineup { gaps: List.filled_by(17, band => band is 0 | 9 | 11 | 12 | 16) }
-  sample = Sample.around(island, Parade(island.streets, route, lineup), 19_986)
+  sample = Sample.around(island, Parade(island.streets, route, lineup, usual_step_off), 19_986)
   figure = sample.figure(19_985, 3_970_000)
   expect not figure.is_moving
     and junction_radius <= (figure.at - island.junctions[157]).length() < 13

@@ -81,11 +81,11 @@ pub fn Scene.draw(edit self, canvas: HTMLCanvasElement, lens: Lens, sight: Sight
 
 fn Festival.move_to(edit self, now: Time) {
   @crowd.move_to(now)
-  @marching = Bands(@route, @march.lineup, marched_by(now))
+  @marching = Bands(@route, @march.lineup, marched_by(@march, now))
 }
 
 fn Festival.draw(self, edit pass: RenderPass, lens: Lens, sight: Sight) {
-  marched = marched_by(sight.now)
+  marched = marched_by(@march, sight.now)
   @draw_litter(edit pass, lens, sight)
   marks.draw(edit pass, signs.route_ahead(@route, marched), lens)
   ends.draw(edit pass, @route.bends.map(bend => bend.at), lens)

@@ -1,4 +1,4 @@
-import ../rules/parade { Lineup }
+import ../rules/parade { Lineup, usual_step_off }
 import ../rules/samples { errand_across, grid, march_south }
 import ../rules/units { minute }
 
@@ -19,7 +19,7 @@ test "a track reads back as the places, times and choices of its walker's day" {
 }
 
 test "a walk is beside the parade on its streets alone, whichever way it goes" {
-  march = Parade(grid(), [3, 4, 7], Lineup(1))
+  march = Parade(grid(), [3, 4, 7], Lineup(1), usual_step_off)
   track = track_of(0, Tracks(Day(grid(), march, [errand_across(0)]), march, 9))
   expect track.map(it => it.is_beside_parade) == [false, true, false, false, true]
 }
