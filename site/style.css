@@ -93,13 +93,14 @@ aside dd { font-weight: 600; }
 .fortunes { margin-top: 0.75rem; }
 
 /* The lineup */
-.lineup { min-width: 0; }
-.length { display: flex; flex-wrap: wrap; align-items: center; gap: 0.25rem 0.75rem; }
-.length label { display: flex; align-items: center; gap: 0.75rem; }
+.lineup { display: grid; grid-template: "length step-off" "hint ." "bands bands" / minmax(0, 32rem) minmax(20rem, 1fr); column-gap: 0.75rem; min-width: 0; }
+.length, .step-off { display: flex; flex-wrap: wrap; align-items: center; gap: 0.25rem 0.75rem; }
+:is(.length, .step-off) label { display: flex; align-items: center; gap: 0.75rem; }
 .length input { width: 9rem; }
 .length .size { min-width: 8.5rem; }
-.length .hint { margin-left: auto; color: var(--quiet); }
-.bands { display: flex; align-items: center; gap: 2px; padding: 0.4rem 2px 2px; overflow-x: auto; }
+.step-off input { width: 12rem; }
+.lineup .hint { grid-area: hint; margin: 0; color: var(--quiet); }
+.bands { grid-area: bands; display: flex; align-items: center; gap: 2px; padding: 0.4rem 2px 2px; overflow-x: auto; }
 .bands .front { margin-right: 0.4rem; font-size: 0.75rem; color: var(--quiet); white-space: nowrap; }
 .bands .swatch {
   flex: 1 0 0.7rem; max-width: 5rem; height: 1.1rem; margin: 0; border-radius: 0.55rem;
@@ -117,6 +118,10 @@ aside dd { font-weight: 600; }
 .transport { display: flex; align-items: center; gap: 0.75rem; }
 .transport [role=timer] { font-size: 1.1rem; font-weight: 600; white-space: nowrap; }
 .transport input { flex: 1; min-width: 0; width: 0; }
+
+@media (max-width: 1023px) {
+  .lineup { grid-template: "length" "step-off" "hint" "bands" / minmax(0, 1fr); row-gap: 0.25rem; }
+}
 
 @media (max-width: 800px), (max-height: 520px) {
   main { height: auto; grid-template: "header" auto "map" min(85dvh, 108vw) "story" auto "footer" auto "aside" auto / minmax(0, 1fr); }

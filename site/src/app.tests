@@ -10,6 +10,7 @@ import ./rules/household { Household }
 import ./rules/parade { Lineup, Parade, usual_step_off }
 import ./rules/streets { Junction }
 import ./scene/crowd { hex_of }
+import ./stepping_off { step_off_at }
 import ./town/chart { Cell }
 import ./town/residents
 import ./town/tour { Outline }
@@ -73,6 +74,29 @@ test "the bands are where the clock says, with a gap among them and dashes ahead
 
   ahead = colors_around(tab, corner(14, 4).mix(corner(15, 4), 0.5), 3)
   expect 2 < ahead.count(it => is_near(it, 0xff6b81, slack: 45)) < 15
+}
+
+// Stepping off at 8:00, the parade is at 8:23 where it usually is at 7:38.
+test "a later parade has no bands or barriers on the map at first, and then marches as usual" {
+  set_time_limit(8m)
+  tab = open_map()
+  stop_at(tab, 40)
+  step_off_at(tab, 60)
+  develop(tab)
+  built = Town()
+  route = Outline.high_street.route(built).map(junction => built.junctions[junction])
+  for k in 1..route.size {
+    expect colors_around(tab, route[k - 1].mix(route[k], 0.5), 2).any(it => it.r < 100)
+  }
+
+  expect not has_barrier(tab, corner(7, 7), toward: corner(7, 8))
+
+  stop_at(tab, 83)
+  develop(tab)
+  band = corner(10, 7).mix(corner(10, 6), 0.5)
+  expect colors_around(tab, band, 2).all(it => it.r > 150)
+  expect colors_around(tab, band, 2).count(is_uniform) > 8
+  expect has_barrier(tab, corner(7, 7), toward: corner(7, 8))
 }
 
 // How far a label's middle is to the east of a place, in pixels. It has to be level with it.

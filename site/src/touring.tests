@@ -27,6 +27,16 @@ test "the tour goes on by itself, but a parade that someone chose is left as it 
   expect tab.texts(css(".headline strong")) == ["415 hours"]
 }
 
+test "the tour starts its next parade at the step-off that was saved" {
+  set_time_limit(15m)
+  tab = open_tab("/")
+  tab.type("Steps off", "60")
+  tab.reload()
+  run_to_the_end(tab)
+  wait(6200ms)
+  expect on_show(tab) == ["Grand circle"] and tab.texts(role(:timer)) == ["8:00 pm"]
+}
+
 // Nothing can hurry the first day along without using the page, so each way has its own test.
 fn expect_no_tour(tab: BrowserTab) {
   run_to_the_end(tab)

@@ -1,6 +1,6 @@
 // The day's clock.
-import ../rules/parade { usual_step_off }
 import ../rules/units { Time, minute }
+import ./step_off
 
 const first_hour = 7
 const hurried_factor = 200
@@ -13,7 +13,7 @@ pub table Speed | factor: Int {
 }
 
 // The page opens with the parade well under way.
-pub var now: Time = 38 * minute
+pub var now: Time = step_off.time + 23 * minute
 pub var speed = Speed.march
 pub var is_running = true
 
@@ -26,7 +26,7 @@ pub fn advance(real_milliseconds: F64, day_ends: Time, is_hurried: Bool) {
 
 pub fn go_to(time: Time) { @now = time }
 
-pub fn start_again() { play_from(usual_step_off) }
+pub fn start_again() { play_from(step_off.time) }
 
 pub fn play_from(time: Time) {
   @now = time

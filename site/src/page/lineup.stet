@@ -1,8 +1,11 @@
-// The controls for the parade's length and its gaps.
+// The controls for the parade's length, its step-off and its gaps.
 import ../rules/parade { most_bands }
+import ../rules/units { minute }
 import ../scene/bands { uniform_of }
 import ./advice
+import ./clock { time_of_day }
 import ./plan
+import ./step_off
 import ./swatch { Swatch }
 import ./tallies { hours_in }
 
@@ -22,10 +25,9 @@ pub view LineupEditor() {
       <span class="size">
         "{plan.lineup.band_count().with_noun("band", "bands")}, {plan.lineup.meters().with_commas()} m"
       </span>
-      <span class="hint">
-        "Press between two bands to open a gap. Each shows the change in hours lost."
-      </span>
     </div>
+    <StepsOff/>
+    <p class="hint">"Press between two bands to open a gap. Each shows the change in hours lost."</p>
     <div class="bands">
       <span class="front">"◀ Front"</span>
       <Swatch color={uniform_of(0)}/>
@@ -35,6 +37,24 @@ pub view LineupEditor() {
       }
     </div>
   </section>
+}
+
+view StepsOff() {
+  <div class="step-off">
+    <label>
+      "Steps off"
+      <input
+        type="range"
+        aria-valuetext="{time_of_day(step_off.time)} pm"
+        min="0"
+        max={step_off.latest / minute}
+        step={step_off.spacing / minute}
+        value={step_off.time / minute}
+        on.input={step_off.set(value * minute)}
+      />
+    </label>
+    <span class="time">{time_of_day(step_off.time)}</span>
+  </div>
 }
 
 view Gap(band: Size, is_open: Bool) {

@@ -3,11 +3,12 @@ import json { Json }
 import storage
 import ../rules/design { Design }
 import ../rules/notebook { Entry, Notebook }
-import ../rules/parade { BandCount, Parade, usual_step_off }
+import ../rules/parade { BandCount, Parade }
 import ../rules/streets { Junction }
 import ../town/tour { Outline }
 import ../town/town { Town }
 import ./clock
+import ./step_off
 
 // A ready-made parade becomes the person's own once they change it.
 pub type Origin = ready_made(Outline) | own(page: Size)
@@ -25,7 +26,7 @@ pub var current = design_of(@origin)
 
 pub live route = @current.route
 pub live lineup = @current.lineup()
-pub live march = Parade(@island.streets, @route, @lineup, usual_step_off)
+pub live march = Parade(@island.streets, @route, @lineup, step_off.time)
 
 // Whether the parade on show is among the person's own. Another tab may have removed it.
 pub live is_listed = @origin is :own(page) and @saved.value.get(page) is not none

@@ -1,0 +1,193 @@
+// Choosing when the parade steps off.
+import test_tabs { BrowserTab, css, open_blank_tab, open_tab, role, wait }
+import ./brief { high_street, shown_figures, unknown }
+import ./keeping { draw_a_street }
+import ./looking { go_to_the_end, stop_at }
+import ./removing { listed, on_show }
+
+with test_tabs
+
+// Sets the control to this many minutes after seven, and waits for the figures to catch up.
+pub fn step_off_at(tab: BrowserTab, minutes: Int) {
+  tab.type("Steps off", "{minutes}")
+  wait(150ms)
+}
+
+pub fn step_off_in(tab: BrowserTab) -> Text { tab.texts(css(".step-off .time"))[0] }
+
+fn clock_in(tab: BrowserTab) -> Text { tab.texts(role(:timer))[0] }
+
+pub const high_street_at_7_45: List<Text> = ["285", "1,002", "59", "8:45"]
+
+test "half an hour later High Street costs less, and is still ready-made" {
+  set_time_limit(8m)
+  tab = open_tab("/")
+  wait(150ms)
+  expect clock_in(tab) == "7:38 pm" and step_off_in(tab) == "7:15"
+  expect shown_figures(tab) == high_street
+
+  tab.type("Steps off", "45")
+  expect step_off_in(tab) == "7:45" and shown_figures(tab) == unknown
+  expect tab.attribute("Steps off", "aria-valuetext") == "7:45 pm"
+  wait(150ms)
+  expect shown_figures(tab) == high_street_at_7_45
+  expect on_show(tab) == ["High Street"] and listed(tab) == []
+  expect tab.stored(:local, "parades") is none
+  expect clock_in(tab) == "7:38 pm" and tab.is_visible("Pause")
+
+  tab.click("Worst home, 59 minutes")
+  wait(150ms)
+  expect tab.has_text(css(".story"), "they lose 59 minutes")
+  step_off_at(tab, 15)
+  expect shown_figures(tab) == high_street
+}
+
+test "the keys go from 7:00 to 8:00 and no further, and the gaps' figures follow" {
+  set_time_limit(8m)
+  tab = open_tab("/")
+  tab.click("Pause")
+  wait(2s)
+  expect tab.name_of(css(".gap.best")) == "Gap behind band 8"
+  for due in ["7:10", "7:05", "7:00", "7:00"] {
+    tab.press_in("Steps off", "left")
+    expect step_off_in(tab) == due and tab.count(css(".gap.best")) == 0
+  }
+
+  wait(150ms)
+  expect shown_figures(tab) == ["314", "1,146", "69", "8:00"]
+
+  for _ in 0..13 { tab.press_in("Steps off", "right") }
+  wait(2s)
+  expect step_off_in(tab) == "8:00" and shown_figures(tab) == ["177", "581", "56", "9:00"]
+  expect tab.name_of(css(".gap.best")) == "Gap behind band 7"
+  expect tab.texts(css(".gap.best")) == ["−39"]
+  tab.click(css(".gap.best"))
+  wait(150ms)
+  expect shown_figures(tab) == ["138", "276", "38", "9:02"]
+}
+
+test "a paused clock keeps its time, and watching again starts it at step-off" {
+  set_time_limit(8m)
+  tab = open_tab("/")
+  stop_at(tab, 40)
+  step_off_at(tab, 60)
+  expect clock_in(tab) == "7:40 pm" and tab.is_visible("Play")
+  expect tab.texts(css(".census div:nth-child(3) :is(dt, dd)")) == ["At a barrier", "0"]
+  expect tab.texts(css(".headline")) == ["0 hours so far, of 177 in all"]
+
+  go_to_the_end(tab)
+  tab.click("Watch again")
+  expect clock_in(tab) == "8:00 pm" and tab.is_visible("Pause")
+}
+
+test "the clock goes no further than the new day does" {
+  set_time_limit(8m)
+  tab = open_tab("/")
+  tab.click("Grand circle")
+  tab.type("Length", "18")
+  for band in 1..=17 { tab.click("Gap behind band {band}") }
+  tab.click("Pause")
+  go_to_the_end(tab)
+  expect clock_in(tab) == "9:14 pm"
+  step_off_at(tab, 60)
+  go_to_the_end(tab)
+  expect clock_in(tab) > "9:14 pm"
+
+  step_off_at(tab, 15)
+  expect clock_in(tab) == "9:14 pm" and tab.is_visible("Watch again")
+
+  // This is the same moment. Only a day's end is rounded up.
+  step_off_at(tab, 60)
+  expect clock_in(tab) == "9:13 pm" and tab.is_visible("Play")
+}
+
+test "the time outlasts a choice, a change and a reload, and changing it alters no parade" {
+  set_time_limit(8m)
+  tab = open_tab("/")
+  step_off_at(tab, 45)
+  tab.click("Grand circle")
+  expect clock_in(tab) == "7:45 pm" and tab.is_visible("Pause")
+  wait(150ms)
+  expect shown_figures(tab) == ["628", "2,687", "178", "8:57"]
+  tab.click("Gap behind band 8")
+  wait(150ms)
+  expect on_show(tab) == ["1"] and shown_figures(tab) == ["391", "1,456", "94", "8:59"]
+
+  tab.reload()
+  wait(150ms)
+  expect clock_in(tab) == "8:08 pm" and on_show(tab) == ["1"]
+  expect shown_figures(tab) == ["391", "1,456", "94", "8:59"]
+
+  saved = tab.stored(:local, "parades")
+  step_off_at(tab, 15)
+  expect shown_figures(tab) == ["549", "2,179", "95", "8:29"]
+  expect listed(tab) == ["1"] and tab.stored(:local, "parades") == saved
+}
+
+test "drawing, removing and undoing each keep the time, and start the clock at it" {
+  set_time_limit(8m)
+  tab = open_tab("/")
+  step_off_at(tab, 5)
+  draw_a_street(tab, "down")
+  expect (step_off_in(tab), clock_in(tab)) == ("7:05", "7:05 pm")
+  for button in ["Remove", "Undo"] {
+    stop_at(tab, 50)
+    tab.click(button)
+    expect (step_off_in(tab), clock_in(tab)) == ("7:05", "7:05 pm") and tab.is_visible("Pause")
+  }
+}
+
+test "another tab takes the new time, and keeps its own parade and clock" {
+  set_time_limit(8m)
+  (first, second) = (open_tab("/"), open_tab("/"))
+  second.click("Canalside")
+  stop_at(second, 30)
+  step_off_at(first, 60)
+  expect on_show(first) == ["High Street"] and on_show(second) == ["Canalside"]
+  expect clock_in(second) == "7:30 pm" and second.is_visible("Play")
+  expect step_off_in(second) == "8:00" and second.value("Steps off") == "60"
+  expect shown_figures(second) == ["275", "1,310", "83", "8:55"]
+}
+
+test "a saved time that the control doesn't offer counts as 7:15" {
+  set_time_limit(8m)
+  tab = open_tab("/")
+  for saved in ["-300000", "3900000", "60000", "nonsense", "2700000"] {
+    tab.store(:local, "step_off", saved)
+    tab.reload()
+    expect (step_off_in(tab), clock_in(tab))
+      == if saved == "2700000" { ("7:45", "8:08 pm") } else { ("7:15", "7:38 pm") }
+  }
+}
+
+test "a browser that can't save still changes the time" {
+  set_time_limit(8m)
+  tab = open_tab("/")
+  tab.set_storage_full(true)
+  step_off_at(tab, 45)
+  expect step_off_in(tab) == "7:45" and shown_figures(tab) == high_street_at_7_45
+}
+
+fn open_phone() -> BrowserTab {
+  tab = open_blank_tab()
+  tab.add_touch_screen()
+  tab.resize(390, 800)
+  tab.visit("/")
+  tab
+}
+
+test "a finger sets the time on a phone, with no scrolling sideways" {
+  set_time_limit(8m)
+  tab = open_phone()
+  tab.tap("Canalside")
+  tab.tap("Steps off")
+  expect step_off_in(tab) == "7:30"
+
+  box = tab.bounding_box("Steps off")
+  tab.finger_down("Steps off", box.width / 2, box.height / 2)
+  tab.finger_move("Steps off", box.width - 1, box.height / 2)
+  tab.finger_up()
+  wait(150ms)
+  expect step_off_in(tab) == "8:00" and shown_figures(tab) == ["275", "1,310", "83", "8:55"]
+  expect not tab.overflows_horizontally(css("html"))
+}
