@@ -3,10 +3,19 @@ import shading { Vec2 }
 import test_tabs { BrowserTab, TestColor, css, open_tab, role, wait }
 import ./brief { high_street, shown_figures, unknown }
 import ./looking { color_of, corner, develop, is_near, open_map, stop_at }
+import ./stepping_off { high_street_at_7_45, step_off_at }
 
 with test_tabs
 
 pub fn pinned_figures(tab: BrowserTab) -> List<Text> { tab.texts(css(".brief td:nth-child(3)")) }
+
+pub fn pinned_step_off(tab: BrowserTab) -> Text? {
+  Text(
+    try (try tab.texts(css(".pinned-key")).first()).strip_prefix(
+      "The pinned route, stepping off at "
+    )
+  )
+}
 
 pub const grand_circle: List<Text> = ["855", "3,706", "183", "8:27"]
 pub const circle_with_a_gap: List<Text> = ["549", "2,179", "95", "8:29"]
@@ -36,6 +45,33 @@ test "pinning saves no parade and leaves the clock alone, and pinning again repl
   expect pinned_figures(tab) == [] and tab.is_focused(css(".brief"))
   tab.reload()
   expect pinned_figures(tab) == [] and shown_figures(tab).size == 4
+}
+
+test "a pin keeps the time that it was pinned with, whichever tab changes Steps off" {
+  set_time_limit(8m)
+  (tab, other) = (open_tab("/"), open_tab("/"))
+  tab.click("Pin this plan")
+  step_off_at(other, 45)
+  expect shown_figures(tab) == high_street_at_7_45 and pinned_figures(tab) == high_street
+  expect pinned_step_off(tab) == "7:15"
+
+  tab.click("Pin this plan")
+  step_off_at(tab, 15)
+  tab.reload()
+  wait(150ms)
+  expect shown_figures(tab) == high_street and pinned_figures(tab) == high_street_at_7_45
+  expect pinned_step_off(tab) == "7:45"
+}
+
+test "a pin that was saved with no time steps off at 7:15" {
+  set_time_limit(8m)
+  tab = open_tab("/")
+  step_off_at(tab, 45)
+  tab.click("Pin this plan")
+  saved = tab.stored(:local, "pin") else panic("it was pinned")
+  tab.store(:local, "pin", saved.replace(",\"steps_off\":2700000", ""))
+  wait(150ms)
+  expect pinned_step_off(tab) == "7:15" and pinned_figures(tab) == high_street
 }
 
 test "a card gives both losses, and neither from an earlier plan" {

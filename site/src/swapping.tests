@@ -7,10 +7,11 @@ import ./comparing { counts }
 import ./keeping { gaps_in }
 import ./looking { go_to_the_end, stop_at }
 import ./page/planner { spiral }
-import ./pinning { circle_with_a_gap, grand_circle, pinned_figures }
+import ./pinning { circle_with_a_gap, grand_circle, pinned_figures, pinned_step_off }
 import ./removing { listed, on_show }
 import ./rules/design { Design }
 import ./rules/parade { Lineup }
+import ./stepping_off { high_street_at_7_45, step_off_at, step_off_in }
 import ./town/town { Town }
 
 with test_tabs
@@ -41,6 +42,23 @@ test "a swap shows the ready-made parade that was pinned, and the clock stays pa
   expect shown_figures(tab) == grand_circle and pinned_figures(tab) == circle_with_a_gap
   expect counts(tab)[..2] == ["256", "1,525"]
   expect tab.texts(role(:timer)) == ["8:00 pm"] and tab.is_visible("Play")
+}
+
+test "a swap exchanges the two step-offs too, and saves no parade for a time that differs" {
+  set_time_limit(8m)
+  tab = open_tab("/")
+  tab.click("Pin this plan")
+  stop_at(tab, 50)
+  step_off_at(tab, 45)
+  before = counts(tab)
+  expect before[0] != before[1]
+
+  click_each(tab, ["Swap"])
+  expect step_off_in(tab) == "7:15" and pinned_step_off(tab) == "7:45"
+  expect shown_figures(tab) == high_street and pinned_figures(tab) == high_street_at_7_45
+  expect counts(tab) == [before[1], before[0], before[2]]
+  expect on_show(tab) == ["High Street"] and listed(tab) == []
+  expect tab.texts(role(:timer)) == ["7:50 pm"] and tab.is_visible("Play")
 }
 
 test "a pin whose parade has changed is saved under a new number, but only once" {
@@ -135,7 +153,12 @@ const ready_made = [
 ]
 
 // `kept` has every parade that has had a number, and none in place of one that's removed.
-data Shelf { kept: List<Named?> = [], pinned: Named? = none }
+data Shelf {
+  kept: List<Named?> = [],
+  pinned: Named? = none,
+  step_off: Text = "7:15",
+  pinned_step_off: Text = "",
+}
 
 fn Shelf.own(self) -> List<Named> { @kept.filter_map(it => it) }
 
@@ -152,14 +175,15 @@ test "whatever two tabs do, only pin, swap and unpin change the pin, and those s
   tabs = [open_tab("/"), open_tab("/")]
   var dice = random.new(1), shelf = Shelf {}, shown = List.filled(2, ready_made[0])
   var found_again = 0, saved_anew = 0
-  for _ in 0..250 {
-    (which, deed) = (dice.below(2), dice.below(24))
+  for _ in 0..300 {
+    (which, deed) = (dice.below(2), dice.below(28))
     (tab, before) = (tabs[which], copy shown[which])
-    saved_pin = tab.stored(:local, "pin")
+    (saved_pin, saved_parades) = (tab.stored(:local, "pin"), tab.stored(:local, "parades"))
     match deed {
       0..=2 => {
         tab.click("Pin this plan")
         shelf.pinned = before
+        shelf.pinned_step_off = shelf.step_off
       }
       3 if shelf.pinned is not none => {
         tab.click("Unpin")
@@ -171,6 +195,7 @@ test "whatever two tabs do, only pin, swap and unpin change the pin, and those s
         if is_there { found_again += 1 } else { saved_anew += 1 }
         shown[which] = if is_there { pinned } else { shelf.save_anew(pinned.gaps) }
         shelf.pinned = before
+        swap(edit shelf.step_off, edit shelf.pinned_step_off)
       }
       11..=16 => {
         band = dice.below(3)
@@ -194,6 +219,12 @@ test "whatever two tabs do, only pin, swap and unpin change the pin, and those s
         tab.reload()
         shown[which] = shelf.newest()
       }
+      24..=27 => {
+        minutes = 5 * dice.below(13)
+        tab.type("Steps off", "{minutes}")
+        shelf.step_off = if minutes == 60 { "8:00" } else { "7:{minutes.zero_pad(2)}" }
+        expect tab.stored(:local, "parades") == saved_parades
+      }
       else => continue
     }
 
@@ -215,4 +246,6 @@ fn expect_to_show(tab: BrowserTab, shown: Named, shelf: Shelf) {
   expect listed(tab) == names and gaps_in(tab) == shown.gaps
   expect on_show(tab) == List.filled(if has_button { 1 } else { 0 }, shown.name)
   expect tab.is_visible("Swap") == (shelf.pinned is not none)
+  expect step_off_in(tab) == shelf.step_off
+  expect shelf.pinned is none or pinned_step_off(tab) == shelf.pinned_step_off
 }

@@ -54,8 +54,8 @@ pub view Brief() {
         <button class="small" on.click={pin.clear()}>"Unpin"</button>
       }
     </div>
-    if pin.is_set {
-      <p class="pinned-key">"The pinned route"</p>
+    if pin.march is some(pinned) {
+      <p class="pinned-key">"The pinned route, stepping off at {time_of_day(pinned.steps_off)}"</p>
       <Fortunes/>
     }
   </section>

@@ -5,9 +5,11 @@ import ../rules/design { Design }
 import ../rules/parade { Parade, usual_step_off }
 import ../rules/streets { Junction }
 import ./plan { Origin }
+import ./step_off { StepOff }
 
-// The design is a copy, so it outlasts any change to the parade that it came from.
-data Pin { design: Design, origin: Origin }
+// The design and the time are copies, so they outlast any change to the plan that they came from.
+// Older pins were saved with no time.
+data Pin { design: Design, origin: Origin, steps_off: StepOff = usual_step_off }
 Pin is Json
 
 live saved = storage.slot<Pin?>("pin", none)
@@ -22,10 +24,10 @@ pub live is_set = @pinned is not none
 pub live route: List<Junction> = @pinned?.design.route else []
 
 pub live march = @pinned.map(
-  it => Parade(plan.island.streets, it.design.route, it.design.lineup(), usual_step_off)
+  it => Parade(plan.island.streets, it.design.route, it.design.lineup(), it.steps_off)
 )
 
-fn on_show() -> Pin { Pin { design: plan.current, origin: plan.origin } }
+fn on_show() -> Pin { Pin { design: plan.current, origin: plan.origin, steps_off: step_off.time } }
 
 pub fn set() { @saved.set(on_show()) }
 
@@ -36,6 +38,7 @@ pub fn swap() {
   taken = @pinned else return
   left = on_show()
   plan.recall(taken.design, taken.origin)
+  step_off.set(taken.steps_off)
   @saved.set(left)
 }
 
