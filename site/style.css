@@ -93,13 +93,15 @@ aside dd { font-weight: 600; }
 .fortunes { margin-top: 0.75rem; }
 
 /* The lineup */
-.lineup { display: grid; grid-template: "length step-off" "hint ." "bands bands" / minmax(0, 32rem) minmax(20rem, 1fr); column-gap: 0.75rem; min-width: 0; }
+.lineup { display: grid; grid-template: "length step-off" "hint late" "bands bands" / minmax(0, 32rem) minmax(20rem, 1fr); column-gap: 0.75rem; min-width: 0; }
 .length, .step-off { display: flex; flex-wrap: wrap; align-items: center; gap: 0.25rem 0.75rem; }
 :is(.length, .step-off) label { display: flex; align-items: center; gap: 0.75rem; }
 .length input { width: 9rem; }
 .length .size { min-width: 8.5rem; }
-.step-off input { width: 12rem; }
+.step-off input { width: 11rem; }
 .lineup .hint { grid-area: hint; margin: 0; color: var(--quiet); }
+/* This keeps its room while it's empty, or the controls would jump as they're used. */
+.lineup .late { grid-area: late; min-height: 1.25rem; margin: 0; font-size: 0.75rem; line-height: 1.25rem; color: var(--gold); }
 .bands { grid-area: bands; display: flex; align-items: center; gap: 2px; padding: 0.4rem 2px 2px; overflow-x: auto; }
 .bands .front { margin-right: 0.4rem; font-size: 0.75rem; color: var(--quiet); white-space: nowrap; }
 .bands .swatch {
@@ -120,7 +122,7 @@ aside dd { font-weight: 600; }
 .transport input { flex: 1; min-width: 0; width: 0; }
 
 @media (max-width: 1023px) {
-  .lineup { grid-template: "length" "step-off" "hint" "bands" / minmax(0, 1fr); row-gap: 0.25rem; }
+  .lineup { grid-template: "length" "step-off" "late" "hint" "bands" / minmax(0, 1fr); row-gap: 0.25rem; }
 }
 
 @media (max-width: 800px), (max-height: 520px) {

@@ -17,6 +17,10 @@ pub fn step_off_in(tab: BrowserTab) -> Text { tab.texts(css(".step-off .time"))[
 
 fn clock_in(tab: BrowserTab) -> Text { tab.texts(role(:timer))[0] }
 
+fn warns(tab: BrowserTab) -> Bool {
+  tab.is_visible("Nobody sets out after 8:20, flattering late parades.")
+}
+
 pub const high_street_at_7_45: List<Text> = ["285", "1,002", "59", "8:45"]
 
 test "half an hour later High Street costs less, and is still ready-made" {
@@ -24,13 +28,13 @@ test "half an hour later High Street costs less, and is still ready-made" {
   tab = open_tab("/")
   wait(150ms)
   expect clock_in(tab) == "7:38 pm" and step_off_in(tab) == "7:15"
-  expect shown_figures(tab) == high_street
+  expect shown_figures(tab) == high_street and not tab.screen().contains("8:20")
 
   tab.type("Steps off", "45")
   expect step_off_in(tab) == "7:45" and shown_figures(tab) == unknown
   expect tab.attribute("Steps off", "aria-valuetext") == "7:45 pm"
   wait(150ms)
-  expect shown_figures(tab) == high_street_at_7_45
+  expect shown_figures(tab) == high_street_at_7_45 and warns(tab)
   expect on_show(tab) == ["High Street"] and listed(tab) == []
   expect tab.stored(:local, "parades") is none
   expect clock_in(tab) == "7:38 pm" and tab.is_visible("Pause")
@@ -147,6 +151,41 @@ test "another tab takes the new time, and keeps its own parade and clock" {
   expect clock_in(second) == "7:30 pm" and second.is_visible("Play")
   expect step_off_in(second) == "8:00" and second.value("Steps off") == "60"
   expect shown_figures(second) == ["275", "1,310", "83", "8:55"]
+}
+
+test "the word about 8:20 shows just when either plan's last band leaves later, as that's rounded" {
+  set_time_limit(8m)
+  tab = open_tab("/")
+  tab.click("Canalside")
+  step_off_at(tab, 25)
+  expect shown_figures(tab)[3] == "8:20" and not warns(tab)
+
+  // High Street's last band leaves a few seconds after 8:20.
+  tab.click("High Street")
+  step_off_at(tab, 20)
+  expect shown_figures(tab)[3] == "8:20" and not warns(tab)
+  tab.type("Length", "12")
+  wait(150ms)
+  expect shown_figures(tab)[3] > "8:20" and warns(tab)
+
+  step_off_at(tab, 15)
+  expect not warns(tab)
+  tab.click("Grand circle")
+  expect warns(tab)
+  for button in ["Pin this plan", "High Street"] { tab.click(button) }
+  expect warns(tab)
+  tab.click("Unpin")
+  expect not warns(tab)
+}
+
+test "the word about 8:20 moves no control, and leaves the map its size" {
+  set_time_limit(8m)
+  tab = open_tab("/")
+  tab.resize(each(320, 390, 810, 1024, 1440), 800)
+  before = tab.bounding_boxes(css("canvas, .step-off input, .bands"))
+  tab.type("Steps off", "60")
+  expect warns(tab) and tab.bounding_boxes(css("canvas, .step-off input, .bands")) == before
+  expect not tab.overflows_horizontally(css("html"))
 }
 
 test "a saved time that the control doesn't offer counts as 7:15" {

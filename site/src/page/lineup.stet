@@ -1,9 +1,11 @@
 // The controls for the parade's length, its step-off and its gaps.
-import ../rules/parade { most_bands }
+import ../rules/parade { Parade, most_bands }
 import ../rules/units { minute }
 import ../scene/bands { uniform_of }
+import ../town/residents { last_departure }
 import ./advice
-import ./clock { time_of_day }
+import ./clock { nearest_minute, time_of_day }
+import ./pin
 import ./plan
 import ./step_off
 import ./swatch { Swatch }
@@ -27,7 +29,9 @@ pub view LineupEditor() {
       </span>
     </div>
     <StepsOff/>
-    <p class="hint">"Press between two bands to open a gap. Each shows the change in hours lost."</p>
+    <p class="hint">
+      "Press between two bands to open a gap. Each shows the change in hours lost."
+    </p>
     <div class="bands">
       <span class="front">"◀ Front"</span>
       <Swatch color={uniform_of(0)}/>
@@ -38,6 +42,9 @@ pub view LineupEditor() {
     </div>
   </section>
 }
+
+// This goes by the time as "Last band leaves" rounds it.
+fn ends_late(march: Parade) -> Bool { nearest_minute(march.ends()) * minute > last_departure }
 
 view StepsOff() {
   <div class="step-off">
@@ -55,6 +62,11 @@ view StepsOff() {
     </label>
     <span class="time">{time_of_day(step_off.time)}</span>
   </div>
+  <p class="late" aria-live="polite">
+    if ends_late(plan.march) or (pin.march is some(pinned) and ends_late(pinned)) {
+      "Nobody sets out after {time_of_day(last_departure)}, flattering late parades."
+    }
+  </p>
 }
 
 view Gap(band: Size, is_open: Bool) {

@@ -23,11 +23,12 @@ live pinned: Pin? = if @saved.value is some(it) and it.design.fits(plan.island.s
 pub live is_set = @pinned is not none
 pub live route: List<Junction> = @pinned?.design.route else []
 
-pub live march = @pinned.map(
-  it => Parade(plan.island.streets, it.design.route, it.design.lineup(), it.steps_off)
-)
+pub live march =
+  @pinned.map(it => Parade(plan.island.streets, it.design.route, it.design.lineup(), it.steps_off))
 
-fn on_show() -> Pin { Pin { design: plan.current, origin: plan.origin, steps_off: step_off.time } }
+fn on_show() -> Pin {
+  Pin { design: plan.current, origin: plan.origin, steps_off: step_off.time }
+}
 
 pub fn set() { @saved.set(on_show()) }
 

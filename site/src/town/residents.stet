@@ -10,7 +10,7 @@ import ./town { Town }
 
 pub const population = 40_000
 
-const last_departure = 80 * minute
+pub const last_departure = 80 * minute
 
 // This uses shading's hash, since std's generator needs 64-bit numbers, which are slow in a page.
 type Dice { rolls: Size = 0 }
