@@ -132,4 +132,5 @@ aside dd { font-weight: 600; }
   .notice { font-size: 0.7rem; }
   .story, .story.west { grid-area: story; justify-self: stretch; width: auto; max-width: none; margin: 0.75rem 0.75rem 0; }
   .bands { flex-wrap: wrap; }
+  .bands .swatch { flex: none; width: 1.5rem; }
 }

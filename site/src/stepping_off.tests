@@ -230,3 +230,16 @@ test "a finger sets the time on a phone, with no scrolling sideways" {
   expect step_off_in(tab) == "8:00" and shown_figures(tab) == ["275", "1,310", "83", "8:55"]
   expect not tab.overflows_horizontally(css("html"))
 }
+
+test "on a phone, every band in the lineup is drawn the same length" {
+  set_time_limit(8m)
+  tab = open_phone()
+  tab.tap("Canalside")
+  for band_count in [13, 6, 18] {
+    tab.type("Length", "{band_count}")
+    bands = tab.bounding_boxes(css(".bands .swatch"))
+    expect bands.size == band_count and bands[band_count - 1].y > bands[0].y
+    expect bands.all(band => band.width == bands[0].width and band.width > band.height)
+    expect not tab.overflows_horizontally(css("html"))
+  }
+}
