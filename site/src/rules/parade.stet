@@ -74,6 +74,19 @@ pub fn Parade.new(network: Streets, route: [Junction], lineup: Lineup, steps_off
   claim if result.stops.first() is some(start) { start.begins == 0 }
   claim every k in 1..result.stops.size { result.stops[k].follows(result.stops[k - 1], network) }
 
+  // The stops don't depend on the lineup or the time.
+  claim result.stops == stops_along(network, route)
+
+  Parade { stops: stops_along(network, route), lineup, steps_off }
+}
+
+fn stops_along(network: Streets, route: [Junction]) -> List<Stop> {
+  proved require network.has_route(route)
+  claim never panics except [route_is_too_long]
+  claim result.map(stop => stop.junction) == route
+  claim if result.first() is some(start) { start.begins == 0 }
+  claim every k in 1..result.size { result[k].follows(result[k - 1], network) }
+
   var stops = List<Stop>(), begins: Meters = 0
   for junction in route {
     if stops.last() is some(previous) {
@@ -84,7 +97,7 @@ pub fn Parade.new(network: Streets, route: [Junction], lineup: Lineup, steps_off
     stops.push(Stop { junction, begins })
   }
 
-  Parade { stops, lineup, steps_off }
+  stops
 }
 
 fn route_is_too_long() -> never { panic("the route's end is out of reach") }
@@ -181,4 +194,36 @@ fn Parade.closure_for(self, band: Size, stop: Stop) -> Closure {
   arrives = @time_at(stop.begins + @lineup.offset(band))
   passing_time = (crossing_meters + band_meters) * march_pace
   Closure { from: arrives - clearing_time, until: arrives + passing_time }
+}
+
+// Stepping off at another time moves the whole parade, and its end, by just the difference. Each
+// junction closes and reopens that much earlier or later.
+pub proof fn moves_with_its_step_off(
+  network: Streets,
+  route: [Junction],
+  lineup: Lineup,
+  first: Time,
+  second: Time,
+) {
+  require network.has_route(route)
+  claim if Parade(network, route, lineup, first) returns before
+      and Parade(network, route, lineup, second) returns after {
+    after.is_moved_from(before, second - first, network.links.size)
+  }
+}
+
+spec fn Parade.is_moved_from(self, before: Parade, change: Int, junction_count: Size) -> Bool {
+  @stops == before.stops
+    and (if before.ends() returns ended and @ends() returns ends { ends == ended + change })
+    and if before.announce(junction_count) returns was and @announce(junction_count) returns now {
+      every junction in 0..junction_count {
+        every time: Int {
+          every moved: Int {
+            moved != time + change
+              or are_lifted(now.closures[junction], moved)
+                == are_lifted(was.closures[junction], time)
+          }
+        }
+      }
+    }
 }
