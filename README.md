@@ -29,9 +29,10 @@ Should a pinned plan follow Steps off? Every figure is meant to follow the new t
 
 ## The rules
 
-These are proved for any streets, parade and errands. They're about calls that return. Working out the distances and planning a day are proved to end, but nothing proves that they never end in a panic.
+These are proved for any streets, parade, step-off and errands. They're about calls that return. Working out the distances and planning a day are proved to end, but nothing proves that they never end in a panic.
 
 - **Nobody crosses a junction while the parade occupies it.** The parade passes through just the route's junctions, in order, each a crossing and a street beyond the last, and each band follows the bands and gaps in front of it. A junction is open exactly when the slowest walker could get across without sharing it with a band, and every crossing in a day's plan begins at such a moment. (`Parade.new`, `Lineup.offset`, `Parade.announce`, `Day.new`)
+- **The whole parade moves by just the change in its step-off.** With the same route and lineup, each junction closes and reopens that much earlier or later, and the last band leaves that much earlier or later too. (`moves_with_its_step_off`)
 - **Each walker takes the earliest arrival.** Both the trip there and the trip home follow the streets, and no other way of walking and waiting gets there sooner. So a walker waits only when no detour is quicker. Nor does anyone wait at a barrier that's up. (`Streets.new`, `search.quickest`, `Day.new`, with the definitions in puzzle.stet)
 - **A trip's loss is exactly how much later it arrives than the quickest trip with nothing closed,** leaving at the same moment. That's never less than its waiting. It's counted under "Lost no time" just when it lost none, and under "Waited at a barrier" just when waiting was at least half of a loss. (`Day.new`, with the definition in usual.stet)
 - **A detour did what its name says.** One that "raced ahead" entered a junction of the route before its first closure, or kept off the route and passed a junction next to the finish. One that "went around behind" entered after the last closure, or kept off and passed next to the start. One that "made for a gap" entered between two closures. One that "kept to side streets" did none of those. (`Day.new`, with the definitions in choice.stet)
@@ -55,15 +56,16 @@ These are checked on every call, and would panic:
 These are only tested:
 
 - The island that the proofs are given: that its streets all join up and are as long as they look, and where its doors are. The proofs also take as given how long a street takes to walk, so the search is compared with a slow flood of walkers that does its own sums.
-- That choosing the errands ends, that planning doesn't panic for all 40,000 with the longest parade or for 500 with random ones, when a parade is over, and that the cards and doorsteps come from the latest plan.
+- That choosing the errands ends, that planning doesn't panic for all 40,000 with the longest parade at 7:00, 7:15 and 8:00 or for 500 with random ones, when a parade is over, and that the cards and doorsteps come from the latest plan.
 - Which name a detour gets when it has earned more than one.
 - What a gap would save. Every figure on the page is compared with a day that's planned afresh, for High Street and for a drawn route with one gap open and with three.
 - That the page saves each change and offers it back, that Remove and Undo act on the right parade and what each tab then shows, and that the length slider forgets no gap.
-- That the pin changes only by Pin, Swap or Unpin, that those do nothing else to the saved parades, and which parade Swap shows. Two tabs that act at random are compared with a plain model.
+- That the page hands Steps off to the parade on show and to the clock, keeps and shares it, and says when a parade ends after 8:20. At 7:15, every trip around the three ready-made parades is compared with a digest from before there was a choice.
+- That changing Steps off touches no saved parade, that the pin changes only by Pin, Swap or Unpin, that those do nothing else to the saved parades, and which parade Swap shows. Two tabs that act at random are compared with a plain model.
 - That the page compares the right two plans, rounds their figures, and gives none from an earlier plan.
 - That a house that's found is in view and clear of its card, the colors of changes, and the pinned route's outline.
 - That a drawn route goes where the pointer or the arrows do, that a tap picks the house that's drawn there, and how far confetti reaches along the street that the front is in.
-- That no walker is drawn inside a band or an occupied junction. All 40,000 are placed at each second that they're near the parade, on the three ready-made routes and a zigzag. That runs the shader's code on the CPU. A sample of them is checked never to jump along the way.
+- That no walker is drawn inside a band or an occupied junction. All 40,000 are placed at each second that they're near the parade, on the three ready-made routes and a zigzag at 7:15, and on High Street at 7:00 and 8:00. That runs the shader's code on the CPU. A sample of them is checked never to jump along the way.
 - That each second lost darkens a doorstep up to 240 minutes, that the legend's six colors stand apart from one another and from the street, and that a sample of roofs have the colors of their losses under each ready-made parade.
 - That the tour ends with each way of using the page, and not when the pointer only moves.
 - The picture and the page. Tests read the page's figures, and look in the drawn map for the town, the bands, a float, the start and the finish, the barriers, each color of walker, the confetti, the darkened homes and a traced trip. No test looks for the glow or the shadows, and none has run on a real GPU.

@@ -62,6 +62,11 @@ def use(tab):
         tab.click(control)
         tab.wait_for_new_advice()
 
+    tab.run("""const slider = document.querySelector('.step-off input');
+               slider.value = 60;
+               slider.dispatchEvent(new Event('input', { bubbles: true }))""")
+    tab.wait_for_new_advice()
+
     tab.press("Enter", "ArrowUp", "ArrowUp", "Enter")
     tab.wait_for_new_advice()
     tab.press(" ")
