@@ -29,24 +29,24 @@ Should a pinned plan follow Steps off? Every figure is meant to follow the new t
 
 ## The rules
 
-These are proved for any streets, parade, step-off and errands. They're about calls that return. Working out the distances and planning a day are proved to end, but nothing proves that they never end in a panic.
+These are proved for any streets, parade, step-off and errands. They're about what's worked out. That the page draws and prints it faithfully, and that the browser's storage keeps it, is only tested. Planning a day is proved never to run forever, though nothing proves that it can't stop with an error (a panic).
 
-- **Nobody crosses a junction while the parade occupies it.** The parade passes through just the route's junctions, in order, each a crossing and a street beyond the last, and each band follows the bands and gaps in front of it. A junction is open exactly when the slowest walker could get across without sharing it with a band, and every crossing in a day's plan begins at such a moment. (`Parade.new`, `Lineup.offset`, `Parade.announce`, `Day.new`)
+- **Nobody crosses a junction while the parade occupies it.** A junction is open exactly when the slowest walker could get across without meeting a band, and walkers enter it only then. The parade passes through just the route's junctions, in order, spaced by the streets' lengths, and each band keeps its place in the lineup. (`Parade.new`, `Lineup.offset`, `Parade.announce`, `Day.new`)
 - **The whole parade moves by just the change in its step-off.** With the same route and lineup, each junction closes and reopens that much earlier or later, and the last band leaves that much earlier or later too. (`moves_with_its_step_off`)
 - **Each walker takes the earliest arrival.** Both the trip there and the trip home follow the streets, and no other way of walking and waiting gets there sooner. So a walker waits only when no detour is quicker. Nor does anyone wait at a barrier that's up. (`Streets.new`, `search.quickest`, `Day.new`, with the definitions in puzzle.stet)
-- **A trip's loss is exactly how much later it arrives than the quickest trip with nothing closed,** leaving at the same moment. That's never less than its waiting. It's counted under "Lost no time" just when it lost none, and under "Waited at a barrier" just when waiting was at least half of a loss. (`Day.new`, with the definition in usual.stet)
+- **A trip's loss is exactly how much longer it takes than with no parade.** That's never less than its time at barriers. A trip counts under "Lost no time" exactly when it lost none, and under "Waited at a barrier" exactly when it lost some and at least half of that was waiting. (`Day.new`, with the definition in usual.stet)
 - **A detour did what its name says.** One that "raced ahead" entered a junction of the route before its first closure, or kept off the route and passed a junction next to the finish. One that "went around behind" entered after the last closure, or kept off and passed next to the start. One that "made for a gap" entered between two closures. One that "kept to side streets" did none of those. (`Day.new`, with the definitions in choice.stet)
-- **Everyone who sets out is accounted for.** Every errand gets a trip there and a trip home. At any moment, the counts of those walking, at a barrier, at their errand and home again are each the number whose plan has them there. They add up to the number who have set out, and at the day's end all are home. The day ends when the parade does or the last walker is home, whichever is later. Each trip that has begun is counted once, under its own choice. (`Day.new`, `Census.new`, `trips_by_choice`)
+- **Everyone who sets out is accounted for.** Every errand gets a trip there and a trip home. At any moment, the counts of those walking, at a barrier, at their errand and home again are exact, and add up to the number who have set out. At the day's end all are home. The day ends when the parade does or the last walker is home, whichever is later. Each trip that has begun is counted once, under its own choice. (`Day.new`, `Census.new`, `trips_by_choice`)
 - **A doorstep is charged with its own residents' losses,** all of them and no others, as each trip ends. At the day's end, the doorsteps add up to the day's whole loss. (`losses_by_home`, `Day.lost`)
 - **A house's card agrees with its doorstep** at the day's end, since the card is about the whole evening. It counts that home's residents, and tells of the trip of theirs that lost most. (`Household.new`, `card_agrees_with_doorstep`)
-- **The evening's figures are the day's own,** before they're rounded. The time lost is that of every trip, a person counts just when their two trips lose over 5 minutes, and no home loses more than the worst one. The time that's given is when the last band leaves the last junction, and no band is in it after that. (`Evening.new`, `Evening.worst_home`, `ends_as_the_last_band_leaves`)
-- **A home's change is exactly its loss under one plan less its loss under the other.** The changes add up to the difference between the two totals, and every home is counted once, as better off or worse off just when it changes by a minute or more. There's a most helped or most hurt home just when some home is better or worse off, and it's the first of those that change most. (`Evening`, `Comparison.new`)
-- **The gold gap is the closed one whose figure saves most.** There is one just when every place has been tried, and some closed one would help. (`gaps.best_of`)
-- **Confetti is never taken off a street.** Each street that the front has finished is strewn, and none is laid off the route or ahead of the front. (`Litter.strew`)
-- **A drawn route follows the streets, and never comes back to a junction.** It starts where it's told to, grows when it's led to a fresh neighbor unless it's full, and only loses junctions when it's led back over the last three. Making a parade of such a route can't panic, except by the check that it's within 2,000 km. (`Sketch`, `Sketch.reach_for`, `Parade.new`)
+- **The evening's four figures are exact,** before they're rounded. The hours add up every trip's loss, the people are those whose two trips lose over 5 minutes in all, and no home loses more than the worst one. "Last band leaves" is the moment that the last junction is clear for good. (`Evening.new`, `Evening.worst_home`, `ends_as_the_last_band_leaves`)
+- **A home's change is exactly its loss under one plan less its loss under the other.** The changes add up to the difference between the two totals. Every home is counted once: as better or worse off if it changes by a minute or more, and otherwise as about the same. If any home is better off, the most helped is the one whose loss falls most. If any is worse off, the most hurt is the one whose loss rises most. (`Evening`, `Comparison.new`)
+- **Gold marks the unopened gap whose figure saves most.** It shows once every place has its figure, unless none would help. The figures themselves are only tested. (`gaps.best_of`)
+- **Confetti is never taken off a street.** Each street that the front has finished is strewn, and no new confetti falls off the route or ahead of the front. What fell under an earlier plan, or before the clock was turned back, is drawn faded, and a reload clears it all. (`Litter.strew`)
+- **A drawn route follows the streets, and never comes back to a junction.** It starts where you begin it, and grows when you lead it to a neighboring junction that it hasn't used, up to 44. It should lose junctions only when you go back over them. What's proved is that it loses at most three, and only when you reach one of the three before its end, by any street. So a lap of one block rubs itself out, as REVIEWS.md reports. Making a parade of a drawn route can't panic, unless it's over 2,000 km long. (`Sketch`, `Sketch.reach_for`, `Parade.new`)
 - **Saving a parade leaves every other as it was,** including another tab's version of the same one. A new one gets a number that none has had, and so does a change to one that was removed. (`Notebook`, `Notebook.add`, `Notebook.revise`)
 - **Removing a parade, or putting it back, leaves every other as it was.** It goes back under its old number, whatever has been done to the others meanwhile. The list has just those that aren't removed. (`Notebook`, `Notebook.remove`, `Notebook.put_back`, `Notebook.entries`)
-- **Bringing back a pinned parade of your own alters and removes none.** It's found under its old number just when that's listed and unchanged, and otherwise it gets a new one. (`Notebook.recall`)
+- **Bringing back a pinned parade of your own alters or removes no saved parade.** It has its old number if that parade is still listed and unchanged, and otherwise gets a new one. (`Notebook.recall`)
 
 These are checked on every call, and would panic:
 
