@@ -31,6 +31,30 @@ test "a removed parade comes back under its number, with its route, length and g
   expect (figures_of(tab), gaps_in(tab)) == second
 }
 
+test "Undo brings back both of the parades that a double click removed, latest first" {
+  set_time_limit(8m)
+  tab = open_tab("/")
+  made = [("down", 3), ("right", 5), ("up", 7)].map(((arrow, band_count)) => {
+    draw_a_street(tab, arrow)
+    tab.type("Length", "{band_count}")
+    tab.click("Gap behind band {band_count - 1}")
+    (figures_of(tab), gaps_in(tab))
+  })
+
+  tab.click("Parade 1")
+  tab.double_click("Remove")
+  expect listed(tab) == ["2"]
+
+  tab.click("Undo")
+  expect listed(tab) == ["2", "3"] and on_show(tab) == ["3"] and tab.is_visible("Undo")
+  tab.click("Undo")
+  expect listed(tab) == ["1", "2", "3"] and on_show(tab) == ["1"] and not tab.is_visible("Undo")
+  for page, parade in made {
+    tab.click("Parade {page + 1}")
+    expect (figures_of(tab), gaps_in(tab)) == parade
+  }
+}
+
 test "a removed number isn't used again after a reload, and High Street follows the last to go" {
   set_time_limit(8m)
   tab = open_tab("/")
