@@ -147,7 +147,7 @@ test "Undo still works if the browser's storage has been cleared, or is full" {
 
 // Parades are told apart by their gaps. A number of 0 stands for High Street.
 data Numbered { number: Int, gaps: List<Bool> }
-data Desk { shown: Numbered, removed: Numbered? = none }
+data Desk { shown: Numbered, removed: List<Numbered> = [] }
 
 const high_street = Numbered { number: 0, gaps: List.filled_by(10, band => band == 3) }
 
@@ -191,14 +191,10 @@ test "whatever two tabs draw, change, remove or undo, each shows what it should"
       }
       8..=14 if kept.find_where(it => it.number == number) is some(at) => {
         tab.click("Remove")
-        desk.removed = kept.remove(at)
+        desk.removed.push(kept.remove(at))
         desk.shown = newest_of(kept)
       }
-      15..=17 if desk.removed is some(back) => {
-        tab.click("Undo")
-        kept.push(back)
-        desk = Desk { shown: back }
-      }
+      15..=17 if not desk.removed.is_empty() => undo(tab, edit desk, edit kept)
       18..=19 if not kept.is_empty() => {
         desk.shown = kept[dice.below(kept.size)]
         tab.click("Parade {desk.shown.number}")
@@ -210,6 +206,33 @@ test "whatever two tabs draw, change, remove or undo, each shows what it should"
   }
 
   expect highest > kept.size + 20
+
+  // Even once the list has been emptied, it can all be had again.
+  while not kept.is_empty() {
+    (which, taken) = (dice.below(2), kept.remove(dice.below(kept.size)))
+    for button in ["Parade {taken.number}", "Remove"] { tabs[which].click(button) }
+    desks[which].removed.push(taken)
+  }
+
+  expect desks.all(desk => desk.removed.size >= 3)
+
+  for k, tab in tabs {
+    while not desks[k].removed.is_empty() {
+      undo(tab, edit desks[k], edit kept)
+      expect_to_show(tab, desks[k], kept)
+    }
+  }
+
+  for parade in kept {
+    tabs[0].click("Parade {parade.number}")
+    expect gaps_in(tabs[0]) == parade.gaps
+  }
+}
+
+fn undo(tab: BrowserTab, edit desk: Desk, edit kept: List<Numbered>) {
+  tab.click("Undo")
+  desk.shown = desk.removed.pop() else panic("this tab has removed something")
+  kept.push(desk.shown)
 }
 
 fn expect_to_show(tab: BrowserTab, desk: Desk, kept: [Numbered]) {
@@ -219,5 +242,5 @@ fn expect_to_show(tab: BrowserTab, desk: Desk, kept: [Numbered]) {
   expect on_show(tab).has("{desk.shown.number}") == is_listed
   expect on_show(tab).has("High Street") == (desk.shown.number == 0)
   expect tab.is_visible("Remove") == is_listed
-  expect tab.is_visible("Undo") == (desk.removed is not none)
+  expect tab.is_visible("Undo") != desk.removed.is_empty()
 }
