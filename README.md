@@ -8,7 +8,7 @@ A parade crosses an island at dusk while forty thousand people run their errands
 - **Steps off** sets when the parade starts, from 7:00 to 8:00 in steps of 5 minutes, and is 7:15 until you change it. It's one setting for whichever parade is on show, which all tabs share and a reload keeps. The whole parade moves by just that much, the errands stay as they are, and no saved parade is added, altered or removed. The page opens 23 minutes after step-off, and a parade that you choose, draw or watch again runs from step-off.
 - **Nobody sets out from home after 8:20, which flatters a late parade.** The page says so under Steps off whenever "Last band leaves" reads later than that.
 - **Your parades are kept** in this browser. Each route that you draw, and each ready-made parade that you change, gets a numbered button, and the page opens on the newest. The list scrolls to the one that's put on show.
-- **Remove** takes the one on show off the list, and shows the newest that's left, or else High Street. The others keep their numbers, and no number is used again. **Undo** puts back the last that you removed, and is offered until you use it, remove another or reload.
+- **Remove** takes the one on show off the list, and shows the newest that's left, or else High Street. The others keep their numbers, and no number is used again. **Undo** goes back through every removal that this tab has made, latest first, and shows each parade that it puts back. It's offered until none is left, or you reload.
 - **Tap a house** to see its worst trip beside the usual way, and to watch that walker make it. A gold ring marks the house, and its card keeps clear of it.
 - **The evening in brief** gives the hours lost, the people who lose over 5 minutes on their two trips, the worst home's minutes, and when the last band leaves the last junction. Press the worst home's minutes to find that house and open its card.
 - **Pin this plan** keeps a copy of the one on show, with its step-off time, so you can compare two times too. All tabs share it, and a reload keeps it. Its figures stand beside the others, its route is a faint outline, and each card gives its loss too. A home is better or worse off if it loses at least a minute less or more than under the pinned plan, and **Most helped** and **Most hurt** find the extremes. **Change** colors the doorsteps blue for better and orange for worse, until you **Unpin**.
@@ -59,7 +59,7 @@ These are only tested:
 - That choosing the errands ends, that planning doesn't panic for all 40,000 with the longest parade at 7:00, 7:15 and 8:00 or for 500 with random ones, when a parade is over, and that the cards and doorsteps come from the latest plan.
 - Which name a detour gets when it has earned more than one.
 - What a gap would save. Every figure on the page is compared with a day that's planned afresh, for High Street and for a drawn route with one gap open and with three.
-- That the page saves each change and offers it back, that Remove and Undo act on the right parade and what each tab then shows, and that the length slider forgets no gap.
+- That the page saves each change and offers it back, that Remove and Undo act on the right parade, that Undo reaches every removal, what each tab then shows, and that the length slider forgets no gap.
 - That the page hands Steps off to the parade on show and to the clock, keeps and shares it, and says when a parade ends after 8:20. At 7:15, every trip around the three ready-made parades is compared with a digest from before there was a choice.
 - That changing Steps off touches no saved parade, that the pin changes only by Pin, Swap or Unpin, that those do nothing else to the saved parades, and which parade Swap shows. Two tabs that act at random are compared with a plain model.
 - That the page compares the right two plans, rounds their figures, and gives none from an earlier plan.

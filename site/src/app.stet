@@ -59,12 +59,12 @@ view OwnParades() {
     list.scroll_top = min(max(list.scroll_top, F64(lowest)), F64(highest))
   }
 
-  if plan.own_parades.is_empty() and plan.last_removed is none { return }
+  if plan.own_parades.is_empty() and not plan.can_undo { return }
 
   <section aria-label="Your parades" tabindex="-1">
     <div class="own-heading">
       <h2>"Your parades"</h2>
-      if plan.last_removed is not none {
+      if plan.can_undo {
         <button class="small undo" on.click={plan.undo_removal()}>"Undo"</button>
       }
       if plan.is_listed {

@@ -31,7 +31,9 @@ pub live march = Parade(@island.streets, @route, @lineup, step_off.time)
 // Whether the parade on show is among the person's own. Another tab may have removed it.
 pub live is_listed = @origin is :own(page) and @saved.value.get(page) is not none
 
-pub var last_removed: Entry? = none
+// What this tab has removed and has yet to put back, with the latest last.
+var removals: List<Entry> = []
+pub live can_undo = not @removals.is_empty()
 
 fn newest() -> Origin {
   match @own_parades.last_where(it => it.design.fits(@island.streets)) {
@@ -78,12 +80,12 @@ pub fn toggle_gap(behind_band: Size) { revise(@current.with_gap_toggled(behind_b
 pub fn remove() {
   :own(page) = @origin else return
   taken = @saved.change(it => it.remove(page))
-  @last_removed = Entry { page, design: taken else @current }
+  @removals.push(Entry { page, design: taken else @current })
   adopt(newest())
 }
 
 pub fn undo_removal() {
-  entry = @last_removed.take() else return
+  entry = @removals.pop() else return
   adopt(:own(@saved.change(it => it.put_back(entry.page, entry.design))))
 }
 
