@@ -1,0 +1,48 @@
+// What the page calls each trip.
+import test_tabs { BrowserTab, css, open_tab, wait }
+import ./brief { shown_figures }
+import ./looking { go_to_the_end }
+
+with test_tabs
+
+fn final_counts(tab: BrowserTab) -> List<Text> {
+  go_to_the_end(tab)
+  tab.texts(css(".choices dd"))
+}
+
+test "someone who goes around the start, and turns outside a corner, goes around behind" {
+  set_time_limit(8m)
+  tab = open_tab("/")
+  tab.click("Grand circle")
+  tab.press_in(css("canvas"), "space")
+  wait(150ms)
+  expect tab.texts(css(".story h2")) == ["17 people live here"]
+  expect tab.has_text(
+    css(".story"),
+    "starts home at 7:27, goes around behind the parade and loses 8 minutes",
+  )
+  expect final_counts(tab) == ["66,853", "2,378", "4,010", "5,384", "0", "1,375"]
+  expect shown_figures(tab) == ["855", "3,706", "183", "8:27"]
+}
+
+test "High Street and Canalside have the right number of each kind of trip" {
+  set_time_limit(8m)
+  tab = open_tab("/")
+  tab.click("High Street")
+  expect final_counts(tab) == ["70,944", "3,487", "1,560", "2,027", "1,298", "684"]
+  tab.click("Canalside")
+  expect final_counts(tab) == ["72,020", "3,601", "1,638", "1,786", "827", "128"]
+}
+
+test "someone who waits for the tail, and then crosses in a gap, makes for a gap" {
+  set_time_limit(8m)
+  tab = open_tab("/")
+  tab.click("Gap behind band 6")
+  for (key, presses) in [("up", 2), ("right", 7), ("up", 1), ("space", 4)] {
+    for _ in 0..presses { tab.press_in(css("canvas"), key) }
+    wait(150ms)
+  }
+
+  expect tab.has_text(css(".story"), "starts home at 7:50, makes for a gap and loses 4 minutes")
+  expect final_counts(tab) == ["70,227", "3,842", "1,440", "1,768", "2,011", "712"]
+}
