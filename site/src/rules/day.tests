@@ -1,5 +1,5 @@
 import ./parade { Lineup, usual_step_off }
-import ./samples { door_between, errand_across, grid, march_south }
+import ./samples { door_between, errand_across, grid, in_a_row, march_south }
 import ./streets { Street }
 import ./units { minute, second }
 
@@ -64,8 +64,10 @@ test "the day ends with the parade or the last walker, whichever is later" {
 
 test "with no parade, not even the longest walk that there's time for loses anything" {
   lengths: List<Int> = [76, 800_000, 800_000, 76]
-  highway =
-    Streets(5, List.filled_by(4, from => Street { from, to: from + 1, meters: lengths[from] }))
+  highway = Streets(
+    in_a_row(5),
+    List.filled_by(4, from => Street { from, to: from + 1, meters: lengths[from] }),
+  )
   journey = Journey { from: door_between(0, 1), to: door_between(3, 4), departs: 0, pace: 600 }
   march = Parade(highway, [], Lineup(1), usual_step_off)
   expect plan_leg(highway, march, march.announce(5), journey).lost == 0

@@ -1,4 +1,4 @@
-import ./samples { grid }
+import ./samples { grid, in_a_row }
 import ./streets { Street }
 import ./units { second }
 
@@ -16,7 +16,10 @@ test "a junction closes in time to clear, and opens as the last band leaves" {
 }
 
 test "each stop is a crossing and a street beyond the last, whichever way the street was given" {
-  uneven = Streets(3, [Street { from: 0, to: 1, meters: 50 }, Street { from: 0, to: 2, meters: 7 }])
+  uneven = Streets(in_a_row(3), [
+    Street { from: 0, to: 1, meters: 50 },
+    Street { from: 0, to: 2, meters: 7 },
+  ])
   expect Parade(uneven, [2, 0, 1], Lineup(1), usual_step_off).stops
       .map(stop => (Int(stop.junction), Int(stop.begins)))
     == [(2, 0), (0, 31), (1, 105)]

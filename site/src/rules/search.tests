@@ -1,5 +1,5 @@
 import ./barriers { Barriers, Closure }
-import ./samples { door_between, grid }
+import ./samples { door_between, grid, in_a_row }
 import ./streets { Street, Streets }
 import ./trip { Journey }
 import ./units { second }
@@ -54,7 +54,10 @@ test "a walker whose own street is closed at both ends waits for the better end"
 }
 
 test "there's no trip between streets that don't meet" {
-  apart = Streets(4, [Street { from: 0, to: 1, meters: 76 }, Street { from: 2, to: 3, meters: 76 }])
+  apart = Streets(in_a_row(4), [
+    Street { from: 0, to: 1, meters: 76 },
+    Street { from: 2, to: 3, meters: 76 },
+  ])
   journey = Journey { ..across(), from: door_between(0, 1), to: door_between(2, 3) }
   expect quickest(Puzzle { network: apart, closed: closing([], 4), journey }) is none
 }

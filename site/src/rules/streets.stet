@@ -6,6 +6,9 @@ pub const crossing_meters = 24
 
 pub type Junction = Int where 0 <= it < 65_536
 
+// Where a junction is on the grid that the streets follow, however they bend.
+pub data GridPoint { column: Int, row: Int }
+
 // A street's length is measured between the barriers at its ends.
 pub data Street { from: Junction, to: Junction, meters: Meters }
 
@@ -16,7 +19,12 @@ pub data Link { to: Junction, meters: Meters }
 pub data Door { left: Link, right: Link }
 
 // `distances[goal][start]` is the shortest walk from a barrier of `start` to one of `goal`.
-pub type Streets { pub readonly links: List<List<Link>>, distances: List<List<Meters>> }
+pub type Streets {
+  pub readonly links: List<List<Link>>,
+  points: List<GridPoint>,
+  distances: List<List<Meters>>,
+}
+  claim @points.size == @links.size
   claim @distances.size == @links.size and are_joined_up(@links)
   claim every goal in 0..@links.size { never_overestimates(@links, goal, @distances[goal]) }
   claim every goal in 0..@links.size { never_underestimates(@links, goal, @distances[goal]) }
@@ -57,26 +65,27 @@ spec fn Street.gives(self, start: Int, link: Link) -> Bool {
     and ((start == @from and link.to == @to) or (start == @to and link.to == @from))
 }
 
-pub fn Streets.new(junction_count: Size, streets: [Street]) -> Streets {
-  require streets.all(street => street.from < junction_count and street.to < junction_count)
+// Each junction has one of the points.
+pub fn Streets.new(points: [GridPoint], streets: [Street]) -> Streets {
+  require streets.all(street => street.from < points.size and street.to < points.size)
   claim terminates
-  claim result.links.size == junction_count
+  claim result.links.size == points.size and result.points == points
 
   // Every street can be walked both ways, and there are no other links.
-  claim every start in 0..junction_count {
+  claim every start in 0..points.size {
     every link: Link {
       result.links[start].has(link) == any street in streets { street.gives(start, link) }
     }
   }
 
-  var links = List.filled(junction_count, List<Link>())
+  var links = List.filled(points.size, List<Link>())
   for street in streets {
     links[street.from].push(Link { to: street.to, meters: street.meters })
     links[street.to].push(Link { to: street.from, meters: street.meters })
   }
 
-  distances = List.filled_by(junction_count, goal => distances_to(links, goal))
-  Streets { links, distances }
+  distances = List.filled_by(points.size, goal => distances_to(links, goal))
+  Streets { links, points, distances }
 }
 
 // This is Bellman and Ford's method: take every shortcut, until there are none left.
@@ -165,6 +174,11 @@ pub fn Streets.distance_between(self, from: Door, to: Door) -> Int {
 
 pub fn Streets.link(self, from: Junction, to: Junction) -> Link? {
   @links[from].first_where(link => link.to == to)
+}
+
+// Whether two junctions are in the same row or column, so that a way between them needn't turn.
+pub fn Streets.are_in_line(self, a: Junction, b: Junction) -> Bool {
+  @points[a].column == @points[b].column or @points[a].row == @points[b].row
 }
 
 // Whether these are all junctions of the network, and each has a street to the next.

@@ -1,4 +1,4 @@
-import ./samples { door_between, grid }
+import ./samples { door_between, grid, in_a_row }
 
 test "a distance counts each street and each crossing on the way" {
   expect grid().distance(4, 4) == 0
@@ -13,7 +13,7 @@ test "a walk between doors leaves and arrives by the nearer ends" {
 }
 
 test "a junction with no streets is out of reach" {
-  expect Streets(3, [Street { from: 0, to: 1, meters: 5 }]).distance(0, 2) == out_of_reach
+  expect Streets(in_a_row(3), [Street { from: 0, to: 1, meters: 5 }]).distance(0, 2) == out_of_reach
 }
 
 test "only neighbors are linked" {
@@ -30,5 +30,5 @@ test "a route can't skip a junction, stand still or leave the network" {
 test "two short streets beat one long one" {
   triangle =
     [(0, 2, 500), (0, 1, 10), (2, 1, 30)].map(((from, to, meters)) => Street { from, to, meters })
-  expect Streets(3, triangle).distance(0, 2) == 24 + 10 + 24 + 30
+  expect Streets(in_a_row(3), triangle).distance(0, 2) == 24 + 10 + 24 + 30
 }

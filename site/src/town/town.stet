@@ -1,6 +1,6 @@
 // The neighborhood, built from its chart. Places are in meters, with y running south.
 import shading { Vec2 }
-import ../rules/streets { Junction, Street, Streets }
+import ../rules/streets { GridPoint, Junction, Street, Streets }
 import ./chart { Cell, Ground }
 import ./terrace { Building, Frontage, distance_to_house, street_meters }
 
@@ -35,7 +35,8 @@ pub fn Town.new() -> Town {
     meters: street_meters(junctions[road.from], junctions[road.to]),
   })
 
-  var town = Town { streets: Streets(junctions.size, lengths), junctions, roads, junction_ids }
+  points = junction_ids.keys().map(corner => GridPoint { column: corner.column, row: corner.row })
+  var town = Town { streets: Streets(points, lengths), junctions, roads, junction_ids }
   for cell in chart.cells() { town.build_on(cell) }
   town
 }

@@ -75,3 +75,16 @@ test "the four arrows lead down every street, and every home is around just one 
 
   expect Set.of(homes).size == homes.size == town.homes.size
 }
+
+test "the ends of two streets that meet are in line just when the streets look straight" {
+  town = Town()
+  for middle, links in town.streets.links {
+    for a in links {
+      for b in links.filter(other => other != a) {
+        inward = (town.junctions[middle] - town.junctions[a.to]).normalize_or_zero()
+        outward = (town.junctions[b.to] - town.junctions[middle]).normalize_or_zero()
+        expect town.streets.are_in_line(a.to, b.to) == (inward.dot(outward) > 0.71)
+      }
+    }
+  }
+}
