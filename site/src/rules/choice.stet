@@ -2,7 +2,7 @@
 import ./barriers { Barriers }
 import ./parade { Parade, Stop }
 import ./streets { Junction, Streets }
-import ./trip { Crossing, Trip }
+import ./trip { Crossing, Journey, Trip }
 import ./units { Meters, Time }
 
 pub type Choice = unhindered | wait | race_ahead | go_behind | use_gap | keep_aside
@@ -10,6 +10,7 @@ pub type Choice = unhindered | wait | race_ahead | go_behind | use_gap | keep_as
 // Whether the walker really did what this name says.
 pub spec fn Choice.suits(
   self,
+  journey: Journey,
   taken: Trip,
   lost: Time,
   network: Streets,
@@ -19,31 +20,52 @@ pub spec fn Choice.suits(
   detour = lost - taken.waited()
   (self == :unhindered) == (lost == 0)
     and (self == :wait) == (lost > 0 and taken.waited() >= detour)
-    and @suits_way(taken.crossings, network, march, closed)
+    and @suits_way(taken.crossings, journey, network, march, closed)
 }
 
-// A walker gets past the parade either at a junction of its route, or around one of its ends.
+// A gap comes first, then going around an end, and then getting past at a junction of the route.
 spec fn Choice.suits_way(
   self,
   way: [Crossing],
+  journey: Journey,
   network: Streets,
   march: Parade,
   closed: Barriers,
 ) -> Bool {
+  uses_a_gap = any at in way { is_after_a_band(at, closed) and is_before_a_band(at, closed) }
   is_off_route = every crossing in way { closed.closures[crossing.junction].is_empty() }
+  keeps_outside = every k in 0..way.size {
+    closed.closures[way[k].junction].is_empty() or turns_outside(way, k, journey, network, march)
+  }
+
+  rounds_start = keeps_outside and goes_next_to(way, march.stops.first(), network)
+  rounds_finish = keeps_outside and goes_next_to(way, march.stops.last(), network)
   match self {
     :unhindered | :wait => true
-    :race_ahead => (any at in way {
-      is_before_a_band(at, closed) and not is_after_a_band(at, closed)
-    }) or (is_off_route and goes_next_to(way, march.stops.last(), network))
-    :go_behind => (any at in way {
-      is_after_a_band(at, closed) and not is_before_a_band(at, closed)
-    }) or (is_off_route and goes_next_to(way, march.stops.first(), network))
-    :use_gap => any at in way { is_after_a_band(at, closed) and is_before_a_band(at, closed) }
-    :keep_aside => is_off_route
-      and not goes_next_to(way, march.stops.first(), network)
-      and not goes_next_to(way, march.stops.last(), network)
+    :use_gap => uses_a_gap
+    :race_ahead => not uses_a_gap
+      and (rounds_finish or (not rounds_start and any at in way { is_before_a_band(at, closed) }))
+    :go_behind => not uses_a_gap
+      and (rounds_start or (not rounds_finish and any at in way { is_after_a_band(at, closed) }))
+    :keep_aside => is_off_route and not rounds_start and not rounds_finish
   }
+}
+
+// Whether the way's junction number k is a corner of the route, and the walker comes and goes by
+// streets that aren't the route's. On a grid, those are the two on the corner's outside.
+fn turns_outside(
+  way: [Crossing],
+  k: Size,
+  journey: Journey,
+  network: Streets,
+  march: Parade,
+) -> Bool {
+  here = way[k].junction
+  from = if k == 0 { journey.from.end_opposite(here) } else { way[k - 1].junction }
+  to = if k == way.size - 1 { journey.to.end_opposite(here) } else { way[k + 1].junction }
+  march.turns_at(here, network)
+    and not march.uses_street(from, here)
+    and not march.uses_street(here, to)
 }
 
 spec fn is_before_a_band(crossing: Crossing, closed: Barriers) -> Bool {
@@ -64,6 +86,7 @@ spec fn goes_next_to(way: [Crossing], end: Stop?, network: Streets) -> Bool {
 
 // A trip that has both a wait and a detour is named for whichever cost more.
 pub fn name_for(
+  journey: Journey,
   taken: Trip,
   lost: Time,
   network: Streets,
@@ -74,7 +97,7 @@ pub fn name_for(
     at.junction < closed.closures.size and closed.is_open(at.junction, at.entered)
   }
 
-  claim result.suits(taken, lost, network, march, closed)
+  claim result.suits(journey, taken, lost, network, march, closed)
 
   if lost == 0 { return :unhindered }
   if 2 * taken.waited() >= lost { return :wait }

@@ -66,8 +66,8 @@ spec fn Outing.runs(
     and @back.keeps_the_rules(network, march, closed)
     and @there.is_charged_fairly(network)
     and @back.is_charged_fairly(network)
-    and @there.choice.suits(@there.trip, @there.lost, network, march, closed)
-    and @back.choice.suits(@back.trip, @back.lost, network, march, closed)
+    and @there.choice.suits(@there.journey, @there.trip, @there.lost, network, march, closed)
+    and @back.choice.suits(@back.journey, @back.trip, @back.lost, network, march, closed)
 }
 
 pub fn Day.new(network: Streets, march: Parade, errands: [Errand]) -> Day {
@@ -107,7 +107,7 @@ fn plan_leg(network: Streets, march: Parade, closed: Barriers, journey: Journey)
   proved require march.is_guarded_by(closed)
   claim result.journey == journey and result.keeps_the_rules(network, march, closed)
   claim result.is_charged_fairly(network)
-    and result.choice.suits(result.trip, result.lost, network, march, closed)
+    and result.choice.suits(journey, result.trip, result.lost, network, march, closed)
   claim result.trip.is_after(journey.departs)
 
   posed = Puzzle { network, closed, journey }
@@ -117,7 +117,8 @@ fn plan_leg(network: Streets, march: Parade, closed: Barriers, journey: Journey)
   proof distance_gives_usual_arrival(network, journey)
   usual_time = network.distance_between(journey.from, journey.to) * journey.pace
   lost = found.arrives - journey.departs - usual_time
-  Leg { journey, trip: found, lost, choice: choice.name_for(found, lost, network, march, closed) }
+  made = choice.name_for(journey, found, lost, network, march, closed)
+  Leg { journey, trip: found, lost, choice: made }
 }
 
 pub fn Day.lost(self) -> Int {

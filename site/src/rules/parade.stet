@@ -118,6 +118,14 @@ pub fn Parade.uses_street(self, a: Junction, b: Junction) -> Bool {
   }
 }
 
+// Whether this junction is one of the route's corners. Its ends aren't.
+pub fn Parade.turns_at(self, junction: Junction, network: Streets) -> Bool {
+  any k in 2..@stops.size {
+    @stops[k - 1].junction == junction
+      and not network.are_in_line(@stops[k - 2].junction, @stops[k].junction)
+  }
+}
+
 // When the last band leaves the last junction.
 pub fn Parade.ends(self) -> Time { @time_at(@route_meters() + @lineup.meters()) }
 

@@ -18,6 +18,10 @@ pub data Link { to: Junction, meters: Meters }
 // A door opens on a street, so it has a way to each of that street's ends.
 pub data Door { left: Link, right: Link }
 
+pub fn Door.end_opposite(self, end: Junction) -> Junction {
+  if end == @left.to { @right.to } else { @left.to }
+}
+
 // `distances[goal][start]` is the shortest walk from a barrier of `start` to one of `goal`.
 pub type Streets {
   pub readonly links: List<List<Link>>,
