@@ -35,7 +35,7 @@ These are proved for any streets, parade, step-off and errands. They're about wh
 - **The whole parade moves by just the change in its step-off.** With the same route and lineup, each junction closes and reopens that much earlier or later, and the last band leaves that much earlier or later too. (`moves_with_its_step_off`)
 - **Each walker takes the earliest arrival.** Both the trip there and the trip home follow the streets, and no other way of walking and waiting gets there sooner. So a walker waits only when no detour is quicker. Nor does anyone wait at a barrier that's up. (`Streets.new`, `search.quickest`, `Day.new`, with the definitions in puzzle.stet)
 - **A trip's loss is exactly how much longer it takes than with no parade.** That's never less than its time at barriers. A trip counts under "Lost no time" exactly when it lost none, and under "Waited at a barrier" exactly when it lost some and at least half of that was waiting. (`Day.new`, with the definition in usual.stet)
-- **A detour did what its name says.** One that "raced ahead" entered a junction of the route before its first closure, or kept off the route and passed a junction next to the finish. One that "went around behind" entered after the last closure, or kept off and passed next to the start. One that "made for a gap" entered between two closures. One that "kept to side streets" did none of those. (`Day.new`, with the definitions in choice.stet)
+- **A detour did what its name says.** It's named for a gap exactly when it entered a junction of the route between two closures. Otherwise, one that keeps off the route, or only turns on the outside of its corners, is named for an end if it passes a junction next to one: it races ahead around the finish, and goes behind around the start. Any other that touches the route races ahead only if it entered a junction before its first closure, and goes behind only if it entered one after its last. The rest keep to side streets. (`Day.new`, with the definitions in choice.stet)
 - **Everyone who sets out is accounted for.** Every errand gets a trip there and a trip home. At any moment, the counts of those walking, at a barrier, at their errand and home again are exact, and add up to the number who have set out. At the day's end all are home. The day ends when the parade does or the last walker is home, whichever is later. Each trip that has begun is counted once, under its own choice. (`Day.new`, `Census.new`, `trips_by_choice`)
 - **A doorstep is charged with its own residents' losses,** all of them and no others, as each trip ends. At the day's end, the doorsteps add up to the day's whole loss. (`losses_by_home`, `Day.lost`)
 - **A house's card agrees with its doorstep** at the day's end, since the card is about the whole evening. It counts that home's residents, and tells of the trip of theirs that lost most. (`Household.new`, `card_agrees_with_doorstep`)
@@ -57,10 +57,10 @@ These are only tested:
 
 - The island that the proofs are given: that its streets all join up and are as long as they look, and where its doors are. The proofs also take as given how long a street takes to walk, so the search is compared with a slow flood of walkers that does its own sums.
 - That choosing the errands ends, that planning doesn't panic for all 40,000 with the longest parade at 7:00, 7:15 and 8:00 or for 500 with random ones, when a parade is over, and that the cards and doorsteps come from the latest plan.
-- Which name a detour gets when it has earned more than one.
+- Which turns are on the outside of a corner, and which name a detour gets when it passes next to both ends, or is both ahead of the parade and behind it. Every trip's name is compared with a plain model that goes by the drawn streets, for all 40,000 on the ready-made routes and for 3,000 on random ones.
 - What a gap would save. Every figure on the page is compared with a day that's planned afresh, for High Street and for a drawn route with one gap open and with three.
 - That the page saves each change and offers it back, that Remove and Undo act on the right parade, that Undo reaches every removal, what each tab then shows, and that the length slider forgets no gap.
-- That the page hands Steps off to the parade on show and to the clock, keeps and shares it, and says when a parade ends after 8:20. At 7:15, every trip around the three ready-made parades is compared with a digest from before there was a choice.
+- That the page hands Steps off to the parade on show and to the clock, keeps and shares it, and says when a parade ends after 8:20. At 7:15, the way and the loss of every trip around the three ready-made parades are compared with a digest.
 - That changing Steps off touches no saved parade, that the pin changes only by Pin, Swap or Unpin, that those do nothing else to the saved parades, and which parade Swap shows. Two tabs that act at random are compared with a plain model.
 - That the page compares the right two plans, rounds their figures, and gives none from an earlier plan.
 - That a house that's found is in view and clear of its card, the colors of changes, and the pinned route's outline.
@@ -76,7 +76,8 @@ These are only tested:
 - People keep to the right, but on the parade's streets they keep to their own door's side, and only change sides in an open junction. A band is as wide as its ribbon. A float keeps its width, so its canopy overhangs the curb, and people walk under it.
 - Each walker has one pace. To race ahead is to take a detour that beats the parade, and not to run. They leave when they meant to, and stay as long at their errand however late they are.
 - A trip crosses at least one junction, so nobody has an errand on their own street.
-- A trip with both a wait and a detour is named, and colored from its start, for whichever cost more. A detour that crosses the route more than once is named for a gap if it uses one, and otherwise for its closest shave.
+- A trip with both a wait and a detour is named, and colored from its start, for whichever cost more.
+- Turning on the outside of one of the route's corners, by two streets that aren't the route's, isn't crossing it. A detour is named for a gap if it uses one, even for such a turn. Next, one that never crosses the route is named for the end that it passes next to. If that's both, it's the nearer, or the start in a tie. Any other detour that touches the route is named for its closest shave, which may be at such a turn.
 - Confetti stays until the page is reloaded.
 - Parades have numbers, and no names. The newest is the one with the highest number. A removed one is never listed again unless that's undone, but stays in the browser's storage. Clearing that storage erases them all, and starts the numbers again.
 - Another tab goes on showing a parade that was removed, with no Remove, and a change there saves it under a new number. Each tab has its own Undo, which brings a parade back as it was last saved by any tab.

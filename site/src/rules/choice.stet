@@ -103,10 +103,19 @@ pub fn name_for(
   if 2 * taken.waited() >= lost { return :wait }
 
   passings = taken.crossings.filter_map(crossing => passing(crossing, closed))
-  passings.min_by(it => it.margin)?.choice else name_off_route(taken, network, march)
+  if passings.any(it => it.choice == :use_gap) { return :use_gap }
+
+  way = taken.crossings
+  crosses_route = any k in 0..way.size {
+    not closed.closures[way[k].junction].is_empty()
+      and not turns_outside(way, k, journey, network, march)
+  }
+
+  if not crosses_route and name_for_an_end(taken, network, march) is some(name) { return name }
+  passings.min_by(it => it.margin)?.choice else :keep_aside
 }
 
-// A crossing of the route, and by how long it missed the parade.
+// A walk through a junction of the route, and by how long it missed the parade.
 data Passing { choice: Choice, margin: Int }
 
 fn passing(crossing: Crossing, closed: Barriers) -> Passing? {
@@ -121,11 +130,11 @@ fn passing(crossing: Crossing, closed: Barriers) -> Passing? {
   }
 }
 
-// A detour that never touches the route has only gone around an end if it passes next to one.
-fn name_off_route(taken: Trip, network: Streets, march: Parade) -> Choice {
+// A detour that never crosses the route has only gone around an end if it passes next to one.
+fn name_for_an_end(taken: Trip, network: Streets, march: Parade) -> Choice? {
   (start, finish) = (march.stops[0].junction, march.stops[march.stops.size - 1].junction)
   match (berth(taken, network, start), berth(taken, network, finish)) {
-    (none, none) => :keep_aside
+    (none, none) => none
     (some(_), none) => :go_behind
     (none, some(_)) => :race_ahead
     (some(behind), some(ahead)) => if ahead < behind { :race_ahead } else { :go_behind }
