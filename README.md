@@ -11,6 +11,7 @@ A parade crosses an island at dusk while forty thousand people run their errands
 - **Remove** takes the one on show off the list, and shows the newest that's left, or else High Street. The others keep their numbers, and no number is used again. **Undo** goes back through every removal that this tab has made, latest first, and shows each parade that it puts back. It's offered until none is left, or you reload.
 - **Tap a house** to see its worst trip beside the usual way, and to watch that walker make it. A gold ring marks the house, and its card keeps clear of it.
 - **The evening in brief** gives the hours lost, the people who lose over 5 minutes on their two trips, the worst home's minutes, and when the last band leaves the last junction. Press the worst home's minutes to find that house and open its card.
+- **Trips begun so far** counts each trip from the moment that it begins, under what its walker is going to do. So some can be under "Wait at a barrier" before any barrier has fallen.
 - **Pin this plan** keeps a copy of the one on show, with its step-off time, so you can compare two times too. All tabs share it, and a reload keeps it. Its figures stand beside the others, its route is a faint outline, and each card gives its loss too. A home is better or worse off if it loses at least a minute less or more than under the pinned plan, and **Most helped** and **Most hurt** find the extremes. **Change** colors the doorsteps blue for better and orange for worse, until you **Unpin**.
 - **Swap** shows the pinned plan and pins the other. Steps off goes to the pinned plan's time, and the clock keeps its own. If the pin's own parade has since been changed or removed, it's saved under a new number.
 - **With a keyboard,** Tab to the map. The arrows move a marker along the streets, Enter starts a route and sends it off, Escape gives it up, and Space visits each house nearby. + and − zoom, and under "Move the map" the arrows pan.
@@ -34,7 +35,7 @@ These are proved for any streets, parade, step-off and errands. They're about wh
 - **Nobody crosses a junction while the parade occupies it.** A junction is open exactly when the slowest walker could get across without meeting a band, and walkers enter it only then. The parade passes through just the route's junctions, in order, spaced by the streets' lengths, and each band keeps its place in the lineup. (`Parade.new`, `Lineup.offset`, `Parade.announce`, `Day.new`)
 - **The whole parade moves by just the change in its step-off.** With the same route and lineup, each junction closes and reopens that much earlier or later, and the last band leaves that much earlier or later too. (`moves_with_its_step_off`)
 - **Each walker takes the earliest arrival.** Both the trip there and the trip home follow the streets, and no other way of walking and waiting gets there sooner. So a walker waits only when no detour is quicker. Nor does anyone wait at a barrier that's up. (`Streets.new`, `search.quickest`, `Day.new`, with the definitions in puzzle.stet)
-- **A trip's loss is exactly how much longer it takes than with no parade.** That's never less than its time at barriers. A trip counts under "Lost no time" exactly when it lost none, and under "Waited at a barrier" exactly when it lost some and at least half of that was waiting. (`Day.new`, with the definition in usual.stet)
+- **A trip's loss is exactly how much longer it takes than with no parade.** That's never less than its time at barriers. A trip counts under "Lose no time" exactly when it lost none, and under "Wait at a barrier" exactly when it lost some and at least half of that was waiting. (`Day.new`, with the definition in usual.stet)
 - **A detour did what its name says.** It's named for a gap exactly when it entered a junction of the route between two closures. Otherwise, one that keeps off the route, or only turns on the outside of its corners, is named for an end if it passes a junction next to one: it races ahead around the finish, and goes behind around the start. Any other that touches the route races ahead only if it entered a junction before its first closure, and goes behind only if it entered one after its last. The rest keep to side streets. (`Day.new`, with the definitions in choice.stet)
 - **Everyone who sets out is accounted for.** Every errand gets a trip there and a trip home. At any moment, the counts of those walking, at a barrier, at their errand and home again are exact, and add up to the number who have set out. At the day's end all are home. The day ends when the parade does or the last walker is home, whichever is later. Each trip that has begun is counted once, under its own choice. (`Day.new`, `Census.new`, `trips_by_choice`)
 - **A doorstep is charged with its own residents' losses,** all of them and no others, as each trip ends. At the day's end, the doorsteps add up to the day's whole loss. (`losses_by_home`, `Day.lost`)

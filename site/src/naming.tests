@@ -1,7 +1,8 @@
 // What the page calls each trip.
 import test_tabs { BrowserTab, css, open_tab, wait }
 import ./brief { shown_figures }
-import ./looking { go_to_the_end }
+import ./looking { go_to_the_end, stop_at }
+import ./stepping_off { step_off_at }
 
 with test_tabs
 
@@ -45,4 +46,18 @@ test "someone who waits for the tail, and then crosses in a gap, makes for a gap
 
   expect tab.has_text(css(".story"), "starts home at 7:50, makes for a gap and loses 4 minutes")
   expect final_counts(tab) == ["70,227", "3,842", "1,440", "1,768", "2,011", "712"]
+}
+
+test "a trip is counted once it has begun, in words that don't say that it's over" {
+  set_time_limit(8m)
+  tab = open_tab("/")
+  step_off_at(tab, 60)
+  stop_at(tab, 58)
+  expect tab.texts(css(".census div:nth-child(3) :is(dt, dd)")) == ["At a barrier", "0"]
+  expect tab.name_of(css(".choices")) == "Trips begun so far"
+  expect tab.texts(css(".choices :is(h2, dt)")) == [
+    "Trips begun so far", "Lose no time", "Wait at a barrier", "Race ahead", "Go around behind",
+    "Make for a gap", "Keep to side streets",
+  ]
+  expect tab.texts(css(".choices dd"))[1] == "18"
 }

@@ -23,12 +23,12 @@ expect [0, 2, 3, 56, 57, 89, 90, 60_000].map(minutes => hours_in(minutes * minut
   == ["0", "0.0", "0.1", "0.9", "1", "1", "2", "1,000"]
 
 table label_of(made: Choice) -> Str {
-  :unhindered => "Lost no time"
-  :wait       => "Waited at a barrier"
-  :race_ahead => "Raced ahead"
-  :go_behind  => "Went around behind"
-  :use_gap    => "Made for a gap"
-  :keep_aside => "Kept to side streets"
+  :unhindered => "Lose no time"
+  :wait       => "Wait at a barrier"
+  :race_ahead => "Race ahead"
+  :go_behind  => "Go around behind"
+  :use_gap    => "Make for a gap"
+  :keep_aside => "Keep to side streets"
 }
 
 pub view TimeLost() {
@@ -48,8 +48,8 @@ pub view TimeLost() {
 }
 
 pub view Choices() {
-  <section class="choices" aria-label="Trips so far">
-    <h2>"Trips so far"</h2>
+  <section class="choices" aria-label="Trips begun so far">
+    <h2>"Trips begun so far"</h2>
     <dl>
       for made in Choice.all {
         <Tally count={today.report.trips[Int(made)]}>
