@@ -13,6 +13,7 @@ A parade crosses an island at dusk while forty thousand people run their errands
 - **The evening in brief** gives the hours lost, the people who lose over 5 minutes on their two trips, the worst home's minutes, and when the last band leaves the last junction. Press the worst home's minutes to find that house and open its card.
 - **Trips begun so far** counts each trip from the moment that it begins, under what its walker is going to do. So some can be under "Wait at a barrier" before any barrier has fallen.
 - **Pin this plan** keeps a copy of the one on show, with its step-off time, so you can compare two times too. All tabs share it, and a reload keeps it. Its figures stand beside the others, its route is a faint outline, and each card gives its loss too. A home is better or worse off if it loses at least a minute less or more than under the pinned plan, and **Most helped** and **Most hurt** find the extremes. **Change** colors the doorsteps blue for better and orange for worse, until you **Unpin**.
+- **A pinned plan doesn't follow Steps off.** It keeps the time that it was pinned with, and says what that is. To compare two parades at a new time, pin one of them again at that time.
 - **Swap** shows the pinned plan and pins the other. Steps off goes to the pinned plan's time, and the clock keeps its own. If the pin's own parade has since been changed or removed, it's saved under a new number.
 - **With a keyboard,** Tab to the map. The arrows move a marker along the streets, Enter starts a route and sends it off, Escape gives it up, and Space visits each house nearby. + and − zoom, and under "Move the map" the arrows pan.
 - **Pause, hurry or scrub the clock.** Changing the lineup or the step-off keeps the clock's time, as far as the new day reaches, so you can compare two plans at one moment. Scroll or pinch to zoom in as far as the drummers.
@@ -23,10 +24,6 @@ It needs a browser with WebGPU.
     stet test     # takes about a quarter of an hour, since the pictures are drawn in software
     stet prove
     slow/offline.py   # uses the page in a real Chromium, after its server has gone
-
-## An open question
-
-Should a pinned plan follow Steps off? Every figure is meant to follow the new time, but the pinned plan may change only by Pin, Swap or Unpin. That rule wins, so the pin keeps the time that it was pinned with, and says what it is. Swap brings that time back, for all tabs. To compare two parades at a new time, pin one of them again at that time.
 
 ## The rules
 
