@@ -8,8 +8,9 @@ pub const most_junctions = 44
 // a slip of the hand can't undo a long route.
 const eraser_reach = 3
 
-// A route never comes back to a junction, since the parade would run into itself.
-pub type Sketch { pub readonly junctions: List<Junction> = [] }
+// A route never comes back to a junction, since the parade would run into itself. `stroke` is each
+// junction that it has been led to in turn, whether or not it could follow.
+pub type Sketch { pub readonly junctions: List<Junction> = [], stroke: List<Junction> = [] }
   claim @junctions.size <= most_junctions
   claim every later in 0..@junctions.size {
     every earlier in 0..later { @junctions[earlier] != @junctions[later] }
@@ -35,6 +36,21 @@ pub fn Sketch.reach_for(edit self, network: Streets, target: Junction) {
     none => @junctions.size >= before.size and @junctions[..before.size] == before
   }
 
+  // Nothing is lost unless the route is led from one of its junctions to an earlier one, and never
+  // by a street that it hasn't used.
+  spec hand = (old @stroke).last()
+  claim @stroke.last() == target
+  claim @junctions.size >= before.size or any from in 0..before.size {
+    hand == before[from] and any to in 0..from {
+      target == before[to] and (to == from - 1 or network.link(before[from], target) is none)
+    }
+  }
+
+  // A step back from its end always rubs out that street.
+  claim if before.size >= 2 and hand == before.last() and target == before[before.size - 2] {
+    @junctions == before[..before.size - 1]
+  }
+
   // A route begins where it's told to, and grows when it's led one street further.
   claim if before.is_empty() { @junctions == [target] }
   claim if before.last() is some(last)
@@ -45,6 +61,7 @@ pub fn Sketch.reach_for(edit self, network: Streets, target: Junction) {
     @junctions.size > before.size
   }
 
+  if @stroke.last() != target { @stroke.push(target) }
   if @junctions.find(target) is some(at) {
     if @junctions.size - 1 - at <= eraser_reach { @junctions.truncate(at + 1) }
     return

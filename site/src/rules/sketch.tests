@@ -24,3 +24,24 @@ test "any scribble gives a route along the streets" (targets: List<Corner>) {
   route = drawn(targets.map(target => Junction(target)), side: 4)
   for k in 1..route.size { expect grid(4).link(route[k - 1], route[k]) is not none }
 }
+
+test "a hand that keeps to the streets rubs out only by going back along one of the route's" (
+  turns: List<u8>,
+) {
+  network = grid(4)
+  var sketch = Sketch(), here: Junction = 5
+  sketch.reach_for(network, here)
+  for turn in turns {
+    next = network.links[here][Int(turn) % network.links[here].size].to
+    before = sketch.junctions
+    sketch.reach_for(network, next)
+    match before.find(next) {
+      some(at) if before.get(at + 1) == here and before.size - at <= 4 =>
+        expect sketch.junctions == before[..at + 1]
+      some(_) => expect sketch.junctions == before
+      none => expect sketch.junctions[..before.size] == before
+    }
+
+    here = next
+  }
+}
