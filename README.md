@@ -41,7 +41,7 @@ These are proved for any streets, parade, step-off and errands. They're about wh
 - **A home's change is exactly its loss under one plan less its loss under the other.** The changes add up to the difference between the two totals. Every home is counted once: as better or worse off if it changes by a minute or more, and otherwise as about the same. If any home is better off, the most helped is the one whose loss falls most. If any is worse off, the most hurt is the one whose loss rises most. (`Evening`, `Comparison.new`)
 - **Gold marks the unopened gap whose figure saves most.** It shows once every place has its figure, unless none would help. The figures themselves are only tested. (`gaps.best_of`)
 - **Confetti is never taken off a street.** Each street that the front has finished is strewn, and no new confetti falls off the route or ahead of the front. What fell under an earlier plan, or before the clock was turned back, is drawn faded, and a reload clears it all. (`Litter.strew`)
-- **A drawn route follows the streets, and never comes back to a junction.** It starts where you begin it, and grows when you lead it to a neighboring junction that it hasn't used, up to 44. It should lose junctions only when you go back over them. What's proved is that it loses at most three, and only when you reach one of the three before its end, by any street. So a lap of one block rubs itself out, as REVIEWS.md reports. Making a parade of a drawn route can't panic, unless it's over 2,000 km long. (`Sketch`, `Sketch.reach_for`, `Parade.new`)
+- **A drawn route follows the streets, and never comes back to a junction.** It starts where you begin it, and grows when you lead it to a neighboring junction that it hasn't used, up to 44. It loses junctions only when you lead it from one of its junctions to an earlier one, never by a street that it hasn't used, and at most three at a time. A step back from its end always rubs out that street. Making a parade of a drawn route can't panic, unless it's over 2,000 km long. (`Sketch`, `Sketch.reach_for`, `Parade.new`)
 - **Saving a parade leaves every other as it was,** including another tab's version of the same one. A new one gets a number that none has had, and so does a change to one that was removed. (`Notebook`, `Notebook.add`, `Notebook.revise`)
 - **Removing a parade, or putting it back, leaves every other as it was.** It goes back under its old number, whatever has been done to the others meanwhile. The list has just those that aren't removed. (`Notebook`, `Notebook.remove`, `Notebook.put_back`, `Notebook.entries`)
 - **Bringing back a pinned parade of your own alters or removes no saved parade.** It has its old number if that parade is still listed and unchanged, and otherwise gets a new one. (`Notebook.recall`)
@@ -62,7 +62,7 @@ These are only tested:
 - That changing Steps off touches no saved parade, that the pin changes only by Pin, Swap or Unpin, that those do nothing else to the saved parades, and which parade Swap shows. Two tabs that act at random are compared with a plain model.
 - That the page compares the right two plans, rounds their figures, and gives none from an earlier plan.
 - That a house that's found is in view and clear of its card, the colors of changes, and the pinned route's outline.
-- That a drawn route goes where the pointer or the arrows do, that a tap picks the house that's drawn there, and how far confetti reaches along the street that the front is in.
+- That a drawn route goes where the pointer or the arrows do, which strokes that skip junctions count as going back, that a tap picks the house that's drawn there, and how far confetti reaches along the street that the front is in.
 - That no walker is drawn inside a band or an occupied junction. All 40,000 are placed at each second that they're near the parade, on the three ready-made routes and a zigzag at 7:15, and on High Street at 7:00 and 8:00. That runs the shader's code on the CPU. A sample of them is checked never to jump along the way.
 - That each second lost darkens a doorstep up to 240 minutes, that the legend's six colors stand apart from one another and from the street, and that a sample of roofs have the colors of their losses under each ready-made parade.
 - That the tour ends with each way of using the page, and not when the pointer only moves.
@@ -76,6 +76,7 @@ These are only tested:
 - A trip crosses at least one junction, so nobody has an errand on their own street.
 - A trip with both a wait and a detour is named, and colored from its start, for whichever cost more.
 - Turning on the outside of one of the route's corners, by two streets that aren't the route's, isn't crossing it. A detour is named for a gap if it uses one, even for such a turn. Next, one that never crosses the route is named for the end that it passes next to. If that's both, it's the nearer, or the start in a tie. Any other detour that touches the route is named for its closest shave, which may be at such a turn.
+- Leading a route to a junction that it has passed changes nothing, unless you go back along its own streets to one of the three before its end. A quick stroke back may skip junctions. One that cuts over the houses or the water, where the route doubles back, rubs out only if you made the same leap on the way out.
 - Confetti stays until the page is reloaded.
 - Parades have numbers, and no names. The newest is the one with the highest number. A removed one is never listed again unless that's undone, but stays in the browser's storage. Clearing that storage erases them all, and starts the numbers again.
 - Another tab goes on showing a parade that was removed, with no Remove, and a change there saves it under a new number. Each tab has its own Undo, which brings a parade back as it was last saved by any tab.

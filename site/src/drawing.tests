@@ -70,3 +70,16 @@ test "a dragged lap of one block is kept, even if the pointer goes on around it"
   drag_route(tab, lap + [(7, 6)])
   expect newest_route(tab) == junctions_at(lap[..5])
 }
+
+test "a shortcut over the canal rubs nothing out, unless it takes back a slip the other way" {
+  set_time_limit(8m)
+  tab = open_map()
+  by_the_bridge: List<(Int, Int)> = [(11, 5), (12, 5), (12, 4), (13, 4), (13, 5)]
+  drag_route(tab, by_the_bridge + [(12, 5)])
+  expect newest_route(tab) == junctions_at(by_the_bridge)
+
+  drag_route(tab, [(11, 5), (12, 5), (13, 5), (12, 5)])
+  expect newest_route(tab) == junctions_at(by_the_bridge[..2])
+  drag_route(tab, [(11, 5), (12, 5), (13, 5)])
+  expect newest_route(tab) == junctions_at(by_the_bridge)
+}

@@ -133,6 +133,9 @@ fn move_marker(to: Junction) {
   if edit @drawing is some(route) {
     route.reach_for(plan.island.streets, to)
     @marker = route.junctions.last() else panic("the route has begun")
+
+    // If it couldn't follow, the next step is still from its end.
+    route.reach_for(plan.island.streets, @marker)
   }
 }
 

@@ -32,7 +32,9 @@ pub fn Sketch.reach_for(edit self, network: Streets, target: Junction) {
   // Only going back rubs anything out, and then just the few junctions beyond the target.
   spec before = old @junctions
   claim match before.find(target) {
-    some(at) => @junctions == if before.size - at <= 4 { before[..at + 1] } else { before[..] }
+    some(at) if before.size - at <= 4 and (old self).goes_back_to(at, network) =>
+      @junctions == before[..at + 1]
+    some(_) => @junctions == before
     none => @junctions.size >= before.size and @junctions[..before.size] == before
   }
 
@@ -61,13 +63,27 @@ pub fn Sketch.reach_for(edit self, network: Streets, target: Junction) {
     @junctions.size > before.size
   }
 
-  if @stroke.last() != target { @stroke.push(target) }
   if @junctions.find(target) is some(at) {
-    if @junctions.size - 1 - at <= eraser_reach { @junctions.truncate(at + 1) }
-    return
+    is_in_reach = @junctions.size - 1 - at <= eraser_reach
+    if is_in_reach and @goes_back_to(at, network) { @junctions.truncate(at + 1) }
+  } else {
+    while not @is_full() and @step_toward(network, target) is some(next) { @junctions.push(next) }
   }
 
-  while not @is_full() and @step_toward(network, target) is some(next) { @junctions.push(next) }
+  if @stroke.last() != target { @stroke.push(target) }
+}
+
+// Whether the stroke would be going back along the route, if it went on to junction number `to`.
+fn Sketch.goes_back_to(self, to: Size, network: Streets) -> Bool {
+  hand = @stroke.last() else return false
+  from = @junctions.find(hand) else return false
+  if from <= to { return false }
+  if network.link(hand, @junctions[to]) is not none and from > to + 1 { return false }
+
+  // A quick stroke skips junctions. Where the route doubles back, that's a shortcut over the houses
+  // or the water, unless the stroke skipped them on its way out too.
+  network.blocks_between(hand, @junctions[to]) == from - to
+    or @junctions[to + 1..from].all(skipped => not @stroke.has(skipped))
 }
 
 fn Sketch.step_toward(self, network: Streets, target: Junction) -> Junction? {

@@ -16,6 +16,10 @@ test "going back rubs out the last few junctions, but not a whole loop" {
   expect drawn([0, 2, 8, 0]) == [0, 1, 2, 5, 8]
 }
 
+test "a quick stroke around a lap for a second time rubs nothing out" {
+  expect drawn([0, 1, 4, 3, 0, 4]) == [0, 1, 4, 3]
+}
+
 test "a route stops at its limit" { expect drawn([0, 19, 399, 380], side: 20).size == 44 }
 
 type Corner = Int where 0 <= it < 16

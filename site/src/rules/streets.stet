@@ -185,6 +185,11 @@ pub fn Streets.are_in_line(self, a: Junction, b: Junction) -> Bool {
   @points[a].column == @points[b].column or @points[a].row == @points[b].row
 }
 
+// How many rows and columns apart two junctions are, whether or not streets join them.
+pub fn Streets.blocks_between(self, a: Junction, b: Junction) -> Int {
+  (@points[a].column - @points[b].column).abs() + (@points[a].row - @points[b].row).abs()
+}
+
 // Whether these are all junctions of the network, and each has a street to the next.
 pub fn Streets.has_route(self, route: [Junction]) -> Bool {
   (route.all(junction => junction < @links.size))
