@@ -207,10 +207,10 @@ test "a browser that can't save still changes the time" {
   expect step_off_in(tab) == "7:45" and shown_figures(tab) == high_street_at_7_45
 }
 
-fn open_phone() -> BrowserTab {
+pub fn open_phone(width: Int = 390) -> BrowserTab {
   tab = open_blank_tab()
   tab.add_touch_screen()
-  tab.resize(390, 800)
+  tab.resize(width, 800)
   tab.visit("/")
   tab
 }
