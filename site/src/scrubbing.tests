@@ -1,5 +1,5 @@
 // Dragging the clock, in windows of every size.
-import test_tabs { css, role }
+import test_tabs { BoundingBox, css, open_tab, role }
 import ./looking { stop_at }
 import ./stepping_off { open_phone }
 
@@ -23,4 +23,29 @@ test "a finger can drag the clock to 8:00 on a narrow phone" {
   expect tab.texts(role(:timer)) == ["8:00 pm"]
   expect ["Play", "5×", "20×", "90×"].all(control => tab.is_visible(control))
   expect not tab.overflows_horizontally(css("html"))
+}
+
+fn overlap(a: BoundingBox, b: BoundingBox) -> Bool {
+  a.x < b.x + b.width and b.x < a.x + a.width and a.y < b.y + b.height and b.y < a.y + a.height
+}
+
+test "from 320 pixels up, every slider can be dragged, and the clock's controls all fit" {
+  set_time_limit(8m)
+  tab = if each(false, true) { open_phone() } else { open_tab("/") }
+  stop_at(tab, 60)
+  for width in List.filled_by(30, k => 320 + 10 * k) + [800, 801, 820, 1023, 1024, 1920] {
+    for height in [400, 800] {
+      tab.resize(width, height)
+      expect tab.bounding_box("Time of day").width >= 160
+      expect tab.bounding_boxes(css("input[type=range]")).all(slider => slider.width >= 120)
+      expect not tab.overflows_horizontally(css("html"))
+
+      parts = tab.bounding_boxes(css(".transport :is(button, input, [role=timer])"))
+      expect parts.size == 6
+      for k, part in parts {
+        expect part.width >= 24 and part.x >= 0 and part.x + part.width <= F64(width)
+        expect not parts[..k].any(other => overlap(part, other))
+      }
+    }
+  }
 }
