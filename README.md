@@ -16,7 +16,7 @@ A parade crosses an island at dusk while forty thousand people run their errands
 - **A pinned plan doesn't follow Steps off.** It keeps the time that it was pinned with, and says what that is. To compare two parades at a new time, pin one of them again at that time.
 - **Swap** shows the pinned plan and pins the other. Steps off goes to the pinned plan's time, and the clock keeps its own. If the pin's own parade has since been changed or removed, it's saved under a new number.
 - **With a keyboard,** Tab to the map. The arrows move a marker along the streets, Enter starts a route and sends it off, Escape gives it up, and Space visits each house nearby. + and − zoom, and under "Move the map" the arrows pan.
-- **Pause, hurry or scrub the clock.** Changing the lineup or the step-off keeps the clock's time, as far as the new day reaches, so you can compare two plans at one moment. Scroll or pinch to zoom in as far as the drummers.
+- **Pause, hurry or scrub the clock.** In a narrow window, its slider has a row of its own. Changing the lineup or the step-off keeps the clock's time, as far as the new day reaches, so you can compare two plans at one moment. Scroll or pinch to zoom in as far as the drummers.
 
 It needs a browser with WebGPU.
 
@@ -66,6 +66,7 @@ These are only tested:
 - That no walker is drawn inside a band or an occupied junction. All 40,000 are placed at each second that they're near the parade, on the three ready-made routes and a zigzag at 7:15, and on High Street at 7:00 and 8:00. That runs the shader's code on the CPU. A sample of them is checked never to jump along the way.
 - That each second lost darkens a doorstep up to 240 minutes, that the legend's six colors stand apart from one another and from the street, and that a sample of roofs have the colors of their losses under each ready-made parade.
 - That the tour ends with each way of using the page, and not when the pointer only moves.
+- That the clock's slider is at least 160 pixels wide in windows from 320 up, with all of the clock's controls in view, and that a finger can drag it.
 - The picture and the page. Tests read the page's figures, and look in the drawn map for the town, the bands, a float, the start and the finish, the barriers, each color of walker, the confetti, the darkened homes and a traced trip. No test looks for the glow or the shadows, and none has run on a real GPU.
 
 ## What the brief left open

@@ -119,7 +119,7 @@ aside dd { font-weight: 600; }
 /* The clock */
 .transport { display: flex; align-items: center; gap: 0.75rem; }
 .transport [role=timer] { font-size: 1.1rem; font-weight: 600; white-space: nowrap; }
-.transport input { flex: 1; min-width: 0; width: 0; }
+.transport input { flex: 1; min-width: 160px; width: 0; }
 
 @media (max-width: 1023px) {
   .lineup { grid-template: "length" "step-off" "late" "hint" "bands" / minmax(0, 1fr); row-gap: 0.25rem; }
@@ -133,4 +133,10 @@ aside dd { font-weight: 600; }
   .story, .story.west { grid-area: story; justify-self: stretch; width: auto; max-width: none; margin: 0.75rem 0.75rem 0; }
   .bands { flex-wrap: wrap; }
   .bands .swatch { flex: none; width: 1.5rem; }
+}
+
+/* The clock's slider has no room beside its buttons, so it takes a row of its own. */
+@media (max-width: 560px) {
+  .transport { display: grid; grid-template-columns: auto 1fr auto; gap: 0.5rem 0.4rem; }
+  .transport input { grid-area: 2 / 1 / auto / -1; width: 100%; margin: 0; }
 }

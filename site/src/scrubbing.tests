@@ -12,8 +12,10 @@ test "a finger can drag the clock to 8:00 on a narrow phone" {
   box = tab.bounding_box("Time of day")
   expect box.width >= 160
 
-  var x = 8.0
-  tab.finger_down("Time of day", x, box.height / 2)
+  // The finger goes most of the way at once, and then a pixel at a time.
+  last_minute = tab.attribute("Time of day", "max")?.to_float() else panic("the slider has an end")
+  var x = box.width * 60 / last_minute - 8
+  tab.finger_down("Time of day", 8, box.height / 2)
   while x < box.width and tab.texts(role(:timer))[0] < "8:00" {
     x += 1
     tab.finger_move("Time of day", x, box.height / 2)
