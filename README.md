@@ -21,7 +21,7 @@ A parade crosses an island at dusk while forty thousand people run their errands
 It needs a browser with WebGPU.
 
     stet run      # serves it at http://127.0.0.1:8080
-    stet test     # takes about a quarter of an hour, since the pictures are drawn in software
+    stet test     # takes about twenty minutes, since the pictures are drawn in software
     stet prove
     slow/offline.py   # uses the page in a real Chromium, after its server has gone
 
