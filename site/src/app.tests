@@ -1,16 +1,14 @@
 import shading { Vec2, vec2 }
 import test_tabs { BrowserTab, TestColor, becomes_true, css, open_tab, role, wait }
-import ./looking {
-  brightness, color_of, colors_around, corner, develop, drag_through, is_near, open_map, point_of,
-  stop_at,
-}
+import ./helpers/looking { brightness, color_of, colors_around, corner, develop, is_near, point_of }
+import ./helpers/reading { clock_in }
+import ./helpers/using { drag_through, open_map, step_off_at, stop_at }
 import ./rules/census { Census, trips_by_choice }
 import ./rules/day { Day }
 import ./rules/household { Household }
 import ./rules/parade { Lineup, Parade, usual_step_off }
 import ./rules/streets { Junction }
 import ./scene/crowd { hex_of }
-import ./stepping_off { step_off_at }
 import ./town/chart { Cell }
 import ./town/residents
 import ./town/tour { Outline }
@@ -237,7 +235,7 @@ test "a drawn route is inked in and then marched, and the old confetti stays, fa
   expect tab.texts(css(".notice")) == ["Let go to send the parade off. Go back to rub out."]
 
   tab.pointer_up()
-  expect tab.texts(role(:timer)) == ["7:15 pm"]
+  expect clock_in(tab) == "7:15 pm"
   stop_at(tab, 18)
   develop(tab)
   expect colors_around(tab, first_street, 2).count(it => it.r > 200) > 20
@@ -257,7 +255,7 @@ test "a drag with the other tool moves the map, and leaves the parade alone" {
   tab.pointer_up()
   develop(tab)
   expect colors_around(tab, corner(6, 4), 4).all(it => it.r > 150)
-  expect tab.texts(role(:timer)) == ["7:38 pm"]
+  expect clock_in(tab) == "7:38 pm"
 }
 
 test "tapping a house tells its story, and shows its worst trip and who is making it" {
@@ -291,7 +289,7 @@ test "tapping a house tells its story, and shows its worst trip and who is makin
 
   tab.set_gpu_drawing(false)
   tab.click("Watch that trip")
-  expect tab.texts(role(:timer)) == ["7:39 pm"]
+  expect clock_in(tab) == "7:39 pm"
   tab.click("Close")
   wait(200ms)
   expect tab.count(css(".story")) == 0
@@ -342,20 +340,20 @@ test "the page accounts for all forty thousand, and has them home by the end" {
   expect tab.texts(css(".headline")) == ["{hours} hours so far, of {hours} in all"]
 
   tab.click("Watch again")
-  expect tab.texts(role(:timer)) == ["7:15 pm"]
+  expect clock_in(tab) == "7:15 pm"
 }
 
 test "the clock runs at the chosen speed, and stops when it's paused" {
   set_time_limit(8m)
   tab = open_tab("/")
   wait(3200ms)
-  expect tab.texts(role(:timer)) == ["7:39 pm"]
+  expect clock_in(tab) == "7:39 pm"
   tab.click("90×")
   wait(2s)
-  expect tab.texts(role(:timer)) == ["7:42 pm"]
+  expect clock_in(tab) == "7:42 pm"
   tab.click("Pause")
   wait(2s)
-  expect tab.texts(role(:timer)) == ["7:42 pm"]
+  expect clock_in(tab) == "7:42 pm"
 }
 
 fn hours_in_all(tab: BrowserTab) -> Int {

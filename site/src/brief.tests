@@ -1,13 +1,10 @@
 // The evening's four figures.
-import test_tabs { BrowserTab, css, open_tab, wait }
-import ./looking { go_to_the_end }
+import test_tabs { css, open_tab, wait }
+import ./helpers/parades { grand_circle, high_street, unknown }
+import ./helpers/reading { shown_figures }
+import ./helpers/using { go_to_the_end }
 
 with test_tabs
-
-pub fn shown_figures(tab: BrowserTab) -> List<Text> { tab.texts(css(".brief td:nth-child(2)")) }
-
-pub const high_street: List<Text> = ["343", "1,236", "66", "8:15"]
-pub const unknown: List<Text> = ["…", "…", "…", "…"]
 
 test "the four figures are about the whole evening, and never about an earlier plan" {
   set_time_limit(8m)
@@ -22,6 +19,6 @@ test "the four figures are about the whole evening, and never about an earlier p
   tab.click("Grand circle")
   expect shown_figures(tab) == unknown and tab.has_text(css(".headline"), "of … in all")
   wait(150ms)
-  expect shown_figures(tab) == ["855", "3,706", "183", "8:27"]
+  expect shown_figures(tab) == grand_circle
   expect tab.has_text(css(".headline"), "of 855 in all")
 }

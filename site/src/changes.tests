@@ -1,13 +1,10 @@
 // The map of changes.
 import shading { Rgb }
 import test_tabs { BrowserTab, css, open_tab, wait }
-import ./comparing { counts }
-import ./darkness { losses_under, roof_of }
-import ./finding { is_in_view }
-import ./looking {
-  corner, develop, go_to_the_end, on_screen, open_map, perceived, point_of, stop_at,
-}
-import ./removing { on_show }
+import ./helpers/looking { corner, develop, on_screen, perceived, point_of, roof_of }
+import ./helpers/parades { losses_under }
+import ./helpers/reading { counts, is_house_in_view, on_show }
+import ./helpers/using { go_to_the_end, open_map, stop_at }
 import ./rules/units { end_of_time, minute }
 import ./scene/doorsteps { change_color, doorstep_color }
 import ./town/terrace { Building }
@@ -65,7 +62,7 @@ test "the most hurt house is found from the far end of a map that's zoomed right
   wait(150ms)
   expect tab.has_text(css(".story"), "they lose 87 minutes between them")
   expect tab.texts(css(".pinned-loss")) == ["Under the pinned plan, they lose 5 minutes."]
-  expect is_in_view(tab, 900) and tab.is_disabled("Zoom in")
+  expect is_house_in_view(tab, 900) and tab.is_disabled("Zoom in")
 
   // The back of its roof is inside the ring.
   develop(tab)
@@ -83,7 +80,7 @@ test "the most hurt house is found from the far end of a map that's zoomed right
   wait(150ms)
   expect tab.texts(css(".story p"))
     == ["The parade costs none of them any time.", "Under the pinned plan, they lose 66 minutes."]
-  expect is_in_view(tab, 900)
+  expect is_house_in_view(tab, 900)
 }
 
 test "each of the five marks of change is under its color" {

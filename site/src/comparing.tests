@@ -1,15 +1,12 @@
 // Whom the plan on show helps and hurts, against the pinned one.
 import test_tabs { BrowserTab, css, open_tab, wait }
-import ./brief { high_street, shown_figures }
-import ./looking { drag_through, go_to_the_end, open_map, stop_at }
-import ./pinning { pinned_figures }
+import ./helpers/parades { high_street }
+import ./helpers/reading { counts, pinned_figures, shown_figures }
+import ./helpers/using { drag_through, go_to_the_end, open_map, stop_at }
 import ./town/tour { Outline }
 import ./town/town { Town }
 
 with test_tabs
-
-// The homes that are better off, worse off and about the same.
-pub fn counts(tab: BrowserTab) -> List<Text> { tab.texts(css(".fortunes dd")) }
 
 // Presses a button, and returns what the card says of the plan on show and of the pinned one.
 fn card_of(tab: BrowserTab, button: Str) -> List<Text> {

@@ -1,32 +1,16 @@
 // How dark the homes are drawn, with the whole island in view.
 import shading { Vec3 }
 import test_tabs { BrowserTab, css, open_tab, wait }
-import ./looking {
-  color_of, develop, drag_through, go_to_the_end, on_screen, open_map, perceived, stop_at,
-}
-import ./rules/census { losses_by_home }
-import ./rules/day { Day }
-import ./rules/parade { Parade, usual_step_off }
-import ./rules/units { Time, end_of_time, minute }
+import ./helpers/looking { color_of, develop, on_screen, perceived, roof_of }
+import ./helpers/parades { losses_under }
+import ./helpers/using { drag_through, go_to_the_end, open_map, stop_at }
+import ./rules/units { end_of_time, minute }
 import ./scene/doorsteps { doorstep_color }
-import ./town/residents
 import ./town/terrace { Building }
 import ./town/tour { Outline }
 import ./town/town { Town }
 
 with test_tabs
-
-pub fn losses_under(built: Town, outline: Outline, time: Time) -> List<Int> {
-  march = Parade(built.streets, outline.route(built), outline.lineup(), usual_step_off)
-  losses_by_home(Day(built.streets, march, residents.errands(built)), time, built.homes.size)
-}
-
-// This is the mean of both slopes, whichever way the ridge runs.
-pub fn roof_of(tab: BrowserTab, home: Building) -> Vec3 {
-  middle = home.doorstep + home.inward * 8.5
-  offset = home.inward * 3 + home.inward.perpendicular() * 2.5
-  (perceived(color_of(tab, middle - offset)) + perceived(color_of(tab, middle + offset))) / 2
-}
 
 // The darkest of several places is one that has no confetti on it.
 fn street_before(tab: BrowserTab, home: Building) -> Vec3 {

@@ -1,8 +1,9 @@
 // What a route keeps and loses while it's being drawn.
 import json
 import test_tabs { BrowserTab, css, open_tab, wait }
-import ./brief { shown_figures }
-import ./looking { corner, drag_through, open_map }
+import ./helpers/looking { corner }
+import ./helpers/reading { shown_figures }
+import ./helpers/using { drag_through, open_map }
 import ./rules/notebook { Notebook }
 import ./rules/streets { Junction }
 import ./town/chart { Cell }

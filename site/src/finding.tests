@@ -1,7 +1,9 @@
 // A house whose card is open can be seen.
 import shading { Vec2, vec2 }
 import test_tabs { BrowserTab, css, open_blank_tab, open_tab, wait }
-import ./looking { corner, drag_through, open_map, point_of }
+import ./helpers/looking { corner, point_of }
+import ./helpers/reading { is_house_in_view }
+import ./helpers/using { drag_through, open_map }
 import ./town/town { Town }
 
 with test_tabs
@@ -15,7 +17,7 @@ fn tap_house_near(tab: BrowserTab, place: Vec2) -> Vec2 {
   middle
 }
 
-pub fn is_clear_of_its_card(tab: BrowserTab) -> Bool {
+fn is_clear_of_its_card(tab: BrowserTab) -> Bool {
   not tab.bounding_box(css(".house-ring")).overlaps(tab.bounding_box(css(".story")))
 }
 
@@ -77,14 +79,6 @@ test "the keys go from the worst home's minutes to its card, and back" {
   expect tab.count(css(".story")) == 0 and tab.is_focused("Worst home, 66 minutes")
 }
 
-// Whether the ring is on the map and in the window, with nothing over it.
-pub fn is_in_view(tab: BrowserTab, window_height: F64) -> Bool {
-  (map, ring) = (tab.bounding_box(css("canvas")), tab.bounding_box(css(".house-ring")))
-  map.x <= ring.x <= map.x + map.width - ring.width
-    and max(map.y, 0) <= ring.y <= min(map.y + map.height, window_height) - ring.height
-    and not tab.bounding_boxes(css(".story, .tools, .notice")).any(box => box.overlaps(ring))
-}
-
 test "a phone scrolls back to the house and its card each time, and stays there when that's closed" {
   set_time_limit(8m)
   tab = open_blank_tab()
@@ -102,7 +96,7 @@ test "a phone scrolls back to the house and its card each time, and stays there 
     tab.tap("Worst home, 66 minutes")
     wait(150ms)
     card = tab.bounding_box(css(".story"))
-    expect is_in_view(tab, 700) and card.y + card.height <= 700
+    expect is_house_in_view(tab, 700) and card.y + card.height <= 700
   }
 
   tab.tap("Close")

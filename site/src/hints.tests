@@ -1,7 +1,7 @@
 // The hint on the map says what's happening.
 import random
 import test_tabs { BrowserTab, css, wait }
-import ./looking { open_map, stop_at }
+import ./helpers/using { open_map, stop_at }
 
 with test_tabs
 

@@ -1,7 +1,8 @@
 // Nothing that a person makes is lost.
 import random
 import test_tabs { BrowserTab, css, open_tab }
-import ./looking { stop_at }
+import ./helpers/reading { figures_of, gaps_in }
+import ./helpers/using { draw_a_street }
 
 with test_tabs
 
@@ -13,8 +14,6 @@ test "a gap is still there after the length has been dragged past it and back" {
   tab.type("Length", "6")
   expect tab.texts(css(".gap")) == ["+", "+", "+", "gap", "gap"]
 }
-
-pub fn gaps_in(tab: BrowserTab) -> List<Bool> { tab.texts(css(".gap")).map(text => text == "gap") }
 
 test "only a press on a gap opens or closes it" {
   set_time_limit(8m)
@@ -32,15 +31,6 @@ test "only a press on a gap opens or closes it" {
 
     expect gaps_in(tab) == gaps[..band_count - 1]
   }
-}
-
-pub fn draw_a_street(tab: BrowserTab, arrow: Str) {
-  for key in ["enter", arrow, "enter"] { tab.press_in(css("canvas"), key) }
-}
-
-pub fn figures_of(tab: BrowserTab) -> List<Text> {
-  stop_at(tab, 110)
-  tab.texts(css(".size, .headline, .choices dd"))
 }
 
 test "someone's own parade is still there after a reload, and after a look at a ready-made one" {
@@ -145,7 +135,7 @@ test "a browser that can't save still lets someone plan" {
   expect tab.screen().contains("Your changes couldn't be saved on this device.")
 }
 
-fn is_in_view(tab: BrowserTab, number: Int) -> Bool {
+fn is_button_in_view(tab: BrowserTab, number: Int) -> Bool {
   (list, button) = (tab.bounding_box(css(".own")), tab.bounding_box("Parade {number}"))
   list.y <= button.y and button.y + button.height <= list.y + list.height
 }
@@ -155,21 +145,21 @@ test "the button of the parade on show is brought into view, and nothing else sc
   tab = open_tab("/")
   for number in 1..=30 {
     draw_a_street(tab, if number % 2 == 0 { "up" } else { "down" })
-    expect is_in_view(tab, number)
+    expect is_button_in_view(tab, number)
   }
 
   tab.reload()
-  expect is_in_view(tab, 30) and not is_in_view(tab, 1)
+  expect is_button_in_view(tab, 30) and not is_button_in_view(tab, 1)
 
   tab.click("Parade 1")
   tab.click("Remove")
-  expect is_in_view(tab, 30)
+  expect is_button_in_view(tab, 30)
   tab.click("Undo")
-  expect is_in_view(tab, 1)
+  expect is_button_in_view(tab, 1)
 
   // On a phone, the list is below the window.
   tab.resize(390, 700)
   draw_a_street(tab, "down")
-  expect is_in_view(tab, 31) and tab.bounding_box(css(".own")).y > 700
+  expect is_button_in_view(tab, 31) and tab.bounding_box(css(".own")).y > 700
   expect tab.bounding_box(css("main")).y == 0
 }

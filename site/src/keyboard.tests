@@ -1,8 +1,10 @@
 // What a pointer can do on the map, the keys can too.
 import random
 import shading { vec2 }
-import test_tabs { css, open_tab, role, wait }
-import ./looking { color_of, develop, is_near, open_map, stop_at }
+import test_tabs { css, open_tab, wait }
+import ./helpers/looking { color_of, develop, is_near }
+import ./helpers/reading { clock_in }
+import ./helpers/using { open_map, stop_at }
 import ./rules/census { trips_by_choice }
 import ./rules/day { Day }
 import ./rules/parade { Parade, usual_step_off }
@@ -19,7 +21,7 @@ test "the keys can send a parade off, and choose a house" {
   tab = open_tab("/")
   for key in ["tab", "enter", "right", "enter", "space"] { tab.press(key) }
   wait(150ms)
-  expect (tab.texts(role(:timer))[0], tab.count(css(".story"))) == ("7:15 pm", 1)
+  expect (clock_in(tab), tab.count(css(".story"))) == ("7:15 pm", 1)
 }
 
 // The arrows that follow a street of the chart from this corner, and where each leads.
@@ -62,11 +64,11 @@ test "a typed route waits while the focus is elsewhere, and Escape gives it up" 
   tab = open_tab("/")
   for key in ["tab", "enter", "right", "tab", "shift+tab"] { tab.press(key) }
   tab.press("enter")
-  expect tab.texts(role(:timer)) == ["7:15 pm"]
+  expect clock_in(tab) == "7:15 pm"
 
   stop_at(tab, 30)
   for key in ["enter", "down", "escape", "enter"] { tab.press_in(css("canvas"), key) }
-  expect tab.texts(role(:timer)) == ["7:30 pm"]
+  expect clock_in(tab) == "7:30 pm"
 }
 
 test "Space goes around all of a junction's houses, and then starts again" {

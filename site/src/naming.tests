@@ -1,8 +1,8 @@
 // What the page calls each trip.
 import test_tabs { BrowserTab, css, open_tab, wait }
-import ./brief { shown_figures }
-import ./looking { go_to_the_end, stop_at }
-import ./stepping_off { step_off_at }
+import ./helpers/parades { grand_circle }
+import ./helpers/reading { shown_figures }
+import ./helpers/using { go_to_the_end, step_off_at, stop_at }
 
 with test_tabs
 
@@ -23,7 +23,7 @@ test "someone who goes around the start, and turns outside a corner, goes around
     "starts home at 7:27, goes around behind the parade and loses 8 minutes",
   )
   expect final_counts(tab) == ["66,853", "2,378", "4,010", "5,384", "0", "1,375"]
-  expect shown_figures(tab) == ["855", "3,706", "183", "8:27"]
+  expect shown_figures(tab) == grand_circle
 }
 
 test "High Street and Canalside have the right number of each kind of trip" {

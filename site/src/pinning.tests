@@ -1,24 +1,14 @@
 // Pinning a plan, and what stays as it was.
 import shading { Vec2 }
-import test_tabs { BrowserTab, TestColor, css, open_tab, role, wait }
-import ./brief { high_street, shown_figures, unknown }
-import ./looking { color_of, corner, develop, is_near, open_map, stop_at }
-import ./stepping_off { high_street_at_7_45, step_off_at }
+import test_tabs { BrowserTab, TestColor, css, open_tab, wait }
+import ./helpers/looking { color_of, corner, develop, is_near }
+import ./helpers/parades {
+  circle_with_a_gap, grand_circle, high_street, high_street_at_7_45, unknown,
+}
+import ./helpers/reading { clock_in, pinned_figures, pinned_step_off, shown_figures }
+import ./helpers/using { open_map, step_off_at, stop_at }
 
 with test_tabs
-
-pub fn pinned_figures(tab: BrowserTab) -> List<Text> { tab.texts(css(".brief td:nth-child(3)")) }
-
-pub fn pinned_step_off(tab: BrowserTab) -> Text? {
-  Text(
-    try (try tab.texts(css(".pinned-key")).first()).strip_prefix(
-      "The pinned route, stepping off at "
-    )
-  )
-}
-
-pub const grand_circle: List<Text> = ["855", "3,706", "183", "8:27"]
-pub const circle_with_a_gap: List<Text> = ["549", "2,179", "95", "8:29"]
 
 test "pinning saves no parade and leaves the clock alone, and pinning again replaces the pin" {
   set_time_limit(8m)
@@ -29,7 +19,7 @@ test "pinning saves no parade and leaves the clock alone, and pinning again repl
   wait(150ms)
   expect shown_figures(tab) == high_street and pinned_figures(tab) == high_street
   expect tab.stored(:local, "parades") is none
-  expect tab.texts(role(:timer)) == ["7:50 pm"] and tab.is_visible("Play")
+  expect clock_in(tab) == "7:50 pm" and tab.is_visible("Play")
 
   tab.click("Grand circle")
   expect shown_figures(tab) == unknown and pinned_figures(tab) == high_street

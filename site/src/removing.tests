@@ -1,15 +1,10 @@
 // Removing a parade, and putting it back.
 import random
 import test_tabs { BrowserTab, css, open_blank_tab, open_tab }
-import ./keeping { draw_a_street, figures_of, gaps_in }
+import ./helpers/reading { figures_of, gaps_in, listed, on_show }
+import ./helpers/using { draw_a_street }
 
 with test_tabs
-
-pub fn listed(tab: BrowserTab) -> List<Text> { tab.texts(css(".own button")) }
-
-pub fn on_show(tab: BrowserTab) -> List<Text> {
-  tab.texts(css(":is(.outlines, .own) [aria-pressed=true]"))
-}
 
 test "a removed parade comes back under its number, with its route, length and gaps" {
   set_time_limit(8m)

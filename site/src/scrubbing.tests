@@ -1,7 +1,7 @@
 // Dragging the clock, in windows of every size.
-import test_tabs { BoundingBox, css, open_tab, role }
-import ./looking { stop_at }
-import ./stepping_off { open_phone }
+import test_tabs { css, open_tab }
+import ./helpers/reading { clock_in }
+import ./helpers/using { open_phone, stop_at }
 
 with test_tabs
 
@@ -16,19 +16,15 @@ test "a finger can drag the clock to 8:00 on a narrow phone" {
   last_minute = tab.attribute("Time of day", "max")?.to_float() else panic("the slider has an end")
   var x = box.width * 60 / last_minute - 8
   tab.finger_down("Time of day", 8, box.height / 2)
-  while x < box.width and tab.texts(role(:timer))[0] < "8:00" {
+  while x < box.width and clock_in(tab) < "8:00" {
     x += 1
     tab.finger_move("Time of day", x, box.height / 2)
   }
 
   tab.finger_up()
-  expect tab.texts(role(:timer)) == ["8:00 pm"]
+  expect clock_in(tab) == "8:00 pm"
   expect ["Play", "5×", "20×", "90×"].all(control => tab.is_visible(control))
   expect not tab.overflows_horizontally(css("html"))
-}
-
-fn overlap(a: BoundingBox, b: BoundingBox) -> Bool {
-  a.x < b.x + b.width and b.x < a.x + a.width and a.y < b.y + b.height and b.y < a.y + a.height
 }
 
 test "from 320 pixels up, every slider can be dragged, and the clock's controls all fit" {
@@ -46,7 +42,7 @@ test "from 320 pixels up, every slider can be dragged, and the clock's controls 
       expect parts.size == 6
       for k, part in parts {
         expect part.width >= 24 and part.x >= 0 and part.x + part.width <= F64(width)
-        expect not parts[..k].any(other => overlap(part, other))
+        expect not parts[..k].any(other => part.overlaps(other))
       }
     }
   }

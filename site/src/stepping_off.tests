@@ -1,27 +1,14 @@
 // Choosing when the parade steps off.
-import test_tabs { BrowserTab, css, open_blank_tab, open_tab, role, wait }
-import ./brief { high_street, shown_figures, unknown }
-import ./keeping { draw_a_street }
-import ./looking { go_to_the_end, stop_at }
-import ./removing { listed, on_show }
+import test_tabs { BrowserTab, css, open_tab, wait }
+import ./helpers/parades { circle_with_a_gap, high_street, high_street_at_7_45, unknown }
+import ./helpers/reading { clock_in, listed, on_show, shown_figures, step_off_in }
+import ./helpers/using { draw_a_street, go_to_the_end, open_phone, step_off_at, stop_at }
 
 with test_tabs
-
-// Sets the control to this many minutes after seven, and waits for the figures to catch up.
-pub fn step_off_at(tab: BrowserTab, minutes: Int) {
-  tab.type("Steps off", "{minutes}")
-  wait(150ms)
-}
-
-pub fn step_off_in(tab: BrowserTab) -> Text { tab.texts(css(".step-off .time"))[0] }
-
-fn clock_in(tab: BrowserTab) -> Text { tab.texts(role(:timer))[0] }
 
 fn warns(tab: BrowserTab) -> Bool {
   tab.is_visible("Nobody sets out after 8:20, flattering late parades.")
 }
-
-pub const high_street_at_7_45: List<Text> = ["285", "1,002", "59", "8:45"]
 
 test "half an hour later High Street costs less, and is still ready-made" {
   set_time_limit(8m)
@@ -124,7 +111,7 @@ test "the time outlasts a choice, a change and a reload, and changing it alters 
 
   saved = tab.stored(:local, "parades")
   step_off_at(tab, 15)
-  expect shown_figures(tab) == ["549", "2,179", "95", "8:29"]
+  expect shown_figures(tab) == circle_with_a_gap
   expect listed(tab) == ["1"] and tab.stored(:local, "parades") == saved
 }
 
@@ -205,14 +192,6 @@ test "a browser that can't save still changes the time" {
   tab.set_storage_full(true)
   step_off_at(tab, 45)
   expect step_off_in(tab) == "7:45" and shown_figures(tab) == high_street_at_7_45
-}
-
-pub fn open_phone(width: Int = 390) -> BrowserTab {
-  tab = open_blank_tab()
-  tab.add_touch_screen()
-  tab.resize(width, 800)
-  tab.visit("/")
-  tab
 }
 
 test "a finger sets the time on a phone, with no scrolling sideways" {

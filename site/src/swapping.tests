@@ -1,25 +1,20 @@
 // Swapping the plan on show with the pinned one.
 import json
 import random
-import test_tabs { BrowserTab, css, open_tab, role, wait }
-import ./brief { high_street, shown_figures, unknown }
-import ./comparing { counts }
-import ./keeping { gaps_in }
-import ./looking { go_to_the_end, stop_at }
-import ./page/planner { spiral }
-import ./pinning { circle_with_a_gap, grand_circle, pinned_figures, pinned_step_off }
-import ./removing { listed, on_show }
+import test_tabs { BrowserTab, open_tab, wait }
+import ./helpers/parades {
+  circle_with_a_gap, grand_circle, high_street, high_street_at_7_45, spiral, unknown,
+}
+import ./helpers/reading {
+  clock_in, counts, gaps_in, listed, on_show, pinned_figures, pinned_step_off, shown_figures,
+  step_off_in,
+}
+import ./helpers/using { click_each, go_to_the_end, step_off_at, stop_at }
 import ./rules/design { Design }
 import ./rules/parade { Lineup }
-import ./stepping_off { high_street_at_7_45, step_off_at, step_off_in }
 import ./town/town { Town }
 
 with test_tabs
-
-fn click_each(tab: BrowserTab, buttons: [Str]) {
-  for button in buttons { tab.click(button) }
-  wait(150ms)
-}
 
 // The bands that have a gap behind them, counting from 1.
 fn open_gaps(tab: BrowserTab) -> List<Int> {
@@ -41,7 +36,7 @@ test "a swap shows the ready-made parade that was pinned, and the clock stays pa
   expect on_show(tab) == ["Grand circle"] and listed(tab) == ["1"]
   expect shown_figures(tab) == grand_circle and pinned_figures(tab) == circle_with_a_gap
   expect counts(tab)[..2] == ["256", "1,525"]
-  expect tab.texts(role(:timer)) == ["8:00 pm"] and tab.is_visible("Play")
+  expect clock_in(tab) == "8:00 pm" and tab.is_visible("Play")
 }
 
 test "a swap exchanges the two step-offs too, and saves no parade for a time that differs" {
@@ -58,7 +53,7 @@ test "a swap exchanges the two step-offs too, and saves no parade for a time tha
   expect shown_figures(tab) == high_street and pinned_figures(tab) == high_street_at_7_45
   expect counts(tab) == [before[1], before[0], before[2]]
   expect on_show(tab) == ["High Street"] and listed(tab) == []
-  expect tab.texts(role(:timer)) == ["7:50 pm"] and tab.is_visible("Play")
+  expect clock_in(tab) == "7:50 pm" and tab.is_visible("Play")
 }
 
 test "a pin whose parade has changed is saved under a new number, but only once" {
@@ -96,13 +91,13 @@ test "after a swap, the clock goes no further than the new day does, and runs on
   design = Design(longest.stops.map(stop => stop.junction), longest.lineup)
   tab.store(:local, "parades", "\{\"designs\":[{json.encode(design)}]}")
   go_to_the_end(tab)
-  short_day = tab.texts(role(:timer))
+  short_day = clock_in(tab)
   click_each(tab, ["Pin this plan", "Parade 1"])
   go_to_the_end(tab)
-  expect tab.texts(role(:timer)) > short_day
+  expect clock_in(tab) > short_day
 
   click_each(tab, ["Swap"])
-  expect tab.texts(role(:timer)) == short_day and tab.is_visible("Watch again")
+  expect clock_in(tab) == short_day and tab.is_visible("Watch again")
   click_each(tab, ["Swap"])
   expect tab.is_visible("Pause")
 }

@@ -1,9 +1,8 @@
 // The ready-made parades follow one another only until someone uses the page.
-import test_tabs { BrowserTab, becomes_true, css, open_tab, role, wait }
+import test_tabs { BrowserTab, becomes_true, css, open_tab, wait }
+import ./helpers/reading { clock_in, on_show }
 
 with test_tabs
-
-fn on_show(tab: BrowserTab) -> List<Text> { tab.texts(css(".outlines [aria-pressed=true]")) }
 
 fn run_to_the_end(tab: BrowserTab) {
   tab.set_frame_rate(4)
@@ -18,7 +17,7 @@ test "the tour goes on by itself, but a parade that someone chose is left as it 
   expect on_show(tab) == ["High Street"]
   wait(400ms)
   expect on_show(tab) == ["Grand circle"]
-  expect tab.texts(css(".size")) == ["16 bands, 960 m"] and tab.texts(role(:timer)) == ["7:15 pm"]
+  expect tab.texts(css(".size")) == ["16 bands, 960 m"] and clock_in(tab) == "7:15 pm"
 
   tab.click("Canalside")
   run_to_the_end(tab)
@@ -34,7 +33,7 @@ test "the tour starts its next parade at the step-off that was saved" {
   tab.reload()
   run_to_the_end(tab)
   wait(6200ms)
-  expect on_show(tab) == ["Grand circle"] and tab.texts(role(:timer)) == ["8:00 pm"]
+  expect on_show(tab) == ["Grand circle"] and clock_in(tab) == "8:00 pm"
 }
 
 // Nothing can hurry the first day along without using the page, so each way has its own test.

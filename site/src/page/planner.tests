@@ -1,21 +1,10 @@
 // These run the whole island at its real size.
+import ../helpers/parades { spiral }
 import ../rules/household { usual_trip }
 import ../rules/parade { Lineup, usual_step_off }
 import ../rules/sketch { Sketch }
 import ../rules/units { minute }
-import ../town/chart { Cell }
 import ../town/tour { Outline }
-
-// The longest route that can be drawn, wound up so that it shuts people in.
-pub fn spiral(island: Town, lineup: Lineup, steps_off: Time = usual_step_off) -> Parade {
-  var route = Sketch()
-  for (column, row) in [(2, 3), (12, 3), (12, 11), (4, 11), (4, 5), (9, 5), (9, 9), (5, 9)] {
-    route.reach_for(island.streets, island.junction_at(Cell { column, row }))
-  }
-
-  expect route.is_full()
-  Parade(island.streets, route.junctions, lineup, steps_off)
-}
 
 test "everyone gets home from the longest parades, early or late, with no gaps or with every gap" {
   set_time_limit(4m)

@@ -1,5 +1,5 @@
 import shading { Vec3 }
-import ../looking { on_screen, perceived }
+import ../helpers/looking { on_screen, perceived }
 import ../rules/units { second }
 
 fn light_after(lost: Int) -> F32 {

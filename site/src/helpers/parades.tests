@@ -1,0 +1,33 @@
+// The parades that several tests put on.
+import ../rules/census { losses_by_home }
+import ../rules/day { Day }
+import ../rules/parade { Lineup, Parade, usual_step_off }
+import ../rules/sketch { Sketch }
+import ../rules/units { Time }
+import ../town/chart { Cell }
+import ../town/residents
+import ../town/tour { Outline }
+import ../town/town { Town }
+
+// The four figures of the evening in brief.
+pub const high_street: List<Text> = ["343", "1,236", "66", "8:15"]
+pub const high_street_at_7_45: List<Text> = ["285", "1,002", "59", "8:45"]
+pub const grand_circle: List<Text> = ["855", "3,706", "183", "8:27"]
+pub const circle_with_a_gap: List<Text> = ["549", "2,179", "95", "8:29"]
+pub const unknown: List<Text> = ["…", "…", "…", "…"]
+
+pub fn losses_under(built: Town, outline: Outline, time: Time) -> List<Int> {
+  march = Parade(built.streets, outline.route(built), outline.lineup(), usual_step_off)
+  losses_by_home(Day(built.streets, march, residents.errands(built)), time, built.homes.size)
+}
+
+// The longest route that can be drawn, wound up so that it shuts people in.
+pub fn spiral(island: Town, lineup: Lineup, steps_off: Time = usual_step_off) -> Parade {
+  var route = Sketch()
+  for (column, row) in [(2, 3), (12, 3), (12, 11), (4, 11), (4, 5), (9, 5), (9, 9), (5, 9)] {
+    route.reach_for(island.streets, island.junction_at(Cell { column, row }))
+  }
+
+  expect route.is_full()
+  Parade(island.streets, route.junctions, lineup, steps_off)
+}
