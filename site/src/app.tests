@@ -3,6 +3,7 @@ import test_tabs { BrowserTab, TestColor, becomes_true, css, open_tab, role, wai
 import ./helpers/looking { brightness, color_of, colors_around, corner, develop, is_near, point_of }
 import ./helpers/reading { clock_in }
 import ./helpers/using { drag_through, open_map, step_off_at, stop_at }
+import ./helpers/waiting { wait_for_a_frame, wait_for_advice, wait_for_the_planner }
 import ./rules/census { Census, trips_by_choice }
 import ./rules/day { Day }
 import ./rules/household { Household }
@@ -126,7 +127,7 @@ test "the start is a green arrow and the finish is checkered, and each has its n
   // A phone has no room to the west of the start.
   tab.set_gpu_drawing(false)
   tab.resize(390, 800)
-  wait(50ms)
+  wait_for_a_frame()
   expect 20 < label_offset(tab, "Start", start) < 30
 }
 
@@ -269,7 +270,7 @@ test "tapping a house tells its story, and shows its worst trip and who is makin
   tab = open_map()
   drag_through(tab, [built.homes[home].doorstep + built.homes[home].inward * 7])
   tab.pointer_up()
-  wait(200ms)
+  wait_for_the_planner()
   expect tab.texts(css(".story h2, .story p")) == [
     "17 people live here",
     "Over the evening, they lose 30 seconds between them.",
@@ -291,7 +292,7 @@ test "tapping a house tells its story, and shows its worst trip and who is makin
   tab.click("Watch that trip")
   expect clock_in(tab) == "7:39 pm"
   tab.click("Close")
-  wait(200ms)
+  wait_for_the_planner()
   expect tab.count(css(".story")) == 0
 }
 
@@ -357,7 +358,7 @@ test "the clock runs at the chosen speed, and stops when it's paused" {
 }
 
 fn hours_in_all(tab: BrowserTab) -> Int {
-  wait(150ms)
+  wait_for_the_planner()
   words = tab.texts(css(".headline"))[0].replace(",", "").words().list().map(word => word.to_int())
   words[words.size - 3] else panic("there's no forecast")
 }
@@ -388,7 +389,7 @@ test "the best place for one more gap is marked, and saves what it says" {
   tab.click("Pause")
   tab.type("Length", "4")
   before = hours_in_all(tab)
-  wait(2s)
+  wait_for_advice()
   expect tab.name_of(css(".gap.best")) == "Gap behind band 2"
   promised = tab.texts(css(".gap.best"))[0].replace("−", "-").to_int() else panic("not a number")
 
@@ -406,7 +407,7 @@ test "a short parade's minutes aren't shown as nothing, nor its best gap as a co
   drag_through(tab, [corner(3, 0), corner(4, 0)])
   tab.pointer_up()
   stop_at(tab, 60)
-  wait(2s)
+  wait_for_advice()
 
   // It costs 12 minutes, and the best gap would save 4.
   expect tab.texts(css(".gap.best")) == ["−0.1"]
@@ -448,7 +449,7 @@ test "every figure of the first advice is true, on both sides of the gap that's 
   set_time_limit(8m)
   tab = open_tab("/")
   tab.click("Pause")
-  wait(2s)
+  wait_for_advice()
   expect_true_advice(tab, Outline.high_street.route(Town()), 11, [3])
 }
 
@@ -457,13 +458,13 @@ test "advice goes when the route or a gap changes, and what comes back is true o
   tab = open_map()
   tab.click("Pause")
   tab.type("Length", "6")
-  wait(2s)
+  wait_for_advice()
   expect tab.count(css(".gap.best")) == 1
 
   drag_through(tab, [corner(9, 0), corner(9, 3), corner(9, 5)])
   tab.pointer_up()
   expect tab.texts(css(".gap")) == ["+", "+", "+", "gap", "+"] and tab.count(css(".gap.best")) == 0
-  wait(2s)
+  wait_for_advice()
   built = Town()
   route = List.filled_by(6, row => built.junction_at(Cell { column: 9, row }))
   expect_true_advice(tab, route, 6, [3])
@@ -472,7 +473,7 @@ test "advice goes when the route or a gap changes, and what comes back is true o
   wait(500ms)
   tab.click("Gap behind band 2")
   expect tab.texts(css(".gap")) == ["gap", "gap", "+", "gap", "+"]
-  wait(2s)
+  wait_for_advice()
   expect_true_advice(tab, route, 6, [0, 1, 3])
 }
 

@@ -1,15 +1,16 @@
 // The evening's four figures.
-import test_tabs { css, open_tab, wait }
+import test_tabs { css, open_tab }
 import ./helpers/parades { grand_circle, high_street, unknown }
 import ./helpers/reading { shown_figures }
 import ./helpers/using { go_to_the_end }
+import ./helpers/waiting { wait_for_the_planner }
 
 with test_tabs
 
 test "the four figures are about the whole evening, and never about an earlier plan" {
   set_time_limit(8m)
   tab = open_tab("/")
-  wait(150ms)
+  wait_for_the_planner()
   expect tab.texts(css(".brief td:nth-child(1)"))
     == ["Hours lost", "People losing over 5 min", "Worst home's minutes", "Last band leaves"]
   expect shown_figures(tab) == high_street
@@ -18,7 +19,7 @@ test "the four figures are about the whole evening, and never about an earlier p
 
   tab.click("Grand circle")
   expect shown_figures(tab) == unknown and tab.has_text(css(".headline"), "of … in all")
-  wait(150ms)
+  wait_for_the_planner()
   expect shown_figures(tab) == grand_circle
   expect tab.has_text(css(".headline"), "of 855 in all")
 }

@@ -5,6 +5,7 @@ import ./helpers/looking { corner, develop, on_screen, perceived, point_of, roof
 import ./helpers/parades { losses_under }
 import ./helpers/reading { counts, is_house_in_view, on_show }
 import ./helpers/using { go_to_the_end, open_map, stop_at }
+import ./helpers/waiting { wait_for_the_planner }
 import ./rules/units { end_of_time, minute }
 import ./scene/doorsteps { change_color, doorstep_color }
 import ./town/terrace { Building }
@@ -59,7 +60,7 @@ test "the most hurt house is found from the far end of a map that's zoomed right
   expect tab.is_disabled("Zoom in")
 
   tab.click("Most hurt")
-  wait(150ms)
+  wait_for_the_planner()
   expect tab.has_text(css(".story"), "they lose 87 minutes between them")
   expect tab.texts(css(".pinned-loss")) == ["Under the pinned plan, they lose 5 minutes."]
   expect is_house_in_view(tab, 900) and tab.is_disabled("Zoom in")
@@ -77,7 +78,7 @@ test "the most hurt house is found from the far end of a map that's zoomed right
 
   tab.set_gpu_drawing(false)
   tab.click("Most helped")
-  wait(150ms)
+  wait_for_the_planner()
   expect tab.texts(css(".story p"))
     == ["The parade costs none of them any time.", "Under the pinned plan, they lose 66 minutes."]
   expect is_house_in_view(tab, 900)
@@ -103,7 +104,7 @@ test "tabs share the pin, and all go back to minutes lost when one unpins" {
   (first, second) = (open_tab("/"), open_tab("/"))
   second.click("Canalside")
   first.click("Pin this plan")
-  wait(150ms)
+  wait_for_the_planner()
   expect on_show(second) == ["Canalside"] and counts(second) == ["1,000", "1,123", "201"]
 
   second.click("Change")

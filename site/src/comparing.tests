@@ -1,8 +1,9 @@
 // Whom the plan on show helps and hurts, against the pinned one.
-import test_tabs { BrowserTab, css, open_tab, wait }
+import test_tabs { BrowserTab, css, open_tab }
 import ./helpers/parades { high_street }
 import ./helpers/reading { counts, pinned_figures, shown_figures }
 import ./helpers/using { drag_through, go_to_the_end, open_map, stop_at }
+import ./helpers/waiting { wait_for_the_planner }
 import ./town/tour { Outline }
 import ./town/town { Town }
 
@@ -11,7 +12,7 @@ with test_tabs
 // Presses a button, and returns what the card says of the plan on show and of the pinned one.
 fn card_of(tab: BrowserTab, button: Str) -> List<Text> {
   tab.click(button)
-  wait(150ms)
+  wait_for_the_planner()
   tab.texts(css(".story p"))[..2]
 }
 
@@ -26,7 +27,7 @@ test "a plan that's compared with itself leaves every home about the same" {
   set_time_limit(8m)
   tab = open_tab("/")
   tab.click("Pin this plan")
-  wait(150ms)
+  wait_for_the_planner()
   expect shown_figures(tab) == high_street and pinned_figures(tab) == high_street
   expect tab.texts(css(".fortunes dt")) == ["Homes better off", "Homes worse off", "About the same"]
   expect counts(tab) == ["0", "0", "2,324"]
@@ -38,7 +39,7 @@ test "High Street's gold gap leaves 317 homes worse off, whatever the clock says
   set_time_limit(8m)
   tab = open_tab("/")
   tab.click("Pin this plan")
-  wait(150ms)
+  wait_for_the_planner()
   tab.click("Gap behind band 8")
   stop_at(tab, 15)
   expect shown_figures(tab) == ["280", "629", "57", "8:17"] and pinned_figures(tab) == high_street
@@ -60,7 +61,7 @@ test "High Street marched backward costs the same, but helps and hurts a thousan
   tab.click("Pin this plan")
   drag_through(tab, Outline.high_street.route(built).reversed().map(at => built.junctions[at]))
   tab.pointer_up()
-  wait(150ms)
+  wait_for_the_planner()
   expect shown_figures(tab) == ["344", "1,230", "58", "8:15"]
   expect counts(tab) == ["979", "983", "362"]
   expect card_of(tab, "Most hurt") == losing(56, pinned: 9)

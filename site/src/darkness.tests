@@ -1,9 +1,10 @@
 // How dark the homes are drawn, with the whole island in view.
 import shading { Vec3 }
-import test_tabs { BrowserTab, css, open_tab, wait }
+import test_tabs { BrowserTab, css, open_tab }
 import ./helpers/looking { color_of, develop, on_screen, perceived, roof_of }
 import ./helpers/parades { losses_under }
 import ./helpers/using { drag_through, go_to_the_end, open_map, stop_at }
+import ./helpers/waiting { wait_for_the_planner }
 import ./rules/units { end_of_time, minute }
 import ./scene/doorsteps { doorstep_color }
 import ./town/terrace { Building }
@@ -44,7 +45,7 @@ test "the worst-hit homes can be told apart, and a gap lightens the worst of all
   tab.set_gpu_drawing(false)
   drag_through(tab, [homes[0].doorstep + homes[0].inward * 7])
   tab.pointer_up()
-  wait(200ms)
+  wait_for_the_planner()
   expect tab.has_text(css(".story"), "they lose 87 minutes")
   tab.click("Grand circle")
   go_to_the_end(tab)

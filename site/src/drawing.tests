@@ -1,9 +1,10 @@
 // What a route keeps and loses while it's being drawn.
 import json
-import test_tabs { BrowserTab, css, open_tab, wait }
+import test_tabs { BrowserTab, css, open_tab }
 import ./helpers/looking { corner }
 import ./helpers/reading { shown_figures }
 import ./helpers/using { drag_through, open_map }
+import ./helpers/waiting { wait_for_the_planner }
 import ./rules/notebook { Notebook }
 import ./rules/streets { Junction }
 import ./town/chart { Cell }
@@ -23,13 +24,13 @@ fn junctions_at(corners: [(Int, Int)]) -> List<Junction> {
 
 fn type_route(tab: BrowserTab, arrows: Str) {
   for key in "enter {arrows} enter".words() { tab.press_in(css("canvas"), key) }
-  wait(150ms)
+  wait_for_the_planner()
 }
 
 fn drag_route(tab: BrowserTab, corners: [(Int, Int)]) {
   drag_through(tab, corners.map(((column, row)) => corner(column, row)))
   tab.pointer_up()
-  wait(150ms)
+  wait_for_the_planner()
 }
 
 // Two streets, and then three sides of a block. The fourth side leads back to (8, 7).

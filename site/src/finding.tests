@@ -1,9 +1,10 @@
 // A house whose card is open can be seen.
 import shading { Vec2, vec2 }
-import test_tabs { BrowserTab, css, open_blank_tab, open_tab, wait }
+import test_tabs { BrowserTab, css, open_blank_tab, open_tab }
 import ./helpers/looking { corner, point_of }
 import ./helpers/reading { is_house_in_view }
 import ./helpers/using { drag_through, open_map }
+import ./helpers/waiting { wait_for_a_frame, wait_for_the_planner }
 import ./town/town { Town }
 
 with test_tabs
@@ -13,7 +14,7 @@ fn tap_house_near(tab: BrowserTab, place: Vec2) -> Vec2 {
   middle = Town().homes.map(home => home.middle()).sorted_by(it => (it - place).length())[0]
   drag_through(tab, [middle])
   tab.pointer_up()
-  wait(150ms)
+  wait_for_the_planner()
   middle
 }
 
@@ -26,7 +27,7 @@ test "a tapped house has a ring around it, and its card never covers it" {
   tab = open_map()
   for (width, height) in [(1440, 900), (801, 521)] {
     tab.resize(width, height)
-    wait(50ms)
+    wait_for_a_frame()
     for place in [corner(17, 1), corner(18, 4), corner(10, 4), corner(3, 2), corner(16, 11)] {
       (x, y) = point_of(tab, tap_house_near(tab, place))
       (map, ring) = (tab.bounding_box(css("canvas")), tab.bounding_box(css(".house-ring")))
@@ -35,7 +36,7 @@ test "a tapped house has a ring around it, and its card never covers it" {
       expect is_clear_of_its_card(tab) and tab.bounding_box(css(".story")).width > 200
       expect not tab.bounding_box(css(".story")).overlaps(tab.bounding_box(css(".tools")))
       tab.click("Close")
-      wait(150ms)
+      wait_for_the_planner()
     }
   }
 
@@ -46,7 +47,7 @@ test "a card keeps clear while the map is moved under it" {
   set_time_limit(8m)
   tab = open_map()
   tab.resize(801, 521)
-  wait(50ms)
+  wait_for_a_frame()
   _ = tap_house_near(tab, vec2(0, 0))
   for _ in 0..4 { tab.click("Zoom in") }
   tab.click("Move the map")
@@ -70,12 +71,12 @@ test "a name fades while it's over the chosen house" {
 test "the keys go from the worst home's minutes to its card, and back" {
   set_time_limit(8m)
   tab = open_tab("/")
-  wait(150ms)
+  wait_for_the_planner()
   tab.press_in("Worst home, 66 minutes", "enter")
-  wait(150ms)
+  wait_for_the_planner()
   expect tab.has_text(css(".story"), "they lose 66 minutes") and tab.is_focused(css(".story"))
   for key in ["tab", "enter"] { tab.press(key) }
-  wait(150ms)
+  wait_for_the_planner()
   expect tab.count(css(".story")) == 0 and tab.is_focused("Worst home, 66 minutes")
 }
 
@@ -88,18 +89,18 @@ test "a phone scrolls back to the house and its card each time, and stays there 
   tab.visit("/")
   tab.set_gpu_drawing(false)
   tab.tap("Pin this plan")
-  wait(150ms)
+  wait_for_the_planner()
   expect not tab.overflows_horizontally(css("html"))
   for _ in 0..2 {
     tab.focus("Worst home, 66 minutes")
     expect tab.bounding_box(css("canvas")).y < -200
     tab.tap("Worst home, 66 minutes")
-    wait(150ms)
+    wait_for_the_planner()
     card = tab.bounding_box(css(".story"))
     expect is_house_in_view(tab, 700) and card.y + card.height <= 700
   }
 
   tab.tap("Close")
-  wait(150ms)
+  wait_for_the_planner()
   expect tab.count(css(".story")) == 0 and tab.bounding_box(css("canvas")).y.abs() < 1
 }

@@ -1,10 +1,11 @@
 // What a pointer can do on the map, the keys can too.
 import random
 import shading { vec2 }
-import test_tabs { css, open_tab, wait }
+import test_tabs { css, open_tab }
 import ./helpers/looking { color_of, develop, is_near }
 import ./helpers/reading { clock_in }
 import ./helpers/using { open_map, stop_at }
+import ./helpers/waiting { wait_for_the_planner }
 import ./rules/census { trips_by_choice }
 import ./rules/day { Day }
 import ./rules/parade { Parade, usual_step_off }
@@ -20,7 +21,7 @@ test "the keys can send a parade off, and choose a house" {
   set_time_limit(8m)
   tab = open_tab("/")
   for key in ["tab", "enter", "right", "enter", "space"] { tab.press(key) }
-  wait(150ms)
+  wait_for_the_planner()
   expect (clock_in(tab), tab.count(css(".story"))) == ("7:15 pm", 1)
 }
 
@@ -79,7 +80,7 @@ test "Space goes around all of a junction's houses, and then starts again" {
   var cards = List<Text>()
   for _ in 0..=count {
     tab.press_in(css("canvas"), "space")
-    wait(150ms)
+    wait_for_the_planner()
     cards.push(tab.texts(css(".story"))[0])
   }
 

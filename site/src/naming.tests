@@ -1,8 +1,9 @@
 // What the page calls each trip.
-import test_tabs { BrowserTab, css, open_tab, wait }
+import test_tabs { BrowserTab, css, open_tab }
 import ./helpers/parades { grand_circle }
 import ./helpers/reading { shown_figures }
 import ./helpers/using { go_to_the_end, step_off_at, stop_at }
+import ./helpers/waiting { wait_for_the_planner }
 
 with test_tabs
 
@@ -16,7 +17,7 @@ test "someone who goes around the start, and turns outside a corner, goes around
   tab = open_tab("/")
   tab.click("Grand circle")
   tab.press_in(css("canvas"), "space")
-  wait(150ms)
+  wait_for_the_planner()
   expect tab.texts(css(".story h2")) == ["17 people live here"]
   expect tab.has_text(
     css(".story"),
@@ -41,7 +42,7 @@ test "someone who waits for the tail, and then crosses in a gap, makes for a gap
   tab.click("Gap behind band 6")
   for (key, presses) in [("up", 2), ("right", 7), ("up", 1), ("space", 4)] {
     for _ in 0..presses { tab.press_in(css("canvas"), key) }
-    wait(150ms)
+    wait_for_the_planner()
   }
 
   expect tab.has_text(css(".story"), "starts home at 7:50, makes for a gap and loses 4 minutes")

@@ -1,12 +1,13 @@
 // Pinning a plan, and what stays as it was.
 import shading { Vec2 }
-import test_tabs { BrowserTab, TestColor, css, open_tab, wait }
+import test_tabs { BrowserTab, TestColor, css, open_tab }
 import ./helpers/looking { color_of, corner, develop, is_near }
 import ./helpers/parades {
   circle_with_a_gap, grand_circle, high_street, high_street_at_7_45, unknown,
 }
 import ./helpers/reading { clock_in, pinned_figures, pinned_step_off, shown_figures }
 import ./helpers/using { open_map, step_off_at, stop_at }
+import ./helpers/waiting { wait_for_the_planner }
 
 with test_tabs
 
@@ -16,7 +17,7 @@ test "pinning saves no parade and leaves the clock alone, and pinning again repl
   stop_at(tab, 50)
   expect pinned_figures(tab) == [] and not tab.is_visible("Unpin")
   tab.click("Pin this plan")
-  wait(150ms)
+  wait_for_the_planner()
   expect shown_figures(tab) == high_street and pinned_figures(tab) == high_street
   expect tab.stored(:local, "parades") is none
   expect clock_in(tab) == "7:50 pm" and tab.is_visible("Play")
@@ -28,7 +29,7 @@ test "pinning saves no parade and leaves the clock alone, and pinning again repl
 
   // The pinned plan is left before it has been worked out.
   tab.click("Gap behind band 8")
-  wait(150ms)
+  wait_for_the_planner()
   expect shown_figures(tab) == circle_with_a_gap and pinned_figures(tab) == grand_circle
 
   tab.press_in("Unpin", "enter")
@@ -48,7 +49,7 @@ test "a pin keeps the time that it was pinned with, whichever tab changes Steps 
   tab.click("Pin this plan")
   step_off_at(tab, 15)
   tab.reload()
-  wait(150ms)
+  wait_for_the_planner()
   expect shown_figures(tab) == high_street and pinned_figures(tab) == high_street_at_7_45
   expect pinned_step_off(tab) == "7:45"
 }
@@ -60,7 +61,7 @@ test "a pin that was saved with no time steps off at 7:15" {
   tab.click("Pin this plan")
   saved = tab.stored(:local, "pin") else panic("it was pinned")
   tab.store(:local, "pin", saved.replace(",\"steps_off\":2700000", ""))
-  wait(150ms)
+  wait_for_the_planner()
   expect pinned_step_off(tab) == "7:15" and pinned_figures(tab) == high_street
 }
 
@@ -68,9 +69,9 @@ test "a card gives both losses, and neither from an earlier plan" {
   set_time_limit(8m)
   (tab, other) = (open_tab("/"), open_tab("/"))
   for step in ["Grand circle", "Pin this plan", "Gap behind band 8"] { tab.click(step) }
-  wait(150ms)
+  wait_for_the_planner()
   tab.click("Pinned plan's worst home, 183 minutes")
-  wait(150ms)
+  wait_for_the_planner()
   expect tab.texts(css(".story p"))[..2] == [
     "Over the evening, they lose 87 minutes between them.",
     "Under the pinned plan, they lose 183 minutes.",
@@ -84,7 +85,7 @@ test "a card gives both losses, and neither from an earlier plan" {
   tab.click("Gap behind band 8")
   expect tab.texts(css(".story p")) == ["Working out their evening…"]
   expect not tab.is_visible("Watch that trip") and tab.bounding_box(css(".story")).height == height
-  wait(150ms)
+  wait_for_the_planner()
   expect tab.has_text(css(".story"), "they lose 183 minutes between them")
 
   other.click("Unpin")
@@ -98,7 +99,7 @@ test "a saved pin that's spoiled, or doesn't fit the island, is ignored" {
   for route in ["0", "0,2", "0,1,0", "0,999", "nonsense", "0,1"] {
     design = "\{\"route\":[{route}],\"band_count\":2,\"gaps\":[{gaps}]}"
     tab.store(:local, "pin", "\{\"design\":{design},\"origin\":\{\"ready_made\":\"high_street\"}}")
-    wait(150ms)
+    wait_for_the_planner()
     expect tab.is_visible("Unpin") == (route == "0,1") and shown_figures(tab) == high_street
   }
 }

@@ -1,8 +1,9 @@
 // Choosing when the parade steps off.
-import test_tabs { BrowserTab, css, open_tab, wait }
+import test_tabs { BrowserTab, css, open_tab }
 import ./helpers/parades { circle_with_a_gap, high_street, high_street_at_7_45, unknown }
 import ./helpers/reading { clock_in, listed, on_show, shown_figures, step_off_in }
 import ./helpers/using { draw_a_street, go_to_the_end, open_phone, step_off_at, stop_at }
+import ./helpers/waiting { wait_for_advice, wait_for_the_planner }
 
 with test_tabs
 
@@ -13,21 +14,21 @@ fn warns(tab: BrowserTab) -> Bool {
 test "half an hour later High Street costs less, and is still ready-made" {
   set_time_limit(8m)
   tab = open_tab("/")
-  wait(150ms)
+  wait_for_the_planner()
   expect clock_in(tab) == "7:38 pm" and step_off_in(tab) == "7:15"
   expect shown_figures(tab) == high_street and not tab.screen().contains("8:20")
 
   tab.type("Steps off", "45")
   expect step_off_in(tab) == "7:45" and shown_figures(tab) == unknown
   expect tab.attribute("Steps off", "aria-valuetext") == "7:45 pm"
-  wait(150ms)
+  wait_for_the_planner()
   expect shown_figures(tab) == high_street_at_7_45 and warns(tab)
   expect on_show(tab) == ["High Street"] and listed(tab) == []
   expect tab.stored(:local, "parades") is none
   expect clock_in(tab) == "7:38 pm" and tab.is_visible("Pause")
 
   tab.click("Worst home, 59 minutes")
-  wait(150ms)
+  wait_for_the_planner()
   expect tab.has_text(css(".story"), "they lose 59 minutes")
   step_off_at(tab, 15)
   expect shown_figures(tab) == high_street
@@ -37,23 +38,23 @@ test "the keys go from 7:00 to 8:00 and no further, and the gaps' figures follow
   set_time_limit(8m)
   tab = open_tab("/")
   tab.click("Pause")
-  wait(2s)
+  wait_for_advice()
   expect tab.name_of(css(".gap.best")) == "Gap behind band 8"
   for due in ["7:10", "7:05", "7:00", "7:00"] {
     tab.press_in("Steps off", "left")
     expect step_off_in(tab) == due and tab.count(css(".gap.best")) == 0
   }
 
-  wait(150ms)
+  wait_for_the_planner()
   expect shown_figures(tab) == ["314", "1,146", "69", "8:00"]
 
   for _ in 0..13 { tab.press_in("Steps off", "right") }
-  wait(2s)
+  wait_for_advice()
   expect step_off_in(tab) == "8:00" and shown_figures(tab) == ["177", "581", "56", "9:00"]
   expect tab.name_of(css(".gap.best")) == "Gap behind band 7"
   expect tab.texts(css(".gap.best")) == ["−39"]
   tab.click(css(".gap.best"))
-  wait(150ms)
+  wait_for_the_planner()
   expect shown_figures(tab) == ["138", "276", "38", "9:02"]
 }
 
@@ -98,14 +99,14 @@ test "the time outlasts a choice, a change and a reload, and changing it alters 
   step_off_at(tab, 45)
   tab.click("Grand circle")
   expect clock_in(tab) == "7:45 pm" and tab.is_visible("Pause")
-  wait(150ms)
+  wait_for_the_planner()
   expect shown_figures(tab) == ["628", "2,687", "178", "8:57"]
   tab.click("Gap behind band 8")
-  wait(150ms)
+  wait_for_the_planner()
   expect on_show(tab) == ["1"] and shown_figures(tab) == ["391", "1,456", "94", "8:59"]
 
   tab.reload()
-  wait(150ms)
+  wait_for_the_planner()
   expect clock_in(tab) == "8:08 pm" and on_show(tab) == ["1"]
   expect shown_figures(tab) == ["391", "1,456", "94", "8:59"]
 
@@ -152,7 +153,7 @@ test "the word about 8:20 shows just when either plan's last band leaves later, 
   step_off_at(tab, 20)
   expect shown_figures(tab)[3] == "8:20" and not warns(tab)
   tab.type("Length", "12")
-  wait(150ms)
+  wait_for_the_planner()
   expect shown_figures(tab)[3] > "8:20" and warns(tab)
 
   step_off_at(tab, 15)
@@ -205,7 +206,7 @@ test "a finger sets the time on a phone, with no scrolling sideways" {
   tab.finger_down("Steps off", box.width / 2, box.height / 2)
   tab.finger_move("Steps off", box.width - 1, box.height / 2)
   tab.finger_up()
-  wait(150ms)
+  wait_for_the_planner()
   expect step_off_in(tab) == "8:00" and shown_figures(tab) == ["275", "1,310", "83", "8:55"]
   expect not tab.overflows_horizontally(css("html"))
 }

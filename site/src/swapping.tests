@@ -10,6 +10,7 @@ import ./helpers/reading {
   step_off_in,
 }
 import ./helpers/using { click_each, go_to_the_end, step_off_at, stop_at }
+import ./helpers/waiting { wait_for_the_planner }
 import ./rules/design { Design }
 import ./rules/parade { Lineup }
 import ./town/town { Town }
@@ -74,7 +75,7 @@ test "a pin outlasts its parade and a reload, and a swap doesn't bring the old n
   tab = open_tab("/")
   click_each(tab, ["Grand circle", "Gap behind band 8", "Pin this plan", "Remove"])
   tab.reload()
-  wait(150ms)
+  wait_for_the_planner()
   expect on_show(tab) == ["High Street"] and pinned_figures(tab) == circle_with_a_gap
   expect counts(tab) == ["1,362", "774", "188"]
 

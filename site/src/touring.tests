@@ -1,6 +1,7 @@
 // The ready-made parades follow one another only until someone uses the page.
 import test_tabs { BrowserTab, becomes_true, css, open_tab, wait }
 import ./helpers/reading { clock_in, on_show }
+import ./helpers/waiting { wait_for_the_planner }
 
 with test_tabs
 
@@ -88,7 +89,7 @@ test "a screen reader's click ends the tour, though it comes with no press" {
 test "a change to a control ends the tour until a reload, and moving the pointer doesn't" {
   set_time_limit(15m)
   tab = open_tab("/")
-  wait(150ms)
+  wait_for_the_planner()
   tab.type("Time of day", "130")
   expect_no_tour(tab)
 

@@ -2,6 +2,7 @@
 import shading { Vec2 }
 import test_tabs { BrowserTab, css, open_blank_tab, wait }
 import ./looking { point_of }
+import ./waiting { wait_for_the_planner }
 
 // Drawing is slow without a real GPU, so it's off until a test calls `develop`.
 pub fn open_map() -> BrowserTab {
@@ -28,30 +29,30 @@ pub fn open_phone(width: Int = 390) -> BrowserTab {
 
 pub fn click_each(tab: BrowserTab, buttons: [Str]) {
   for button in buttons { tab.click(button) }
-  wait(150ms)
+  wait_for_the_planner()
 }
 
 // Stops the clock at this many minutes after seven, and waits for the figures to catch up.
 pub fn stop_at(tab: BrowserTab, minutes: Int) {
   tab.set_gpu_drawing(false)
-  wait(150ms)
+  wait_for_the_planner()
   if tab.is_visible("Pause") { tab.click("Pause") }
   tab.type("Time of day", "{minutes}")
-  wait(150ms)
+  wait_for_the_planner()
 }
 
 // Slides the clock to the day's end, without pausing it.
 pub fn go_to_the_end(tab: BrowserTab) {
   tab.set_gpu_drawing(false)
-  wait(150ms)
+  wait_for_the_planner()
   tab.type("Time of day", tab.attribute("Time of day", "max") else panic("the slider has an end"))
-  wait(150ms)
+  wait_for_the_planner()
 }
 
 // Sets the control to this many minutes after seven, and waits for the figures to catch up.
 pub fn step_off_at(tab: BrowserTab, minutes: Int) {
   tab.type("Steps off", "{minutes}")
-  wait(150ms)
+  wait_for_the_planner()
 }
 
 // Presses on the first place and drags through the rest, without letting go.
