@@ -1,17 +1,16 @@
 import shading { Vec2, vec2 }
 import test_tabs { BrowserTab, TestColor, becomes_true, css, open_tab, role, wait }
 import ./helpers/looking { brightness, color_of, colors_around, corner, develop, is_near, point_of }
+import ./helpers/parades { day_of, parade_of }
 import ./helpers/reading { clock_in }
 import ./helpers/using { drag_through, open_map, step_off_at, stop_at }
 import ./helpers/waiting { wait_for_a_frame, wait_for_advice, wait_for_the_planner }
 import ./rules/census { Census, trips_by_choice }
-import ./rules/day { Day }
 import ./rules/household { Household }
 import ./rules/parade { Lineup, Parade, usual_step_off }
 import ./rules/streets { Junction }
 import ./scene/crowd { hex_of }
 import ./town/chart { Cell }
-import ./town/residents
 import ./town/tour { Outline }
 import ./town/town { Town }
 
@@ -263,7 +262,7 @@ test "tapping a house tells its story, and shows its worst trip and who is makin
   set_time_limit(8m)
   built = Town()
   home = built.home_near(corner(11, 8) + vec2(-20, 20)) else panic("there's a house there")
-  known = Household(high_street_day(built), built.streets, home)
+  known = Household(day_of(built, parade_of(built, :high_street)), built.streets, home)
   leg = known.worst.leg
   expect (known.lost, leg.lost, leg.choice) == (29_330, 18_525, :use_gap)
 
@@ -296,16 +295,6 @@ test "tapping a house tells its story, and shows its worst trip and who is makin
   expect tab.count(css(".story")) == 0
 }
 
-fn high_street_day(built: Town) -> Day {
-  march = Parade(
-    built.streets,
-    Outline.high_street.route(built),
-    Outline.high_street.lineup(),
-    usual_step_off,
-  )
-  Day(built.streets, march, residents.errands(built))
-}
-
 test "zooming in draws everything twice as far from the middle" {
   set_time_limit(8m)
   tab = open_map()
@@ -329,7 +318,8 @@ test "the page accounts for all forty thousand, and has them home by the end" {
     == ["Yet to set out", "Walking", "At a barrier", "At their errand", "Home again"]
   expect numbers_in(tab, ".census dd").sum() == 40_000
 
-  planned = high_street_day(Town())
+  built = Town()
+  planned = day_of(built, parade_of(built, :high_street))
   Census { yet_to_leave, walking, waiting, visiting, home_again } = Census(planned, 2_400_000)
   expect numbers_in(tab, ".census dd") == [yet_to_leave, walking, waiting, visiting, home_again]
   expect numbers_in(tab, ".choices dd") == trips_by_choice(planned, 2_400_000)
@@ -441,8 +431,7 @@ fn expect_true_advice(tab: BrowserTab, route: [Junction], band_count: Size, open
 
 fn lost_with(built: Town, route: [Junction], band_count: Size, open: [Int]) -> Int {
   lineup = Lineup { gaps: List.filled_by(band_count - 1, band => open.has(band)) }
-  Day(built.streets, Parade(built.streets, route, lineup, usual_step_off), residents.errands(built))
-    .lost()
+  day_of(built, Parade(built.streets, route, lineup, usual_step_off)).lost()
 }
 
 test "every figure of the first advice is true, on both sides of the gap that's open" {

@@ -2,6 +2,7 @@
 import random
 import test_tabs { BrowserTab, css, open_tab }
 import ./helpers/reading { figures_of, gaps_in }
+import ./helpers/storing { saved_design, store_parades }
 import ./helpers/using { draw_a_street }
 
 with test_tabs
@@ -107,9 +108,7 @@ test "a saved route that doesn't fit the island isn't marched, and a spoiled sto
   set_time_limit(8m)
   tab = open_tab("/")
   routes: List<Text> = ["0,1", "0", "0,2", "0,1,0", "0,999"]
-  gaps = List.filled(17, "false").join(",")
-  designs = routes.map(route => "\{\"route\":[{route}],\"band_count\":2,\"gaps\":[{gaps}]}")
-  tab.store(:local, "parades", "\{\"designs\":[{designs.join(",")}]}")
+  store_parades(tab, routes.map(route => saved_design(route)))
   tab.reload()
   expect tab.texts(css(".own [aria-pressed=true]")) == ["1"]
   expect tab.texts(css(".own [disabled]")) == ["2", "3", "4", "5"]

@@ -3,15 +3,14 @@ import random
 import shading { vec2 }
 import test_tabs { css, open_tab }
 import ./helpers/looking { color_of, develop, is_near }
+import ./helpers/parades { day_of }
 import ./helpers/reading { clock_in }
 import ./helpers/using { open_map, stop_at }
 import ./helpers/waiting { wait_for_the_planner }
 import ./rules/census { trips_by_choice }
-import ./rules/day { Day }
 import ./rules/parade { Parade, usual_step_off }
 import ./rules/units { minute }
 import ./town/chart { Cell }
-import ./town/residents
 import ./town/tour { Outline }
 import ./town/town { Town }
 
@@ -55,7 +54,7 @@ test "a random route that's typed is the one that's marched" {
     stop_at(tab, 110)
     route = corners.map(cell => built.junction_at(cell))
     march = Parade(built.streets, route, Outline.high_street.lineup(), usual_step_off)
-    trips = trips_by_choice(Day(built.streets, march, residents.errands(built)), 110 * minute)
+    trips = trips_by_choice(day_of(built, march), 110 * minute)
     expect tab.texts(css(".choices dd")) == trips.map(count => count.with_commas())
   }
 }

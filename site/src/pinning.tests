@@ -6,6 +6,7 @@ import ./helpers/parades {
   circle_with_a_gap, grand_circle, high_street, high_street_at_7_45, unknown,
 }
 import ./helpers/reading { clock_in, pinned_figures, pinned_step_off, shown_figures }
+import ./helpers/storing { saved_design, store_pin }
 import ./helpers/using { open_map, step_off_at, stop_at }
 import ./helpers/waiting { wait_for_the_planner }
 
@@ -95,10 +96,8 @@ test "a card gives both losses, and neither from an earlier plan" {
 test "a saved pin that's spoiled, or doesn't fit the island, is ignored" {
   set_time_limit(8m)
   tab = open_tab("/")
-  gaps = List.filled(17, "false").join(",")
   for route in ["0", "0,2", "0,1,0", "0,999", "nonsense", "0,1"] {
-    design = "\{\"route\":[{route}],\"band_count\":2,\"gaps\":[{gaps}]}"
-    tab.store(:local, "pin", "\{\"design\":{design},\"origin\":\{\"ready_made\":\"high_street\"}}")
+    store_pin(tab, saved_design(route))
     wait_for_the_planner()
     expect tab.is_visible("Unpin") == (route == "0,1") and shown_figures(tab) == high_street
   }

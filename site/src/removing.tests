@@ -2,6 +2,7 @@
 import random
 import test_tabs { BrowserTab, css, open_blank_tab, open_tab }
 import ./helpers/reading { figures_of, gaps_in, listed, on_show }
+import ./helpers/storing { saved_design, store_parades }
 import ./helpers/using { draw_a_street }
 
 with test_tabs
@@ -108,9 +109,7 @@ test "Undo keeps a change that another tab made before the parade was removed" {
 test "parades that were saved before any could be removed keep their numbers" {
   set_time_limit(8m)
   tab = open_blank_tab()
-  gaps = List.filled(17, "false").join(",")
-  designs = [2, 3, 4].map(count => "\{\"route\":[0,1],\"band_count\":{count},\"gaps\":[{gaps}]}")
-  tab.store(:local, "parades", "\{\"designs\":[{designs.join(",")}]}")
+  store_parades(tab, [2, 3, 4].map(count => saved_design("0,1", band_count: count)))
   tab.visit("/")
   expect listed(tab) == ["1", "2", "3"] and on_show(tab) == ["3"]
 

@@ -1,5 +1,4 @@
 // Swapping the plan on show with the pinned one.
-import json
 import random
 import test_tabs { BrowserTab, open_tab, wait }
 import ./helpers/parades {
@@ -9,9 +8,9 @@ import ./helpers/reading {
   clock_in, counts, gaps_in, listed, on_show, pinned_figures, pinned_step_off, shown_figures,
   step_off_in,
 }
+import ./helpers/storing { saved_design, store_parades }
 import ./helpers/using { click_each, go_to_the_end, step_off_at, stop_at }
 import ./helpers/waiting { wait_for_the_planner }
-import ./rules/design { Design }
 import ./rules/parade { Lineup }
 import ./town/town { Town }
 
@@ -89,8 +88,8 @@ test "after a swap, the clock goes no further than the new day does, and runs on
   set_time_limit(8m)
   tab = open_tab("/")
   longest = spiral(Town(), Lineup { gaps: List.filled(17, true) })
-  design = Design(longest.stops.map(stop => stop.junction), longest.lineup)
-  tab.store(:local, "parades", "\{\"designs\":[{json.encode(design)}]}")
+  route = longest.stops.map(stop => "{stop.junction}").join(",")
+  store_parades(tab, [saved_design(route, band_count: 18, has_gaps: true)])
   go_to_the_end(tab)
   short_day = clock_in(tab)
   click_each(tab, ["Pin this plan", "Parade 1"])

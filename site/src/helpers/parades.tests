@@ -3,6 +3,7 @@ import ../rules/census { losses_by_home }
 import ../rules/day { Day }
 import ../rules/parade { Lineup, Parade, usual_step_off }
 import ../rules/sketch { Sketch }
+import ../rules/streets { Junction }
 import ../rules/units { Time }
 import ../town/chart { Cell }
 import ../town/residents
@@ -16,9 +17,17 @@ pub const grand_circle: List<Text> = ["855", "3,706", "183", "8:27"]
 pub const circle_with_a_gap: List<Text> = ["549", "2,179", "95", "8:29"]
 pub const unknown: List<Text> = ["…", "…", "…", "…"]
 
-pub fn losses_under(built: Town, outline: Outline, time: Time) -> List<Int> {
-  march = Parade(built.streets, outline.route(built), outline.lineup(), usual_step_off)
-  losses_by_home(Day(built.streets, march, residents.errands(built)), time, built.homes.size)
+pub fn parade_of(island: Town, outline: Outline, steps_off: Time = usual_step_off) -> Parade {
+  Parade(island.streets, outline.route(island), outline.lineup(), steps_off)
+}
+
+// The day that all forty thousand have around this parade.
+pub fn day_of(island: Town, march: Parade) -> Day {
+  Day(island.streets, march, residents.errands(island))
+}
+
+pub fn losses_under(island: Town, outline: Outline, time: Time) -> List<Int> {
+  losses_by_home(day_of(island, parade_of(island, outline)), time, island.homes.size)
 }
 
 // The longest route that can be drawn, wound up so that it shuts people in.
@@ -30,4 +39,14 @@ pub fn spiral(island: Town, lineup: Lineup, steps_off: Time = usual_step_off) ->
 
   expect route.is_full()
   Parade(island.streets, route.junctions, lineup, steps_off)
+}
+
+// A route of at least one street, which is led to the junction that each number picks.
+pub fn scribble(island: Town, strokes: [u16]) -> List<Junction> {
+  var route = Sketch()
+  for target in [100, 101] + strokes.map(stroke => Int(stroke) % island.junctions.size) {
+    route.reach_for(island.streets, target)
+  }
+
+  route.junctions
 }

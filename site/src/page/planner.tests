@@ -1,8 +1,7 @@
 // These run the whole island at its real size.
-import ../helpers/parades { spiral }
+import ../helpers/parades { parade_of, scribble, spiral }
 import ../rules/household { usual_trip }
 import ../rules/parade { Lineup, usual_step_off }
-import ../rules/sketch { Sketch }
 import ../rules/units { minute }
 import ../town/tour { Outline }
 
@@ -35,9 +34,7 @@ test "at 7:15, every trip around a ready-made parade takes the way and the time 
   set_time_limit(4m)
   planner = Planner()
   digests = Outline.all.map(outline => {
-    route = outline.route(planner.town)
-    march = Parade(planner.town.streets, route, outline.lineup(), usual_step_off)
-    digest_of(Day(planner.town.streets, march, planner.errands))
+    digest_of(Day(planner.town.streets, parade_of(planner.town, outline), planner.errands))
   })
 
   expect digests == [213_238_960, 162_662_236, 925_495_318]
@@ -78,12 +75,7 @@ test "any scribble on the island can be planned, and gets its walkers home" (
 ) {
   set_time_limit(4m)
   island = Town()
-  var route = Sketch()
-  for target in [100, 101] + strokes.map(stroke => Int(stroke) % island.junctions.size) {
-    route.reach_for(island.streets, target)
-  }
-
-  march = Parade(island.streets, route.junctions, lineup, usual_step_off)
+  march = Parade(island.streets, scribble(island, strokes), lineup, usual_step_off)
   var planner = Planner { errands: residents.errands(island, 500), town: island }
   forecast = planner.plan(march)
   expect planner.report(forecast.ends).census == Census { home_again: 500 }

@@ -1,10 +1,10 @@
+import ../helpers/parades { scribble }
 import ../town/residents
 import ../town/tour { Outline }
 import ../town/town { Town }
 import ./day { Day, Errand, Leg }
 import ./parade { Lineup, usual_step_off }
 import ./samples { errand_across, grid, march_south }
-import ./sketch { Sketch }
 import ./units { second }
 
 // Junction 1 is closed from 878.4 seconds to 1213.6, but for a gap from 1017.6 to 1074.4. Junction
@@ -99,10 +99,5 @@ test "every trip around a ready-made parade has its due name, with or without on
 test "every trip around a scribbled route has its due name" (strokes: List<u16>, lineup: Lineup) {
   set_time_limit(4m)
   island = Town()
-  var route = Sketch()
-  for target in [100, 101] + strokes.map(stroke => Int(stroke) % island.junctions.size) {
-    route.reach_for(island.streets, target)
-  }
-
-  expect_due_names(island, route.junctions, lineup, residents.errands(island, 3000))
+  expect_due_names(island, scribble(island, strokes), lineup, residents.errands(island, 3000))
 }

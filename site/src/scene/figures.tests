@@ -1,9 +1,11 @@
 // The rules are proved of the plan. These tests check that the picture is true to it.
+import ../helpers/parades { parade_of }
 import ../rules/barriers { Barriers }
 import ../rules/census { stage_of }
 import ../rules/day { Day, Leg }
 import ../rules/parade { Lineup, Parade, band_meters, usual_step_off }
 import ../rules/sketch { Sketch }
+import ../rules/streets
 import ../rules/units { Time, minute, second }
 import ../town/chart { Cell }
 import ../town/residents
@@ -12,14 +14,12 @@ import ./bands { Bands }
 import ./course { Course, marched_by }
 import ./marks { Mark }
 import ./tracks { Tracks }
-import ../rules/streets
 
 data Sample { town: Town, march: Parade, today: Day, planned: Tracks, all_places: List<Place> }
 
 fn Sample.new(outline: Outline, walker_count: Size) -> Sample {
   island = Town()
-  march = Parade(island.streets, outline.route(island), outline.lineup(), usual_step_off)
-  Sample.around(island, march, walker_count)
+  Sample.around(island, parade_of(island, outline), walker_count)
 }
 
 fn Sample.around(island: Town, march: Parade, walker_count: Size) -> Sample {
@@ -131,8 +131,8 @@ test "nor inside one that turns at every junction, and has every gap open" {
 
 test "nor inside one that steps off as early or as late as it can" {
   set_time_limit(8m)
-  (island, outline) = (Town(), Outline.high_street)
-  march = Parade(island.streets, outline.route(island), outline.lineup(), each(0, 60) * minute)
+  island = Town()
+  march = parade_of(island, :high_street, steps_off: each(0, 60) * minute)
   Sample.around(island, march, 40_000).expect_everyone_to_keep_clear()
 }
 
