@@ -1,7 +1,7 @@
 // How dark the homes are drawn, with the whole island in view.
-import shading { Vec3 }
+import shading { Vec2, Vec3 }
 import test_tabs { BrowserTab, css, open_tab }
-import ./helpers/looking { color_of, develop, on_screen, perceived, roof_of }
+import ./helpers/looking { brightness, color_of, corner, develop, on_screen, perceived, roof_of }
 import ./helpers/parades { losses_under }
 import ./helpers/using { drag_through, go_to_the_end, open_map, stop_at }
 import ./helpers/waiting { wait_for_the_planner }
@@ -81,4 +81,22 @@ test "each of the legend's six marks is under the color of a home that lost that
     style = tab.attribute(css(".scale div:nth-of-type({k + 1}) .swatch"), "style") else ""
     expect style.replace(",", "").contains("rgb({due.r} {due.g} {due.b})")
   }
+}
+
+test "homes on the route go dark by the end of the day, and those far from it stay light" {
+  set_time_limit(8m)
+  tab = open_map()
+  stop_at(tab, 110)
+  develop(tab)
+  (on_route, far_away) = (corner(10, 5).mix(corner(10, 6), 0.5), corner(15, 13))
+  expect home_brightness(tab, on_route, meters_in: 0) < 135
+  expect home_brightness(tab, on_route, meters_in: 6) < 135
+  expect home_brightness(tab, far_away, meters_in: 0) > 180
+  expect home_brightness(tab, far_away, meters_in: 6) > 180
+}
+
+// The mean of the four homes that are nearest to a place, this far in from their doorsteps.
+fn home_brightness(tab: BrowserTab, near: Vec2, meters_in: F32) -> Int {
+  homes = Town().homes.sorted_by(home => (home.doorstep - near).length())
+  homes[..4].sum(home => brightness(color_of(tab, home.doorstep + home.inward * meters_in))) / 4
 }

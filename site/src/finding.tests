@@ -1,10 +1,13 @@
-// A house whose card is open can be seen.
+// Choosing a house, and seeing it while its card is open.
 import shading { Vec2, vec2 }
 import test_tabs { BrowserTab, css, open_blank_tab, open_tab }
-import ./helpers/looking { corner, point_of }
-import ./helpers/reading { is_house_in_view }
-import ./helpers/using { drag_through, open_map }
+import ./helpers/looking { colors_around, corner, develop, is_near, point_of }
+import ./helpers/parades { day_of, parade_of }
+import ./helpers/reading { clock_in, is_house_in_view }
+import ./helpers/using { drag_through, open_map, stop_at }
 import ./helpers/waiting { wait_for_a_frame, wait_for_the_planner }
+import ./rules/household { Household }
+import ./scene/crowd { hex_of }
 import ./town/town { Town }
 
 with test_tabs
@@ -103,4 +106,41 @@ test "a phone scrolls back to the house and its card each time, and stays there 
   tab.tap("Close")
   wait_for_the_planner()
   expect tab.count(css(".story")) == 0 and tab.bounding_box(css("canvas")).y.abs() < 1
+}
+
+test "tapping a house tells its story, and shows its worst trip and who is making it" {
+  set_time_limit(8m)
+  built = Town()
+  home = built.home_near(corner(11, 8) + vec2(-20, 20)) else panic("there's a house there")
+  known = Household(day_of(built, parade_of(built, :high_street)), built.streets, home)
+  leg = known.worst.leg
+  expect (known.lost, leg.lost, leg.choice) == (29_330, 18_525, :use_gap)
+
+  tab = open_map()
+  drag_through(tab, [built.homes[home].doorstep + built.homes[home].inward * 7])
+  tab.pointer_up()
+  wait_for_the_planner()
+  expect tab.texts(css(".story h2, .story p")) == [
+    "17 people live here",
+    "Over the evening, they lose 30 seconds between them.",
+    "The unluckiest starts home at 7:39, makes for a gap and loses 19 seconds. Dots show the usual way.",
+  ]
+
+  // The walker is followed to a minute at which they're between two junctions.
+  (from, to) = (leg.trip.crossings[1], leg.trip.crossings[2])
+  stop_at(tab, from.entered.ceil_div(60_000))
+  develop(tab)
+  (start, end) = (built.junctions[from.junction], built.junctions[to.junction])
+  expect colors_around(tab, start.mix(end, 0.5), 3).any(it => is_near(it, Int(hex_of(leg.choice))))
+  walked = F32(from.entered.ceil_div(60_000) * 60_000 - from.entered) / F32(leg.journey.pace) - 12
+  heading = (end - start).normalize_or_zero()
+  ring_edge = start + heading * walked + heading.perpendicular() * 19
+  expect colors_around(tab, ring_edge, 4).count(it => is_near(it, 0xffffff)) > 4
+
+  tab.set_gpu_drawing(false)
+  tab.click("Watch that trip")
+  expect clock_in(tab) == "7:39 pm"
+  tab.click("Close")
+  wait_for_the_planner()
+  expect tab.count(css(".story")) == 0
 }

@@ -1,6 +1,8 @@
 // The ready-made parades follow one another only until someone uses the page.
 import test_tabs { BrowserTab, becomes_true, css, open_tab, wait }
+import ./helpers/looking { corner }
 import ./helpers/reading { clock_in, on_show }
+import ./helpers/using { drag_through, open_map }
 import ./helpers/waiting { wait_for_the_planner }
 
 with test_tabs
@@ -100,4 +102,39 @@ test "a change to a control ends the tour until a reload, and moving the pointer
   tab.hover(css("canvas"))
   wait(3200ms)
   expect on_show(tab) == ["Grand circle"]
+}
+
+test "the next ready-made parade doesn't cut in on someone who is using the map" {
+  set_time_limit(8m)
+  tab = open_map()
+  tab.set_frame_rate(5)
+  wait(400ms)
+  tab.type("Time of day", "120")
+  expect becomes_true(10s, () => tab.is_visible("Watch again"))
+
+  drag_through(tab, [corner(0, 2)])
+  wait(7s)
+  tab.pointer_up()
+  expect tab.texts(css(".size")) == ["11 bands, 740 m"]
+
+  for key in ["+", "left", "enter", "down", "escape", "-"] {
+    wait(4s)
+    tab.press_in(css("canvas"), key)
+    expect tab.texts(css(".size")) == ["11 bands, 740 m"]
+  }
+
+  wait(7s)
+  expect tab.texts(css(".size")) == ["11 bands, 740 m"]
+}
+
+test "someone's own parade is left as it ended" {
+  set_time_limit(8m)
+  tab = open_tab("/")
+  tab.set_frame_rate(5)
+  tab.click("Canalside")
+  tab.type("Length", "2")
+  wait(400ms)
+  tab.type("Time of day", "120")
+  wait(20s)
+  expect tab.is_visible("Watch again") and tab.texts(css(".size")) == ["2 bands, 120 m"]
 }

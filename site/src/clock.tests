@@ -1,9 +1,31 @@
-// Dragging the clock, in windows of every size.
-import test_tabs { css, open_tab }
+// Running the clock, and dragging it in windows of every size.
+import test_tabs { becomes_true, css, open_tab, wait }
 import ./helpers/reading { clock_in }
 import ./helpers/using { open_phone, stop_at }
 
 with test_tabs
+
+test "the clock runs at the chosen speed, and stops when it's paused" {
+  set_time_limit(8m)
+  tab = open_tab("/")
+  wait(3200ms)
+  expect clock_in(tab) == "7:39 pm"
+  tab.click("90×")
+  wait(2s)
+  expect clock_in(tab) == "7:42 pm"
+  tab.click("Pause")
+  wait(2s)
+  expect clock_in(tab) == "7:42 pm"
+}
+
+test "the clock hurries after the parade" {
+  set_time_limit(8m)
+  tab = open_tab("/")
+  tab.set_frame_rate(5)
+  wait(400ms)
+  tab.type("Time of day", "120")
+  expect becomes_true(10s, () => tab.is_visible("Watch again"))
+}
 
 test "a finger can drag the clock to 8:00 on a narrow phone" {
   set_time_limit(8m)
