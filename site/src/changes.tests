@@ -3,7 +3,7 @@ import shading { Rgb }
 import test_tabs { BrowserTab, css, open_tab, wait }
 import ./helpers/looking { corner, develop, on_screen, perceived, point_of, roof_of }
 import ./helpers/parades { losses_under }
-import ./helpers/reading { counts, is_house_in_view, on_show }
+import ./helpers/reading { counts, hint_in, is_house_in_view, on_show }
 import ./helpers/using { go_to_the_end, open_map, stop_at }
 import ./helpers/waiting { wait_for_the_planner }
 import ./rules/units { end_of_time, minute }
@@ -131,7 +131,7 @@ test "while a plan is being worked out, no roof keeps an earlier change, and the
   while counts(tab)[0] == "…" { wait(5ms) }
   tab.click("Canalside")
   develop(tab)
-  expect tab.texts(css(".notice")) == ["Working out the change…"]
+  expect hint_in(tab) == "Working out the change…"
   homes = Town().homes
   for home in 0..homes.size by 201 { expect has_color(tab, homes[home], change_color(0)) }
 }

@@ -1,10 +1,10 @@
 // Choosing a house, and seeing it while its card is open.
 import shading { Vec2, vec2 }
-import test_tabs { BrowserTab, css, open_blank_tab, open_tab }
+import test_tabs { BrowserTab, css, open_tab }
 import ./helpers/looking { colors_around, corner, develop, is_near, point_of }
 import ./helpers/parades { day_of, parade_of }
 import ./helpers/reading { clock_in, is_house_in_view }
-import ./helpers/using { drag_through, open_map, stop_at }
+import ./helpers/using { click_each, drag_through, open_map, open_map_on_a_phone, stop_at }
 import ./helpers/waiting { wait_for_a_frame, wait_for_the_planner }
 import ./rules/household { Household }
 import ./scene/crowd { hex_of }
@@ -85,12 +85,7 @@ test "the keys go from the worst home's minutes to its card, and back" {
 
 test "a phone scrolls back to the house and its card each time, and stays there when that's closed" {
   set_time_limit(8m)
-  tab = open_blank_tab()
-  tab.add_gpu()
-  tab.add_touch_screen()
-  tab.resize(390, 700)
-  tab.visit("/")
-  tab.set_gpu_drawing(false)
+  tab = open_map_on_a_phone()
   tab.tap("Pin this plan")
   wait_for_the_planner()
   expect not tab.overflows_horizontally(css("html"))
@@ -143,4 +138,17 @@ test "tapping a house tells its story, and shows its worst trip and who is makin
   tab.click("Close")
   wait_for_the_planner()
   expect tab.count(css(".story")) == 0
+}
+
+test "a tap on the open sea closes the card, and saves no parade" {
+  set_time_limit(8m)
+  tab = open_map()
+  wait_for_the_planner()
+  click_each(tab, ["Worst home, 66 minutes"])
+  expect tab.count(css(".story, .house-ring")) == 2
+
+  drag_through(tab, [corner(0, 1)])
+  tab.pointer_up()
+  wait_for_the_planner()
+  expect tab.count(css(".story, .house-ring")) == 0 and tab.stored(:local, "parades") is none
 }

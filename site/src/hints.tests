@@ -1,9 +1,25 @@
 // The hint on the map says what's happening.
 import random
 import test_tabs { BrowserTab, css, wait }
-import ./helpers/using { open_map, stop_at }
+import ./helpers/reading { hint_in }
+import ./helpers/using { go_to_the_end, open_map, stop_at }
 
 with test_tabs
+
+test "the hint follows the tool, the keys and the day's end" {
+  set_time_limit(8m)
+  tab = open_map()
+  expect hint_in(tab) == "Drag along the streets to draw a route. Tap a house to hear its story."
+  tab.click("Move the map")
+  expect hint_in(tab) == "Drag to move the map. Scroll or pinch to zoom."
+  tab.click("Draw a route")
+  tab.press_in(css("canvas"), "enter")
+  expect hint_in(tab) == "Arrows draw the route. Enter sends the parade off, and Escape gives up."
+  tab.press("escape")
+  tab.focus("Time of day")
+  go_to_the_end(tab)
+  expect hint_in(tab) == "Everyone is home. The darkest doorsteps lost the most time."
+}
 
 fn says_it_hurries(tab: BrowserTab) -> Bool { tab.has_text(css(".notice"), "the clock hurries") }
 

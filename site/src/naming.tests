@@ -49,6 +49,19 @@ test "someone who waits for the tail, and then crosses in a gap, makes for a gap
   expect final_counts(tab) == ["70,227", "3,842", "1,440", "1,768", "2,011", "712"]
 }
 
+test "a card tells of a wait on the way out, and of side streets on the way home" {
+  set_time_limit(8m)
+  tab = open_tab("/")
+  for (presses, story) in [
+    (4, "sets out at 7:44, waits at a barrier and loses 10 minutes"),
+    (3, "starts home at 7:53, keeps to the side streets and loses 5 minutes"),
+  ] {
+    for _ in 0..presses { tab.press_in(css("canvas"), "space") }
+    wait_for_the_planner()
+    expect tab.has_text(css(".story"), story)
+  }
+}
+
 test "a trip is counted once it has begun, in words that don't say that it's over" {
   set_time_limit(8m)
   tab = open_tab("/")

@@ -2,7 +2,7 @@
 import shading { Vec2, vec2 }
 import test_tabs { BrowserTab, TestColor, css, wait }
 import ./helpers/looking { brightness, color_of, colors_around, corner, develop, is_near, point_of }
-import ./helpers/reading { clock_in }
+import ./helpers/reading { clock_in, hint_in }
 import ./helpers/using { drag_through, open_map, step_off_at, stop_at }
 import ./helpers/waiting { wait_for_a_frame }
 import ./town/tour { Outline }
@@ -204,7 +204,7 @@ test "a drawn route is inked in and then marched, and the old confetti stays, fa
   develop(tab)
   first_street = corner(9, 0).mix(corner(9, 1), 0.5)
   expect is_near(color_of(tab, first_street), 0xff6b81)
-  expect tab.texts(css(".notice")) == ["Let go to send the parade off. Go back to rub out."]
+  expect hint_in(tab) == "Let go to send the parade off. Go back to rub out."
 
   tab.pointer_up()
   expect clock_in(tab) == "7:15 pm"

@@ -7,7 +7,7 @@ import ./helpers/parades {
 }
 import ./helpers/reading { clock_in, pinned_figures, pinned_step_off, shown_figures }
 import ./helpers/storing { saved_design, store_pin }
-import ./helpers/using { open_map, step_off_at, stop_at }
+import ./helpers/using { click_each, open_map, step_off_at, stop_at }
 import ./helpers/waiting { wait_for_the_planner }
 
 with test_tabs
@@ -91,6 +91,19 @@ test "a card gives both losses, and neither from an earlier plan" {
 
   other.click("Unpin")
   expect tab.count(css(".pinned-loss")) == 0
+}
+
+test "a card says when its home loses nothing under the pinned plan" {
+  set_time_limit(8m)
+  tab = open_tab("/")
+  click_each(tab, ["Canalside", "Pin this plan", "High Street"])
+  click_each(tab, ["Worst home, 66 minutes"])
+  expect tab.texts(css(".story p"))[..2] == [
+    "Over the evening, they lose 66 minutes between them.",
+    "Under the pinned plan, they lose no time.",
+  ]
+
+  expect tab.has_text(css(".story"), "starts home at 7:20, waits at a barrier and loses 11 minutes")
 }
 
 test "a saved pin that's spoiled, or doesn't fit the island, is ignored" {

@@ -30,10 +30,15 @@ pub fn losses_under(island: Town, outline: Outline, time: Time) -> List<Int> {
   losses_by_home(day_of(island, parade_of(island, outline)), time, island.homes.size)
 }
 
+// Corners of the chart, as columns and rows.
+pub const spiral_turns: List<(Int, Int)> = [
+  (2, 3), (12, 3), (12, 11), (4, 11), (4, 5), (9, 5), (9, 9), (5, 9),
+]
+
 // The longest route that can be drawn, wound up so that it shuts people in.
 pub fn spiral(island: Town, lineup: Lineup, steps_off: Time = usual_step_off) -> Parade {
   var route = Sketch()
-  for (column, row) in [(2, 3), (12, 3), (12, 11), (4, 11), (4, 5), (9, 5), (9, 9), (5, 9)] {
+  for (column, row) in spiral_turns {
     route.reach_for(island.streets, island.junction_at(Cell { column, row }))
   }
 

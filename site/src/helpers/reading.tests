@@ -18,6 +18,11 @@ pub fn clock_in(tab: BrowserTab) -> Text {
   time
 }
 
+pub fn hint_in(tab: BrowserTab) -> Text {
+  [hint] = tab.texts(css(".notice")) else panic("the map has just one hint")
+  hint
+}
+
 pub fn shown_figures(tab: BrowserTab) -> List<Text> { tab.texts(css(".brief td:nth-child(2)")) }
 
 pub fn pinned_figures(tab: BrowserTab) -> List<Text> { tab.texts(css(".brief td:nth-child(3)")) }

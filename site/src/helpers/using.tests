@@ -27,6 +27,16 @@ pub fn open_phone(width: Int = 390) -> BrowserTab {
   tab
 }
 
+pub fn open_map_on_a_phone() -> BrowserTab {
+  tab = open_blank_tab()
+  tab.add_gpu()
+  tab.add_touch_screen()
+  tab.resize(390, 700)
+  tab.visit("/")
+  tab.set_gpu_drawing(false)
+  tab
+}
+
 pub fn click_each(tab: BrowserTab, buttons: [Str]) {
   for button in buttons { tab.click(button) }
   wait_for_the_planner()
