@@ -60,15 +60,15 @@ aside dl > div { display: flex; justify-content: space-between; }
 aside dt { color: inherit; font-size: inherit; }
 aside dd { font-weight: 600; }
 .swatch { display: inline-block; width: 0.65rem; height: 0.65rem; margin-right: 0.5rem; border-radius: 50%; }
-.outlines, .own { display: flex; flex-wrap: wrap; gap: 0.25rem; }
-.outlines button { padding-inline: 0.45rem; }
+.ready-made, .own { display: flex; flex-wrap: wrap; gap: 0.25rem; }
+.ready-made button { padding-inline: 0.45rem; }
 /* Undo and Remove each keep their own place, so that a second press can't land on the other. */
 .own-heading { display: grid; grid-template: "title undo remove" minmax(1.75rem, auto) / 1fr auto 4.5rem; align-items: center; gap: 0.25rem; margin: -0.3rem 0 0.4rem; }
 .own-heading h2 { margin: 0; }
 .own-heading .undo { grid-area: undo; }
 .own-heading .remove { grid-area: remove; }
 .own { position: relative; max-height: 4.75rem; margin: -0.25rem; padding: 0.25rem; overflow-y: auto; }
-:is(.outlines, .own) [aria-pressed=true] { color: var(--gold); }
+:is(.ready-made, .own) [aria-pressed=true] { color: var(--gold); }
 .headline { color: var(--quiet); }
 .headline strong { display: block; font-size: 1.9rem; line-height: 1.15; color: #fff; }
 .measures { display: flex; margin-top: 0.6rem; }

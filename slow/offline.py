@@ -58,7 +58,7 @@ class Tab:
 
 def use(tab):
     """Asks for each kind of answer that a worker gives."""
-    for control in [".gap.best", ".outlines button:last-child"]:
+    for control in [".gap.best", ".ready-made button:last-child"]:
         tab.click(control)
         tab.wait_for_new_advice()
 
@@ -73,7 +73,7 @@ def use(tab):
     tab.wait_for(".story")
 
     # A plan that's left as soon as it's pinned has to be worked out by itself.
-    tab.run("""for (const control of ['.outlines button', '.pinning button', '.own button'])
+    tab.run("""for (const control of ['.ready-made button', '.pinning button', '.own button'])
                  document.querySelector(control).click()""")
     tab.wait_for("#most-helped:enabled")
 

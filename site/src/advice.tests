@@ -7,7 +7,7 @@ import ./helpers/waiting { wait_for_advice, wait_for_the_planner }
 import ./rules/parade { Lineup, Parade, usual_step_off }
 import ./rules/streets { Junction }
 import ./town/chart { Cell }
-import ./town/tour { Outline }
+import ./town/ready_made { ReadyMade }
 import ./town/town { Town }
 
 with test_tabs
@@ -104,7 +104,7 @@ test "every figure of the first advice is true, on both sides of the gap that's 
   tab = open_tab("/")
   tab.click("Pause")
   wait_for_advice()
-  expect_true_advice(tab, Outline.high_street.route(Town()), 11, [3])
+  expect_true_advice(tab, ReadyMade.high_street.route(Town()), 11, [3])
 }
 
 test "advice goes when the route or a gap changes, and what comes back is true of the new plan" {

@@ -7,7 +7,7 @@ import ./page/story { HouseholdCard }
 import ./page/tallies { Choices, TimeLost, Whereabouts }
 import ./page/today
 import ./page/transport { Transport }
-import ./town/tour { Outline }
+import ./town/ready_made { ReadyMade }
 
 // In pixels, as in style.css.
 const list_padding = 4
@@ -23,21 +23,21 @@ view Page() {
     <TownMap/>
     if today.chosen is some(household) { <HouseholdCard chosen={household}/> }
     <footer><LineupEditor/><Transport/></footer>
-    <aside><Outlines/><OwnParades/><Brief/><TimeLost/><Choices/><Whereabouts/></aside>
+    <aside><ReadyMadeParades/><OwnParades/><Brief/><TimeLost/><Choices/><Whereabouts/></aside>
   </main>
 }
 
-view Outlines() {
+view ReadyMadeParades() {
   <section aria-label="Ready-made parades">
     <h2>"Ready-made parades"</h2>
-    <div class="outlines">
-      for outline in Outline.all {
+    <div class="ready-made">
+      for ready_made in ReadyMade.all {
         <button
           class="small"
-          aria-pressed={plan.origin == :ready_made(outline)}
-          on.click={plan.adopt(:ready_made(outline))}
+          aria-pressed={plan.origin == :ready_made(ready_made)}
+          on.click={plan.adopt(:ready_made(ready_made))}
         >
-          {outline.title}
+          {ready_made.title}
         </button>
       }
     </div>

@@ -4,7 +4,7 @@ import ./helpers/parades { high_street }
 import ./helpers/reading { counts, pinned_figures, shown_figures }
 import ./helpers/using { drag_through, go_to_the_end, open_map, stop_at }
 import ./helpers/waiting { wait_for_the_planner }
-import ./town/tour { Outline }
+import ./town/ready_made { ReadyMade }
 import ./town/town { Town }
 
 with test_tabs
@@ -59,7 +59,7 @@ test "High Street marched backward costs the same, but helps and hurts a thousan
   set_time_limit(8m)
   (tab, built) = (open_map(), Town())
   tab.click("Pin this plan")
-  drag_through(tab, Outline.high_street.route(built).reversed().map(at => built.junctions[at]))
+  drag_through(tab, ReadyMade.high_street.route(built).reversed().map(at => built.junctions[at]))
   tab.pointer_up()
   wait_for_the_planner()
   expect shown_figures(tab) == ["344", "1,230", "58", "8:15"]

@@ -8,7 +8,7 @@ import ./helpers/waiting { wait_for_the_planner }
 import ./rules/units { end_of_time, minute }
 import ./scene/doorsteps { doorstep_color }
 import ./town/terrace { Building }
-import ./town/tour { Outline }
+import ./town/ready_made { ReadyMade }
 import ./town/town { Town }
 
 with test_tabs
@@ -56,15 +56,15 @@ test "the worst-hit homes can be told apart, and a gap lightens the worst of all
 test "a roof is the color of its loss, whichever house it is and whatever the parade" {
   set_time_limit(32m)
   (tab, built) = (open_map(), Town())
-  for (outline, minutes) in [
-    (Outline.high_street, 50),
-    (Outline.grand_circle, 65),
-    (Outline.canal_side, 130),
+  for (ready_made, minutes) in [
+    (ReadyMade.high_street, 50),
+    (ReadyMade.grand_circle, 65),
+    (ReadyMade.canal_side, 130),
   ] {
-    tab.click(outline.title)
+    tab.click(ready_made.title)
     stop_at(tab, minutes)
     develop(tab)
-    losses = losses_under(built, outline, minutes * minute)
+    losses = losses_under(built, ready_made, minutes * minute)
     for home in 0..built.homes.size by 17 {
       due = perceived(on_screen(doorstep_color(losses[home])))
       expect (roof_of(tab, built.homes[home]) - due).length() < 0.02

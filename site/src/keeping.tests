@@ -42,7 +42,7 @@ test "someone's own parade is still there after a reload, and after a look at a 
   own = figures_of(tab)
 
   tab.reload()
-  expect figures_of(tab) == own and tab.count(css(".outlines [aria-pressed=true]")) == 0
+  expect figures_of(tab) == own and tab.count(css(".ready-made [aria-pressed=true]")) == 0
 
   tab.click("Canalside")
   expect figures_of(tab) != own

@@ -11,7 +11,7 @@ import ./rules/census { trips_by_choice }
 import ./rules/parade { Parade, usual_step_off }
 import ./rules/units { minute }
 import ./town/chart { Cell }
-import ./town/tour { Outline }
+import ./town/ready_made { ReadyMade }
 import ./town/town { Town }
 
 with test_tabs
@@ -53,7 +53,7 @@ test "a random route that's typed is the one that's marched" {
     tab.press("enter")
     stop_at(tab, 110)
     route = corners.map(cell => built.junction_at(cell))
-    march = Parade(built.streets, route, Outline.high_street.lineup(), usual_step_off)
+    march = Parade(built.streets, route, ReadyMade.high_street.lineup(), usual_step_off)
     trips = trips_by_choice(day_of(built, march), 110 * minute)
     expect tab.texts(css(".choices dd")) == trips.map(count => count.with_commas())
   }

@@ -5,7 +5,7 @@ import ./helpers/looking { brightness, color_of, colors_around, corner, develop,
 import ./helpers/reading { clock_in, hint_in }
 import ./helpers/using { drag_through, open_map, step_off_at, stop_at }
 import ./helpers/waiting { wait_for_a_frame }
-import ./town/tour { Outline }
+import ./town/ready_made { ReadyMade }
 import ./town/town { Town }
 
 with test_tabs
@@ -72,7 +72,7 @@ test "a later parade has no bands or barriers on the map at first, and then marc
   step_off_at(tab, 60)
   develop(tab)
   built = Town()
-  route = Outline.high_street.route(built).map(junction => built.junctions[junction])
+  route = ReadyMade.high_street.route(built).map(junction => built.junctions[junction])
   for k in 1..route.size {
     expect colors_around(tab, route[k - 1].mix(route[k], 0.5), 2).any(it => it.r < 100)
   }

@@ -7,7 +7,7 @@ import ../rules/streets { Junction }
 import ../rules/units { Time }
 import ../town/chart { Cell }
 import ../town/residents
-import ../town/tour { Outline }
+import ../town/ready_made { ReadyMade }
 import ../town/town { Town }
 
 // The four figures of the evening in brief.
@@ -17,8 +17,8 @@ pub const grand_circle: List<Text> = ["855", "3,706", "183", "8:27"]
 pub const circle_with_a_gap: List<Text> = ["549", "2,179", "95", "8:29"]
 pub const unknown: List<Text> = ["…", "…", "…", "…"]
 
-pub fn parade_of(island: Town, outline: Outline, steps_off: Time = usual_step_off) -> Parade {
-  Parade(island.streets, outline.route(island), outline.lineup(), steps_off)
+pub fn parade_of(island: Town, ready_made: ReadyMade, steps_off: Time = usual_step_off) -> Parade {
+  Parade(island.streets, ready_made.route(island), ready_made.lineup(), steps_off)
 }
 
 // The day that all forty thousand have around this parade.
@@ -26,8 +26,8 @@ pub fn day_of(island: Town, march: Parade) -> Day {
   Day(island.streets, march, residents.errands(island))
 }
 
-pub fn losses_under(island: Town, outline: Outline, time: Time) -> List<Int> {
-  losses_by_home(day_of(island, parade_of(island, outline)), time, island.homes.size)
+pub fn losses_under(island: Town, ready_made: ReadyMade, time: Time) -> List<Int> {
+  losses_by_home(day_of(island, parade_of(island, ready_made)), time, island.homes.size)
 }
 
 // Corners of the chart, as columns and rows.

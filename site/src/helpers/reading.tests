@@ -6,7 +6,7 @@ import ./using { stop_at }
 pub fn listed(tab: BrowserTab) -> List<Text> { tab.texts(css(".own button")) }
 
 pub fn on_show(tab: BrowserTab) -> List<Text> {
-  tab.texts(css(":is(.outlines, .own) [aria-pressed=true]"))
+  tab.texts(css(":is(.ready-made, .own) [aria-pressed=true]"))
 }
 
 pub fn gaps_in(tab: BrowserTab) -> List<Bool> { tab.texts(css(".gap")).map(text => text == "gap") }

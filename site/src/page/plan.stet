@@ -5,13 +5,13 @@ import ../rules/design { Design }
 import ../rules/notebook { Entry, Notebook }
 import ../rules/parade { BandCount, Parade }
 import ../rules/streets { Junction }
-import ../town/tour { Outline }
+import ../town/ready_made { ReadyMade }
 import ../town/town { Town }
 import ./clock
 import ./step_off
 
 // A ready-made parade becomes the person's own once they change it.
-pub type Origin = ready_made(Outline) | own(page: Size)
+pub type Origin = ready_made(ReadyMade) | own(page: Size)
 pub Origin is Json
 
 pub var island = Town()
@@ -44,7 +44,7 @@ fn newest() -> Origin {
 
 fn design_of(chosen: Origin) -> Design {
   match chosen {
-    :ready_made(outline) => outline.design(@island)
+    :ready_made(ready_made) => ready_made.design(@island)
     :own(page) => @saved.value.get(page) else panic("only a listed parade can be chosen")
   }
 }

@@ -3,7 +3,7 @@ import ../helpers/parades { parade_of, scribble, spiral }
 import ../rules/household { usual_trip }
 import ../rules/parade { Lineup, usual_step_off }
 import ../rules/units { minute }
-import ../town/tour { Outline }
+import ../town/ready_made { ReadyMade }
 
 test "everyone gets home from the longest parades, early or late, with no gaps or with every gap" {
   set_time_limit(4m)
@@ -33,8 +33,8 @@ fn digest_of(today: Day) -> Int {
 test "at 7:15, every trip around a ready-made parade takes the way and the time that it always did" {
   set_time_limit(4m)
   planner = Planner()
-  digests = Outline.all.map(outline => {
-    digest_of(Day(planner.town.streets, parade_of(planner.town, outline), planner.errands))
+  digests = ReadyMade.all.map(ready_made => {
+    digest_of(Day(planner.town.streets, parade_of(planner.town, ready_made), planner.errands))
   })
 
   expect digests == [213_238_960, 162_662_236, 925_495_318]

@@ -60,10 +60,10 @@ task notice_first_use {
 
 // Each ready-made parade gives way to the next, until someone uses the page.
 task tour {
-  run while @is_over and not @has_been_used and plan.origin is :ready_made(outline)
+  run while @is_over and not @has_been_used and plan.origin is :ready_made(ready_made)
 
   await sleep(6s)
-  plan.adopt(:ready_made(outline.next()))
+  plan.adopt(:ready_made(ready_made.next()))
 }
 
 task keep_time {

@@ -1,6 +1,6 @@
 import ../helpers/parades { scribble }
 import ../town/residents
-import ../town/tour { Outline }
+import ../town/ready_made { ReadyMade }
 import ../town/town { Town }
 import ./day { Day, Errand, Leg }
 import ./parade { Lineup, usual_step_off }
@@ -90,9 +90,9 @@ fn expect_due_names(island: Town, route: [Junction], lineup: Lineup, errands: [E
 
 test "every trip around a ready-made parade has its due name, with or without one more gap" {
   set_time_limit(4m)
-  (island, outline) = (Town(), Outline.all[each(0..Outline.all.size)])
-  for lineup in [outline.lineup(), outline.lineup().with_gap_toggled(5)] {
-    expect_due_names(island, outline.route(island), lineup, residents.errands(island))
+  (island, ready_made) = (Town(), ReadyMade.all[each(0..ReadyMade.all.size)])
+  for lineup in [ready_made.lineup(), ready_made.lineup().with_gap_toggled(5)] {
+    expect_due_names(island, ready_made.route(island), lineup, residents.errands(island))
   }
 }
 

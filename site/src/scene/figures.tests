@@ -9,7 +9,7 @@ import ../rules/streets
 import ../rules/units { Time, minute, second }
 import ../town/chart { Cell }
 import ../town/residents
-import ../town/tour { Outline }
+import ../town/ready_made { ReadyMade }
 import ./bands { Bands }
 import ./course { Course, marched_by }
 import ./marks { Mark }
@@ -17,9 +17,9 @@ import ./tracks { Tracks }
 
 data Sample { town: Town, march: Parade, today: Day, planned: Tracks, all_places: List<Place> }
 
-fn Sample.new(outline: Outline, walker_count: Size) -> Sample {
+fn Sample.new(ready_made: ReadyMade, walker_count: Size) -> Sample {
   island = Town()
-  Sample.around(island, parade_of(island, outline), walker_count)
+  Sample.around(island, parade_of(island, ready_made), walker_count)
 }
 
 fn Sample.around(island: Town, march: Parade, walker_count: Size) -> Sample {
@@ -44,7 +44,7 @@ fn Sample.occupied(self, now: Time) -> List<Vec2> {
 }
 
 test "nobody is drawn in a junction that the parade occupies" {
-  sample = Sample(each(Outline.high_street, Outline.grand_circle, Outline.canal_side), 2400)
+  sample = Sample(each(ReadyMade.high_street, ReadyMade.grand_circle, ReadyMade.canal_side), 2400)
   for now in 15 * minute..80 * minute by 23 * second {
     occupied = sample.occupied(now)
     for walker in 0..2400 {
@@ -109,7 +109,7 @@ fn Sample.expect_everyone_to_keep_clear(self) {
 
 test "none of the forty thousand is ever drawn inside a ready-made parade" {
   set_time_limit(8m)
-  Sample(Outline.all[each(0..Outline.all.size)], 40_000).expect_everyone_to_keep_clear()
+  Sample(ReadyMade.all[each(0..ReadyMade.all.size)], 40_000).expect_everyone_to_keep_clear()
 }
 
 test "nor inside one that turns at every junction, and has every gap open" {

@@ -1,4 +1,4 @@
-// The parades that the island puts on until someone uses the page.
+// The three parades that come with the island.
 import json { Json }
 import ../rules/design { Design }
 import ../rules/parade { Lineup }
@@ -6,16 +6,16 @@ import ../rules/streets { Junction }
 import ./chart { Cell }
 import ./town { Town }
 
-pub table Outline | title: Str     | band_count: Int | gap_behind: Int? {
-  high_street     | "High Street"  | 11              | 3
-  grand_circle    | "Grand circle" | 16              | none
-  canal_side      | "Canalside"    | 13              | 8
+pub table ReadyMade | title: Str     | band_count: Int | gap_behind: Int? {
+  high_street       | "High Street"  | 11              | 3
+  grand_circle      | "Grand circle" | 16              | none
+  canal_side        | "Canalside"    | 13              | 8
 }
 
-pub Outline is Json
+pub ReadyMade is Json
 
 // The corners of the chart at which the route turns, as columns and rows.
-fn Outline.turns(self) -> List<(Int, Int)> {
+fn ReadyMade.turns(self) -> List<(Int, Int)> {
   match self {
     :high_street => [(1, 6), (6, 6), (6, 7), (10, 7), (10, 4), (18, 4)]
     :grand_circle => [(5, 9), (5, 4), (11, 4), (11, 9), (7, 9), (7, 11), (3, 11)]
@@ -23,7 +23,7 @@ fn Outline.turns(self) -> List<(Int, Int)> {
   }
 }
 
-pub fn Outline.route(self, town: Town) -> List<Junction> {
+pub fn ReadyMade.route(self, town: Town) -> List<Junction> {
   turns = @turns().map(((column, row)) => Cell { column, row })
   var here = turns[0], route: List<Junction> = [town.junction_at(turns[0])]
   for turn in turns {
@@ -36,11 +36,11 @@ pub fn Outline.route(self, town: Town) -> List<Junction> {
   route
 }
 
-pub fn Outline.lineup(self) -> Lineup {
+pub fn ReadyMade.lineup(self) -> Lineup {
   unbroken = Lineup(@band_count)
   @gap_behind.map(band => unbroken.with_gap_toggled(band)) else unbroken
 }
 
-pub fn Outline.design(self, town: Town) -> Design { Design(@route(town), @lineup()) }
+pub fn ReadyMade.design(self, town: Town) -> Design { Design(@route(town), @lineup()) }
 
-pub fn Outline.next(self) -> Outline { Outline.all[(Int(self) + 1) % Outline.all.size] }
+pub fn ReadyMade.next(self) -> ReadyMade { ReadyMade.all[(Int(self) + 1) % ReadyMade.all.size] }
