@@ -6,6 +6,7 @@ import ./page/plan
 import ./page/story { HouseholdCard }
 import ./page/tallies { Choices, TimeLost, Whereabouts }
 import ./page/today
+import ./page/tour  // Importing it starts its tasks.
 import ./page/transport { Transport }
 import ./town/ready_made { ReadyMade }
 
@@ -21,7 +22,7 @@ view Page() {
       </p>
     </header>
     <TownMap/>
-    if today.chosen is some(household) { <HouseholdCard chosen={household}/> }
+    if today.household is some(household) { <HouseholdCard household={household}/> }
     <footer><LineupEditor/><Transport/></footer>
     <aside><ReadyMadeParades/><OwnParades/><Brief/><TimeLost/><Choices/><Whereabouts/></aside>
   </main>

@@ -1,5 +1,6 @@
 // Goes to a house that a figure is about, and back again.
 import ./pointer
+import ./selection
 import ./today
 
 // `button` is the id of the one that was pressed.
@@ -8,14 +9,14 @@ data Search { home: Size, button: HtmlName, is_over: Bool = false }
 var latest: Search? = none
 
 pub fn find(home: Size, button: HtmlName) {
-  today.choose_home(home)
+  selection.choose(home)
   pointer.bring_into_view(home)
   @latest = Search { home, button }
 }
 
 // On a phone, the buttons are far below the map and its card.
 task go_to_card {
-  run while @latest is some(search) and not search.is_over and today.chosen?.home == search.home
+  run while @latest is some(search) and not search.is_over and today.household?.home == search.home
 
   Window.focus("story")
   Window.scroll_to("map")
@@ -24,9 +25,9 @@ task go_to_card {
 
 // Only the keys go back to the button, since on a phone that takes the page away from the map.
 pub fn close_card(is_by_key: Bool) {
-  if @latest.take() is some(search) and is_by_key and today.chosen_home == search.home {
+  if @latest.take() is some(search) and is_by_key and selection.home == search.home {
     Window.focus(search.button)
   }
 
-  today.choose_home(none)
+  selection.choose(none)
 }

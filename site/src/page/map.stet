@@ -11,9 +11,11 @@ import ../scene/scene { Scene, Sight }
 import ../scene/trail { trail_of }
 import ./advice
 import ./clock
+import ./confetti
 import ./legend
 import ./pin
 import ./plan
+import ./playback
 import ./pointer { Tool }
 import ./today
 import ./viewport { Ring, closest_zoom }
@@ -35,11 +37,11 @@ live sketched: List<Junction> = if pointer.drawing is some(route) {
 }
 
 // An earlier plan's trip isn't traced.
-live traced = if today.evening is none { none } else { today.chosen }
+live traced = if today.evening is none { none } else { today.household }
 live chosen_trail = @traced.map(household => trail_of(plan.island, household)) else []
 
 // The mark around the house whose card is open.
-pub live ring: Ring? = if @has_gpu == true and today.chosen is some(household) {
+pub live ring: Ring? = if @has_gpu == true and today.household is some(household) {
   pointer.shown.ring_around(plan.island.homes[household.home])
 } else {
   none
@@ -73,7 +75,7 @@ task draw {
       town: plan.island,
       now: clock.now,
       home_colors: legend.home_colors,
-      litter: today.litter,
+      litter: confetti.litter,
       sketch: @sketched,
       pinned: pin.route,
       marker: if pointer.is_steering { pointer.marker } else { none },
@@ -99,9 +101,9 @@ live hint: Str = match pointer.drawing {
   some(_) => "Let go to send the parade off. Go back to rub out."
   none if pointer.is_steering =>
     "Arrows move the marker. Enter starts a route, and Space visits each house nearby."
-  none if today.is_over and legend.measure == :lost =>
+  none if playback.is_over and legend.measure == :lost =>
     "Everyone is home. The darkest doorsteps lost the most time."
-  none if today.is_hurrying and not today.is_over =>
+  none if playback.is_hurrying and not playback.is_over =>
     "The parade is over, so the clock hurries everyone home."
   none if legend.measure == :change and today.comparison is none => "Working out the change…"
   none if legend.measure == :change =>

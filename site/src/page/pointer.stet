@@ -5,7 +5,7 @@ import ../rules/sketch { Sketch }
 import ../rules/streets { Junction }
 import ../town/chart { Cell }
 import ./plan
-import ./today
+import ./selection
 import ./viewport { Viewport }
 
 // A stroke has to come within this many meters of a junction to take the route there.
@@ -55,7 +55,7 @@ fn draw_to(event: PointerEvent) {
 
 pub fn lift(event: PointerEvent) {
   if @pointers.lift(event) {
-    today.choose_home(plan.island.home_near(@shown.place_at(event.x, event.y)))
+    selection.choose(plan.island.home_near(@shown.place_at(event.x, event.y)))
   }
 
   if not @is_steering { send_off() }
@@ -141,8 +141,8 @@ fn move_marker(to: Junction) {
 
 fn choose_next_home() {
   homes = plan.island.homes_around(@marker)
-  next = homes.find_where(home => today.chosen_home == home).map(at => (at + 1) % homes.size) else 0
-  today.choose_home(homes.get(next))
+  next = homes.find_where(home => selection.home == home).map(at => (at + 1) % homes.size) else 0
+  selection.choose(homes.get(next))
 }
 
 pub fn bring_into_view(home: Size) { @shown.reveal(plan.island.homes[home]) }

@@ -30,7 +30,7 @@ fn in_words(time: Int) -> Text {
 expect [1, 119_000, 149_000, 150_000].map(in_words)
   == ["1 second", "119 seconds", "2 minutes", "3 minutes"]
 
-pub view HouseholdCard(chosen: Household) {
+pub view HouseholdCard(household: Household) {
   // The card leaves the northeast corner if its house is on that side, and narrows if it has to.
   is_west = map.ring is some(ring) and ring.room_east < min(usual_room, ring.room_west)
   room = map.ring.map(ring => if is_west { ring.room_west } else { ring.room_east }) else usual_room
@@ -50,24 +50,24 @@ pub view HouseholdCard(chosen: Household) {
     >
       <Icon name={icons.x}/>
     </button>
-    <h2>"{chosen.residents} people live here"</h2>
+    <h2>"{household.residents} people live here"</h2>
     // An earlier plan's story keeps its room, or on a phone the controls below would jump.
     if today.evening is none { <p class="working">"Working out their evening{pending}"</p> }
-    <div class.outdated={today.evening is none}><Losses chosen={chosen}/></div>
+    <div class.outdated={today.evening is none}><Losses household={household}/></div>
   </section>
 }
 
-view Losses(chosen: Household) {
-  leg = chosen.worst.leg
+view Losses(household: Household) {
+  leg = household.worst.leg
 
-  if chosen.lost == 0 {
+  if household.lost == 0 {
     <p>"The parade costs none of them any time."</p>
-    <PinnedLoss home={chosen.home}/>
+    <PinnedLoss home={household.home}/>
   } else {
     who = if pin.is_set { "In the plan on show, the unluckiest" } else { "The unluckiest" }
-    going = if chosen.worst.to == chosen.home { "starts home" } else { "sets out" }
-    <p>"Over the evening, they lose {in_words(chosen.lost)} between them."</p>
-    <PinnedLoss home={chosen.home}/>
+    going = if household.worst.to == household.home { "starts home" } else { "sets out" }
+    <p>"Over the evening, they lose {in_words(household.lost)} between them."</p>
+    <PinnedLoss home={household.home}/>
     <p>
       "{who} {going} at {time_of_day(leg.journey.departs)}, {deed(leg.choice)} and loses {in_words(leg.lost)}. Dots show the usual way."
     </p>

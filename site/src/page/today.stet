@@ -3,12 +3,11 @@ import worker
 import ../rules/comparison { Comparison }
 import ../rules/evening { Evening }
 import ../rules/household { Household }
-import ../rules/litter { Litter }
-import ../rules/units { minute }
 import ./clock
 import ./pin
 import ./plan
 import ./planner { Forecast, Planner, Report }
+import ./selection
 
 // This lags a moment behind the plan. The map draws the forecast's own parade, so that the bands
 // and the walkers always belong to the same day.
@@ -31,55 +30,8 @@ pub var edition = 0
 pub var report = Report.before_the_day(plan.island)
 pub var has_failed = false
 
-// This outlasts the day.
-pub var litter = Litter()
-
-pub var chosen_home: Size? = none
-
-// This is always from the same day as the forecast.
-pub var chosen: Household? = none
-
-pub fn choose_home(home: Size?) { @chosen_home = home }
-
-pub live is_over = @forecast is some(shown) and clock.now >= shown.ends
-
-// There's little to see once the parade has been gone a while, unless a walker is being followed.
-pub live is_hurrying = clock.is_running
-  and @forecast is some(shown)
-  and clock.now > shown.march.ends() + 5 * minute
-  and @chosen is none
-
-var has_been_used = false
-
-// This listens to the window, so it covers every control. A screen reader may click one, or change
-// its value, without any press or key.
-task notice_first_use {
-  await Window.wait_for(["pointerdown", "keydown", "wheel", "click", "input"])
-  @has_been_used = true
-}
-
-// Each ready-made parade gives way to the next, until someone uses the page.
-task tour {
-  run while @is_over and not @has_been_used and plan.origin is :ready_made(ready_made)
-
-  await sleep(6s)
-  plan.adopt(:ready_made(ready_made.next()))
-}
-
-task keep_time {
-  var last_frame = await Window.next_frame()
-  loop {
-    frame = await Window.next_frame()
-    pass_time(frame - last_frame)
-    last_frame = frame
-  }
-}
-
-fn pass_time(real_milliseconds: F64) {
-  shown = @forecast else return
-  clock.advance(real_milliseconds, shown.ends, @is_hurrying)
-  @litter.strew(shown.march, clock.now)
-}
+// The story of the chosen house. It's always from the same day as the forecast.
+pub var household: Household? = none
 
 task consult_planner {
   var kept = await worker.keep(() => Planner()) else {
@@ -93,13 +45,13 @@ task consult_planner {
       @last_pinned = @forecast?.evening
     }
 
-    (march, home) = (plan.march, @chosen_home)
+    (march, home) = (plan.march, selection.home)
     is_stale = @forecast?.march != march
     if is_stale {
-      (@forecast, @chosen) = await kept.run((edit it) => (it.plan(march), it.visit(home)))
+      (@forecast, @household) = await kept.run((edit it) => (it.plan(march), it.visit(home)))
       @edition += 1
-    } else if @chosen?.home != home {
-      @chosen = await kept.run(it => it.visit(home))
+    } else if @household?.home != home {
+      @household = await kept.run(it => it.visit(home))
     }
 
     now = clock.now

@@ -2,14 +2,15 @@
 import icons { Icon }
 import ../rules/units { minute }
 import ./clock { Speed, time_of_day }
+import ./playback
 import ./today
 
 pub view Transport() {
   live day_ends = today.forecast?.ends else clock.now + 1
-  live minutes = if today.is_over { @day_ends.ceil_div(minute) } else { clock.now / minute }
+  live minutes = if playback.is_over { @day_ends.ceil_div(minute) } else { clock.now / minute }
 
   <div class="transport">
-    if today.is_over {
+    if playback.is_over {
       <button class="icon primary" aria-label="Watch again" on.click={clock.start_again()}>
         <Icon name={icons.rotate_ccw}/>
       </button>

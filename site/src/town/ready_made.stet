@@ -42,5 +42,3 @@ pub fn ReadyMade.lineup(self) -> Lineup {
 }
 
 pub fn ReadyMade.design(self, town: Town) -> Design { Design(@route(town), @lineup()) }
-
-pub fn ReadyMade.next(self) -> ReadyMade { ReadyMade.all[(Int(self) + 1) % ReadyMade.all.size] }
