@@ -37,7 +37,7 @@ live sketched: List<Junction> = if pointer.drawing is some(route) {
 }
 
 // An earlier plan's trip isn't traced.
-live traced = if today.evening is none { none } else { today.household }
+live traced = if today.is_being_worked_out { none } else { today.household }
 live chosen_trail = @traced.map(household => trail_of(plan.island, household)) else []
 
 // The mark around the house whose card is open.

@@ -52,8 +52,8 @@ pub view HouseholdCard(household: Household) {
     </button>
     <h2>"{household.residents} people live here"</h2>
     // An earlier plan's story keeps its room, or on a phone the controls below would jump.
-    if today.evening is none { <p class="working">"Working out their evening{pending}"</p> }
-    <div class.outdated={today.evening is none}><Losses household={household}/></div>
+    if today.is_being_worked_out { <p class="working">"Working out their evening{pending}"</p> }
+    <div class.outdated={today.is_being_worked_out}><Losses household={household}/></div>
   </section>
 }
 
