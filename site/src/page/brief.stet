@@ -2,11 +2,10 @@
 import fields
 import extra/data_table
 import ../rules/evening { Evening }
-import ../rules/units { minute }
-import ./clock { nearest_minute, time_of_day }
 import ./finder
 import ./pin
-import ./tallies { hours_in, pending }
+import ./tallies { pending }
+import ./times { hours_in, nearest_minute, rounded_end, time_of_day }
 import ./today
 
 table Figure | title: Str {
@@ -67,7 +66,7 @@ view Amount(figure: Figure, side: Side, evening: Evening?) {
       :hours => "{hours_in(known.lost)}"
       :delayed => "{known.delayed.with_commas()}"
       :worst_home => <WorstHome side={side} evening={known}/>
-      :ends => "{time_of_day(nearest_minute(known.march.ends()) * minute)}"
+      :ends => "{time_of_day(rounded_end(known.march))}"
     }
   } else {
     "{pending}"

@@ -2,7 +2,6 @@
 import ../rules/units { Time, minute }
 import ./step_off
 
-const first_hour = 7
 const hurried_factor = 200
 
 // How many times faster than life the day goes by.
@@ -36,14 +35,3 @@ pub fn play_from(time: Time) {
 pub fn toggle() { @is_running = not @is_running }
 
 pub fn set_speed(chosen: Speed) { @speed = chosen }
-
-pub fn nearest_minute(time: Int) -> Int { (time + minute / 2) / minute }
-
-expect [0, 29_999, 30_000, 89_999].map(nearest_minute) == [0, 0, 1, 1]
-
-pub fn time_of_day(time: Time) -> Text {
-  minutes = time / minute
-  "{first_hour + minutes / 60}:{(minutes % 60).zero_pad(2)}"
-}
-
-expect time_of_day(0) == "7:00" and time_of_day(125 * minute + 59_999) == "9:05"

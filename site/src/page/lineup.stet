@@ -4,12 +4,11 @@ import ../rules/units { minute }
 import ../scene/bands { uniform_of }
 import ../town/residents { last_departure }
 import ./advice
-import ./clock { nearest_minute, time_of_day }
 import ./pin
 import ./plan
 import ./step_off
 import ./swatch { Swatch }
-import ./tallies { hours_in }
+import ./times { rounded_end, signed_hours, time_of_day, time_with_pm }
 
 pub view LineupEditor() {
   <section class="lineup" aria-label="Bands and gaps">
@@ -43,8 +42,7 @@ pub view LineupEditor() {
   </section>
 }
 
-// This goes by the time as "Last band leaves" rounds it.
-fn ends_late(march: Parade) -> Bool { nearest_minute(march.ends()) * minute > last_departure }
+fn ends_late(march: Parade) -> Bool { rounded_end(march) > last_departure }
 
 view StepsOff() {
   <div class="step-off">
@@ -52,7 +50,7 @@ view StepsOff() {
       "Steps off"
       <input
         type="range"
-        aria-valuetext="{time_of_day(step_off.time)} pm"
+        aria-valuetext={time_with_pm(step_off.time)}
         min="0"
         max={step_off.latest / minute}
         step={step_off.spacing / minute}
@@ -85,8 +83,4 @@ view Gap(band: Size, is_open: Bool) {
       "+"
     }
   </button>
-}
-
-fn signed_hours(change: Int) -> Text {
-  if change < 0 { "−{hours_in(-change)}" } else { "+{hours_in(change)}" }
 }

@@ -2,12 +2,12 @@
 import icons { Icon }
 import ../rules/choice { Choice }
 import ../rules/household { Household }
-import ../rules/units { minute, second }
-import ./clock { nearest_minute, time_of_day }
+import ./clock
 import ./finder
 import ./map
 import ./pin
 import ./tallies { pending }
+import ./times { in_words, time_of_day }
 import ./today
 
 // The pixels that a card and its margins usually take across the map.
@@ -21,14 +21,6 @@ table deed(made: Choice) -> Str {
   :use_gap    => "makes for a gap"
   :keep_aside => "keeps to the side streets"
 }
-
-fn in_words(time: Int) -> Text {
-  if time < 2 * minute { return time.ceil_div(second).with_noun("second", "seconds") }
-  "{nearest_minute(time)} minutes"
-}
-
-expect [1, 119_000, 149_000, 150_000].map(in_words)
-  == ["1 second", "119 seconds", "2 minutes", "3 minutes"]
 
 pub view HouseholdCard(household: Household) {
   // The card leaves the northeast corner if its house is on that side, and narrows if it has to.

@@ -1,26 +1,15 @@
 // The figures beside the map, which are its legend too.
 import shading { srgb }
 import ../rules/choice { Choice }
-import ../rules/units { minute }
 import ../scene/crowd { hex_of }
 import ../town/residents { population }
 import ./legend { Legend }
 import ./swatch { Swatch }
+import ./times { hours_in, hours_with_noun }
 import ./today
-
-const hour = 60 * minute
 
 // This stands in for a figure that's being worked out.
 pub const pending = "…"
-
-// Less than an hour is given in tenths, so that a short parade doesn't seem to cost nothing.
-pub fn hours_in(time: Int) -> Text {
-  tenths = (10 * time + hour / 2) / hour
-  if time > 0 and tenths < 10 { "0.{tenths}" } else { ((time + hour / 2) / hour).with_commas() }
-}
-
-expect [0, 2, 3, 56, 57, 89, 90, 60_000].map(minutes => hours_in(minutes * minute))
-  == ["0", "0.0", "0.1", "0.9", "1", "1", "2", "1,000"]
 
 table label_of(made: Choice) -> Str {
   :unhindered => "Lose no time"
@@ -32,15 +21,12 @@ table label_of(made: Choice) -> Str {
 }
 
 pub view TimeLost() {
-  hours = hours_in(today.report.losses.sum())
   in_all = today.evening.map(evening => hours_in(evening.lost)) else pending
 
   <section class="lost" aria-label="Time lost">
     <h2>"Time lost"</h2>
     <p class="headline">
-      <strong>
-        if hours == "1" { "1 hour" } else { "{hours} hours" }
-      </strong>
+      <strong>{hours_with_noun(today.report.losses.sum())}</strong>
       if today.forecast is not none { " so far, of {in_all} in all" }
     </p>
     <Legend/>

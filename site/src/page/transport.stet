@@ -1,8 +1,9 @@
 // The controls of the clock.
 import icons { Icon }
 import ../rules/units { minute }
-import ./clock { Speed, time_of_day }
+import ./clock { Speed }
 import ./playback
+import ./times { time_with_pm }
 import ./today
 
 pub view Transport() {
@@ -23,11 +24,11 @@ pub view Transport() {
         <Icon name={if clock.is_running { icons.pause } else { icons.play }}/>
       </button>
     }
-    <span role="timer">"{time_of_day(@minutes * minute)} pm"</span>
+    <span role="timer">{time_with_pm(@minutes * minute)}</span>
     <input
       type="range"
       aria-label="Time of day"
-      aria-valuetext="{time_of_day(@minutes * minute)} pm"
+      aria-valuetext={time_with_pm(@minutes * minute)}
       min="0"
       max={@day_ends.ceil_div(minute)}
       value={@minutes}
