@@ -4,7 +4,7 @@ import extra/data_table
 import ../rules/evening { Evening }
 import ./finder
 import ./pin
-import ./tallies { pending }
+import ./tallies { Tally, pending }
 import ./times { hours_in, nearest_minute, rounded_end, time_of_day }
 import ./today
 
@@ -89,18 +89,14 @@ view WorstHome(side: Side, evening: Evening) {
 
 view Fortunes() {
   <dl class="fortunes">
-    <Homes title="Homes better off" count={today.comparison?.better_off}/>
-    <Homes title="Homes worse off" count={today.comparison?.worse_off}/>
-    <Homes title="About the same" count={today.comparison?.about_the_same}/>
+    <Tally count={today.comparison?.better_off}>"Homes better off"</Tally>
+    <Tally count={today.comparison?.worse_off}>"Homes worse off"</Tally>
+    <Tally count={today.comparison?.about_the_same}>"About the same"</Tally>
   </dl>
   <div class="pinning">
     <Extreme title="Most helped" id="most-helped" home={today.comparison?.most_helped}/>
     <Extreme title="Most hurt" id="most-hurt" home={today.comparison?.most_hurt}/>
   </div>
-}
-
-view Homes(title: Str, count: Size?) {
-  <div><dt>{title}</dt><dd>{count.map(known => known.with_commas()) else pending}</dd></div>
 }
 
 view Extreme(title: Str, id: HtmlName, home: Size?) {

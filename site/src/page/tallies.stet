@@ -61,6 +61,7 @@ pub view Whereabouts() {
   </section>
 }
 
-view Tally(count: Int, children: view()) {
-  <div><dt>children()</dt><dd>{count.with_commas()}</dd></div>
+// `count` is none while it's being worked out.
+pub view Tally(count: Int?, children: view()) {
+  <div><dt>children()</dt><dd>{count.map(known => known.with_commas()) else pending}</dd></div>
 }
