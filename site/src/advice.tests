@@ -4,9 +4,9 @@ import ./helpers/looking { corner }
 import ./helpers/parades { day_of }
 import ./helpers/using { drag_through, open_map, stop_at }
 import ./helpers/waiting { wait_for_advice, wait_for_the_planner }
+import ./rules/cell { Cell }
 import ./rules/parade { Lineup, Parade, usual_step_off }
 import ./rules/streets { Junction }
-import ./town/chart { Cell }
 import ./town/ready_made { ReadyMade }
 import ./town/town { Town }
 

@@ -7,8 +7,8 @@ import ./helpers/using { drag_through, go_to_the_end, open_map, stop_at }
 import ./helpers/waiting { wait_for_the_planner }
 import ./rules/units { end_of_time, minute }
 import ./scene/doorsteps { doorstep_color }
-import ./town/terrace { Building }
 import ./town/ready_made { ReadyMade }
+import ./town/terrace { Building }
 import ./town/town { Town }
 
 with test_tabs

@@ -6,9 +6,9 @@ import ./helpers/parades { spiral_turns }
 import ./helpers/reading { hint_in, listed, on_show, shown_figures }
 import ./helpers/using { drag_through, open_map, open_map_on_a_phone }
 import ./helpers/waiting { wait_for_the_planner }
+import ./rules/cell { Cell }
 import ./rules/notebook { Notebook }
 import ./rules/streets { Junction }
-import ./town/chart { Cell }
 import ./town/town { Town }
 
 with test_tabs

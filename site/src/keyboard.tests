@@ -7,10 +7,11 @@ import ./helpers/parades { day_of }
 import ./helpers/reading { clock_in }
 import ./helpers/using { open_map, stop_at }
 import ./helpers/waiting { wait_for_the_planner }
+import ./rules/cell { Cell }
 import ./rules/census { trips_by_choice }
 import ./rules/parade { Parade, usual_step_off }
 import ./rules/units { minute }
-import ./town/chart { Cell }
+import ./town/chart { has_street_above, has_street_on_left }
 import ./town/ready_made { ReadyMade }
 import ./town/town { Town }
 
@@ -27,10 +28,10 @@ test "the keys can send a parade off, and choose a house" {
 // The arrows that follow a street of the chart from this corner, and where each leads.
 fn ways_from(here: Cell) -> List<(Text, Cell)> {
   var ways = List<(Text, Cell)>()
-  if here.has_street_above() { ways.push(("right", here.step(1, 0))) }
-  if here.has_street_on_left() { ways.push(("down", here.step(0, 1))) }
-  if here.step(-1, 0).has_street_above() { ways.push(("left", here.step(-1, 0))) }
-  if here.step(0, -1).has_street_on_left() { ways.push(("up", here.step(0, -1))) }
+  if has_street_above(here) { ways.push(("right", here.step(1, 0))) }
+  if has_street_on_left(here) { ways.push(("down", here.step(0, 1))) }
+  if has_street_above(here.step(-1, 0)) { ways.push(("left", here.step(-1, 0))) }
+  if has_street_on_left(here.step(0, -1)) { ways.push(("up", here.step(0, -1))) }
   ways
 }
 

@@ -2,7 +2,8 @@
 import colors
 import shading { Rgb, Vec2, Vec3, vec3 }
 import test_tabs { BrowserTab, TestColor, css, wait }
-import ../town/chart { Cell }
+import ../rules/cell { Cell }
+import ../town/chart { place_of }
 import ../town/terrace { Building }
 
 pub fn develop(tab: BrowserTab) {
@@ -10,7 +11,7 @@ pub fn develop(tab: BrowserTab) {
   wait(34ms)
 }
 
-pub fn corner(column: Int, row: Int) -> Vec2 { Cell { column, row }.place() }
+pub fn corner(column: Int, row: Int) -> Vec2 { place_of(Cell { column, row }) }
 
 // Where a place is on the map, while that shows the whole island.
 pub fn point_of(tab: BrowserTab, place: Vec2) -> (F64, F64) {

@@ -1,13 +1,13 @@
 // The parades that several tests put on.
+import ../rules/cell { Cell }
 import ../rules/census { losses_by_home }
 import ../rules/day { Day }
 import ../rules/parade { Lineup, Parade, usual_step_off }
 import ../rules/sketch { Sketch }
 import ../rules/streets { Junction }
 import ../rules/units { Time }
-import ../town/chart { Cell }
-import ../town/residents
 import ../town/ready_made { ReadyMade }
+import ../town/residents
 import ../town/town { Town }
 
 // The four figures of the evening in brief.

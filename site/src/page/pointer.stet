@@ -1,9 +1,9 @@
 // What pointers, wheels and keys do on the map.
 import shading { Vec2, vec2 }
 import extra/gestures { Motion, Pointers }
+import ../rules/cell { Cell }
 import ../rules/sketch { Sketch }
 import ../rules/streets { Junction }
-import ../town/chart { Cell }
 import ./plan
 import ./selection
 import ./viewport { Viewport }

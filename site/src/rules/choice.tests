@@ -1,6 +1,6 @@
 import ../helpers/parades { scribble }
-import ../town/residents
 import ../town/ready_made { ReadyMade }
+import ../town/residents
 import ../town/town { Town }
 import ./day { Day, Errand, Leg }
 import ./parade { Lineup, usual_step_off }

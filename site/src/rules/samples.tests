@@ -5,9 +5,10 @@
 //     3 - 4 - 5
 //     |   |   |
 //     6 - 7 - 8
+import ./cell { Cell }
 import ./day { Errand }
 import ./parade { Lineup, Parade, usual_step_off }
-import ./streets { Door, GridPoint, Junction, Link, Street, Streets }
+import ./streets { Door, Junction, Link, Street, Streets }
 import ./trip { Journey }
 import ./units { Time, minute }
 
@@ -19,12 +20,12 @@ pub fn grid(side: Size = 3) -> Streets {
     if from / side < side - 1 { all.push(Street { from, to: from + side, meters: 76 }) }
   }
 
-  Streets(List.filled_by(side * side, k => GridPoint { column: k % side, row: k / side }), all)
+  Streets(List.filled_by(side * side, k => Cell { column: k % side, row: k / side }), all)
 }
 
 // For streets whose layout doesn't matter.
-pub fn in_a_row(junction_count: Size) -> List<GridPoint> {
-  List.filled_by(junction_count, column => GridPoint { column, row: 0 })
+pub fn in_a_row(junction_count: Size) -> List<Cell> {
+  List.filled_by(junction_count, column => Cell { column, row: 0 })
 }
 
 pub fn door_between(left: Junction, right: Junction, from_left: Int = 38) -> Door {

@@ -1,13 +1,11 @@
 // The street network, as a walker thinks of it: what joins what, and how far apart things are.
+import ./cell { Cell }
 import ./units { Meters, out_of_reach }
 
 // Every junction is this far across, from the barrier where a walker enters to the one opposite.
 pub const crossing_meters = 24
 
 pub type Junction = Int where 0 <= it < 65_536
-
-// Where a junction is on the grid that the streets follow, however they bend.
-pub data GridPoint { column: Int, row: Int }
 
 // A street's length is measured between the barriers at its ends.
 pub data Street { from: Junction, to: Junction, meters: Meters }
@@ -25,10 +23,10 @@ pub fn Door.end_opposite(self, end: Junction) -> Junction {
 // `distances[goal][start]` is the shortest walk from a barrier of `start` to one of `goal`.
 pub type Streets {
   pub readonly links: List<List<Link>>,
-  points: List<GridPoint>,
+  cells: List<Cell>,
   distances: List<List<Meters>>,
 }
-  claim @points.size == @links.size
+  claim @cells.size == @links.size
   claim @distances.size == @links.size and are_joined_up(@links)
   claim every goal in 0..@links.size { never_overestimates(@links, goal, @distances[goal]) }
   claim every goal in 0..@links.size { never_underestimates(@links, goal, @distances[goal]) }
@@ -69,27 +67,27 @@ spec fn Street.gives(self, start: Int, link: Link) -> Bool {
     and ((start == @from and link.to == @to) or (start == @to and link.to == @from))
 }
 
-// Each junction has one of the points.
-pub fn Streets.new(points: [GridPoint], streets: [Street]) -> Streets {
-  require streets.all(street => street.from < points.size and street.to < points.size)
+// Each junction is at one of the cells.
+pub fn Streets.new(cells: [Cell], streets: [Street]) -> Streets {
+  require streets.all(street => street.from < cells.size and street.to < cells.size)
   claim terminates
-  claim result.links.size == points.size and result.points == points
+  claim result.links.size == cells.size and result.cells == cells
 
   // Every street can be walked both ways, and there are no other links.
-  claim every start in 0..points.size {
+  claim every start in 0..cells.size {
     every link: Link {
       result.links[start].has(link) == any street in streets { street.gives(start, link) }
     }
   }
 
-  var links = List.filled(points.size, List<Link>())
+  var links = List.filled(cells.size, List<Link>())
   for street in streets {
     links[street.from].push(Link { to: street.to, meters: street.meters })
     links[street.to].push(Link { to: street.from, meters: street.meters })
   }
 
-  distances = List.filled_by(points.size, goal => distances_to(links, goal))
-  Streets { links, points, distances }
+  distances = List.filled_by(cells.size, goal => distances_to(links, goal))
+  Streets { links, cells, distances }
 }
 
 // This is Bellman and Ford's method: take every shortcut, until there are none left.
@@ -182,12 +180,12 @@ pub fn Streets.link(self, from: Junction, to: Junction) -> Link? {
 
 // Whether two junctions are in the same row or column, so that a way between them needn't turn.
 pub fn Streets.are_in_line(self, a: Junction, b: Junction) -> Bool {
-  @points[a].column == @points[b].column or @points[a].row == @points[b].row
+  @cells[a].column == @cells[b].column or @cells[a].row == @cells[b].row
 }
 
 // How many rows and columns apart two junctions are, whether or not streets join them.
 pub fn Streets.blocks_between(self, a: Junction, b: Junction) -> Int {
-  (@points[a].column - @points[b].column).abs() + (@points[a].row - @points[b].row).abs()
+  (@cells[a].column - @cells[b].column).abs() + (@cells[a].row - @cells[b].row).abs()
 }
 
 // Whether these are all junctions of the network, and each has a street to the next.

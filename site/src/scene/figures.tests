@@ -1,15 +1,15 @@
 // The rules are proved of the plan. These tests check that the picture is true to it.
 import ../helpers/parades { parade_of }
 import ../rules/barriers { Barriers }
+import ../rules/cell { Cell }
 import ../rules/census { stage_of }
 import ../rules/day { Day, Leg }
 import ../rules/parade { Lineup, Parade, band_meters, usual_step_off }
 import ../rules/sketch { Sketch }
 import ../rules/streets
 import ../rules/units { Time, minute, second }
-import ../town/chart { Cell }
-import ../town/residents
 import ../town/ready_made { ReadyMade }
+import ../town/residents
 import ./bands { Bands }
 import ./course { Course, marched_by }
 import ./marks { Mark }

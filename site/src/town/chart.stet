@@ -1,6 +1,7 @@
 // The chart that the neighborhood is built from. It's an island, so that the only ways around a
 // parade are the ones in the picture.
 import shading { Vec2, random, sin, vec2 }
+import ../rules/cell { Cell }
 
 // Each letter is a block. `#` is houses, and `>` and `v` are houses with no street between them and
 // the next block that way. `s` is shops, `m` a market and `p` a park. `~` is water, and `=` is
@@ -27,23 +28,14 @@ const block_meters = 80.0
 
 pub type Ground = water | houses | shops | market | park
 
-// A block of the chart, or the corner at its top left.
-pub data Cell { column: Int, row: Int }
-
-pub fn Cell.step(self, across: Int, down: Int) -> Cell {
-  Cell { column: @column + across, row: @row + down }
-}
-
-// A block's corners, clockwise.
-pub fn Cell.corners(self) -> [Cell; 4] { [self, @step(1, 0), @step(1, 1), @step(0, 1)] }
-
 // There's open water beyond the chart.
-fn Cell.letter(self) -> u8 {
-  if 0 <= @column < columns and 0 <= @row < rows { letters[@row].bytes[@column] } else { '~' }
+fn letter_at(cell: Cell) -> u8 {
+  Cell { column, row } = cell
+  if 0 <= column < columns and 0 <= row < rows { letters[row].bytes[column] } else { '~' }
 }
 
-pub fn Cell.ground(self) -> Ground {
-  match @letter() {
+pub fn ground_at(cell: Cell) -> Ground {
+  match letter_at(cell) {
     '~' | '=' => :water
     's' => :shops
     'm' => :market
@@ -52,29 +44,29 @@ pub fn Cell.ground(self) -> Ground {
   }
 }
 
-pub fn Cell.is_land(self) -> Bool { @ground() != :water }
+pub fn is_land(cell: Cell) -> Bool { ground_at(cell) != :water }
 
-pub fn Cell.has_bridge(self) -> Bool { @letter() == '=' }
+pub fn has_bridge(cell: Cell) -> Bool { letter_at(cell) == '=' }
 
-pub fn Cell.has_street_above(self) -> Bool {
-  above = @step(0, -1)
-  @has_bridge() or (@is_land() or above.is_land()) and above.letter() != 'v'
+pub fn has_street_above(cell: Cell) -> Bool {
+  above = cell.step(0, -1)
+  has_bridge(cell) or (is_land(cell) or is_land(above)) and letter_at(above) != 'v'
 }
 
-pub fn Cell.has_street_on_left(self) -> Bool {
-  left = @step(-1, 0)
-  (@is_land() or left.is_land()) and left.letter() != '>'
+pub fn has_street_on_left(cell: Cell) -> Bool {
+  left = cell.step(-1, 0)
+  (is_land(cell) or is_land(left)) and letter_at(left) != '>'
 }
 
 // Where a corner is, in meters from the middle of the island. Long waves bend the chart's grid into
 // curved streets, and each corner is nudged a little too.
-pub fn Cell.place(self) -> Vec2 {
-  (x, y) = (F32(@column) - F32(columns) / 2, F32(@row) - F32(rows) / 2)
+pub fn place_of(cell: Cell) -> Vec2 {
+  (x, y) = (F32(cell.column) - F32(columns) / 2, F32(cell.row) - F32(rows) / 2)
   bend = vec2(
     0.36 * sin(y * 0.55 + x * 0.21 + 0.6) + 0.1 * sin(x * 0.9),
     0.42 * sin(x * 0.42 - y * 0.16 + 2.4) + 0.08 * sin(y * 1.1 + 1),
   )
-  seed = 2 * (@row * 100 + @column)
+  seed = 2 * (cell.row * 100 + cell.column)
   nudge = (vec2(random(seed), random(seed + 1)) - 0.5) * 0.05
   (vec2(x, y) + bend + nudge) * block_meters
 }

@@ -1,9 +1,9 @@
 // The three parades that come with the island.
 import json { Json }
+import ../rules/cell { Cell }
 import ../rules/design { Design }
 import ../rules/parade { Lineup }
 import ../rules/streets { Junction }
-import ./chart { Cell }
 import ./town { Town }
 
 pub table ReadyMade | title: Str     | band_count: Int | gap_behind: Int? {

@@ -1,7 +1,10 @@
 // The neighborhood, built from its chart. Places are in meters, with y running south.
 import shading { Vec2 }
-import ../rules/streets { GridPoint, Junction, Street, Streets }
-import ./chart { Cell, Ground }
+import ../rules/cell { Cell }
+import ../rules/streets { Junction, Street, Streets }
+import ./chart {
+  Ground, ground_at, has_bridge, has_street_above, has_street_on_left, is_land, place_of,
+}
 import ./terrace { Building, Frontage, distance_to_house, street_meters }
 
 pub data Road { from: Junction, to: Junction, is_bridge: Bool = false }
@@ -23,9 +26,9 @@ pub type Town {
 pub fn Town.new() -> Town {
   var junction_ids = Map<Cell, Junction>(), junctions = List<Vec2>()
   for corner in chart.cells() {
-    if not corner.step(-1, -1).corners().any(block => block.is_land()) { continue }
+    if not corner.step(-1, -1).corners().any(is_land) { continue }
     junction_ids[corner] = junctions.size
-    junctions.push(corner.place())
+    junctions.push(place_of(corner))
   }
 
   roads = roads_between(junction_ids)
@@ -35,8 +38,7 @@ pub fn Town.new() -> Town {
     meters: street_meters(junctions[road.from], junctions[road.to]),
   })
 
-  points = junction_ids.keys().map(corner => GridPoint { column: corner.column, row: corner.row })
-  var town = Town { streets: Streets(points, lengths), junctions, roads, junction_ids }
+  var town = Town { streets: Streets(junction_ids.keys(), lengths), junctions, roads, junction_ids }
   for cell in chart.cells() { town.build_on(cell) }
   town
 }
@@ -44,11 +46,11 @@ pub fn Town.new() -> Town {
 fn roads_between(junction_ids: Map<Cell, Junction>) -> List<Road> {
   var roads = List<Road>()
   for cell, from in junction_ids {
-    if cell.has_street_above() and junction_ids.get(cell.step(1, 0)) is some(to) {
-      roads.push(Road { from, to, is_bridge: cell.has_bridge() })
+    if has_street_above(cell) and junction_ids.get(cell.step(1, 0)) is some(to) {
+      roads.push(Road { from, to, is_bridge: has_bridge(cell) })
     }
 
-    if cell.has_street_on_left() and junction_ids.get(cell.step(0, 1)) is some(to) {
+    if has_street_on_left(cell) and junction_ids.get(cell.step(0, 1)) is some(to) {
       roads.push(Road { from, to })
     }
   }
@@ -57,7 +59,7 @@ fn roads_between(junction_ids: Map<Cell, Junction>) -> List<Road> {
 }
 
 fn Town.build_on(edit self, cell: Cell) {
-  match cell.ground() {
+  match ground_at(cell) {
     :water => return
     :houses => @homes.append(@buildings_around(cell))
     :shops => @shops.append(@buildings_around(cell))
@@ -65,10 +67,7 @@ fn Town.build_on(edit self, cell: Cell) {
     :park => {}
   }
 
-  @blocks.push(Block {
-    ground: cell.ground(),
-    corners: cell.corners().map(corner => corner.place()),
-  })
+  @blocks.push(Block { ground: ground_at(cell), corners: cell.corners().map(place_of) })
 }
 
 fn Town.buildings_around(self, cell: Cell) -> List<Building> {

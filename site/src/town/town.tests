@@ -41,7 +41,7 @@ test "no building stands in a street" {
 
 test "buildings stand inside their own block" {
   cell = Cell { column: 7, row: 5 }
-  middle = cell.place().mix(cell.step(1, 1).place(), 0.5)
+  middle = place_of(cell).mix(place_of(cell.step(1, 1)), 0.5)
   for stall in Town().buildings_around(cell) {
     expect stall.inward.dot(middle - stall.doorstep) > 15
   }
