@@ -26,11 +26,7 @@ pub fn waypoint(words: [u32], index: Int) -> Waypoint {
 }
 
 pub fn Tracks.new(today: Day, march: Parade, junction_count: Size) -> Tracks {
-  var writer = Writer { next_stop: List.filled(junction_count, none) }
-  for k in 1..march.stops.size {
-    writer.next_stop[march.stops[k - 1].junction] = march.stops[k].junction
-  }
-
+  var writer = Writer { route: RouteIndex(march, junction_count) }
   for outing in today.outings {
     (there, back) = (outing.there, outing.back)
     (home, destination) =
@@ -44,14 +40,13 @@ pub fn Tracks.new(today: Day, march: Parade, junction_count: Size) -> Tracks {
   take writer.tracks
 }
 
-// `next_stop` says where the parade goes from each junction.
-type Writer { tracks: Tracks = Tracks {}, next_stop: List<Junction?> }
+type Writer { tracks: Tracks = Tracks {}, route: RouteIndex }
 
 fn Writer.add_leg(edit self, leg: Leg, destination: Size, stays_until: Time) {
   var previous: Junction? = none
   for crossing in leg.trip.crossings {
     is_beside = match previous {
-      some(junction) => @is_on_route(junction, crossing.junction)
+      some(junction) => @route.uses_street(junction, crossing.junction)
       none => @opens_on_route(leg.journey.from)
     }
 
@@ -77,8 +72,24 @@ fn Writer.add(
   @tracks.words.push(u32(left))
 }
 
-fn Writer.is_on_route(self, a: Junction, b: Junction) -> Bool {
-  @next_stop[a] == b or @next_stop[b] == a
+fn Writer.opens_on_route(self, door: Door) -> Bool {
+  @route.uses_street(door.left.to, door.right.to)
 }
 
-fn Writer.opens_on_route(self, door: Door) -> Bool { @is_on_route(door.left.to, door.right.to) }
+// This answers as `Parade.uses_street` does, but without searching the route. Every waypoint asks,
+// and searching would add about a tenth of a second to each long parade's plan. `next_stop` says
+// where the parade goes from each junction.
+type RouteIndex { next_stop: List<Junction?> }
+
+fn RouteIndex.new(march: Parade, junction_count: Size) -> RouteIndex {
+  var next_stop: List<Junction?> = List.filled(junction_count, none)
+  for k in 1..march.stops.size {
+    next_stop[march.stops[k - 1].junction] = march.stops[k].junction
+  }
+
+  RouteIndex { next_stop }
+}
+
+fn RouteIndex.uses_street(self, a: Junction, b: Junction) -> Bool {
+  @next_stop[a] == b or @next_stop[b] == a
+}

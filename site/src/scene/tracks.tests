@@ -1,6 +1,8 @@
+import ../helpers/parades { scribble }
 import ../rules/parade { Lineup, usual_step_off }
 import ../rules/samples { errand_across, grid, march_south }
 import ../rules/units { minute }
+import ../town/town { Town }
 
 fn track_of(walker: Size, planned: Tracks) -> List<Waypoint> {
   (first, end) = (Int(planned.starts[walker]), Int(planned.starts[walker + 1]))
@@ -22,4 +24,16 @@ test "a walk is beside the parade on its streets alone, whichever way it goes" {
   march = Parade(grid(), [3, 4, 7], Lineup(1), usual_step_off)
   track = track_of(0, Tracks(Day(grid(), march, [errand_across(0)]), march, 9))
   expect track.map(it => it.is_beside_parade) == [false, true, false, false, true]
+}
+
+test "the index has just the streets that the parade uses" (strokes: List<u16>) {
+  set_time_limit(4m)
+  island = Town()
+  march = Parade(island.streets, scribble(island, strokes), Lineup(1), usual_step_off)
+  index = RouteIndex(march, island.junctions.size)
+  for from, links in island.streets.links {
+    for link in links {
+      expect index.uses_street(from, link.to) == march.uses_street(from, link.to)
+    }
+  }
 }
