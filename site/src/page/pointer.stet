@@ -129,14 +129,7 @@ fn step(heading: Vec2) {
 
 // While a route is being drawn, the marker only goes where that can follow.
 fn move_marker(to: Junction) {
-  @marker = to
-  if edit @drawing is some(route) {
-    route.reach_for(plan.island.streets, to)
-    @marker = route.junctions.last() else panic("the route has begun")
-
-    // If it couldn't follow, the next step is still from its end.
-    route.reach_for(plan.island.streets, @marker)
-  }
+  @marker = if edit @drawing is some(route) { route.steer_to(plan.island.streets, to) } else { to }
 }
 
 fn choose_next_home() {

@@ -20,6 +20,14 @@ test "a quick stroke around a lap for a second time rubs nothing out" {
   expect drawn([0, 1, 4, 3, 0, 4]) == [0, 1, 4, 3]
 }
 
+test "the keys stay at the route's end when it can't follow, so a step back still rubs out" {
+  network = grid()
+  var sketch = Sketch()
+  for target in [0, 1, 4, 3] { expect sketch.steer_to(network, target) == target }
+  expect sketch.steer_to(network, 0) == 3
+  expect sketch.steer_to(network, 4) == 4 and sketch.junctions == [0, 1, 4]
+}
+
 test "a route stops at its limit" { expect drawn([0, 19, 399, 380], side: 20).size == 44 }
 
 type Corner = Int where 0 <= it < 16
