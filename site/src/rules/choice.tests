@@ -14,7 +14,8 @@ fn name_of(way: [(Junction, Int)]) -> Choice {
   crossings =
     way.map(((junction, at)) => Crossing { junction, reached: at * second, entered: at * second })
   taken = Trip { crossings, arrives: 2000 * second }
-  name_for(errand_across(0).outward, taken, second, grid(), march, march.announce(9))
+  (network, closed) = (grid(), march.announce(9))
+  name_for(taken, second, Setting { journey: errand_across(0).outward, network, march, closed })
 }
 
 test "a detour that crosses the route twice is named for a gap, or else for its closest shave" {

@@ -1,7 +1,7 @@
 // Everyone's errand, planned around one parade. The closures are all announced beforehand, so the
 // whole day is known before it starts.
 import ./barriers { Barriers }
-import ./choice { Choice }
+import ./choice { Choice, Setting }
 import ./parade { Parade }
 import ./puzzle { Puzzle }
 import ./search
@@ -52,6 +52,10 @@ pub spec fn Leg.is_charged_fairly(self, network: Streets) -> Bool {
   is_usual_arrival(@trip.arrives - @lost, network, @journey) and @lost >= @trip.waited()
 }
 
+spec fn Leg.is_well_named(self, network: Streets, march: Parade, closed: Barriers) -> Bool {
+  @choice.suits(@trip, @lost, Setting { journey: @journey, network, march, closed })
+}
+
 spec fn Outing.runs(
   self,
   errand: Errand,
@@ -66,8 +70,8 @@ spec fn Outing.runs(
     and @back.keeps_the_rules(network, march, closed)
     and @there.is_charged_fairly(network)
     and @back.is_charged_fairly(network)
-    and @there.choice.suits(@there.journey, @there.trip, @there.lost, network, march, closed)
-    and @back.choice.suits(@back.journey, @back.trip, @back.lost, network, march, closed)
+    and @there.is_well_named(network, march, closed)
+    and @back.is_well_named(network, march, closed)
 }
 
 pub fn Day.new(network: Streets, march: Parade, errands: [Errand]) -> Day {
@@ -106,8 +110,7 @@ fn plan_outing(network: Streets, march: Parade, closed: Barriers, errand: Errand
 fn plan_leg(network: Streets, march: Parade, closed: Barriers, journey: Journey) -> Leg {
   proved require march.is_guarded_by(closed)
   claim result.journey == journey and result.keeps_the_rules(network, march, closed)
-  claim result.is_charged_fairly(network)
-    and result.choice.suits(journey, result.trip, result.lost, network, march, closed)
+  claim result.is_charged_fairly(network) and result.is_well_named(network, march, closed)
   claim result.trip.is_after(journey.departs)
 
   posed = Puzzle { network, closed, journey }
@@ -117,7 +120,7 @@ fn plan_leg(network: Streets, march: Parade, closed: Barriers, journey: Journey)
   proof distance_gives_usual_arrival(network, journey)
   usual_time = network.distance_between(journey.from, journey.to) * journey.pace
   lost = found.arrives - journey.departs - usual_time
-  made = choice.name_for(journey, found, lost, network, march, closed)
+  made = choice.name_for(found, lost, Setting { journey, network, march, closed })
   Leg { journey, trip: found, lost, choice: made }
 }
 
