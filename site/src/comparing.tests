@@ -2,8 +2,8 @@
 import test_tabs { BrowserTab, css, open_tab }
 import ./helpers/parades { high_street }
 import ./helpers/reading { counts, pinned_figures, shown_figures }
-import ./helpers/using { drag_through, go_to_the_end, open_map, stop_at }
-import ./helpers/waiting { wait_for_the_planner }
+import ./helpers/using { click_each, drag_through, go_to_the_end, open_map, stop_at }
+import ./helpers/waiting { wait_for_advice, wait_for_the_planner }
 import ./town/ready_made { ReadyMade }
 import ./town/town { Town }
 
@@ -21,6 +21,21 @@ fn losing(shown: Int, pinned: Int) -> List<Text> {
     "Over the evening, they lose {shown} minutes between them.",
     "Under the pinned plan, they lose {pinned} minutes.",
   ]
+}
+
+test "README.md's example works as it's shown" {
+  set_time_limit(8m)
+  tab = open_tab("/")
+  click_each(tab, ["High Street"])
+  expect shown_figures(tab)[0] == "343"
+  tab.click("Pin this plan")
+  wait_for_advice()
+  expect tab.name_of(css(".gap.best")) == "Gap behind band 8"
+  expect tab.texts(css(".gap.best")) == ["−63"]
+
+  click_each(tab, [css(".gap.best")])
+  expect shown_figures(tab)[0] == "280" and counts(tab)[..2] == ["1,045", "317"]
+  expect card_of(tab, "Most helped") == losing(23, pinned: 46)
 }
 
 test "a plan that's compared with itself leaves every home about the same" {
