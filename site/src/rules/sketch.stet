@@ -63,12 +63,13 @@ fn Sketch.move_stroke_to(edit self, junction: Junction) {
 
 // Whether the stroke would be going back along the route, if it went on to junction number `to`.
 fn Sketch.goes_back_to(self, to: Size, network: Streets) -> Bool {
-  from = @junctions.find(@stroke.last() else return false) else return false
+  hand = @stroke.last() else return false
+  from = @junctions.find(hand) else return false
   if from <= to { return false }
 
   // Any other street between the two is one that the route hasn't used, such as a lap's last.
   is_step_back = from == to + 1
-  if network.link(@junctions[from], @junctions[to]) is not none { return is_step_back }
+  if network.link(hand, @junctions[to]) is not none { return is_step_back }
 
   @is_quick_stroke(from, to, network) or @takes_back_a_slip(from, to)
 }
